@@ -1,0 +1,36 @@
+# Notes
+
+## Open questions
+- **What happens to a post when the map changes?** The brief doesn't say. Here a post's reach is a walking distance, and it's always measured on today's map. So a new home inside that distance gets the post at once, and a home that a corrected path puts outside it loses the post. Keeping a fixed list of homes would have let a post skip a nearer one.
+- **Is a name an address?** To a steward, or to someone next door, it nearly is. So a post is from "A neighbor" unless its writer chooses to sign it.
+- **Should stewards read every post, to moderate?** Here they don't, since residents see only what has reached them. So a steward can't take down an unkind post that never reaches their own home.
+- **How small is a ring, and how many are enough?** The first ring is 5 households, the second 10, the third 15 and so on, and 30% of a ring, rounded up, is enough. Stewards can change both numbers.
+
+## Rules that always hold
+Who may see and do what:
+- A **visitor** can only join, sign in or reset a password.
+- A **newcomer** has an account and no home. They can tell the stewards where they live, and see no posts.
+- A **resident** is someone whom a steward has listed at a home. They can write posts, and read, answer and pass on those that have reached their home. The only address that they see is their own.
+- A **steward** lists the homes, their residents and the paths, and sets the size of the rings. Nobody else can. On the board they see what any resident of their home would.
+- An **admin** is a steward who can also give out roles.
+
+From the brief:
+1. A post starts with the households that are the shortest walk from its writer's home.
+2. A post never reaches a farther home while skipping a nearer one. Homes that are equally far get it together.
+3. A post gains a ring only when enough households in its outermost ring have passed it on, and then it gains just one.
+4. Each household counts once, however many of its members press, and even if they press at once.
+5. Residents see only the posts that have reached their home, and those that they wrote.
+6. Nobody is shown the address that a post came from. Readers get a rough distance, which is never so exact that fewer than three households fit it, unless the reader has fewer than three neighbors.
+7. Only a post's writer sees how many homes it has reached.
+
+Of our own:
+
+8. Nobody posts, replies or passes a post on in someone else's name, or from a home that isn't theirs. The writer's own household can't pass it on.
+9. A post's words never change, so nobody has passed on something that they didn't read.
+10. Only its writer can mark a post as settled. Only its writer or a steward can take down a post or a reply.
+11. A post that's settled or 30 days old travels no farther.
+12. Every path joins two listed homes, and every resident lives in one listed home.
+
+## Other rules that people will notice
+- A household is a home with at least one resident, even one who hasn't accepted their invitation yet. An empty home isn't counted in any ring, but walks still lead past it.
+- A path can be walked both ways. A home that no path leads to gets no posts.
