@@ -1,0 +1,197 @@
+// How a post spreads. In this file, `neighbors` has the walk from the post's home to each other
+// household, on today's map.
+import ./walks { Walks }
+
+// A smaller first ring would all but tell its readers who wrote.
+pub type RingSize = Int where 3 <= it <= 50, "Choose from 3 to 50 households."
+pub type Percent = Int where 1 <= it <= 100, "Choose a percentage from 1 to 100."
+
+// The size of the first ring, and the share of a ring that has to pass a post on.
+pub data Pace { first_ring: RingSize = 5, percent: Percent = 30 }
+
+// How many of a ring's households are enough.
+pub fn Pace.passes_needed(self, households: Size) -> Int {
+  claim result >= 1 and result * 100 >= households * @percent
+  claim result == 1 or (result - 1) * 100 < households * @percent
+
+  // A ring is never asked for more households than it has.
+  claim households == 0 or result <= households
+
+  max(1, (households * @percent + 99) / 100)
+}
+
+// A ring holds the homes that are past the ring before it, and at most `edge` meters away.
+pub data Ring { edge: Int, reached_at: Moment }
+
+// How far a post has come. `passed_by` has the ids of homes, and not of people, so a household
+// can't count twice.
+pub data Spread { pace: Pace, rings: List<Ring> = [], passed_by: Set<Text> = Set() }
+
+// A new post's spread, or none if there's nobody to reach.
+pub fn start(pace: Pace, neighbors: Walks, now: Moment) -> Spread? {
+  claim (result is none) == every _, meters in neighbors { meters <= 0 }
+  claim if result is some(first) {
+    first.rings.size == 1
+      and first.passed_by.is_empty()
+      and is_ring_of_nearest(neighbors, 0, first.reach(), pace.first_ring)
+  }
+
+  var spread = Spread { pace }
+  spread.rings.push(Ring { edge: try spread.next_edge(neighbors), reached_at: now })
+  spread
+}
+
+pub fn Spread.reach(self) -> Int { @rings.last()?.edge else 0 }
+
+// Whether the post has reached a home that's this far away.
+pub fn Spread.reaches(self, meters: Int) -> Bool { meters <= @reach() }
+
+// The position in `rings` of the one that holds a home this far away.
+pub fn Spread.ring_of(self, meters: Int) -> Int { @rings.count(ring => ring.edge < meters) }
+
+pub fn Spread.reached(self, neighbors: Walks) -> Walks {
+  neighbors.filter((_, meters) => @reaches(meters))
+}
+
+// The households of the outermost ring. If everyone has moved out of the last ring, that's the one
+// before it, so that the post isn't stranded.
+pub fn Spread.outermost(self, neighbors: Walks) -> Walks {
+  // They've all been reached, they make up one whole ring, and nobody is in a later one.
+  claim every home, meters in result { neighbors.get(home) == meters and meters <= @reach() }
+  claim every _, meters in result {
+    every other, walk in neighbors {
+      if walk <= @reach() {
+        @ring_of(walk) <= @ring_of(meters)
+          and result.has(other) == (@ring_of(walk) == @ring_of(meters))
+      }
+    }
+  }
+
+  claim result.is_empty() == every _, meters in neighbors { meters > @reach() }
+
+  reached = @reached(neighbors)
+  last_ring = @ring_of(reached.values().max() else 0)
+  reached.filter((_, meters) => @ring_of(meters) == last_ring)
+}
+
+// Where the next ring would end, or none if the post has reached everyone. The second ring is twice
+// the size of the first, the third three times, and so on.
+pub fn Spread.next_edge(self, neighbors: Walks) -> Int? {
+  claim (result is none) == every _, meters in neighbors { @reaches(meters) }
+  claim if result is some(edge) {
+    edge > @reach()
+      and is_ring_of_nearest(neighbors, @reach(), edge, @pace.first_ring * (@rings.size + 1))
+  }
+
+  beyond = neighbors.values().filter(meters => not @reaches(meters))
+  edge_around(beyond, @pace.first_ring * (@rings.size + 1))
+}
+
+// Whether the ring from `inner` to `edge` has the `wanted` nearest households past `inner`, or all
+// of them if there are fewer. It may have more only if they tie for the last place.
+spec fn is_ring_of_nearest(neighbors: Walks, inner: Int, edge: Int, wanted: Int) -> Bool {
+  beyond = neighbors.values().filter(meters => meters > inner)
+  beyond.count(meters => meters <= edge) >= min(wanted, beyond.size)
+    and beyond.count(meters => meters < edge) < wanted
+}
+
+// The shortest distance that takes in `wanted` of these, or all of them if there are fewer.
+fn edge_around(distances: [Int], wanted: Int) -> Int? {
+  require wanted >= 1
+  claim (result is none) == distances.is_empty()
+  claim if result is some(edge) {
+    distances.has(edge)
+      and distances.count(meters => meters <= edge) >= min(wanted, distances.size)
+      and distances.count(meters => meters < edge) < wanted
+  }
+
+  if distances.is_empty() { return none }
+  distances.sorted()[min(wanted, distances.size) - 1]
+}
+
+// How many households in the outermost ring have passed the post on, and how many have to.
+pub data Tally { passed: Int, needed: Int }
+
+pub fn Spread.tally(self, neighbors: Walks) -> Tally {
+  ring = @outermost(neighbors)
+  Tally {
+    passed: ring.count((home, _) => @passed_by.has(home)),
+    needed: @pace.passes_needed(ring.size),
+  }
+}
+
+fn Tally.is_enough(self) -> Bool { @passed >= @needed }
+
+// Whether a household can send a post any farther, and if not, why.
+pub type Turn = may_pass | has_passed | not_outermost | reached_everyone
+
+pub fn Spread.turn_of(self, home: Str, neighbors: Walks) -> Turn {
+  turn(
+    has_passed: @passed_by.has(home),
+    is_outermost: @outermost(neighbors).has(home),
+    is_anyone_left: neighbors.any((_, meters) => not @reaches(meters)),
+    is_overdue: @tally(neighbors).is_enough(),
+  )
+}
+
+// A ring is overdue if it has shrunk until those who had pressed are enough. Only a press ever
+// widens a post, so they may then press again.
+table turn(has_passed: Bool, is_outermost: Bool, is_anyone_left: Bool, is_overdue: Bool) -> Turn {
+  _     | true  | true  | true => :may_pass
+  true  | _     | _     | _    => :has_passed
+  false | _     | false | _    => :reached_everyone
+  false | false | true  | _    => :not_outermost
+  false | true  | true  | _    => :may_pass
+}
+
+// Counts a household's press if it's their turn, and adds a ring if that makes enough.
+pub fn Spread.after_press(self, home: Str, neighbors: Walks, now: Moment) -> Spread {
+  // A press only counts its own household, and never takes a post away from anyone.
+  claim every other: Text {
+    other == home or result.passed_by.has(other) == @passed_by.has(other)
+  }
+
+  claim result.reach() >= @reach()
+
+  // It adds one ring at most, and only if enough of the outermost ring have pressed.
+  claim result.rings == @rings
+    or (result.rings.size == @rings.size + 1 and has_enough(self, result.passed_by, neighbors))
+
+  claim result.rings == @rings
+    or is_ring_of_nearest(neighbors, @reach(), result.reach(), @pace.first_ring * result.rings.size)
+
+  // A press from that ring is always counted while there's anyone left to reach, and widens the
+  // post if it makes enough.
+  claim if @outermost(neighbors).has(home) and any _, meters in neighbors { meters > @reach() } {
+    result.passed_by.has(home)
+      and (result.reach() > @reach()) == has_enough(self, result.passed_by, neighbors)
+  } else {
+    result == self
+  }
+
+  var next = copy self
+  if @turn_of(home, neighbors) is not :may_pass { return next }
+  next.passed_by.add(home)
+  if next.tally(neighbors).is_enough() and @next_edge(neighbors) is some(edge) {
+    next.rings.push(Ring { edge, reached_at: now })
+  }
+
+  next
+}
+
+// Whether these homes include the required share of the outermost ring's households.
+spec fn has_enough(spread: Spread, homes: Set<Text>, neighbors: Walks) -> Bool {
+  ring = spread.outermost(neighbors)
+  ring.count((home, _) => homes.has(home)) * 100 >= ring.size * spread.pace.percent
+}
+
+pub proof fn never_skips_a_nearer_home(spread: Spread, nearer: Int, farther: Int) {
+  claim if nearer <= farther and spread.reaches(farther) { spread.reaches(nearer) }
+}
+
+// While a ring is short of households, one that has been counted can't help by pressing again.
+pub proof fn a_household_counts_once(spread: Spread, home: Str, neighbors: Walks, now: Moment) {
+  claim if spread.passed_by.has(home) and not has_enough(spread, spread.passed_by, neighbors) {
+    spread.after_press(home, neighbors, now) == spread
+  }
+}
