@@ -13,3 +13,7 @@ pub fn open_as_steward(_: Staff, stored: Private<Home>) -> Home {
 pub fn homes(db: State, steward: Staff) -> Map<Text, Home> {
   Map.of(db.homes.all().to_list(), ((id, stored)) => (id, open_as_steward(steward, stored)))
 }
+
+pub fn home(db: State, steward: Staff, id: Str) -> Home {
+  open_as_steward(steward, db.homes.get(id) else fail state.home_is_gone())
+}

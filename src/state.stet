@@ -1,10 +1,13 @@
 // What the server saves, and the rules that it follows. Rows are held in memory, and each change is
 // synced to a log on disk before the reply is sent.
+import calls
 import server/members
 import server/private_rows { Private }
 import server/saved_state
 import server/store
 import ./roles { Role }
+import ./spots { Spot }
+import ./walks { Footpath }
 
 // A form shows the message that follows each `where`.
 pub type UserName = Text
@@ -13,13 +16,26 @@ pub type UserName = Text
 pub type Address = Text
   where not it.is_blank() and it.char_count() <= 100, "Enter an address of up to 100 characters."
 
-pub data Home { address: Address }
+pub type Meters = walks.Meters
+
+pub data Home { address: Address, spot: Spot = Spot {} }
+
+pub data PathIndexes { end: store.Index<Text> }
+
+pub PathIndexes is store.Indexes<(Text, Text), Meters> {
+  fn add_keys(edit self, ends: (Text, Text), _meters: Meters) {
+    @end.add(ends.0)
+    @end.add(ends.1)
+  }
+}
 
 pub type State {
   // By user id. Show these to others, and not email addresses.
   pub names: store.Table<Text, UserName> = store.Table(),
   // By id, which is also the row's owner.
   pub homes: store.Table<Text, Private<Home>> = store.Table(),
+  // By `path_key`.
+  pub paths: store.Table<(Text, Text), Meters, store.InMemory, PathIndexes> = store.Table(),
 }
 
 pub State is store.Tables
@@ -45,14 +61,53 @@ pub State is saved_state.Stored {
   // This runs after every change, whichever mutation, job or sign-up made it. If a rule is broken,
   // nothing is saved.
   fn rules(before: State, after: State, edit tx: saved_state.Tx) {
-    State { names, homes } = after
+    State { names, homes, paths } = after
     is_steward = tx.role >= Role.steward.rank()
 
     only_own_name = names.all_changes(before.names, (member_id, _, _) => member_id == tx.user_id)
     tx.guard_rule("only a steward can set someone else's name", only_own_name or is_steward)
 
     is_same_map = homes.all_changes(before.homes, (_, _, _) => false)
+      and paths.all_changes(before.paths, (_, _, _) => false)
     kept_map = tx.keeps_rule("only a steward changes the map", is_steward or is_same_map)
     proved require kept_map
   }
+
+  fn invariants(before: State, after: State, edit checks: saved_state.Checks) {
+    State { homes, paths, .. } = after
+
+    joins_homes = paths.all_changes(before.paths, (ends, _, meters) => {
+      meters is none or (ends.0 < ends.1 and homes.has(ends.0) and homes.has(ends.1))
+    })
+
+    checks.guard_rule("a path joins two listed homes", joins_homes)
+
+    is_unused = homes.all_changes(before.homes, (id, _, home) => {
+      home is not none or paths.count_by(it => it.end, id) == 0
+    })
+
+    checks.guard_rule("a home that's in use isn't removed", is_unused)
+  }
+}
+
+// ## The map
+
+// A path has the same key whichever end is named first.
+pub fn path_key(from: Str, to: Str) -> (Text, Text) {
+  if from < to { (from, to) } else { (to, from) }
+}
+
+pub fn home_is_gone() -> calls.CallError { calls.not_found("That home is no longer listed.") }
+
+pub fn State.set_path(edit self, from: Str, to: Str, meters: Meters) {
+  if not (@homes.has(from) and @homes.has(to)) { fail home_is_gone() }
+  if from == to {
+    fail calls.invalid("A path has to join two different homes.")
+  }
+
+  @paths.put(path_key(from, to), meters)
+}
+
+pub fn State.footpaths(self) -> List<Footpath> {
+  @paths.all().map(row => Footpath { from: row.key().0, to: row.key().1, meters: row.value() })
 }

@@ -1,9 +1,20 @@
 // These tests break each rule on purpose. The mutations never do, so nothing else would notice if a
 // rule were weakened or removed.
 
+// Eight homes in a row, 10 m apart, whose ids are "1" to "8".
+fn elm_row() -> State {
+  var db = State {}
+  for number in 1..=8 {
+    db.homes.insert("{number}", Private("{number}", Home { address: "Elm Row" }))
+    if number > 1 { db.set_path("{number - 1}", "{number}", 10) }
+  }
+
+  db
+}
+
 // Returns whether the rules let `user_id` make this edit. Sam is a steward.
 fn is_allowed(user_id: Str, make_edit: fn(edit State)) -> Bool {
-  before = State {}
+  before = elm_row()
   role: Role = if user_id == "sam" { :steward } else { :member }
   var after = copy before, tx = saved_state.fake_tx(user_id, Moment.epoch(), role.rank())
   make_edit(edit after)
@@ -20,4 +31,11 @@ test "only a steward changes the map" {
   home = Private("new", Home { address: "9 Elm Row" })
   expect is_allowed("sam", db => db.homes.put("new", home))
   expect not is_allowed("bo", db => db.homes.put("new", home))
+  expect not is_allowed("bo", db => db.paths.put(("1", "2"), 5))
+}
+
+test "a path joins two listed homes" {
+  expect is_allowed("sam", db => db.paths.put(("1", "3"), 5))
+  expect not is_allowed("sam", db => db.paths.put(("2", each("1", "2", "9")), 5))
+  expect not is_allowed("sam", db => db.homes.remove("8"))
 }
