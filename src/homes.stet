@@ -96,6 +96,10 @@ export mutation nudge(steward: Staff, edit db: State, id: Text, direction: Direc
 
 // Removes a home and its paths.
 export mutation remove(_: Staff, edit db: State, id: Text) {
+  if db.is_lived_in(id) {
+    fail calls.invalid("Someone lives there. Move them out first.")
+  }
+
   db.homes.remove(id)
   for ends in db.paths.all_with_key(it => it.end, id).keys() { db.paths.remove(ends) }
 }

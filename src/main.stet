@@ -18,7 +18,13 @@ import ./routes
 import ./state { database }
 
 // Only these functions can look inside a private row.
-claim never uses private_rows.read_as except [access.open_as_steward]
+claim never uses private_rows.read_as except [
+  access.homes,
+  access.home,
+  access.claim_of,
+  access.own_address,
+  access.own_claim,
+]
 
 fn main() {
   system.private_file_modes()  // so that this machine's other users can't read what it saves

@@ -7,6 +7,7 @@ import ./homes
 import ./paths
 import ./people
 import ./reset
+import ./residents
 import ./state { database }
 import ./street_map
 
@@ -24,6 +25,7 @@ pub fn add(edit router: backend.Router) {
   paths.add_routes(edit router)
   people.add_routes(edit router)
   reset.add_routes(edit router)
+  residents.add_routes(edit router)
   street_map.add_routes(edit router)
   backend.add_sign_out(edit router, database)
   router.background(() => account_mail.send_codes(database))

@@ -29,6 +29,12 @@ pub PathIndexes is store.Indexes<(Text, Text), Meters> {
   }
 }
 
+pub data ResidentIndexes { home: store.Index<Text> }
+
+pub ResidentIndexes is store.Indexes<Text, Text> {
+  fn add_keys(edit self, _user_id: Text, home_id: Text) { @home.add(home_id) }
+}
+
 pub type State {
   // By user id. Show these to others, and not email addresses.
   pub names: store.Table<Text, UserName> = store.Table(),
@@ -36,6 +42,10 @@ pub type State {
   pub homes: store.Table<Text, Private<Home>> = store.Table(),
   // By `path_key`.
   pub paths: store.Table<(Text, Text), Meters, store.InMemory, PathIndexes> = store.Table(),
+  // The id of each resident's home, by user id.
+  pub residents: store.Table<Text, Text, store.InMemory, ResidentIndexes> = store.Table(),
+  // Where newcomers say that they live, by user id.
+  pub claims: store.Table<Text, Private<Address>> = store.Table(),
 }
 
 pub State is store.Tables
@@ -61,7 +71,7 @@ pub State is saved_state.Stored {
   // This runs after every change, whichever mutation, job or sign-up made it. If a rule is broken,
   // nothing is saved.
   fn rules(before: State, after: State, edit tx: saved_state.Tx) {
-    State { names, homes, paths } = after
+    State { names, homes, paths, residents, claims } = after
     is_steward = tx.role >= Role.steward.rank()
 
     only_own_name = names.all_changes(before.names, (member_id, _, _) => member_id == tx.user_id)
@@ -71,10 +81,19 @@ pub State is saved_state.Stored {
       and paths.all_changes(before.paths, (_, _, _) => false)
     kept_map = tx.keeps_rule("only a steward changes the map", is_steward or is_same_map)
     proved require kept_map
+
+    nobody_moves = residents.all_changes(before.residents, (_, _, _) => false)
+    kept_residents =
+      tx.keeps_rule("only a steward says who lives where", is_steward or nobody_moves)
+    proved require kept_residents
+
+    only_own_claim =
+      claims.all_changes(before.claims, (id, _, row) => row is none or id == tx.user_id)
+    tx.guard_rule("nobody claims an address for someone else", only_own_claim)
   }
 
   fn invariants(before: State, after: State, edit checks: saved_state.Checks) {
-    State { homes, paths, .. } = after
+    State { homes, paths, residents, .. } = after
 
     joins_homes = paths.all_changes(before.paths, (ends, _, meters) => {
       meters is none or (ends.0 < ends.1 and homes.has(ends.0) and homes.has(ends.1))
@@ -82,8 +101,11 @@ pub State is saved_state.Stored {
 
     checks.guard_rule("a path joins two listed homes", joins_homes)
 
+    is_listed = residents.all_new_values(before.residents, id => id, id => homes.has(id))
+    checks.guard_rule("a resident lives in a listed home", is_listed)
+
     is_unused = homes.all_changes(before.homes, (id, _, home) => {
-      home is not none or paths.count_by(it => it.end, id) == 0
+      home is not none or (paths.count_by(it => it.end, id) == 0 and not after.is_lived_in(id))
     })
 
     checks.guard_rule("a home that's in use isn't removed", is_unused)
@@ -110,4 +132,21 @@ pub fn State.set_path(edit self, from: Str, to: Str, meters: Meters) {
 
 pub fn State.footpaths(self) -> List<Footpath> {
   @paths.all().map(row => Footpath { from: row.key().0, to: row.key().1, meters: row.value() })
+}
+
+// ## Households
+
+pub fn State.is_lived_in(self, home_id: Str) -> Bool {
+  @residents.count_by(it => it.home, home_id) > 0
+}
+
+pub fn State.move_in(edit self, user_id: Str, home_id: Str) {
+  if not @homes.has(home_id) { fail home_is_gone() }
+  @residents.put(user_id, home_id)
+  @claims.remove(user_id)
+}
+
+pub fn State.move_out(edit self, user_id: Str) {
+  @residents.remove(user_id)
+  @claims.remove(user_id)
 }

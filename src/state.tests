@@ -1,14 +1,17 @@
 // These tests break each rule on purpose. The mutations never do, so nothing else would notice if a
 // rule were weakened or removed.
 
-// Eight homes in a row, 10 m apart, whose ids are "1" to "8".
+// Eight homes in a row, 10 m apart, whose ids are "1" to "8". Al lives with Ann in the first.
 fn elm_row() -> State {
   var db = State {}
-  for number in 1..=8 {
+  for index, name in ["ann", "bo", "cy", "di", "ed", "flo", "gus", "sam"] {
+    number = index + 1
     db.homes.insert("{number}", Private("{number}", Home { address: "Elm Row" }))
     if number > 1 { db.set_path("{number - 1}", "{number}", 10) }
+    db.move_in(name, "{number}")
   }
 
+  db.move_in("al", "1")
   db
 }
 
@@ -38,4 +41,19 @@ test "a path joins two listed homes" {
   expect is_allowed("sam", db => db.paths.put(("1", "3"), 5))
   expect not is_allowed("sam", db => db.paths.put(("2", each("1", "2", "9")), 5))
   expect not is_allowed("sam", db => db.homes.remove("8"))
+}
+
+test "only a steward says who lives where, and that's in a listed home" {
+  expect is_allowed("sam", db => db.residents.put("bo", "1"))
+  expect not is_allowed("bo", db => db.residents.put("bo", "1"))
+  expect not is_allowed("sam", db => db.residents.put("bo", "9"))
+  expect not is_allowed("sam", db => {
+    db.paths.remove(("7", "8"))
+    db.homes.remove("8")
+  })
+}
+
+test "nobody claims an address for someone else" {
+  expect is_allowed("zed", db => db.claims.put("zed", Private("zed", "9 Elm Row")))
+  expect not is_allowed("bo", db => db.claims.put("zed", Private("zed", "9 Elm Row")))
 }
