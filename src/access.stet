@@ -1,37 +1,114 @@
 // Who may see and do what. Queries and mutations get their rows from these functions, and don't
 // test the user themselves.
+import calls
 import server/backend { Staff, User }
 import server/private_rows { Private }
+import ./rough_distance { Band }
+import ./saved_post { Message, Post }
 import ./state { Home, State }
+import ./walks { Walks }
 
-// ## Addresses
-// Stewards see them all, and anyone else sees only their own.
-
-// Only the server can make a Staff, and only for a steward or an admin.
-fn open_as_steward<T: Copy + Owned>(_: Staff, stored: Private<T>) -> T {
+// main.stet lists the functions that may call this.
+fn open<T: Copy + Owned>(stored: Private<T>) -> T {
   stored.read(private_rows.read_as(stored.owner)) else panic("its owner can read a row")
 }
 
+// ## Addresses
+// Stewards see them all, and anyone else sees only their own. Only the server can make a Staff, and
+// only for a steward or an admin.
+
 // Every home, by id.
-pub fn homes(db: State, steward: Staff) -> Map<Text, Home> {
-  Map.of(db.homes.all().to_list(), ((id, stored)) => (id, open_as_steward(steward, stored)))
+pub fn homes(db: State, _: Staff) -> Map<Text, Home> {
+  Map.of(db.homes.all().to_list(), ((id, stored)) => (id, open(stored)))
 }
 
-pub fn home(db: State, steward: Staff, id: Str) -> Home {
-  open_as_steward(steward, db.homes.get(id) else fail state.home_is_gone())
+pub fn home(db: State, _: Staff, id: Str) -> Home {
+  open(db.homes.get(id) else fail state.home_is_gone())
 }
 
-pub fn claim_of(db: State, steward: Staff, user_id: Str) -> Text? {
-  Text(open_as_steward(steward, try db.claims.get(user_id)))
+pub fn claim_of(db: State, _: Staff, user_id: Str) -> Text? {
+  Text(open(try db.claims.get(user_id)))
 }
 
 pub fn own_address(db: State, user: User) -> Text? {
-  home_id = try db.residents.get(user.id)
-  stored = try db.homes.get(home_id)
-  Text((try stored.read(private_rows.read_as(home_id))).address)
+  id = try db.residents.get(user.id)
+  Text(open(try db.homes.get(id)).address)
 }
 
-pub fn own_claim(db: State, user: User) -> Text? {
-  stored = try db.claims.get(user.id)
-  Text(try stored.read(private_rows.read_as(user.id)))
+pub fn own_claim(db: State, user: User) -> Text? { Text(open(try db.claims.get(user.id))) }
+
+// ## Posts
+
+// The id of the user's home. A newcomer is refused.
+pub fn home_id(db: State, user: User) -> Text {
+  db.residents.get(user.id)
+    else fail calls.forbidden("A steward has to list your home first.").with_code("no_home")
+}
+
+// A resident who is looking at the board. Their exact walks are private to this module, since the
+// walk to a post's home would give that home away.
+pub check Viewer {
+  pub readonly id: Text,
+  pub readonly home_id: Text,
+  now: Moment,
+  walks: Walks,
+  walks_to_neighbors: List<Int>,
+}
+
+pub fn viewer(db: State, user: User, now: Moment) -> Viewer {
+  home = home_id(db, user)
+  Viewer {
+    id: user.id,
+    home_id: home,
+    now,
+    walks: db.walks_from(home),
+    walks_to_neighbors: db.neighbors_of(home).values(),
+  }
+}
+
+fn Viewer.may_read(self, post: Post) -> Bool {
+  has_reached = @walks.get(post.origin) is some(meters) and post.spread.reaches(meters)
+  @now < post.expires_at() and (has_reached or post.is_by(@id))
+}
+
+// The brief's rule, for the claims below.
+spec fn is_theirs_or_has_reached(viewer: Viewer, post: Post) -> Bool {
+  post.message.owner == viewer.id
+    or (viewer.walks.get(post.origin) is some(meters) and meters <= post.spread.reach())
+}
+
+// This is the same whether or not the post exists.
+fn no_such_post() -> calls.CallError {
+  calls.not_found("That post has been taken down, has expired, or hasn't reached your home.")
+}
+
+pub fn post(db: State, viewer: Viewer, id: Str) -> Post {
+  claim if succeeds { is_theirs_or_has_reached(viewer, result) }
+
+  if db.posts.get(id) is some(found) and viewer.may_read(found) { return found }
+  fail no_such_post()
+}
+
+// Each post that the viewer may read, with its id.
+pub fn posts(db: State, viewer: Viewer) -> List<(Text, Post)> {
+  db.posts.all().to_list().filter(((_, post)) => viewer.may_read(post))
+}
+
+// This is the only way to a post's words.
+pub fn message(viewer: Viewer, post: Post) -> Message {
+  claim succeeds == (is_theirs_or_has_reached(viewer, post) and viewer.now < post.expires_at())
+
+  if not viewer.may_read(post) { fail no_such_post() }
+  open(post.message)
+}
+
+pub fn Viewer.rough_distance_to(self, post: Post) -> Band {
+  meters = @walks.get(post.origin) else panic("a post only reaches homes that paths lead to")
+  rough_distance.band_for(meters, @walks_to_neighbors)
+}
+
+// When the post gained the ring that the viewer lives in.
+pub fn Viewer.arrival_of(self, post: Post) -> Moment {
+  meters = @walks.get(post.origin) else return post.posted_at
+  post.spread.rings.get(post.spread.ring_of(meters))?.reached_at else post.posted_at
 }

@@ -24,6 +24,7 @@ claim never uses private_rows.read_as except [
   access.claim_of,
   access.own_address,
   access.own_claim,
+  access.message,
 ]
 
 fn main() {

@@ -41,6 +41,16 @@ pub fn start(pace: Pace, neighbors: Walks, now: Moment) -> Spread? {
   spread
 }
 
+// The spread of a post that has been passed on until it has reached everyone.
+pub fn widest(pace: Pace, neighbors: Walks, now: Moment) -> Spread {
+  var spread = Spread { pace }
+  while spread.next_edge(neighbors) is some(edge) {
+    spread.rings.push(Ring { edge, reached_at: now })
+  }
+
+  spread
+}
+
 pub fn Spread.reach(self) -> Int { @rings.last()?.edge else 0 }
 
 // Whether the post has reached a home that's this far away.
@@ -51,6 +61,13 @@ pub fn Spread.ring_of(self, meters: Int) -> Int { @rings.count(ring => ring.edge
 
 pub fn Spread.reached(self, neighbors: Walks) -> Walks {
   neighbors.filter((_, meters) => @reaches(meters))
+}
+
+// The number of households in each ring that has any, nearest first.
+pub fn Spread.ring_sizes(self, neighbors: Walks) -> List<Int> {
+  var sizes = List.filled(@rings.size, 0)
+  for _, meters in @reached(neighbors) { sizes[@ring_of(meters)] += 1 }
+  sizes.filter(size => size > 0)
 }
 
 // The households of the outermost ring. If everyone has moved out of the last ring, that's the one

@@ -3,9 +3,11 @@ import server/backend
 import server/http
 import ./account
 import ./account_mail
+import ./board
 import ./homes
 import ./paths
 import ./people
+import ./posts
 import ./reset
 import ./residents
 import ./state { database }
@@ -21,9 +23,11 @@ pub fn config() -> http.Config {
 // A file's add_routes serves its queries and mutations.
 pub fn add(edit router: backend.Router) {
   account.add_routes(edit router)
+  board.add_routes(edit router)
   homes.add_routes(edit router)
   paths.add_routes(edit router)
   people.add_routes(edit router)
+  posts.add_routes(edit router)
   reset.add_routes(edit router)
   residents.add_routes(edit router)
   street_map.add_routes(edit router)

@@ -5,9 +5,11 @@ import server/members
 import server/private_rows { Private }
 import server/saved_state
 import server/store
+import ./rings { Pace }
 import ./roles { Role }
+import ./saved_post { Post }
 import ./spots { Spot }
-import ./walks { Footpath }
+import ./walks { Footpath, Walks }
 
 // A form shows the message that follows each `where`.
 pub type UserName = Text
@@ -46,6 +48,9 @@ pub type State {
   pub residents: store.Table<Text, Text, store.InMemory, ResidentIndexes> = store.Table(),
   // Where newcomers say that they live, by user id.
   pub claims: store.Table<Text, Private<Address>> = store.Table(),
+  pub posts: store.Table<Text, Post> = store.Table(),  // by id
+  // A post keeps the pace that was set when it was written.
+  pub pace: Pace = Pace {},
 }
 
 pub State is store.Tables
@@ -71,7 +76,7 @@ pub State is saved_state.Stored {
   // This runs after every change, whichever mutation, job or sign-up made it. If a rule is broken,
   // nothing is saved.
   fn rules(before: State, after: State, edit tx: saved_state.Tx) {
-    State { names, homes, paths, residents, claims } = after
+    State { names, homes, paths, residents, claims, posts, pace } = after
     is_steward = tx.role >= Role.steward.rank()
 
     only_own_name = names.all_changes(before.names, (member_id, _, _) => member_id == tx.user_id)
@@ -79,7 +84,9 @@ pub State is saved_state.Stored {
 
     is_same_map = homes.all_changes(before.homes, (_, _, _) => false)
       and paths.all_changes(before.paths, (_, _, _) => false)
-    kept_map = tx.keeps_rule("only a steward changes the map", is_steward or is_same_map)
+      and pace == before.pace
+    kept_map =
+      tx.keeps_rule("only a steward changes the map or the pace", is_steward or is_same_map)
     proved require kept_map
 
     nobody_moves = residents.all_changes(before.residents, (_, _, _) => false)
@@ -90,6 +97,24 @@ pub State is saved_state.Stored {
     only_own_claim =
       claims.all_changes(before.claims, (id, _, row) => row is none or id == tx.user_id)
     tx.guard_rule("nobody claims an address for someone else", only_own_claim)
+
+    is_own_post = posts.all_changes(before.posts, (_, old_post, new_post) => {
+      (none, some(post)) = (old_post, new_post) else return true
+      post.is_by(tx.user_id) and before.residents.get(tx.user_id) == post.origin
+    })
+
+    kept_own_post =
+      tx.keeps_rule("people post only as themselves, from their own home", is_own_post)
+    proved require kept_own_post
+
+    starts_nearby = posts.all_changes(before.posts, (_, old_post, new_post) => {
+      (none, some(post)) = (old_post, new_post) else return true
+      rings.start(before.pace, before.neighbors_of(post.origin), tx.now) == post.spread
+    })
+
+    kept_starts_nearby =
+      tx.keeps_rule("a post starts with one ring of the nearest households", starts_nearby)
+    proved require kept_starts_nearby
   }
 
   fn invariants(before: State, after: State, edit checks: saved_state.Checks) {
@@ -149,4 +174,12 @@ pub fn State.move_in(edit self, user_id: Str, home_id: Str) {
 pub fn State.move_out(edit self, user_id: Str) {
   @residents.remove(user_id)
   @claims.remove(user_id)
+}
+
+// The walk from a home to every home that the paths lead to.
+pub fn State.walks_from(self, home_id: Str) -> Walks { walks.shortest_from(home_id, @footpaths()) }
+
+// The walk from a home to each of the other households.
+pub fn State.neighbors_of(self, home_id: Str) -> Walks {
+  @walks_from(home_id).filter((id, _) => id != home_id and @is_lived_in(id))
 }

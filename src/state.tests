@@ -15,6 +15,16 @@ fn elm_row() -> State {
   db
 }
 
+fn new_post(db: State, writer_id: Str, origin: Str) -> Post {
+  Post {
+    origin,
+    posted_at: Moment.epoch(),
+    message: Private(writer_id, saved_post.Message { topic: :heads_up, headline: "Ice" }),
+    spread: rings.start(db.pace, db.neighbors_of(origin), Moment.epoch())
+      else panic("no neighbors"),
+  }
+}
+
 // Returns whether the rules let `user_id` make this edit. Sam is a steward.
 fn is_allowed(user_id: Str, make_edit: fn(edit State)) -> Bool {
   before = elm_row()
@@ -30,11 +40,12 @@ test "only a steward can set someone else's name" {
   expect not is_allowed("bo", db => db.names.put("ann", "Ann"))
 }
 
-test "only a steward changes the map" {
+test "only a steward changes the map or the pace" {
   home = Private("new", Home { address: "9 Elm Row" })
   expect is_allowed("sam", db => db.homes.put("new", home))
   expect not is_allowed("bo", db => db.homes.put("new", home))
   expect not is_allowed("bo", db => db.paths.put(("1", "2"), 5))
+  expect not is_allowed("bo", db => { db.pace.percent = 1 })
 }
 
 test "a path joins two listed homes" {
@@ -56,4 +67,18 @@ test "only a steward says who lives where, and that's in a listed home" {
 test "nobody claims an address for someone else" {
   expect is_allowed("zed", db => db.claims.put("zed", Private("zed", "9 Elm Row")))
   expect not is_allowed("bo", db => db.claims.put("zed", Private("zed", "9 Elm Row")))
+}
+
+test "people post only as themselves, from their own home" {
+  expect is_allowed("bo", db => db.posts.put("new", new_post(db, "bo", "2")))
+  expect not is_allowed("bo", db => db.posts.put("new", new_post(db, "cy", "2")))
+  expect not is_allowed("bo", db => db.posts.put("new", new_post(db, "bo", "3")))
+}
+
+test "a post starts with one ring of the nearest households" {
+  expect not is_allowed("bo", db => {
+    var post = new_post(db, "bo", "2")
+    post.spread.rings[0].edge += each(-10, 10)
+    db.posts.put("new", post)
+  })
 }

@@ -1,0 +1,109 @@
+// What a resident is shown of the posts that have reached them.
+import server/backend { Now, User }
+import ../share/topics { Topic }
+import ./access
+import ./access { Viewer }
+import ./account
+import ./rings
+import ./rough_distance
+import ./saved_post { Post }
+import ./state { State }
+
+pub type Band = rough_distance.Band
+pub type Tally = rings.Tally
+pub type Turn = rings.Turn
+
+// What a writer is told. `rings` has the number of households in each, nearest first, and `tally`
+// is none once there's nobody left to reach.
+pub data Reach { rings: List<Int>, tally: Tally? }
+
+// What a reader is told. Only the outermost ring learns how many more households are needed.
+pub data Reading { distance: Band, turn: Turn, still_needed: Int? }
+
+pub type Standing = writer(Reach) | housemate | reader(Reading)
+
+// `writer` is none unless the post is signed.
+pub data Card {
+  key id: Text,
+  topic: Topic,
+  headline: Text,
+  details: Text,
+  writer: Text?,
+  posted_at: Moment,
+  is_settled: Bool,
+  standing: Standing,
+}
+
+pub data CardPage { cards: List<Card>, page: Size, page_count: Size }
+
+const page_size = 15
+
+// The posts that came to this home last are first, even if they were written days before.
+export query list(
+  user: User,
+  now: Now,
+  db: State,
+  topic: Topic? = none,
+  only_mine: Bool = false,
+  page: Int = 1,
+) -> CardPage {
+  viewer = access.viewer(db, user, now)
+  var found = access.posts(db, viewer)
+  found.retain(((_, post)) => not only_mine or post.is_by(viewer.id))
+  found.retain(((_, post)) => topic is none or topic == access.message(viewer, post).topic)
+  found.sort_by(((_, post)) => viewer.arrival_of(post))
+  found.reverse()
+
+  page_count = max(1, found.size.ceil_div(page_size))
+  shown_page = page.clamp(1, page_count)
+  shown = found[(shown_page - 1) * page_size..min(shown_page * page_size, found.size)]
+  CardPage {
+    cards: shown.map(((id, post)) => card(db, viewer, id, post)),
+    page: shown_page,
+    page_count,
+  }
+}
+
+export query one(user: User, now: Now, db: State, id: Text) -> Card {
+  viewer = access.viewer(db, user, now)
+  card(db, viewer, id, access.post(db, viewer, id))
+}
+
+fn card(db: State, viewer: Viewer, id: Str, post: Post) -> Card {
+  claim if succeeds and result.standing is :writer(_) { post.message.owner == viewer.id }
+
+  message = access.message(viewer, post)
+  Card {
+    id,
+    topic: message.topic,
+    headline: message.headline,
+    details: message.details,
+    writer: if message.is_signed { account.name_of(db, post.message.owner) } else { none },
+    posted_at: post.posted_at,
+    is_settled: post.is_settled,
+    standing: standing(db, viewer, post),
+  }
+}
+
+fn standing(db: State, viewer: Viewer, post: Post) -> Standing {
+  (spread, neighbors) = (post.spread, db.neighbors_of(post.origin))
+  tally = if spread.next_edge(neighbors) is none { none } else { some(spread.tally(neighbors)) }
+  if post.is_by(viewer.id) {
+    return :writer(Reach { rings: spread.ring_sizes(neighbors), tally })
+  }
+
+  if post.origin == viewer.home_id { return :housemate }
+
+  is_outermost = spread.outermost(neighbors).has(viewer.home_id)
+  :reader(Reading {
+    distance: viewer.rough_distance_to(post),
+    turn: spread.turn_of(viewer.home_id, neighbors),
+    still_needed: if is_outermost { tally.map(it => max(1, it.needed - it.passed)) } else { none },
+  })
+}
+
+// How many households a new post would reach in each ring, if it were passed on to the end.
+export query forecast(user: User, now: Now, db: State) -> List<Int> {
+  neighbors = db.neighbors_of(access.home_id(db, user))
+  rings.widest(db.pace, neighbors, now).ring_sizes(neighbors)
+}

@@ -1,0 +1,95 @@
+import calls { Edit }
+import server/scenarios { anonymous, wait }
+import ./account { joined }
+import ./homes { add_street, Approach }
+import ./main { play }
+import ./neighborhood { ElmRow, headlines, reach_of, write_post }
+import ./paths
+import ./people { invited }
+
+test "a post starts with the five nearest households, and nobody else can open it" with scenarios {
+  play(() => {
+    elm = ElmRow()
+    (ann, flo, gus) = (elm.resident("ann", 1), elm.resident("flo", 6), elm.resident("gus", 7))
+    expect ann.send(Server.board.forecast()) == [5, 6]
+    id = write_post(ann, "Lost cat")
+    expect reach_of(ann, id) == Reach { rings: [5], tally: Tally { passed: 0, needed: 2 } }
+    expect flo.send(Server.board.one(id)).standing == :reader(Reading {
+      distance: Band { over: 100, up_to: 250 },
+      turn: :may_pass,
+      still_needed: 2,
+    })
+
+    expect headlines(flo) == ["Lost cat"] and headlines(gus).is_empty()
+    expect gus.send(Server.board.one(id)) fails e and e.kind is :not_found
+    expect elm.steward.send(Server.board.one(id)) fails e and e.kind is :forbidden
+    expect write_post(joined("newcomer"), "Hello") fails e and e.kind is :forbidden
+    expect anonymous().send(Server.board.one(id)) fails e and e.kind is :signed_out
+  })
+}
+
+test "the nearest homes are those by the shortest walk, and empty ones aren't counted"
+    with scenarios {
+  play(() => {
+    elm = ElmRow()
+    _ = add_street(elm.steward, "Empty Yard", "1-3", Approach {
+      from: elm.home(1),
+      meters: 5,
+      direction: :north,
+    })
+
+    elm.steward.send(Server.paths.add(elm.home(1), elm.home(12), 40))
+    (ann, ed, kit) = (elm.resident("ann", 1), elm.resident("ed", 5), elm.resident("kit", 11))
+
+    // Numbers 2, 12, 3, 11 and 4 are 30, 40, 60, 70 and 90 m away.
+    expect reach_of(ann, write_post(ann, "Lost cat")).rings == [5]
+    expect headlines(kit) == ["Lost cat"] and headlines(ed).is_empty()
+  })
+}
+
+test "a change to the map never leaves a nearer home without a post" with scenarios {
+  play(() => {
+    elm = ElmRow()
+    (ann, flo, lou) = (elm.resident("ann", 1), elm.resident("flo", 6), elm.resident("lou", 12))
+    id = write_post(ann, "Lost cat")
+
+    annex = add_street(elm.steward, "Elm Row", "1a", Approach {
+      from: elm.home(1),
+      meters: 9,
+      direction: :west,
+    })
+
+    expect headlines(invited("new", home_id: annex[0]).0) == ["Lost cat"]
+    elm.steward.send(Server.paths.add(elm.home(1), elm.home(12), 150))
+    expect headlines(lou) == ["Lost cat"] and reach_of(ann, id).rings == [7]
+
+    // Number 6 is now farther than homes that the post never reached, so it loses the post too.
+    _ = elm.steward.send(Server.paths.set_length(elm.home(5), elm.home(6), Edit.of(30, 900)))
+    expect headlines(flo).is_empty() and reach_of(ann, id).rings == [6]
+  })
+}
+
+test "a home that no path leads to gets no posts, and is told why it can't write one"
+    with scenarios {
+  play(() => {
+    elm = ElmRow()
+    (hermit, _) = invited("hermit", home_id: add_street(elm.steward, "Far Farm", "1")[0])
+    _ = write_post(elm.resident("ann", 1), "Lost cat")
+    expect headlines(hermit).is_empty()
+    expect write_post(hermit, "Hello") fails e and e.message.contains("nobody would see this")
+  })
+}
+
+test "the second page starts where the first one ends" with scenarios {
+  play(() => {
+    ann = ElmRow().resident("ann", 1)
+    for number in 1..=17 {
+      _ = write_post(ann, "{number}")
+      wait(1s)
+    }
+
+    expect headlines(ann).size == 15 and headlines(ann)[14] == "3"
+    last = ann.send(Server.board.list(page: each(2, 99)))
+    expect last.page == 2 and last.cards.map(card => card.headline) == ["2", "1"]
+  })
+}

@@ -1,0 +1,44 @@
+// The neighborhood that most scenes are set in. Elm Row has twelve homes, 30 m apart, and someone
+// lives in each. So a post from number 1 reaches 2 to 6, and two of those can send it to the rest.
+import calls { Edit }
+import server/scenarios { TestClient }
+import ./account { signed_in }
+import ./board
+import ./homes { add_street }
+import ./people { invited }
+import ./posts { Message }
+import ./saved_post { Headline }
+
+pub data ElmRow { steward: TestClient, home_ids: List<Text> }
+
+pub fn ElmRow.new() -> ElmRow {
+  steward = signed_in("admin")
+  home_ids = add_street(steward, "Elm Row", "1-12")
+  for index, home_id in home_ids {
+    steward.send(
+      Server.people.invite("Owner {index + 1}", "owner{index + 1}@example.com", :member, home_id)
+    )
+  }
+
+  ElmRow { steward, home_ids }
+}
+
+pub fn ElmRow.home(self, number: Int) -> Text { @home_ids[number - 1] }
+
+// Signs in a new resident of the home with this number.
+pub fn ElmRow.resident(self, name: Str, number: Int) -> TestClient {
+  invited(name, home_id: @home(number)).0
+}
+
+pub fn write_post(writer: TestClient, headline: Headline) -> Text {
+  writer.send(Server.posts.write(Message { topic: :lost_and_found, headline }))
+}
+
+pub fn headlines(reader: TestClient) -> List<Text> {
+  reader.send(Server.board.list()).cards.map(card => card.headline)
+}
+
+pub fn reach_of(writer: TestClient, id: Str) -> board.Reach {
+  :writer(reach) = writer.send(Server.board.one(id)).standing else panic("they didn't write it")
+  reach
+}

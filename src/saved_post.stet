@@ -1,0 +1,30 @@
+// A post as it's saved. What a page is shown of one is in board.stet.
+import server/private_rows { Private }
+import ../share/topics { Topic }
+import ./rings { Spread }
+
+pub type Headline = Text
+  where not it.is_blank() and it.char_count() <= 100, "Write a headline of up to 100 characters."
+
+pub type Details = Text where it.char_count() <= 2_000, "Keep the details to 2,000 characters."
+
+pub data Message {
+  topic: Topic,
+  headline: Headline,
+  details: Details = "",
+  is_signed: Bool = false,
+}
+
+// `origin` is the id of the home that it was written from, which stays the same if its writer
+// moves. The writer is the message's owner.
+pub data Post {
+  origin: Text,
+  posted_at: Moment,
+  message: Private<Message>,
+  spread: Spread,
+  is_settled: Bool = false,
+}
+
+pub fn Post.is_by(self, user_id: Str) -> Bool { @message.owner == user_id }
+
+pub fn Post.expires_at(self) -> Moment { @posted_at + 24h * 30 }
