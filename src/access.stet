@@ -82,11 +82,27 @@ fn no_such_post() -> calls.CallError {
   calls.not_found("That post has been taken down, has expired, or hasn't reached your home.")
 }
 
-pub fn post(db: State, viewer: Viewer, id: Str) -> Post {
+pub type Action = read | pass_on
+
+// Why someone who can read a post may not do this to it, or none if they may.
+table refusal(action: Action, is_writer: Bool, is_housemate: Bool) -> Str? {
+  :read    | _     | _     => none
+  :pass_on | false | false => none
+  :pass_on | _     | _     => "It's up to other households to pass this on."
+}
+
+pub fn Viewer.refusal_of(self, action: Action, post: Post) -> Str? {
+  refusal(action, is_writer: post.is_by(@id), is_housemate: post.origin == @home_id)
+}
+
+// Returns the post if the viewer may do `action` to it.
+pub fn post(db: State, viewer: Viewer, id: Str, action: Action) -> Post {
   claim if succeeds { is_theirs_or_has_reached(viewer, result) }
 
-  if db.posts.get(id) is some(found) and viewer.may_read(found) { return found }
-  fail no_such_post()
+  found = db.posts.get(id) else fail no_such_post()
+  if not viewer.may_read(found) { fail no_such_post() }
+  if viewer.refusal_of(action, found) is some(reason) { fail calls.forbidden(reason) }
+  found
 }
 
 // Each post that the viewer may read, with its id.

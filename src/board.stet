@@ -66,7 +66,7 @@ export query list(
 
 export query one(user: User, now: Now, db: State, id: Text) -> Card {
   viewer = access.viewer(db, user, now)
-  card(db, viewer, id, access.post(db, viewer, id))
+  card(db, viewer, id, access.post(db, viewer, id, :read))
 }
 
 fn card(db: State, viewer: Viewer, id: Str, post: Post) -> Card {

@@ -33,3 +33,23 @@ NewPost is backend.Change {
     @id
   }
 }
+
+// Counts the user's household toward the post's next ring.
+export mutation pass_on(user: User, edit db: State, edit tx: Tx, id: Text) {
+  viewer = access.viewer(db, user, tx.now)
+  var post = access.post(db, viewer, id, :pass_on)
+  if post.is_settled {
+    fail calls.invalid("Its writer says that this is settled, so it goes no farther.")
+  }
+
+  neighbors = db.neighbors_of(post.origin)
+  match post.spread.turn_of(viewer.home_id, neighbors) {
+    :may_pass => post.spread = post.spread.after_press(viewer.home_id, neighbors, tx.now)
+    :has_passed => return  // Someone at home got there first, which is all that they wanted.
+    :not_outermost =>
+      fail calls.invalid("This has already traveled on. It's up to the homes farther out now.")
+    :reached_everyone => fail calls.invalid("This has already reached every home that it can.")
+  }
+
+  db.posts.put(id, post)
+}

@@ -115,6 +115,25 @@ pub State is saved_state.Stored {
     kept_starts_nearby =
       tx.keeps_rule("a post starts with one ring of the nearest households", starts_nearby)
     proved require kept_starts_nearby
+
+    moves_by_presses = posts.all_changes(before.posts, (_, old_post, new_post) => {
+      (some(was), some(post)) = (old_post, new_post) else return true
+      post.spread == was.spread or before.spread_if_pressed(was, tx.user_id, tx.now) == post.spread
+    })
+
+    kept_presses = tx.keeps_rule(
+      "a post only spreads by a press, which counts for the presser's own household",
+      moves_by_presses,
+    )
+    proved require kept_presses
+
+    is_same_post = posts.all_changes(before.posts, (_, old_post, new_post) => {
+      (some(was), some(post)) = (old_post, new_post) else return true
+      post.message == was.message and post.origin == was.origin and post.posted_at == was.posted_at
+    })
+
+    kept_words = tx.keeps_rule("a post's words, home and date never change", is_same_post)
+    proved require kept_words
   }
 
   fn invariants(before: State, after: State, edit checks: saved_state.Checks) {
@@ -156,7 +175,7 @@ pub fn State.set_path(edit self, from: Str, to: Str, meters: Meters) {
 }
 
 pub fn State.footpaths(self) -> List<Footpath> {
-  @paths.all().map(row => Footpath { from: row.key().0, to: row.key().1, meters: row.value() })
+  @paths.all().to_list().map(((ends, meters)) => Footpath { from: ends.0, to: ends.1, meters })
 }
 
 // ## Households
@@ -182,4 +201,10 @@ pub fn State.walks_from(self, home_id: Str) -> Walks { walks.shortest_from(home_
 // The walk from a home to each of the other households.
 pub fn State.neighbors_of(self, home_id: Str) -> Walks {
   @walks_from(home_id).filter((id, _) => id != home_id and @is_lived_in(id))
+}
+
+// What this user's press would make of a post's spread, or none if they can't press.
+fn State.spread_if_pressed(self, post: Post, user_id: Str, now: Moment) -> rings.Spread? {
+  if post.is_by(user_id) or post.is_settled or now >= post.expires_at() { return none }
+  post.spread.after_press(try @residents.get(user_id), @neighbors_of(post.origin), now)
 }

@@ -1,7 +1,8 @@
 // These tests break each rule on purpose. The mutations never do, so nothing else would notice if a
 // rule were weakened or removed.
 
-// Eight homes in a row, 10 m apart, whose ids are "1" to "8". Al lives with Ann in the first.
+// Eight homes in a row, 10 m apart, whose ids are "1" to "8". Al lives with Ann in the first. Her
+// post "ice" has reached homes 2 to 6, and Bo has passed it on.
 fn elm_row() -> State {
   var db = State {}
   for index, name in ["ann", "bo", "cy", "di", "ed", "flo", "gus", "sam"] {
@@ -12,6 +13,8 @@ fn elm_row() -> State {
   }
 
   db.move_in("al", "1")
+  db.posts.insert("ice", new_post(db, "ann", "1"))
+  press(edit db, "2")
   db
 }
 
@@ -23,6 +26,15 @@ fn new_post(db: State, writer_id: Str, origin: Str) -> Post {
     spread: rings.start(db.pace, db.neighbors_of(origin), Moment.epoch())
       else panic("no neighbors"),
   }
+}
+
+fn edit_post(edit db: State, make_edit: fn(edit Post)) { _ = db.posts.update("ice", make_edit) }
+
+fn press(edit db: State, home_id: Str) {
+  neighbors = db.neighbors_of("1")
+  edit_post(edit db, post => {
+    post.spread = post.spread.after_press(home_id, neighbors, Moment.epoch())
+  })
 }
 
 // Returns whether the rules let `user_id` make this edit. Sam is a steward.
@@ -81,4 +93,23 @@ test "a post starts with one ring of the nearest households" {
     post.spread.rings[0].edge += each(-10, 10)
     db.posts.put("new", post)
   })
+}
+
+test "a post only spreads by a press, which counts for the presser's own household" {
+  expect is_allowed("cy", db => press(edit db, "3"))
+  expect not is_allowed(each("ann", "bo", "di", "sam", ""), db => press(edit db, "3"))
+  expect not is_allowed("gus", db => edit_post(edit db, post => { post.spread.passed_by.add("7") }))
+
+  wider = rings.Ring { edge: 70, reached_at: Moment.epoch() }
+  expect not is_allowed(
+    each("ann", "bo"),
+    db => edit_post(edit db, post => post.spread.rings.push(wider)),
+  )
+}
+
+test "a post's words, home and date never change" {
+  advert = Private("ann", saved_post.Message { topic: :heads_up, headline: "Buy my book" })
+  expect not is_allowed("ann", db => edit_post(edit db, post => { post.message = advert }))
+  expect not is_allowed("ann", db => edit_post(edit db, post => { post.origin = "8" }))
+  expect not is_allowed("ann", db => edit_post(edit db, post => { post.posted_at += 1h }))
 }

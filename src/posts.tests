@@ -1,0 +1,89 @@
+import tasks
+import server/scenarios { kill, start, wait }
+import ./board
+import ./main { play }
+import ./neighborhood { ElmRow, headlines, reach_of, write_post }
+import ./rings { Tally }
+
+test "two of five households send a post on, and a third is told that it's too late"
+    with scenarios {
+  play(() => {
+    elm = ElmRow()
+    (ann, lou) = (elm.resident("ann", 1), elm.resident("lou", 12))
+    id = write_post(ann, "Lost cat")
+    pressing = Server.posts.pass_on(id)
+    elm.resident("bo", 2).send(pressing)
+    expect headlines(lou).is_empty()
+    elm.resident("cy", 3).send(pressing)
+    expect headlines(lou) == ["Lost cat"]
+    expect reach_of(ann, id) == board.Reach { rings: [5, 6], tally: none }
+    expect elm.resident("di", 4).send(pressing) fails e and e.message.contains("already reached")
+  })
+}
+
+test "neither the writer's household nor one that hasn't been reached can pass a post on"
+    with scenarios {
+  play(() => {
+    elm = ElmRow()
+    ann = elm.resident("ann", 1)
+    pressing = Server.posts.pass_on(write_post(ann, "Lost cat"))
+    expect ann.send(pressing) fails e and e.kind is :forbidden
+    expect elm.resident("al", 1).send(pressing) fails e and e.kind is :forbidden
+    expect elm.resident("gus", 7).send(pressing) fails e and e.kind is :not_found
+  })
+}
+
+test "a household counts once when three of its members press at once" with scenarios {
+  play(() => {
+    elm = ElmRow()
+    (ann, family) =
+      (elm.resident("ann", 1), ["bo", "bea", "bill"].map(name => elm.resident(name, 2)))
+    id = write_post(ann, "Lost cat")
+    simulate(only: [], () => {
+      replies = tasks.map_index(family.size, i => family[i].post_call(Server.posts.pass_on(id)))
+      expect replies.all(reply => reply.status() == 200)
+      expect reach_of(ann, id) == board.Reach { rings: [5], tally: Tally { passed: 1, needed: 2 } }
+    })
+  })
+}
+
+test "four households that press at once add one ring, and only two are counted" with scenarios {
+  play(() => {
+    elm = ElmRow()
+    (ann, ring) =
+      (elm.resident("ann", 1), [2, 3, 4, 5].map(number => elm.resident("r{number}", number)))
+    id = write_post(ann, "Lost cat")
+    simulate(only: [], () => {
+      replies = tasks.map_index(ring.size, i => ring[i].post_call(Server.posts.pass_on(id)))
+      expect replies.count(reply => reply.status() == 200) == 2
+      expect reach_of(ann, id).rings == [5, 6]
+    })
+  })
+}
+
+test "a press counts once, even if the server crashes and it's sent again" with scenarios {
+  play(() => {
+    elm = ElmRow()
+    (ann, bo) = (elm.resident("ann", 1), elm.resident("bo", 2))
+    id = write_post(ann, "Lost cat")
+    _ = simulate(() => bo.post_call(Server.posts.pass_on(id)))
+    bo.send(Server.posts.pass_on(id))
+    kill()
+    start([])
+    expect reach_of(ann, id).tally == Tally { passed: 1, needed: 2 }
+  })
+}
+
+test "an old post that has only just arrived is at the top of the board" with scenarios {
+  play(() => {
+    elm = ElmRow()
+    (flo, gus) = (elm.resident("flo", 6), elm.resident("gus", 7))
+    pressing = Server.posts.pass_on(write_post(elm.resident("ann", 1), "Old"))
+    wait(1h)
+    _ = write_post(gus, "New")
+    wait(1h)
+    flo.send(pressing)
+    elm.resident("bo", 2).send(pressing)
+    expect headlines(gus) == ["Old", "New"] and headlines(flo) == ["New", "Old"]
+  })
+}
