@@ -56,6 +56,13 @@ pub check Viewer {
 }
 
 pub fn viewer(db: State, user: User, now: Moment) -> Viewer {
+  claim if succeeds {
+    result.id == user.id
+      and result.now == now
+      and db.residents.row(user.id) == result.home_id
+      and identical(result.walks, db.walks_from(result.home_id))
+  }
+
   home = home_id(db, user)
   Viewer {
     id: user.id,
@@ -97,7 +104,14 @@ pub fn Viewer.refusal_of(self, action: Action, post: Post) -> Str? {
 
 // Returns the post if the viewer may do `action` to it.
 pub fn post(db: State, viewer: Viewer, id: Str, action: Action) -> Post {
-  claim if succeeds { is_theirs_or_has_reached(viewer, result) }
+  claim if succeeds { db.posts.row(id) is some(saved) and identical(result, saved) }
+  claim if succeeds {
+    is_theirs_or_has_reached(viewer, result) and viewer.now < result.expires_at()
+  }
+
+  claim if succeeds and action is :pass_on {
+    not result.is_by(viewer.id) and result.origin != viewer.home_id
+  }
 
   found = db.posts.get(id) else fail no_such_post()
   if not viewer.may_read(found) { fail no_such_post() }
