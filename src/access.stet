@@ -3,6 +3,7 @@
 import calls
 import server/backend { Staff, User }
 import server/private_rows { Private }
+import ./roles { Role }
 import ./rough_distance { Band }
 import ./saved_post { Message, Post }
 import ./state { Home, State }
@@ -50,6 +51,7 @@ pub fn home_id(db: State, user: User) -> Text {
 pub check Viewer {
   pub readonly id: Text,
   pub readonly home_id: Text,
+  is_steward: Bool,
   now: Moment,
   walks: Walks,
   walks_to_neighbors: List<Int>,
@@ -58,6 +60,7 @@ pub check Viewer {
 pub fn viewer(db: State, user: User, now: Moment) -> Viewer {
   claim if succeeds {
     result.id == user.id
+      and result.is_steward == (user.role >= Role.steward.rank())
       and result.now == now
       and db.residents.row(user.id) == result.home_id
       and identical(result.walks, db.walks_from(result.home_id))
@@ -67,6 +70,7 @@ pub fn viewer(db: State, user: User, now: Moment) -> Viewer {
   Viewer {
     id: user.id,
     home_id: home,
+    is_steward: user.role >= Role.steward.rank(),
     now,
     walks: db.walks_from(home),
     walks_to_neighbors: db.neighbors_of(home).values(),
@@ -89,17 +93,26 @@ fn no_such_post() -> calls.CallError {
   calls.not_found("That post has been taken down, has expired, or hasn't reached your home.")
 }
 
-pub type Action = read | pass_on
+pub type Action = read | pass_on | settle | take_down
 
 // Why someone who can read a post may not do this to it, or none if they may.
-table refusal(action: Action, is_writer: Bool, is_housemate: Bool) -> Str? {
-  :read    | _     | _     => none
-  :pass_on | false | false => none
-  :pass_on | _     | _     => "It's up to other households to pass this on."
+table refusal(action: Action, is_writer: Bool, is_housemate: Bool, is_steward: Bool) -> Str? {
+  :read      | _     | _     | _     => none
+  :pass_on   | false | false | _     => none
+  :pass_on   | _     | _     | _     => "It's up to other households to pass this on."
+  :settle    | true  | _     | _     => none
+  :settle    | false | _     | _     => "Only its writer can say whether this is settled."
+  :take_down | false | _     | false => "Only its writer or a steward can take this down."
+  :take_down | _     | _     | _     => none
 }
 
 pub fn Viewer.refusal_of(self, action: Action, post: Post) -> Str? {
-  refusal(action, is_writer: post.is_by(@id), is_housemate: post.origin == @home_id)
+  refusal(
+    action,
+    is_writer: post.is_by(@id),
+    is_housemate: post.origin == @home_id,
+    is_steward: @is_steward,
+  )
 }
 
 // Returns the post if the viewer may do `action` to it.

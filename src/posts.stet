@@ -53,3 +53,20 @@ export mutation pass_on(user: User, edit db: State, edit tx: Tx, id: Text) {
 
   db.posts.put(id, post)
 }
+
+// A settled post stays on the board, but can't be passed on.
+export mutation set_settled(user: User, edit db: State, edit tx: Tx, id: Text, is_settled: Bool) {
+  post = access.post(db, access.viewer(db, user, tx.now), id, :settle)
+  db.posts.put(id, Post { ..post, is_settled })
+}
+
+// This needs no Seen, since a post's words never change.
+export mutation take_down(user: User, edit db: State, edit tx: Tx, id: Text) {
+  _ = access.post(db, access.viewer(db, user, tx.now), id, :take_down)
+  db.posts.remove(id)
+}
+
+// A job calls this when a post's time is up. Nobody can see the post by then, even if it runs late.
+pub fn expire(edit db: State, edit tx: Tx, id: Str) {
+  if db.posts.get(id) is some(post) and tx.now >= post.expires_at() { db.posts.remove(id) }
+}

@@ -1,8 +1,10 @@
 import tasks
 import server/scenarios { kill, start, wait }
+import ./account { signed_in }
 import ./board
 import ./main { play }
 import ./neighborhood { ElmRow, headlines, reach_of, write_post }
+import ./people { invited }
 import ./rings { Tally }
 
 test "two of five households send a post on, and a third is told that it's too late"
@@ -85,5 +87,47 @@ test "an old post that has only just arrived is at the top of the board" with sc
     flo.send(pressing)
     elm.resident("bo", 2).send(pressing)
     expect headlines(gus) == ["Old", "New"] and headlines(flo) == ["New", "Old"]
+  })
+}
+
+test "a settled post goes no farther until its writer reopens it" with scenarios {
+  play(() => {
+    elm = ElmRow()
+    (ann, bo) = (elm.resident("ann", 1), elm.resident("bo", 2))
+    id = write_post(ann, "Lost cat")
+    expect bo.send(Server.posts.set_settled(id, true)) fails e and e.kind is :forbidden
+    ann.send(Server.posts.set_settled(id, true))
+    expect bo.send(Server.posts.pass_on(id)) fails e and e.message.contains("settled")
+    ann.send(Server.posts.set_settled(id, false))
+    bo.send(Server.posts.pass_on(id))
+  })
+}
+
+test "a steward can take down a post only if it has reached them, and a neighbor never can"
+    with scenarios {
+  play(() => {
+    elm = ElmRow()
+    ann = elm.resident("ann", 1)
+    taking_down = Server.posts.take_down(write_post(ann, "Something unkind"))
+    expect elm.resident("bo", 2).send(taking_down) fails e and e.kind is :forbidden
+    expect invited("far", :steward, elm.home(12)).0.send(taking_down) fails e
+      and e.kind is :not_found
+    invited("near", :steward, elm.home(3)).0.send(taking_down)
+    expect headlines(ann).is_empty()
+  })
+}
+
+test "a post leaves the board after 30 days" with scenarios {
+  play(() => {
+    elm = ElmRow()
+    (_, id) = (elm.resident("bo", 2), write_post(elm.resident("ann", 1), "Lost cat"))
+    kill()
+    wait(719h)
+    start([])
+    bo = signed_in("bo")
+    expect headlines(bo) == ["Lost cat"]
+    wait(1h)
+    expect headlines(bo).is_empty()
+    expect bo.send(Server.posts.pass_on(id)) fails e and e.kind is :not_found
   })
 }

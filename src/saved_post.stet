@@ -1,5 +1,6 @@
 // A post as it's saved. What a page is shown of one is in board.stet.
 import server/private_rows { Private }
+import server/store
 import ../share/topics { Topic }
 import ./rings { Spread }
 
@@ -28,3 +29,9 @@ pub data Post {
 pub fn Post.is_by(self, user_id: Str) -> Bool { @message.owner == user_id }
 
 pub fn Post.expires_at(self) -> Moment { @posted_at + 24h * 30 }
+
+pub data PostIndexes { expiry: store.Due }
+
+pub PostIndexes is store.Indexes<Text, Post> {
+  fn add_keys(edit self, _id: Text, post: Post) { @expiry.add(post.expires_at()) }
+}

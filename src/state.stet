@@ -7,7 +7,7 @@ import server/saved_state
 import server/store
 import ./rings { Pace }
 import ./roles { Role }
-import ./saved_post { Post }
+import ./saved_post { Post, PostIndexes }
 import ./spots { Spot }
 import ./walks { Footpath, Walks }
 
@@ -48,7 +48,7 @@ pub type State {
   pub residents: store.Table<Text, Text, store.InMemory, ResidentIndexes> = store.Table(),
   // Where newcomers say that they live, by user id.
   pub claims: store.Table<Text, Private<Address>> = store.Table(),
-  pub posts: store.Table<Text, Post> = store.Table(),  // by id
+  pub posts: store.Table<Text, Post, store.InMemory, PostIndexes> = store.Table(),  // by id
   // A post keeps the pace that was set when it was written.
   pub pace: Pace = Pace {},
 }
@@ -134,6 +134,19 @@ pub State is saved_state.Stored {
 
     kept_words = tx.keeps_rule("a post's words, home and date never change", is_same_post)
     proved require kept_words
+
+    writer_decides = posts.all_changes(before.posts, (_, old_post, new_post) => {
+      was = old_post else return true
+      if was.is_by(tx.user_id) { return true }
+      post = new_post else return is_steward or tx.now >= was.expires_at()
+      post.is_settled == was.is_settled
+    })
+
+    kept_writer_decides = tx.keeps_rule(
+      "only its writer settles a post, and only they or a steward take it down early",
+      writer_decides,
+    )
+    proved require kept_writer_decides
   }
 
   fn invariants(before: State, after: State, edit checks: saved_state.Checks) {

@@ -113,3 +113,10 @@ test "a post's words, home and date never change" {
   expect not is_allowed("ann", db => edit_post(edit db, post => { post.origin = "8" }))
   expect not is_allowed("ann", db => edit_post(edit db, post => { post.posted_at += 1h }))
 }
+
+test "only its writer settles a post, and only they or a steward take it down early" {
+  user_id = each("ann", "al", "sam", "")
+  expect is_allowed(user_id, db => edit_post(edit db, post => { post.is_settled = true }))
+    == (user_id == "ann")
+  expect is_allowed(user_id, db => db.posts.remove("ice")) == (user_id is "ann" | "sam")
+}
