@@ -5,7 +5,7 @@ import server/backend { Staff, User }
 import server/private_rows { Private }
 import ./roles { Role }
 import ./rough_distance { Band }
-import ./saved_post { Message, Post }
+import ./saved_post { Message, Post, Reply }
 import ./state { Home, State }
 import ./walks { Walks }
 
@@ -155,3 +155,14 @@ pub fn Viewer.arrival_of(self, post: Post) -> Moment {
   meters = @walks.get(post.origin) else return post.posted_at
   post.spread.rings.get(post.spread.ring_of(meters))?.reached_at else post.posted_at
 }
+
+// ## Replies
+
+pub fn reply_text(viewer: Viewer, post: Post, reply: Reply) -> Text {
+  claim if succeeds { is_theirs_or_has_reached(viewer, post) }
+
+  if not viewer.may_read(post) { fail no_such_post() }
+  open(reply.text)
+}
+
+pub fn Viewer.may_remove(self, reply: Reply) -> Bool { @is_steward or reply.text.owner == @id }

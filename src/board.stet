@@ -4,6 +4,7 @@ import ../share/topics { Topic }
 import ./access
 import ./access { Viewer }
 import ./account
+import ./replies
 import ./rings
 import ./rough_distance
 import ./saved_post { Post }
@@ -32,6 +33,9 @@ pub data Card {
   posted_at: Moment,
   is_settled: Bool,
   standing: Standing,
+  reply_count: Int,
+  update: Text?,
+  may_take_down: Bool,
 }
 
 pub data CardPage { cards: List<Card>, page: Size, page_count: Size }
@@ -82,6 +86,9 @@ fn card(db: State, viewer: Viewer, id: Str, post: Post) -> Card {
     posted_at: post.posted_at,
     is_settled: post.is_settled,
     standing: standing(db, viewer, post),
+    reply_count: db.replies.count_under(id),
+    update: replies.latest_update(db, viewer, id, post),
+    may_take_down: viewer.refusal_of(:take_down, post) is none,
   }
 }
 

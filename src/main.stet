@@ -25,6 +25,7 @@ claim never uses private_rows.read_as except [
   access.own_address,
   access.own_claim,
   access.message,
+  access.reply_text,
 ]
 
 fn main() {

@@ -9,6 +9,7 @@ import ./homes
 import ./paths
 import ./people
 import ./posts
+import ./replies
 import ./reset
 import ./residents
 import ./state { database }
@@ -29,6 +30,7 @@ pub fn add(edit router: backend.Router) {
   paths.add_routes(edit router)
   people.add_routes(edit router)
   posts.add_routes(edit router)
+  replies.add_routes(edit router)
   reset.add_routes(edit router)
   residents.add_routes(edit router)
   street_map.add_routes(edit router)

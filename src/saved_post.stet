@@ -1,4 +1,4 @@
-// A post as it's saved. What a page is shown of one is in board.stet.
+// Posts and replies as they're saved. What a page is shown is in board.stet and replies.stet.
 import server/private_rows { Private }
 import server/store
 import ../share/topics { Topic }
@@ -35,3 +35,9 @@ pub data PostIndexes { expiry: store.Due }
 pub PostIndexes is store.Indexes<Text, Post> {
   fn add_keys(edit self, _id: Text, post: Post) { @expiry.add(post.expires_at()) }
 }
+
+pub type ReplyText = Text
+  where not it.is_blank() and it.char_count() <= 1_000, "Write a reply of up to 1,000 characters."
+
+// Whoever wrote it is the text's owner.
+pub data Reply { text: Private<ReplyText>, written_at: Moment }

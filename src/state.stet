@@ -7,7 +7,7 @@ import server/saved_state
 import server/store
 import ./rings { Pace }
 import ./roles { Role }
-import ./saved_post { Post, PostIndexes }
+import ./saved_post { Post, PostIndexes, Reply }
 import ./spots { Spot }
 import ./walks { Footpath, Walks }
 
@@ -49,6 +49,8 @@ pub type State {
   // Where newcomers say that they live, by user id.
   pub claims: store.Table<Text, Private<Address>> = store.Table(),
   pub posts: store.Table<Text, Post, store.InMemory, PostIndexes> = store.Table(),  // by id
+  // By the post's id, and a number that's higher than those of its earlier replies.
+  pub replies: store.Table<(Text, Int), Reply> = store.Table(),
   // A post keeps the pace that was set when it was written.
   pub pace: Pace = Pace {},
 }
@@ -76,7 +78,7 @@ pub State is saved_state.Stored {
   // This runs after every change, whichever mutation, job or sign-up made it. If a rule is broken,
   // nothing is saved.
   fn rules(before: State, after: State, edit tx: saved_state.Tx) {
-    State { names, homes, paths, residents, claims, posts, pace } = after
+    State { names, homes, paths, residents, claims, posts, replies, pace } = after
     is_steward = tx.role >= Role.steward.rank()
 
     only_own_name = names.all_changes(before.names, (member_id, _, _) => member_id == tx.user_id)
@@ -147,10 +149,21 @@ pub State is saved_state.Stored {
       writer_decides,
     )
     proved require kept_writer_decides
+
+    is_own_reply = replies.all_changes(before.replies, (key, old_reply, new_reply) => {
+      if new_reply is some(reply) { return old_reply is none and reply.text.owner == tx.user_id }
+      is_steward or old_reply?.text.owner == tx.user_id or not posts.has(key.0)
+    })
+
+    kept_own_reply = tx.keeps_rule(
+      "people reply as themselves, and only they or a steward remove it",
+      is_own_reply,
+    )
+    proved require kept_own_reply
   }
 
   fn invariants(before: State, after: State, edit checks: saved_state.Checks) {
-    State { homes, paths, residents, .. } = after
+    State { homes, paths, residents, posts, replies, .. } = after
 
     joins_homes = paths.all_changes(before.paths, (ends, _, meters) => {
       meters is none or (ends.0 < ends.1 and homes.has(ends.0) and homes.has(ends.1))
@@ -166,6 +179,16 @@ pub State is saved_state.Stored {
     })
 
     checks.guard_rule("a home that's in use isn't removed", is_unused)
+
+    has_post = replies.all_changes(
+      before.replies,
+      (key, _, reply) => reply is none or posts.has(key.0),
+    )
+      and posts.all_changes(
+        before.posts,
+        (id, _, post) => post is not none or replies.count_under(id) == 0,
+      )
+    checks.guard_rule("a reply doesn't outlive its post", has_post)
   }
 }
 

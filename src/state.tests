@@ -2,7 +2,7 @@
 // rule were weakened or removed.
 
 // Eight homes in a row, 10 m apart, whose ids are "1" to "8". Al lives with Ann in the first. Her
-// post "ice" has reached homes 2 to 6, and Bo has passed it on.
+// post "ice" has reached homes 2 to 6, and Bo has passed it on and replied.
 fn elm_row() -> State {
   var db = State {}
   for index, name in ["ann", "bo", "cy", "di", "ed", "flo", "gus", "sam"] {
@@ -15,6 +15,7 @@ fn elm_row() -> State {
   db.move_in("al", "1")
   db.posts.insert("ice", new_post(db, "ann", "1"))
   press(edit db, "2")
+  db.replies.insert(("ice", 1), reply_from("bo"))
   db
 }
 
@@ -35,6 +36,11 @@ fn press(edit db: State, home_id: Str) {
   edit_post(edit db, post => {
     post.spread = post.spread.after_press(home_id, neighbors, Moment.epoch())
   })
+}
+
+fn take_down(edit db: State) {
+  db.posts.remove("ice")
+  db.replies.remove(("ice", 1))
 }
 
 // Returns whether the rules let `user_id` make this edit. Sam is a steward.
@@ -118,5 +124,23 @@ test "only its writer settles a post, and only they or a steward take it down ea
   user_id = each("ann", "al", "sam", "")
   expect is_allowed(user_id, db => edit_post(edit db, post => { post.is_settled = true }))
     == (user_id == "ann")
-  expect is_allowed(user_id, db => db.posts.remove("ice")) == (user_id is "ann" | "sam")
+  expect is_allowed(user_id, db => take_down(edit db)) == (user_id is "ann" | "sam")
+}
+
+fn reply_from(user_id: Str) -> Reply {
+  text: saved_post.ReplyText = "Thanks"
+  Reply { text: Private(user_id, text), written_at: Moment.epoch() }
+}
+
+test "people reply as themselves, and only they or a steward remove it" {
+  expect is_allowed("cy", db => db.replies.put(("ice", 2), reply_from("cy")))
+  expect not is_allowed("cy", db => db.replies.put(("ice", 2), reply_from("di")))
+  expect not is_allowed("cy", db => db.replies.put(("ice", 1), reply_from("cy")))
+  expect is_allowed(each("bo", "sam"), db => db.replies.remove(("ice", 1)))
+  expect not is_allowed("ann", db => db.replies.remove(("ice", 1)))
+}
+
+test "a reply doesn't outlive its post" {
+  expect not is_allowed("ann", db => db.posts.remove("ice"))
+  expect not is_allowed("cy", db => db.replies.put(("gone", 1), reply_from("cy")))
 }
