@@ -2,6 +2,7 @@
 
 ## Open questions
 - **What happens to a post when the map changes?** The brief doesn't say. Here a post's reach is a walking distance, and it's always measured on today's map. So a new home inside that distance gets the post at once, and a home that a corrected path puts outside it loses the post. Keeping a fixed list of homes would have let a post skip a nearer one.
+- **Are stewards trusted not to hunt for a writer?** Here they have to be. No screen shows a steward where a post came from, but one who redraws paths or moves people about, and watches the board, could work it out. In the same way, a steward could list themselves at any home and read its posts. Neighbors who compare their boards can also narrow down where a post began.
 - **Is a name an address?** To a steward, or to someone next door, it nearly is. So a post is from "A neighbor" unless its writer chooses to sign it.
 - **Should stewards read every post, to moderate?** Here they don't, since residents see only what has reached them. So a steward can't take down an unkind post that never reaches their own home.
 - **How small is a ring, and how many are enough?** The first ring is 5 households, the second 10, the third 15 and so on, and 30% of a ring, rounded up, is enough. Stewards can change both numbers.

@@ -2,12 +2,17 @@ import server/access_test { Customer }
 import server/scenarios { anonymous }
 import server/two_worlds
 import ./account { joined, signed_in }
+import ./homes { add_street, Approach }
 import ./main { play }
+import ./neighborhood { ElmRow, write_post }
 import ./people { invited }
+import ./posts
+import ./replies
+import ./residents
+import ./roles { Role }
 
-// This fails if a user can see or change what's another's, or use what's only for staff. It finds
-// each export by itself, so keep it when you replace the example. If the app is meant to share
-// something, list that here.
+// Two residents live on streets that no path joins. This finds each export by itself, and fails if
+// either of them can see or change what's the other's, or use what's only for stewards.
 test "each route keeps users apart" with scenarios {
   set_time_limit(5m)
   access_test.run(play, set_up_users, [
@@ -16,10 +21,9 @@ test "each route keeps users apart" with scenarios {
   ])
 }
 
-// The test above lets a `:shared` route send anything. This one plays a scene twice, changing only
-// a secret, and fails if any route then sends an outsider something different. Copy it for each
-// thing that your app hides, such as a private title or a bid.
-test "only staff can tell what a member's email address is" with scenarios {
+// Each of the next tests plays a scene twice, changing only a secret, and fails if any route then
+// sends an outsider something different.
+test "only stewards can tell what a member's email address is" with scenarios {
   set_time_limit(5m)
   two_worlds.run(play, worlds => {
     (admin, (bo, _)) = (signed_in("admin"), invited("bo"))
@@ -32,6 +36,50 @@ test "only staff can tell what a member's email address is" with scenarios {
   })
 }
 
+const lost_cat = Message { topic: :lost_and_found, headline: "Lost cat" }
+
+test "someone whom a post hasn't reached can't tell that it exists" with scenarios {
+  set_time_limit(10m)
+  two_worlds.run(play, worlds => {
+    elm = ElmRow()
+    (ann, gus) = (elm.resident("ann", 1), elm.resident("gus", 7))
+    _ = worlds.secretly(
+      owner: ann,
+      outsiders: [gus],
+      () => ann.post_call(Server.posts.write(lost_cat)),
+    )
+  })
+}
+
+// A post's reach is measured on today's map, so a steward could locate one by redrawing that and
+// watching the board. NOTES.md says so.
+const redrawing_the_map: [Str] = [
+  "POST /_calls/paths/add",
+  "POST /_calls/paths/set_length",
+  "POST /_calls/paths/remove",
+  "POST /_calls/residents/set_home",
+]
+
+// Ed lives 90 m from Ann, and 60 m from Bo.
+test "a reader can't tell which of two homes a post came from" with scenarios {
+  set_time_limit(10m)
+  role: Role = each(:member, :steward)
+  two_worlds.run(
+    play,
+    worlds => {
+      elm = ElmRow()
+      (ann, bo) = (elm.resident("ann", 2), elm.resident("bo", 3))
+      _ = worlds.secretly_either(
+        owner: ann,
+        outsiders: [invited("ed", role, elm.home(5)).0],
+        () => ann.post_call(Server.posts.write(lost_cat)),
+        () => bo.post_call(Server.posts.write(lost_cat)),
+      )
+    },
+    except: if role is :steward { redrawing_the_map } else { [] },
+  )
+}
+
 // List what a lower role may use after `except`, so that a route that's added later is refused too.
 const only_for_admins = """
   /_calls/people/* except /_calls/people/list /_calls/people/invite /_calls/people/withdraw
@@ -41,12 +89,28 @@ const only_for_admins = """
 // This is called for each of two users, on one server. If the test can't make an export work, it
 // prints a line to add here, and a release waits for that.
 fn set_up_users(name: Str) -> Customer {
-  (user, signed_out, admin) = (joined(name), joined("old-{name}"), signed_in("admin"))
+  (signed_out, admin) = (joined("old-{name}"), signed_in("admin"))
+  street = add_street(admin, "{name} Street", "1-7")
+  for number in 2..7 {
+    admin.send(Server.people.invite(name, "{name}{number}@example.com", :member, street[number]))
+  }
+
+  _ = add_street(admin, "{name} Yard", "1", Approach {
+    from: street[0],
+    meters: 20,
+    direction: :north,
+  })
+
+  ((user, _), newcomer) = (invited(name, home_id: street[0]), joined("new-{name}"))
+  newcomer.send(Server.residents.claim_address("3 {name} Street"))
   expect signed_out.post("/_calls/sign_out", "").status() == 204
   ((clerk, _), (leaver, leaver_id)) =
-    (invited("clerk-{name}", :steward), invited("left-{name}", :steward))
+    (invited("clerk-{name}", :steward, street[1]), invited("left-{name}", :steward, street[1]))
+  post_id = write_post(user, "News from {name}")
+  user.send(Server.replies.add(post_id, "More from {name}"))
+  user.send(Server.posts.pass_on(write_post(clerk, "Notice for {name}")))
   Customer {
-    people: [user],
+    people: [user, newcomer],
     staff: [copy admin, copy clerk],  // They may see every user's data.
     staff_only: [
       "/_calls/people/*", "/_calls/homes/*", "/_calls/paths/*", "/_calls/street_map/*",

@@ -75,5 +75,5 @@ pub fn expire(edit db: State, edit tx: Tx, id: Str) {
 
 fn remove_with_replies(edit db: State, id: Str) {
   db.posts.remove(id)
-  for key in db.replies.all().under(id).keys() { db.replies.remove(key) }
+  for (_, number) in db.replies.all().under(id).keys() { db.replies.remove((id, number)) }
 }
