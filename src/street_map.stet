@@ -1,7 +1,9 @@
 // The whole neighborhood, as stewards see it.
-import server/backend { Staff }
+import calls { Edit }
+import server/backend { Now, Staff }
 import ./access
 import ./account
+import ./rings
 import ./spots
 import ./state { State }
 import ./walks
@@ -9,20 +11,63 @@ import ./walks
 pub type Footpath = walks.Footpath
 pub type Spot = spots.Spot
 
-pub data MappedHome { key id: Text, address: state.Address, spot: Spot, residents: List<Text> }
-pub data Overview { homes: List<MappedHome>, paths: List<Footpath> }
+// The parts of the saved pace that stewards see and set.
+pub data Pace { first_ring: rings.RingSize, percent: rings.Percent }
+
+fn shown_pace(db: State) -> Pace {
+  Pace { first_ring: db.pace.first_ring, percent: db.pace.percent }
+}
+
+pub data MappedHome {
+  key id: Text,
+  address: state.Address,
+  spot: Spot,
+  residents: List<Text>,
+  is_cut_off: Bool,
+}
+
+pub data Overview { homes: List<MappedHome>, paths: List<Footpath>, pace: Pace }
 
 export query overview(steward: Staff, db: State) -> Overview {
+  joined = largest_joined_group(db)
   homes = access.homes(db, steward).map((id, home) => MappedHome {
     id,
     address: home.address,
     spot: home.spot,
     residents: names_at(db, id),
+    is_cut_off: not joined.has(id),
   })
 
-  Overview { homes, paths: db.footpaths() }
+  Overview { homes, paths: db.footpaths(), pace: shown_pace(db) }
 }
 
 fn names_at(db: State, home_id: Str) -> List<Text> {
   db.residents.all_with_key(it => it.home, home_id).keys().map(id => account.name_of(db, id))
+}
+
+// The ids of the largest group of homes that can all be walked between.
+fn largest_joined_group(db: State) -> Set<Text> {
+  paths = db.footpaths()
+  var seen = Set<Text>(), largest = Set<Text>()
+  for id in db.homes.all().keys() {
+    if seen.has(id) { continue }
+    group = walks.shortest_from(id, paths).keys()
+    for member in group { seen.add(member) }
+    if group.size > largest.size { largest = Set.of(group) }
+  }
+
+  largest
+}
+
+// The ring that each household would be in for a new post from this home, counting from 1.
+export query rings_around(_: Staff, now: Now, db: State, id: Text) -> Map<Text, Int> {
+  neighbors = db.neighbors_of(id)
+  spread = rings.widest(db.pace, neighbors, now)
+  Map.of_pairs(neighbors.map((home_id, meters) => (home_id, spread.ring_of(meters) + 1)))
+}
+
+export mutation set_pace(_: Staff, edit db: State, change: Edit<Pace>) -> Pace {
+  Pace { first_ring, percent } = change.over(shown_pace(db))
+  db.pace = rings.Pace { first_ring, percent }
+  shown_pace(db)
 }
