@@ -17,3 +17,9 @@
 .sign-in-again > .row { order: -1 }
 .sign-in-again::backdrop { background: var(--background) }
 fieldset[name=code] { display: contents }
+
+.topic-heads_up { --topic: light-dark(#b42318, #fda29b) }
+.topic-lost_and_found { --topic: light-dark(#96590a, #f5c26b) }
+.topic-help_wanted { --topic: light-dark(#1d5fa8, #8fc1f7) }
+.topic-giving_away { --topic: light-dark(#2b7040, #8fd6a3) }
+.topic-get_together { --topic: light-dark(#7a3fa0, #d3aef0) }

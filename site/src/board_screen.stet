@@ -1,6 +1,59 @@
-// The posts that have reached a resident's home.
+// The posts that have reached a resident's home, and those that they wrote.
+import extra/data_table/pagination { Pagination }
+import ../../share/topics { Topic }
+import ../../src/board { CardPage }
 import ./layout { Shell }
+import ./post_card { PostCard }
 
-view BoardScreen() at "/" in Shell {
-  <main class="flow"><p class="empty">"Nothing has reached your home yet."</p></main>
+view BoardScreen(edit topic: Topic? = none, edit page: Int = 1) at "/" in Shell {
+  live found = await Server.board.list(@topic, false, @page)
+
+  fn show(chosen: Topic?) {
+    @topic = chosen
+    @page = 1
+  }
+
+  <main class="flow board">
+    <header>
+      <hgroup>
+        <h1>"Word on your street"</h1><p>"What has reached your home in the last 30 days"</p>
+      </hgroup>
+    </header>
+    <div class="filters" role="group" aria-label="Topic">
+      <button aria-pressed={@topic is none} on.click={show(none)}>"Everything"</button>
+      for choice in Topic.all {
+        <button aria-pressed={@topic == choice} on.click={show(choice)}>{choice.label}</button>
+      }
+    </div>
+    <Cards found={@found} page={edit @page}>
+      if @topic is none {
+        "All quiet. Nothing has reached your home lately."
+      } else {
+        "Nothing on that topic has reached your home."
+      }
+    </Cards>
+  </main>
+}
+
+view OwnPostsScreen(edit page: Int = 1) at "/mine" in Shell {
+  live found = await Server.board.list(none, true, @page)
+
+  <title>"Your posts"</title>
+  <main class="flow board">
+    <header>
+      <hgroup><h1>"Your posts"</h1><p>"How far your word has traveled"</p></hgroup>
+    </header>
+    <Cards found={@found} page={edit @page}>"You haven't posted in the last 30 days."</Cards>
+  </main>
+}
+
+// `children` is what to say if there are no posts.
+view Cards(found: CardPage, edit page: Int, children: view()) {
+  <div class="stack">
+    if found.cards.is_empty() { <p class="empty">children()</p> }
+    for card in found.cards { <PostCard card={card}/> }
+    if found.page_count > 1 {
+      <Pagination page={found.page} page_count={found.page_count} on.change={@page = value}/>
+    }
+  </div>
 }

@@ -35,6 +35,7 @@ pub view Shell(children: view()) in Layout {
       <Brand/>
       <nav>
         <NavLink href="/" section=""><Icon name={icons.newspaper}/>"Board"</NavLink>
+        <NavLink href="/mine" section="mine"><Icon name={icons.radio}/>"Your posts"</NavLink>
         if @is_steward {
           <NavLink href="/people" section="people"><Icon name={icons.users}/>"People"</NavLink>
         }

@@ -1,0 +1,71 @@
+import test_tabs { css }
+import server/scenarios { becomes_true, wait }
+import ../main { play }
+import ../neighborhood { ElmRow, write_post }
+import ../posts { Message }
+
+test "the board shows what has reached a home, with rough distances, by topic"
+    with scenarios, test_tabs {
+  play(() => {
+    elm = ElmRow()
+    flo = elm.resident("flo", 6)
+    tab = flo.open_tab("/")
+    expect tab.is_visible("All quiet. Nothing has reached your home lately.")
+
+    _ = write_post(elm.resident("ann", 1), "Lost cat")
+    _ = write_post(elm.resident("lou", 12), "Too far away")
+    _ = elm.resident("gus", 7)
+      .send(Server.posts.write(Message { topic: :giving_away, headline: "Plums", is_signed: true }))
+    _ = write_post(elm.resident("fay", 6), "Lost keys")
+    wait(1s)
+    _ = write_post(flo, "Found a glove")
+    tab.reload()
+    expect tab.texts(css(".post h2")) == ["Found a glove", "Lost keys", "Plums", "Lost cat"]
+    expect tab.texts(css(".distance"))
+      == ["Your post", "From your household", "Within 100 m", "100 m to 250 m away"]
+    expect tab.texts(css(".writer")) == ["A neighbor", "A neighbor", "gus", "A neighbor"]
+    expect tab.texts(css(".progress"))[0] == "Reached 6 homes" and tab.count(css(".pass")) == 2
+
+    tab.click("Giving away")
+    expect tab.texts(css(".post h2")) == ["Plums"]
+    tab.click("Your posts")
+    expect tab.texts(css(".post h2")) == ["Found a glove"]
+  })
+}
+
+test "presses carry a post to a far home's open board, even if a reply is lost"
+    with scenarios, test_tabs {
+  play(() => {
+    elm = ElmRow()
+    _ = write_post(elm.resident("ann", 1), "Lost cat")
+    (bo, cy) = (elm.resident("bo", 2).open_tab("/"), elm.resident("cy", 3).open_tab("/"))
+    lou = elm.resident("lou", 12).open_tab("/")
+    expect bo.is_visible("It takes 2 more households to send it farther.")
+
+    bo.set_network(each(:ok, :lost_reply(1), :repeat(5s)))
+    bo.click("Pass it on: Lost cat")
+    wait(45s)
+    expect bo.is_visible("Your household passed this on. It takes 1 more.")
+    expect cy.is_visible("Your press would send it farther.") and not lou.is_visible("Lost cat")
+
+    cy.click("Pass it on: Lost cat")
+    expect becomes_true(15s, () => lou.is_visible("This has reached the whole neighborhood."))
+  })
+}
+
+test "someone whose press is overtaken is told why it wasn't needed" with scenarios, test_tabs {
+  play(() => {
+    elm = ElmRow()
+    pressing = Server.posts.pass_on(write_post(elm.resident("ann", 1), "Lost cat"))
+    (bo, cy, di) =
+      (elm.resident("bo", 2), elm.resident("cy", 3), elm.resident("di", 4).open_tab("/"))
+    di.set_network(:late_request(2s))
+    di.click("Pass it on: Lost cat")
+    bo.send(pressing)
+    cy.send(pressing)
+    expect becomes_true(
+      10s,
+      () => di.is_visible("This has already reached every home that it can."),
+    )
+  })
+}
