@@ -23,3 +23,9 @@ fieldset[name=code] { display: contents }
 .topic-help_wanted { --topic: light-dark(#1d5fa8, #8fc1f7) }
 .topic-giving_away { --topic: light-dark(#2b7040, #8fd6a3) }
 .topic-get_together { --topic: light-dark(#7a3fa0, #d3aef0) }
+
+.board { max-width: 68rem }
+.with-aside { display: grid; grid-template-columns: minmax(0, 1fr); gap: 1.5rem; align-items: start }
+@media (min-width: 56rem) {
+  .with-aside { grid-template-columns: minmax(0, 1fr) var(--aside-width, 19rem) }
+}

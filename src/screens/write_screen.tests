@@ -1,0 +1,30 @@
+import test_tabs { css }
+import server/scenarios { wait }
+import ../main { play }
+import ../neighborhood { ElmRow, headlines }
+
+test "a writer sees whom a post will reach, and it's posted once" with scenarios, test_tabs {
+  play(() => {
+    elm = ElmRow()
+    (tab, bo) = (elm.resident("ann", 1).open_tab("/"), elm.resident("bo", 2))
+    tab.click("Write a post")
+    expect tab.is_visible("It starts with the 5 households nearest to you on foot.")
+    expect tab.has_text(css("aside"), "reached all 11.")
+    expect tab.count(css(".reached .dot")) == 5 and tab.count(css(".dot")) == 11
+
+    tab.click("Giving away")
+    tab.type("Headline", " ")
+    tab.type("Details", "Bring a bag.")
+    tab.click("Sign it with my name")
+    tab.click("Post to 5 households")
+    expect tab.is_visible("Write a headline of up to 100 characters.")
+
+    tab.type("Headline", "Plums")
+    tab.set_network(each(:lost_request(1), :lost_reply(1), :repeat(5s)))
+    tab.click("Post to 5 households")
+    wait(45s)
+    expect headlines(bo) == ["Plums"]
+    expect bo.open_tab("/").texts(css(".topic, .writer, .details"))
+      == ["Giving away", "ann", "Bring a bag."]
+  })
+}
