@@ -6,6 +6,7 @@ import ./layout { Brand, Layout }
 import ./account_screen
 import ./board_screen
 import ./people_screen
+import ./post_screen
 import ./reset_screens
 import ./sign_in { SignInForm }
 import ./write_screen

@@ -1,0 +1,56 @@
+import test_tabs { css }
+import server/scenarios { becomes_true }
+import ../main { play }
+import ../neighborhood { ElmRow, write_post }
+import ../posts
+
+test "a writer watches a post spread, settles it and takes it down" with scenarios, test_tabs {
+  play(() => {
+    elm = ElmRow()
+    ann = elm.resident("ann", 1)
+    id = write_post(ann, "Lost cat")
+    tab = ann.open_tab("/posts/{id}")
+    expect tab.is_visible("5 homes reached") and tab.count(css(".dot")) == 5
+
+    elm.resident("bo", 2).send(Server.posts.pass_on(id))
+    expect becomes_true(
+      15s,
+      () => tab.is_visible("Passed on by 1 of the 2 households needed for the next ring."),
+    )
+    elm.resident("cy", 3).send(Server.posts.pass_on(id))
+    expect becomes_true(15s, () => tab.is_visible("11 homes reached"))
+    expect tab.is_visible("Reached 11 homes")
+    expect tab.count(css(".ring.reached")) == 2 and tab.count(css(".dot")) == 11
+
+    tab.click("Mark as settled")
+    expect tab.is_visible("Settled")
+    tab.click("Take down")
+    tab.click("Take it down")
+    expect tab.address() == "/" and not tab.is_visible("Lost cat")
+  })
+}
+
+test "a reader and a writer talk, and the reader never sees the writer's name"
+    with scenarios, test_tabs {
+  play(() => {
+    elm = ElmRow()
+    ann = elm.resident("annabel", 1)
+    writer = ann.open_tab("/posts/{write_post(ann, "Lost cat")}")
+    reader = elm.resident("bo", 2).open_tab("/")
+    reader.click("Reply")
+    reader.type("Your reply", "Try my shed")
+    reader.click("Send")
+    writer.type("Your update", "Found him")
+    writer.click("Send")
+    expect becomes_true(15s, () => reader.texts(css("li p")) == ["Try my shed", "Found him"])
+    expect reader.texts(css("li strong")) == ["bo", "A neighbor"]
+    for hidden in ["annabel", "1 Elm Row", "Take down", "Mark as settled", "homes reached"] {
+      expect not reader.screen().contains(hidden)
+    }
+
+    reader.click("Remove the reply “Try my shed”")
+    reader.click("Remove it")
+    reader.click("Back to the board")
+    expect reader.is_visible("Update: Found him") and reader.is_visible("1 reply")
+  })
+}
