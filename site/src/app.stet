@@ -2,13 +2,13 @@
 // import that file here.
 import calls { CallError }
 import site
-import ./layout { Brand, Layout }
+import ./layout { Layout }
 import ./account_screen
 import ./board_screen
 import ./people_screen
 import ./post_screen
 import ./reset_screens
-import ./sign_in { SignInForm }
+import ./welcome { NewcomerWelcome, VisitorWelcome }
 import ./write_screen
 
 // The page's settings, which an ordinary app leaves as they are.
@@ -19,10 +19,11 @@ const config = site.Config {}
 view ErrorPage(error: CallError) at else in Layout {
   // If a session has just ended, the layout is already offering a sign-in.
   if error.kind is :signed_out and not Server.session_ended {
-    <SignInForm/>
+    <VisitorWelcome/>
+  } else if error.code == "no_home" {
+    <NewcomerWelcome/>
   } else {
     <main class="flow narrow">
-      <Brand/>
       <h1>{error.message}</h1>
       <a href="/">"Back to the board"</a>
     </main>
