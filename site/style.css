@@ -3,7 +3,8 @@
 @palette { color: #b4472b; gray: warm }
 
 :root {
-  --radius: 10px;
+  --radius: 8px;
+  --font-size: .95rem;
   --font-heading: "Iowan Old Style", "Palatino Linotype", Charter, Georgia, serif;
 }
 

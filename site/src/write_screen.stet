@@ -45,7 +45,12 @@ view WriteScreen() at "/write" in Shell {
           required
           autofocus
         />
-        <div><label>"Details" <textarea value={edit @draft.details}></textarea></label></div>
+        <div>
+          <label>"Details" <textarea value={edit @draft.details}></textarea></label>
+          <small class="hint">
+            "You can't reword a post later, but you can add updates or take it down."
+          </small>
+        </div>
         <div>
           <label>
             <input type="checkbox" checked={edit @draft.is_signed}/>"Sign it with my name"
