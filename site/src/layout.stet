@@ -39,6 +39,7 @@ pub view Shell(children: view()) in Layout {
         <NavLink href="/" section=""><Icon name={icons.newspaper}/>"Board"</NavLink>
         <NavLink href="/mine" section="mine"><Icon name={icons.radio}/>"Your posts"</NavLink>
         if @is_steward {
+          <NavLink href="/map" section="map"><Icon name={icons.map}/>"Map"</NavLink>
           <NavLink href="/people" section="people"><Icon name={icons.users}/>"People"</NavLink>
         }
       </nav>

@@ -1,0 +1,52 @@
+// A sketch of the homes and their paths.
+import extra/zoomable { Zoomable }
+import ../../src/street_map { MappedHome, Overview, Spot }
+
+const margin = 25
+const least_width = 300
+
+pub view MapDrawing(map: Overview) {
+  live spots = Map.of(map.homes, home => (home.id, home.spot))
+  live across = extent(map.homes.map(home => home.spot.east), least_width)
+  live down = extent(map.homes.map(home => home.spot.south), 0)
+
+  <Zoomable label="Map of the homes" most={24.0}>
+    <svg
+      viewBox="{@across.0} {@down.0} {@across.1} {@down.1}"
+      role="img"
+      aria-label="The homes and their paths"
+    >
+      for path in map.paths key (path.from, path.to) {
+        <Path from={@spots[path.from]} to={@spots[path.to]} meters={path.meters}/>
+      }
+      for home in map.homes { <House home={home}/> }
+    </svg>
+  </Zoomable>
+}
+
+// Where the drawing starts in one direction, and its length.
+fn extent(positions: [Int], least: Int) -> (Int, Int) {
+  (low, high) = (positions.min() else 0, positions.max() else 0)
+  length = max(least, high - low + 2 * margin)
+  ((low + high - length) / 2, length)
+}
+
+view Path(from: Spot, to: Spot, meters: Int) {
+  <line x1={from.east} y1={from.south} x2={to.east} y2={to.south}/>
+  <text class="length" x={(from.east + to.east) / 2} y={(from.south + to.south) / 2}>
+    "{meters}"
+  </text>
+}
+
+view House(home: MappedHome, ...g) {
+  <g
+    class="house"
+    class.vacant={home.residents.is_empty()}
+    transform="translate({home.spot.east} {home.spot.south})"
+    data-tip={home.address}
+    ...
+  >
+    <path d="M0 -9 L7.5 -3 V7 H-7.5 V-3 Z"/>
+    <text y="1">{home.address.cut(' ').0.first_bytes(4)}</text>
+  </g>
+}
