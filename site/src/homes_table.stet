@@ -19,7 +19,7 @@ fn row_for(home: MappedHome) -> HomeRow {
   HomeRow { id: home.id, address: home.address, residents: home.residents.join(", "), status }
 }
 
-pub view HomesTable(homes: List<MappedHome>) {
+pub view HomesTable(homes: List<MappedHome>, on.choose: Text) {
   live columns = [
     data_table.column("address", "Address"),
     data_table.column("residents", "Residents", cell_class: "wrap"),
@@ -27,5 +27,13 @@ pub view HomesTable(homes: List<MappedHome>) {
   ]
   live table = data_table.table(homes.map(row_for), row => row.id, @columns)
 
-  <DataTable table={@table} label="Homes"/>
+  <DataTable table={@table} label="Homes">
+    view cell(row, field) {
+      if field == "address" {
+        <button class="link" on.click={on.choose(row.id)}>{row.address}</button>
+      } else {
+        {@table.cell_text(row, field)}
+      }
+    }
+  </DataTable>
 }

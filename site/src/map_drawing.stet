@@ -5,23 +5,46 @@ import ../../src/street_map { MappedHome, Overview, Spot }
 const margin = 25
 const least_width = 300
 
-pub view MapDrawing(map: Overview) {
+// The households are colored by the ring that they'd be in, for a post from the `chosen` home.
+pub view MapDrawing(map: Overview, chosen: Text, on.choose: Text) {
+  live rings = Server.street_map.rings_around(chosen)
   live spots = Map.of(map.homes, home => (home.id, home.spot))
   live across = extent(map.homes.map(home => home.spot.east), least_width)
   live down = extent(map.homes.map(home => home.spot.south), 0)
 
-  <Zoomable label="Map of the homes" most={24.0}>
-    <svg
-      viewBox="{@across.0} {@down.0} {@across.1} {@down.1}"
-      role="img"
-      aria-label="The homes and their paths"
-    >
-      for path in map.paths key (path.from, path.to) {
-        <Path from={@spots[path.from]} to={@spots[path.to]} meters={path.meters}/>
-      }
-      for home in map.homes { <House home={home}/> }
-    </svg>
-  </Zoomable>
+  <div>
+    <Zoomable label="Map of the homes" most={24.0}>
+      <svg
+        viewBox="{@across.0} {@down.0} {@across.1} {@down.1}"
+        role="img"
+        aria-label="The homes and their paths"
+      >
+        for path in map.paths key (path.from, path.to) {
+          <Path from={@spots[path.from]} to={@spots[path.to]} meters={path.meters}/>
+        }
+        for home in map.homes {
+          <House
+            home={home}
+            ring={@rings?.get(home.id) else 0}
+            is_chosen={home.id == chosen}
+            on.click={on.choose(home.id)}
+          />
+        }
+      </svg>
+    </Zoomable>
+    <Legend/>
+  </div>
+}
+
+view Legend() {
+  <div class="row legend">
+    <span><i class="chosen"></i>"Chosen home"</span>
+    <span><i class="ring-1"></i>"First ring"</span>
+    <span><i class="ring-2"></i>"Second"</span>
+    <span><i class="ring-3"></i>"Third"</span>
+    <span><i class="vacant"></i>"Empty"</span>
+    <span class="end">"Paths are in meters"</span>
+  </div>
 }
 
 // Where the drawing starts in one direction, and its length.
@@ -38,9 +61,10 @@ view Path(from: Spot, to: Spot, meters: Int) {
   </text>
 }
 
-view House(home: MappedHome, ...g) {
+view House(home: MappedHome, ring: Int, is_chosen: Bool, ...g) {
   <g
-    class="house"
+    class="house ring-{ring}"
+    class.chosen={is_chosen}
     class.vacant={home.residents.is_empty()}
     transform="translate({home.spot.east} {home.spot.south})"
     data-tip={home.address}

@@ -65,9 +65,6 @@ view WriteScreen() at "/write" in Shell {
           </button>
           <button type="button" on.click={router.push("/")}>"Cancel"</button>
         </footer>
-        <small class="muted">
-          "You can't reword a post, but you can add updates or take it down."
-        </small>
       </form>
       <ForecastPanel rings={@forecast}/>
     </div>

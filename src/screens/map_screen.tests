@@ -2,6 +2,7 @@ import test_tabs { css }
 import server/scenarios
 import ../account { signed_in }
 import ../main { play }
+import ../neighborhood { ElmRow }
 
 test "a steward draws three streets, and is warned of the one that's cut off"
     with scenarios, test_tabs {
@@ -33,5 +34,53 @@ test "a steward draws three streets, and is warned of the one that's cut off"
     expect tab.texts(css(".house text")) == ["1", "3", "5", "1", "2", "9"]
     expect tab.texts(css(".length")).sorted() == ["20", "20", "35", "45"]
     expect tab.is_visible("No path joins 9 Far Farm to the rest, so posts can't cross.")
+  })
+}
+
+test "a home's rings are redrawn as its paths and the pace change" with scenarios, test_tabs {
+  play(() => {
+    tab = ElmRow().steward.open_tab("/map")
+    first_ring = css(".house.ring-1 text")
+    tab.click(css(".house", text: "1"))
+    expect tab.texts(first_ring) == ["2", "3", "4", "5", "6"]
+
+    tab.click("Add a path")
+    tab.type("Leads to", "12 Elm Row")
+    tab.type("Length in meters", "40")
+    tab.click("Add the path")
+    expect tab.texts(first_ring) == ["2", "3", "4", "11", "12"]
+    expect tab.texts(css("aside li a")) == ["2 Elm Row", "12 Elm Row"]
+
+    tab.click("Correct the path to 12 Elm Row")
+    tab.type("Length in meters", "100")
+    tab.click("Save")
+    expect tab.texts(first_ring) == ["2", "3", "4", "5", "12"] and tab.is_visible("100 m")
+
+    tab.click("Remove the path to 2 Elm Row")
+    tab.click("Remove it")
+    tab.click("Ring sizes")
+    tab.type("Households in the first ring", "3")
+    tab.click("Save")
+    expect tab.texts(first_ring) == ["10", "11", "12"]
+  })
+}
+
+test "a steward corrects an address, and is told why a home can't be removed"
+    with scenarios, test_tabs {
+  play(() => {
+    tab = ElmRow().steward.open_tab("/map")
+    tab.click("3 Elm Row")
+    tab.click("Change this home")
+    tab.click("Correct the address")
+    tab.type("Its address", "3a Elm Row")
+    tab.click("Save")
+    expect tab.texts(css("tbody tr:nth-child(3) > *")) == ["3a Elm Row", "Owner 3", "Lived in"]
+
+    tab.click("Move it north")
+    expect tab.attribute(css(".house.chosen"), "transform") == "translate(60 -10)"
+    tab.click("Change this home")
+    tab.click("Remove this home")
+    tab.click("Remove it")
+    expect tab.is_visible("Someone lives there. Move them out first.")
   })
 }
