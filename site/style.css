@@ -31,3 +31,4 @@ fieldset[name=code] { display: contents }
   .with-aside { grid-template-columns: minmax(0, 1fr) var(--aside-width, 19rem) }
 }
 .pair { display: grid; grid-template-columns: 1fr 1fr; gap: 1rem; align-items: end }
+label [role=combobox] { width: 100% }

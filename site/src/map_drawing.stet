@@ -30,6 +30,9 @@ pub view MapDrawing(map: Overview, chosen: Text, on.choose: Text) {
             on.click={on.choose(home.id)}
           />
         }
+        for street, spot in street_labels(map.homes) {
+          <text class="street" x={spot.east + 8} y={spot.south + 16}>{street}</text>
+        }
       </svg>
     </Zoomable>
     <Legend/>
@@ -42,9 +45,20 @@ view Legend() {
     <span><i class="ring-1"></i>"First ring"</span>
     <span><i class="ring-2"></i>"Second"</span>
     <span><i class="ring-3"></i>"Third"</span>
+    <span><i></i>"Others"</span>
     <span><i class="vacant"></i>"Empty"</span>
     <span class="end">"Paths are in meters"</span>
   </div>
+}
+
+// Each street is named beside the home in the middle of it.
+fn street_labels(homes: [MappedHome]) -> Map<Text, Spot> {
+  var streets = Map<Text, List<Spot>>()
+  for home in homes {
+    if home.address.cut(' ').1 is some(street) { streets.get_or_insert(street, []).push(home.spot) }
+  }
+
+  Map.of_pairs(streets.map((street, spots) => (street, spots[spots.size / 2])))
 }
 
 // Where the drawing starts in one direction, and its length.
@@ -70,7 +84,7 @@ view House(home: MappedHome, ring: Int, is_chosen: Bool, ...g) {
     data-tip={home.address}
     ...
   >
-    <path d="M0 -9 L7.5 -3 V7 H-7.5 V-3 Z"/>
+    <path d="M0 -10 L8 -4 V7 H-8 V-4 Z"/>
     <text y="1">{home.address.cut(' ').0.first_bytes(4)}</text>
   </g>
 }

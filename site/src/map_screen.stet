@@ -70,8 +70,8 @@ view CutOffWarning(map: Overview) {
 
   if @cut_off.first() is some(first) {
     others = if @cut_off.size > 1 { " and {@cut_off.size - 1} more" } else { "" }
-    <p class="alert warning">
+    <div class="alert warning">
       "No path joins {first.address}{others} to the rest, so posts can't cross."
-    </p>
+    </div>
   }
 }

@@ -32,6 +32,7 @@ test "a steward draws three streets, and is warned of the one that's cut off"
     tab.click("Add 1 home")
     expect tab.is_visible("6 homes · 0 lived in · 4 paths")
     expect tab.texts(css(".house text")) == ["1", "3", "5", "1", "2", "9"]
+    expect tab.texts(css(".street")) == ["Elm Row", "Mill Lane", "Far Farm"]
     expect tab.texts(css(".length")).sorted() == ["20", "20", "35", "45"]
     expect tab.is_visible("No path joins 9 Far Farm to the rest, so posts can't cross.")
   })
