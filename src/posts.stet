@@ -4,6 +4,7 @@ import codec
 import server/backend { After, Tx, User }
 import server/private_rows { Private }
 import ./access
+import ./alerts
 import ./rings
 import ./saved_post { Post }
 import ./state { State }
@@ -20,9 +21,11 @@ data NewPost { id: Text, message: Message }
 NewPost is backend.Change {
   fn save(self, user: User, edit db: State, edit tx: Tx) -> Text {
     origin = access.home_id(db, user)
-    spread = rings.start(db.pace, db.neighbors_of(origin), tx.now) else fail calls.invalid(
+    neighbors = db.neighbors_of(origin)
+    spread = rings.start(db.pace, neighbors, tx.now) else fail calls.invalid(
       "No path leads from your home to a neighbor yet, so nobody would see this. Ask a steward to add one."
     )
+    alerts.announce(db, edit tx, @id, @message.topic.label, spread.reached(neighbors).keys())
     db.posts.insert(@id, Post {
       origin,
       posted_at: tx.now,
@@ -37,21 +40,24 @@ NewPost is backend.Change {
 // Counts the user's household toward the post's next ring.
 export mutation pass_on(user: User, edit db: State, edit tx: Tx, id: Text) {
   viewer = access.viewer(db, user, tx.now)
-  var post = access.post(db, viewer, id, :pass_on)
+  post = access.post(db, viewer, id, :pass_on)
   if post.is_settled {
     fail calls.invalid("Its writer says that this is settled, so it goes no farther.")
   }
 
   neighbors = db.neighbors_of(post.origin)
   match post.spread.turn_of(viewer.home_id, neighbors) {
-    :may_pass => post.spread = post.spread.after_press(viewer.home_id, neighbors, tx.now)
+    :may_pass => {}
     :has_passed => return  // Someone at home got there first, which is all that they wanted.
     :not_outermost =>
       fail calls.invalid("This has already traveled on. It's up to the homes farther out now.")
     :reached_everyone => fail calls.invalid("This has already reached every home that it can.")
   }
 
-  db.posts.put(id, post)
+  spread = post.spread.after_press(viewer.home_id, neighbors, tx.now)
+  new_ring = spread.reached(neighbors).filter((_, meters) => not post.spread.reaches(meters))
+  alerts.announce(db, edit tx, id, access.message(viewer, post).topic.label, new_ring.keys())
+  db.posts.put(id, Post { ..post, spread })
 }
 
 // A settled post stays on the board, but can't be passed on.

@@ -51,6 +51,8 @@ pub type State {
   pub posts: store.Table<Text, Post, store.InMemory, PostIndexes> = store.Table(),  // by id
   // By the post's id, and a number that's higher than those of its earlier replies.
   pub replies: store.Table<(Text, Int), Reply> = store.Table(),
+  // When each person who wants emails asked for them, by user id.
+  pub alerts_since: store.Table<Text, Moment> = store.Table(),
   // A post keeps the pace that was set when it was written.
   pub pace: Pace = Pace {},
 }
@@ -78,7 +80,7 @@ pub State is saved_state.Stored {
   // This runs after every change, whichever mutation, job or sign-up made it. If a rule is broken,
   // nothing is saved.
   fn rules(before: State, after: State, edit tx: saved_state.Tx) {
-    State { names, homes, paths, residents, claims, posts, replies, pace } = after
+    State { names, homes, paths, residents, claims, posts, replies, alerts_since, pace } = after
     is_steward = tx.role >= Role.steward.rank()
 
     only_own_name = names.all_changes(before.names, (member_id, _, _) => member_id == tx.user_id)
@@ -99,6 +101,9 @@ pub State is saved_state.Stored {
     only_own_claim =
       claims.all_changes(before.claims, (id, _, row) => row is none or id == tx.user_id)
     tx.guard_rule("nobody claims an address for someone else", only_own_claim)
+
+    only_own_alerts = alerts_since.all_changes(before.alerts_since, (id, _, _) => id == tx.user_id)
+    tx.guard_rule("nobody switches someone else's emails", only_own_alerts)
 
     is_own_post = posts.all_changes(before.posts, (_, old_post, new_post) => {
       (none, some(post)) = (old_post, new_post) else return true
@@ -218,6 +223,10 @@ pub fn State.footpaths(self) -> List<Footpath> {
 
 pub fn State.is_lived_in(self, home_id: Str) -> Bool {
   @residents.count_by(it => it.home, home_id) > 0
+}
+
+pub fn State.residents_of(self, home_id: Str) -> List<Text> {
+  @residents.all_with_key(it => it.home, home_id).keys()
 }
 
 pub fn State.move_in(edit self, user_id: Str, home_id: Str) {

@@ -144,3 +144,8 @@ test "a reply doesn't outlive its post" {
   expect not is_allowed("ann", db => db.posts.remove("ice"))
   expect not is_allowed("cy", db => db.replies.put(("gone", 1), reply_from("cy")))
 }
+
+test "nobody switches someone else's emails" {
+  expect is_allowed("bo", db => db.alerts_since.put("bo", Moment.epoch()))
+  expect not is_allowed("sam", db => db.alerts_since.put("bo", Moment.epoch()))
+}

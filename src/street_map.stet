@@ -34,15 +34,11 @@ export query overview(steward: Staff, db: State) -> Overview {
     id,
     address: home.address,
     spot: home.spot,
-    residents: names_at(db, id),
+    residents: db.residents_of(id).map(user_id => account.name_of(db, user_id)),
     is_cut_off: not joined.has(id),
   })
 
   Overview { homes, paths: db.footpaths(), pace: shown_pace(db) }
-}
-
-fn names_at(db: State, home_id: Str) -> List<Text> {
-  db.residents.all_with_key(it => it.home, home_id).keys().map(id => account.name_of(db, id))
 }
 
 // The ids of the largest group of homes that can all be walked between.

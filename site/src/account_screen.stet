@@ -1,5 +1,6 @@
 // A user's own account.
 import ../../src/account
+import ./alert_switch { AlertSwitch }
 import ./layout { Field, Shell }
 
 view AccountScreen() at "/account" in Shell {
@@ -8,6 +9,7 @@ view AccountScreen() at "/account" in Shell {
   <title>"Your account"</title>
   <main class="flow narrow">
     <h1>"Your account"</h1>
+    <div class="card stack"><AlertSwitch/></div>
     <form
       class="card"
       on.submit={

@@ -3,6 +3,7 @@ import icons { Icon }
 import extra/data_table/pagination { Pagination }
 import ../../share/topics { Topic }
 import ../../src/board { CardPage }
+import ./alert_switch { AlertSwitch }
 import ./forecast_panel { ForecastPanel }
 import ./layout { Shell }
 import ./post_card { PostCard }
@@ -69,6 +70,9 @@ view Feed(found: CardPage, forecast: List<Int>, edit page: Int, children: view()
         <Pagination page={found.page} page_count={found.page_count} on.change={@page = value}/>
       }
     </div>
-    <ForecastPanel rings={forecast}/>
+    <div class="stack">
+      <ForecastPanel rings={forecast}/>
+      <div class="card"><AlertSwitch/></div>
+    </div>
   </div>
 }

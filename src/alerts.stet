@@ -1,0 +1,64 @@
+// An email for those who ask for one, when a post's new ring takes in their home. It has a link and
+// none of the post's words, since a mail can't be taken down.
+import error
+import json { Json }
+import smtp
+import server/backend { Tx, User }
+import server/jobs
+import server/mail
+import ./mail_settings
+import ./mail_settings { Mailer }
+import ./state { database, State }
+
+export query are_on(user: User, db: State) -> Bool { db.alerts_since.has(user.id) }
+
+export mutation switch(user: User, edit db: State, edit tx: Tx, is_on: Bool) {
+  if is_on { return db.alerts_since.put(user.id, tx.now) }
+  db.alerts_since.remove(user.id)
+  Alerts {}.remove_for(edit tx, user.id)
+}
+
+data Alert { email: Text, post_id: Text, topic: Text }
+
+Alert is Json { is_saved = true }
+
+data Alerts {}
+
+Alerts is jobs.Queue {
+  name = "alerts"
+  Value = Alert
+}
+
+// Queues a mail for each resident of these homes who wants one.
+pub fn announce(db: State, edit tx: Tx, post_id: Str, topic: Str, home_ids: [Text]) {
+  for home_id in home_ids {
+    for user_id in db.residents_of(home_id) {
+      if not db.alerts_since.has(user_id) { continue }
+      member = tx.members.get(user_id) else panic("a resident has an account")
+      Alerts {}.add(edit tx, user_id, Alert { email: member.name, post_id, topic })
+    }
+  }
+}
+
+// Sends the queued mail until the server stops. account_mail logs what's wrong with the settings.
+pub fn send_queued() {
+  (mailer, site_url) = (mail_settings.mailer(), mail_settings.site_url()) catch _ { return }
+  Alerts {}.run_calls(database, :one_peer, job => send(mailer, site_url, job))
+}
+
+fn send(mailer: Mailer, site_url: Href, job: jobs.Job<Alert>) {
+  address = smtp.Address.parse_international(job.value.email)
+    else fail jobs.give_up(error.other("bad address"))
+  post_link: Href = "{site_url}/posts/{job.value.post_id}"
+  account_link: Href = "{site_url}/account"
+  message = smtp.Mail {
+    sender: smtp.Mailbox { name: "Word Down the Street", address: mailer.sender },
+    to: [smtp.Mailbox { name: "", address }],
+    subject: "{job.value.topic}: word has reached your home",
+    text: "{post_link}\n\nOpen that link to read it. To stop these emails, go to {account_link}\n",
+  }
+
+  with mail.Transport = mailer.relay {
+    jobs.require_sent(mail.try_send(job.idempotency_key, message))
+  }
+}
