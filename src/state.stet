@@ -5,6 +5,7 @@ import server/members
 import server/private_rows { Private }
 import server/saved_state
 import server/store
+import ./post_rules
 import ./rings { Pace }
 import ./roles { Role }
 import ./saved_post { Post, PostIndexes, Reply }
@@ -105,50 +106,41 @@ pub State is saved_state.Stored {
     only_own_alerts = alerts_since.all_changes(before.alerts_since, (id, _, _) => id == tx.user_id)
     tx.guard_rule("nobody switches someone else's emails", only_own_alerts)
 
-    is_own_post = posts.all_changes(before.posts, (_, old_post, new_post) => {
-      (none, some(post)) = (old_post, new_post) else return true
-      post.is_by(tx.user_id) and before.residents.get(tx.user_id) == post.origin
-    })
-
+    is_own_post = posts.all_changes(
+      before.posts,
+      (_, was, post) => post_rules.is_from_own_home(before, tx, was, post),
+    )
     kept_own_post =
       tx.keeps_rule("people post only as themselves, from their own home", is_own_post)
     proved require kept_own_post
 
-    starts_nearby = posts.all_changes(before.posts, (_, old_post, new_post) => {
-      (none, some(post)) = (old_post, new_post) else return true
-      rings.start(before.pace, before.neighbors_of(post.origin), tx.now) == post.spread
-    })
-
+    starts_nearby = posts.all_changes(
+      before.posts,
+      (_, was, post) => post_rules.starts_nearby(before, tx, was, post),
+    )
     kept_starts_nearby =
       tx.keeps_rule("a post starts with one ring of the nearest households", starts_nearby)
     proved require kept_starts_nearby
 
-    moves_by_presses = posts.all_changes(before.posts, (_, old_post, new_post) => {
-      (some(was), some(post)) = (old_post, new_post) else return true
-      post.spread == was.spread or before.spread_if_pressed(was, tx.user_id, tx.now) == post.spread
-    })
-
+    moves_by_presses = posts.all_changes(
+      before.posts,
+      (_, was, post) => post_rules.spreads_by_a_press(before, tx, was, post),
+    )
     kept_presses = tx.keeps_rule(
       "a post only spreads by a press, which counts for the presser's own household",
       moves_by_presses,
     )
     proved require kept_presses
 
-    is_same_post = posts.all_changes(before.posts, (_, old_post, new_post) => {
-      (some(was), some(post)) = (old_post, new_post) else return true
-      post.message == was.message and post.origin == was.origin and post.posted_at == was.posted_at
-    })
-
+    is_same_post =
+      posts.all_changes(before.posts, (_, was, post) => post_rules.keeps_its_words(was, post))
     kept_words = tx.keeps_rule("a post's words, home and date never change", is_same_post)
     proved require kept_words
 
-    writer_decides = posts.all_changes(before.posts, (_, old_post, new_post) => {
-      was = old_post else return true
-      if was.is_by(tx.user_id) { return true }
-      post = new_post else return is_steward or tx.now >= was.expires_at()
-      post.is_settled == was.is_settled
-    })
-
+    writer_decides = posts.all_changes(
+      before.posts,
+      (_, was, post) => post_rules.ends_rightly(tx, is_steward, was, post),
+    )
     kept_writer_decides = tx.keeps_rule(
       "only its writer settles a post, and only they or a steward take it down early",
       writer_decides,
@@ -185,15 +177,12 @@ pub State is saved_state.Stored {
 
     checks.guard_rule("a home that's in use isn't removed", is_unused)
 
-    has_post = replies.all_changes(
-      before.replies,
-      (key, _, reply) => reply is none or posts.has(key.0),
-    )
-      and posts.all_changes(
-        before.posts,
-        (id, _, post) => post is not none or replies.count_under(id) == 0,
-      )
-    checks.guard_rule("a reply doesn't outlive its post", has_post)
+    has_post = replies.all_changes(before.replies, (key, _, row) => row is none or posts.has(key.0))
+    leaves_none = posts.all_changes(before.posts, (id, _, post) => {
+      post is not none or replies.count_under(id) == 0
+    })
+
+    checks.guard_rule("a reply doesn't outlive its post", has_post and leaves_none)
   }
 }
 
