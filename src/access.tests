@@ -109,6 +109,8 @@ fn set_up_users(name: Str) -> Customer {
   post_id = write_post(user, "News from {name}")
   user.send(Server.replies.add(post_id, "More from {name}"))
   user.send(Server.posts.pass_on(write_post(clerk, "Notice for {name}")))
+  (_, mover_id) = invited("mover-{name}")
+  _ = admin.send(Server.residents.set_home(mover_id, calls.Edit.of(none, some(street[2]))))
   Customer {
     people: [user, newcomer],
     staff: [copy admin, copy clerk],  // They may see every user's data.

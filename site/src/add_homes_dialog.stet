@@ -30,6 +30,7 @@ pub view AddHomesDialog(listed: List<MappedHome>, on.close) {
   <FormDialog title="Add a row of homes" on.close={on.close()}>
     <form
       on.submit={
+        // allow(unchecked-edit): This only adds homes, and no field starts from a saved value.
         await add_homes(form)
         await on.close()
       }

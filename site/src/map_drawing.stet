@@ -5,7 +5,8 @@ import ../../src/street_map { MappedHome, Overview, Spot }
 const margin = 25
 const least_width = 300
 
-// The households are colored by the ring that they'd be in, for a post from the `chosen` home.
+// The households are colored by the ring that they'd be in, for a post from the `chosen` home. Tab
+// skips the homes, since the table below has a button for each.
 pub view MapDrawing(map: Overview, chosen: Text, on.choose: Text) {
   live rings = Server.street_map.rings_around(chosen)
   live spots = Map.of(map.homes, home => (home.id, home.spot))
@@ -16,7 +17,7 @@ pub view MapDrawing(map: Overview, chosen: Text, on.choose: Text) {
     <Zoomable label="Map of the homes" most={24.0}>
       <svg
         viewBox="{@across.0} {@down.0} {@across.1} {@down.1}"
-        role="img"
+        role="group"
         aria-label="The homes and their paths"
       >
         for path in map.paths key (path.from, path.to) {
@@ -27,7 +28,11 @@ pub view MapDrawing(map: Overview, chosen: Text, on.choose: Text) {
             home={home}
             ring={@rings?.get(home.id) else 0}
             is_chosen={home.id == chosen}
+            role="button"
+            tabindex="-1"
+            aria-label="Choose {home.address}"
             on.click={on.choose(home.id)}
+            on.keydown.enter={on.choose(home.id)}
           />
         }
         for street, spot in street_labels(map.homes) {

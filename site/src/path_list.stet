@@ -96,6 +96,7 @@ view NewPathDialog(home: MappedHome, map: Overview, on.close) {
   <FormDialog title="A path from {home.address}" on.close={on.close()}>
     <form
       on.submit={
+        // allow(unchecked-edit): This only adds a path, and no field starts from a saved value.
         await Server.paths.add(home.id, form)
         await on.close()
       }

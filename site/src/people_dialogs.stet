@@ -13,6 +13,7 @@ pub view InviteDialog(homes: List<MappedHome>, is_admin: Bool, on.close) {
   <FormDialog title="Invite someone" on.close={on.close()}>
     <form
       on.submit={
+        // allow(unchecked-edit): This only adds a person, and no field starts from a saved value.
         await Server.people.invite(form)
         await on.close()
       }
