@@ -236,9 +236,3 @@ pub fn State.walks_from(self, home_id: Str) -> Walks { walks.shortest_from(home_
 pub fn State.neighbors_of(self, home_id: Str) -> Walks {
   @walks_from(home_id).filter((id, _) => id != home_id and @is_lived_in(id))
 }
-
-// What this user's press would make of a post's spread, or none if they can't press.
-fn State.spread_if_pressed(self, post: Post, user_id: Str, now: Moment) -> rings.Spread? {
-  if post.is_by(user_id) or post.is_settled or now >= post.expires_at() { return none }
-  post.spread.after_press(try @residents.get(user_id), @neighbors_of(post.origin), now)
-}
