@@ -49,7 +49,7 @@ pub view PostCard(card: Card, is_open: Bool = false) {
 fn whence(card: Card) -> Text {
   match card.standing {
     :writer(_) => "Your post"
-    :housemate => "From your household"
+    :housemate => "From your home"
     :reader(reading) => wording.distance(reading.distance)
   }
 }

@@ -22,7 +22,7 @@ test "the board shows what has reached a home, with rough distances, by topic"
     tab.reload()
     expect tab.texts(css(".post h2")) == ["Found a glove", "Lost keys", "Plums", "Lost cat"]
     expect tab.texts(css(".distance"))
-      == ["Your post", "From your household", "Within 100 m", "100 m to 250 m away"]
+      == ["Your post", "From your home", "Within 100 m", "100 m to 250 m away"]
     expect tab.texts(css(".writer")) == ["A neighbor", "A neighbor", "gus", "A neighbor"]
     expect tab.texts(css(".progress"))[0] == "Reached 6 homes" and tab.count(css(".pass")) == 2
 
