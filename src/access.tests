@@ -1,4 +1,5 @@
 import server/access_test { Customer }
+import server/request_search
 import server/scenarios { anonymous }
 import server/two_worlds
 import ./account { joined, signed_in }
@@ -19,6 +20,11 @@ test "each route keeps users apart" with scenarios {
     :shared("/_calls/account/join"),
     :shared("/_calls/reset/*"),
   ])
+}
+
+test "no run of requests breaks a rule or panics" (seed: request_search.Seed) with scenarios {
+  set_time_limit(20m)
+  request_search.run(play, seed, set_up_users, requests: 300)
 }
 
 // Each of the next tests plays a scene twice, changing only a secret, and fails if any route then
