@@ -35,3 +35,14 @@ Of our own:
 ## Other rules that people will notice
 - A household is a home with at least one resident, even one who hasn't accepted their invitation yet. An empty home isn't counted in any ring, but walks still lead past it.
 - A path can be walked both ways. A home that no path leads to gets no posts.
+- A post stays centered on the home that it was written from, even if its writer moves. Whoever lives there sees it as "From your home". If that home is removed, only the writer still sees it.
+- A post keeps the ring sizes and the percentage that were set when it was written.
+- A press can't be taken back, and nobody is shown who pressed. The outermost ring is told how many more households are needed.
+- Only a press widens a post. If a ring shrinks until those who have pressed are enough, any household in it can press, even again, to send the post on. If it empties, the ring before it takes over.
+- The board is in the order that posts arrived at the reader's home, newest first. A post and its replies are deleted 30 days after it was written.
+- Replies travel with their post and have their writer's name, except that the writer of an unsigned post stays unnamed. Their newest reply is shown on the board as an update.
+- A writer can reopen a settled post, and people can still reply to one.
+- Emails are off until someone asks for them. One is sent when a new ring takes in their home, but not when a change to the map does. It has the topic and a link, and none of the post's words.
+- Disabling someone moves them out. A home can't be removed while anyone lives there, and takes its paths with it.
+- No address is listed twice, whatever its capitals and spaces. A steward adds up to 200 homes at a time, and a path is from 1 m to 50 km long.
+- Where a home is drawn on the stewards' map makes no difference to any walk.
