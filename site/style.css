@@ -25,6 +25,7 @@ fieldset[name=code] { display: contents }
 .topic-giving_away { --topic: light-dark(#2b7040, #8fd6a3) }
 .topic-get_together { --topic: light-dark(#7a3fa0, #d3aef0) }
 
+main.narrow { max-width: 36rem }
 .board { max-width: 68rem }
 .with-aside { display: grid; grid-template-columns: minmax(0, 1fr); gap: 1.5rem; align-items: start }
 @media (min-width: 56rem) {
