@@ -1,8 +1,10 @@
+import calls { Edit }
 import test_tabs { css }
 import server/scenarios { becomes_true, wait }
 import ../main { play }
 import ../neighborhood { ElmRow, write_post }
 import ../posts { Message }
+import ../street_map { Pace }
 
 test "the board shows what has reached a home, with rough distances, by topic"
     with scenarios, test_tabs {
@@ -67,5 +69,45 @@ test "someone whose press is overtaken is told why it wasn't needed" with scenar
       10s,
       () => di.is_visible("This has already reached every home that it can."),
     )
+  })
+}
+
+test "only the outermost ring has the button, and nobody does once a post is settled"
+    with scenarios, test_tabs {
+  play(() => {
+    elm = ElmRow()
+    smaller_rings =
+      Edit.of(Pace { first_ring: 5, percent: 30 }, Pace { first_ring: 3, percent: 30 })
+    _ = elm.steward.send(Server.street_map.set_pace(smaller_rings))
+    ann = elm.resident("ann", 1)
+    readers = [elm.resident("bo", 2), elm.resident("cy", 3), elm.resident("ed", 5)]
+    id = write_post(ann, "Lost cat")
+    readers[0].send(Server.posts.pass_on(id))
+
+    tabs = readers.map(reader => reader.open_tab("/"))
+    expect tabs.map(tab => tab.count(css(".pass"))) == [0, 0, 1]
+    expect tabs.flat_map(tab => tab.texts(css(".progress"))) == [
+      "Your household passed this on.",
+      "This has traveled on to homes farther out.",
+      "It takes 2 more households to send it farther.",
+    ]
+    expect readers[1].send(Server.posts.pass_on(id)) fails e
+      and e.message.contains("already traveled on")
+
+    ann.send(Server.posts.set_settled(id, true))
+    expect becomes_true(15s, () => tabs[2].is_visible("Settled"))
+    expect tabs[2].count(css(".pass")) == 0
+  })
+}
+
+test "older posts are on a second page" with scenarios, test_tabs {
+  play(() => {
+    ann = ElmRow().resident("ann", 1)
+    _ = write_post(ann, "Oldest")
+    wait(1s)
+    for _ in 0..15 { _ = write_post(ann, "Newer") }
+    tab = ann.open_tab(each("/", "/mine"))
+    tab.click(css("main nav button", text: "2"))
+    expect tab.texts(css(".post h2")) == ["Oldest"]
   })
 }
