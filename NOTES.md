@@ -21,7 +21,7 @@ From the brief:
 3. A post gains a ring only when enough households in its outermost ring have passed it on, and then it gains just one.
 4. Each household counts once, however many of its members press, and even if they press at once.
 5. Residents see only the posts that have reached their home, and those that they wrote.
-6. Nobody is shown the address that a post came from. Readers get a rough distance, which is never so exact that fewer than three households fit it, unless the reader has fewer than three neighbors.
+6. Nobody is shown the address that a post came from, though its own household knows that it came from home. Other readers get a rough distance, which is never so exact that fewer than three households fit it, unless the reader has fewer than three neighbors.
 7. Only a post's writer sees how many homes it has reached.
 
 Of our own:
@@ -41,6 +41,7 @@ Of our own:
 - Only a press widens a post. If a ring shrinks until those who have pressed are enough, any household in it can press, even again, to send the post on. If it empties, the ring before it takes over.
 - The board is in the order that posts arrived at the reader's home, newest first. A post and its replies are deleted 30 days after it was written.
 - Replies travel with their post and have their writer's name, except that the writer of an unsigned post stays unnamed. Their newest reply is shown on the board as an update.
+- People choose their own names, and two may have the same one.
 - A writer can reopen a settled post, and people can still reply to one.
 - Emails are off until someone asks for them. One is sent when a new ring takes in their home, but not when a change to the map does. It has the topic and a link, and none of the post's words.
 - Disabling someone moves them out. A home can't be removed while anyone lives there, and takes its paths with it.

@@ -26,10 +26,10 @@ The compiler checks that only the functions listed in src/main.stet can read a s
 
 These are only tested:
 
-- Working out the walks from the paths, and which homes are lived in. The walks and the rings are compared with plain models on generated maps.
+- Working out the walks from the paths, which homes are lived in, which ring a distance falls in, and when a post expires. The walks and the rings are compared with plain models on generated maps.
 - That no route tells a resident about a post that hasn't reached them, or which of two nearby homes a post came from. A steward who redraws the map could work that out, as NOTES.md explains.
 - That a press is saved, including when several come at once, a reply is lost or the server crashes.
-- Every figure, list and drawing on the screens, the emails, and the accounts.
+- What the screens show, including that the board lists each post that has arrived, and the emails and accounts.
 
 ## Reading the code
 Start with src/rings.stet, which is how a post spreads. src/state.stet has what's saved and the rules for changing it, and src/access.stet says who may see what. The page is in site/src/, and the scenes that drive it are in src/screens/.

@@ -168,7 +168,8 @@ pub fn Spread.after_press(self, home: Str, neighbors: Walks, now: Moment) -> Spr
     other == home or result.passed_by.has(other) == @passed_by.has(other)
   }
 
-  claim result.reach() >= @reach()
+  claim result.reach() >= @reach() and result.pace == @pace
+  claim every index, ring in @rings { result.rings.get(index) == ring }
 
   // It adds one ring at most, and only if enough of the outermost ring have pressed.
   claim result.rings == @rings

@@ -26,7 +26,12 @@ pub data Post {
   is_settled: Bool = false,
 }
 
-pub fn Post.is_by(self, user_id: Str) -> Bool { @message.owner == user_id }
+pub fn Post.is_by(self, user_id: Str) -> Bool {
+  // The rules and the mutations both call this, so only this claim would notice a mistake in it.
+  claim result == (@message.owner == user_id)
+
+  @message.owner == user_id
+}
 
 pub fn Post.expires_at(self) -> Moment { @posted_at + 24h * 30 }
 
