@@ -1,21 +1,29 @@
 #!/usr/bin/env python3
-"""Runs the built server with 2,000 households and 100 posts, and times its slowest queries."""
+"""Runs the built server with 2,000 households and over 100 posts, and times its slowest queries."""
 import http.cookiejar
 import json
 import os
+import re
 import subprocess
 import time
 import urllib.request
 
 URL = os.environ["URL"]
 ADMIN = {"email": "admin@example.com", "password": "a-long-password"}
-browser = urllib.request.build_opener(
-    urllib.request.ProxyHandler({}),
-    urllib.request.HTTPCookieProcessor(http.cookiejar.CookieJar()),
-)
+READER = {"email": "reader@example.com", "password": "a-long-password"}
 
 
-def call(export, **arguments):
+def new_browser():
+    return urllib.request.build_opener(
+        urllib.request.ProxyHandler({}),
+        urllib.request.HTTPCookieProcessor(http.cookiejar.CookieJar()),
+    )
+
+
+admins_browser, readers_browser = new_browser(), new_browser()
+
+
+def call(export, browser=admins_browser, **arguments):
     headers = {"content-type": "application/json", "origin": URL}
     body = json.dumps(arguments).encode()
     with browser.open(urllib.request.Request(f"{URL}/_calls/{export}", body, headers), timeout=30) as reply:
@@ -34,10 +42,25 @@ def timed(export, **arguments):
 def wait_for_server():
     for _ in range(300):
         try:
-            return browser.open(f"{URL}/healthz").close()
+            return admins_browser.open(f"{URL}/healthz").close()
         except OSError:
             time.sleep(0.1)
     raise SystemExit("The server didn't start.")
+
+
+def add_reader():
+    """Has someone join, by the code that the server prints in place of a mail. Returns their id."""
+    try:
+        call("account/join", readers_browser, name="Reader", code=None, **READER)
+    except urllib.error.HTTPError:
+        pass  # It asks for the code.
+    for _ in range(300):
+        with open("server.log") as printed:
+            if code := re.search(r"mail: +(\w+-\w+-\w+)\n", printed.read()):
+                call("account/join", readers_browser, name="Reader", code=code[1], **READER)
+                return next(it["id"] for it in call("people/list") if it["email"] == READER["email"])
+        time.sleep(0.01)
+    raise SystemExit("No code was mailed.")
 
 
 def add_households():
@@ -55,28 +78,55 @@ def add_households():
 
 def post_from_each(homes):
     """Moves the admin from home to home, so that each post has walks of its own."""
-    admin, previous = call("people/list")[0]["id"], None
+    admin, previous, posts = call("people/list")[0]["id"], None, []
     for home in homes:
         call("residents/set_home", id=admin, change={"was": previous, "now": home})
-        call("posts/write", message={"topic": "heads_up", "headline": "Ice", "details": "x" * 2000})
+        posts.append(call("posts/write", message={"topic": "heads_up", "headline": "Ice", "details": "x" * 2000}))
         previous = home
+    return posts
 
 
+def move_reader(reader, home):
+    global readers_home
+    readers_home = call("residents/set_home", id=reader, change={"was": readers_home, "now": home})
+
+
+def pass_to_the_end(reader, post, homes):
+    """Moves the reader down the streets, pressing in 30% of each ring's homes."""
+    first, size = 1, 5
+    while first + size < len(homes):
+        for home in homes[first : first + (size * 30 + 99) // 100]:
+            move_reader(reader, home)
+            call("posts/pass_on", readers_browser, id=post)
+        first, size = first + size, size + 5
+
+
+readers_home = None
 settings = {"ADMIN_EMAIL": ADMIN["email"], "ADMIN_PASSWORD": ADMIN["password"], "SMTP": "log"}
 with open("server.log", "w") as log:
     server = subprocess.Popen([os.environ["PROGRAM"]], env=os.environ | settings, stdout=log, stderr=log)
 try:
     wait_for_server()
     call("account/sign_in", **ADMIN)
+    reader = add_reader()
     homes = add_households()
-    post_from_each(homes[10::20])
+    posts = post_from_each(homes[:1] + homes[10::20] + homes[1010:1011] * 14)
 
     # A home in the middle of a street has three neighbors on each side in its first ring.
     cards = timed("board/list")["cards"]
     assert [card["standing"]["writer"]["rings"] for card in cards] == [[6]] * 15
     assert sum(timed("board/forecast")) == 1999
     assert len(timed("street_map/overview")["homes"]) == 2000
-    assert len(timed("people/list")) == 2001
+    assert len(timed("people/list")) == 2002
+
+    # A reader's cards cost more than a writer's, most of all for a post that has come a long way.
+    move_reader(reader, homes[1011])
+    cards = timed("board/list", browser=readers_browser)["cards"]
+    assert [card["standing"]["reader"]["distance"] for card in cards] == [{"over": 0, "up_to": 100}] * 15
+    pass_to_the_end(reader, posts[0], homes)
+    move_reader(reader, homes[-1])
+    [card] = timed("board/list", browser=readers_browser)["cards"]
+    assert card["standing"]["reader"]["distance"]["over"] == 5000
 finally:
     server.kill()
     server.wait()
