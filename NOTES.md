@@ -1,6 +1,7 @@
 # Notes
 
 ## Open questions
+- **What if a post's arrival alone gives its home away?** On an odd map, only one or two homes may have a reader in their first ring, or reach the whole neighborhood with the ring that takes that reader in. A reader who knows the map can then guess the home, whatever distance they're shown. Hiding that would mean sending posts past the nearest homes, or asking for presses that do nothing, so it's left. Watching a post over time can narrow it down too: who replies, when it moves on, and what a change to the map does to it.
 - **What happens to a post when the map changes?** The brief doesn't say. Here a post's reach is a walking distance, and it's always measured on today's map. So a new home inside that distance gets the post at once, and a home that a corrected path puts outside it loses the post. Keeping a fixed list of homes would have let a post skip a nearer one.
 - **Are stewards trusted not to hunt for a writer?** Here they have to be. No screen shows a steward where a post came from, but one who redraws paths or moves people about, and watches the board, could work it out. In the same way, a steward could list themselves at any home and read its posts. Neighbors who compare their boards can also narrow down where a post began.
 - **Is a name an address?** To a steward, or to someone next door, it nearly is. So a post is from "A neighbor" unless its writer chooses to sign it.
@@ -21,7 +22,7 @@ From the brief:
 3. A post gains a ring only when enough households in its outermost ring have passed it on, and then it gains just one.
 4. Each household counts once, however many of its members press, and even if they press at once.
 5. Residents see only the posts that have reached their home, and those that they wrote.
-6. Nobody is shown the address that a post came from, though its own household knows that it came from home. Other readers get a rough distance, which is never so exact that fewer than three households fit it, unless the reader has fewer than three neighbors.
+6. Nobody is shown the address that a post came from, though its own household knows that it came from home. Other readers get a rough distance, which is never so exact that fewer than three households fit it, unless the reader has fewer than three neighbors. Nor is it enough to count homes that couldn't have sent the post: its card has to fit three of the homes whose post would have come to that reader in the same way, or all of them if there are fewer. "In the same way" means in the same ring, and likewise with or without anyone left to reach.
 7. Only a post's writer sees how many homes it has reached.
 
 Of our own:
@@ -37,7 +38,7 @@ Of our own:
 - A path can be walked both ways. A home that no path leads to gets no posts.
 - A post stays centered on the home that it was written from, even if its writer moves. Whoever lives there sees it as "From your home". If that home is removed, only the writer still sees it.
 - A post keeps the ring sizes and the percentage that were set when it was written.
-- A press can't be taken back, and nobody is shown who pressed. The outermost ring is told how many more households are needed.
+- A press can't be taken back, and nobody is shown who pressed. The outermost ring is told how many more households are needed, unless that number could give a home away. Then it's left off for all the homes that the post might be from.
 - Only a press widens a post. If a ring shrinks until those who have pressed are enough, any household in it can press, even again, to send the post on. If it empties, the ring before it takes over.
 - The board is in the order that posts arrived at the reader's home, newest first. A post and its replies are deleted 30 days after it was written.
 - Replies travel with their post and have their writer's name, except that the writer of an unsigned post stays unnamed. Their newest reply is shown on the board as an update.

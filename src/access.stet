@@ -3,8 +3,9 @@
 import calls
 import server/backend { Staff, User }
 import server/private_rows { Private }
+import ./arrivals { Arrival, Survey }
+import ./clues { Clues }
 import ./roles { Role }
-import ./rough_distance { Band }
 import ./saved_post { Message, Post, Reply }
 import ./state { Home, State }
 import ./walks { Walks }
@@ -54,7 +55,7 @@ pub check Viewer {
   is_steward: Bool,
   now: Moment,
   walks: Walks,
-  walks_to_neighbors: List<Int>,
+  neighbors: Walks,
 }
 
 pub fn viewer(db: State, user: User, now: Moment) -> Viewer {
@@ -67,13 +68,14 @@ pub fn viewer(db: State, user: User, now: Moment) -> Viewer {
   }
 
   home = home_id(db, user)
+  from_home = db.walks_from(home)
   Viewer {
     id: user.id,
     home_id: home,
     is_steward: user.role >= Role.steward.rank(),
     now,
-    walks: db.walks_from(home),
-    walks_to_neighbors: db.neighbors_of(home).values(),
+    neighbors: db.other_households(home, from_home),
+    walks: from_home,
   }
 }
 
@@ -145,9 +147,21 @@ pub fn message(viewer: Viewer, post: Post) -> Message {
   open(post.message)
 }
 
-pub fn Viewer.rough_distance_to(self, post: Post) -> Band {
+// What `clues_to` needs for these posts.
+pub fn Viewer.survey(self, db: State, shown: [Post]) -> Survey {
+  from_others = shown.filter(post => not post.is_by(@id) and post.origin != @home_id)
+  wanted = from_others.filter_map(
+    post => some((post.spread.pace.first_ring, post.spread.ring_of(try @walks.get(post.origin))))
+  )
+  Survey(@home_id, @neighbors, db.footpaths(), wanted)
+}
+
+// All that a reader learns of where a post came from. `around` has the walks from there.
+pub fn Viewer.clues_to(self, post: Post, around: Walks, survey: Survey) -> Clues {
   meters = @walks.get(post.origin) else panic("a post only reaches homes that paths lead to")
-  rough_distance.band_for(meters, @walks_to_neighbors)
+  (own, pace) = (Arrival.of(post.spread, meters, around), post.spread.pace)
+  alike = clues.lookalikes(own, survey.apart_from(post.origin, pace.first_ring))
+  Clues.of(own, alike, @neighbors.values(), pace)
 }
 
 // When the post gained the ring that the viewer lives in.

@@ -18,9 +18,35 @@ pub fn Arrival.of(spread: Spread, meters: Int, neighbors: Walks) -> Arrival {
   }
 }
 
+// The answers of `at` for one reader, by the size of the first ring. One serves a whole page of
+// cards, since it takes a search from every household.
+pub type Survey { by_first_ring: Map<RingSize, Map<Text, Arrival>> }
+
+// `wanted` has the size of each post's first ring, and the ring that the reader is in.
+pub fn Survey.new(
+  home: Str,
+  neighbors: Walks,
+  paths: [Footpath],
+  wanted: [(RingSize, Int)],
+) -> Survey {
+  var by_first_ring = Map<RingSize, Map<Text, Arrival>>()
+  for (first_ring, ring) in wanted.sorted_by(it => -it.1) {
+    if by_first_ring.has(first_ring) { continue }
+    by_first_ring[first_ring] = at(home, neighbors, paths, first_ring, last_ring: ring)
+  }
+
+  Survey { by_first_ring }
+}
+
+// How the same post would have come from each other home.
+pub fn Survey.apart_from(self, origin: Str, first_ring: RingSize) -> List<Arrival> {
+  found = @by_first_ring.get(first_ring) else panic("a survey covers each post that's shown")
+  found.filter((id, _) => id != origin).values()
+}
+
 // How a post that's written today would come to `home`, from each of its neighbors whose post would
 // get there by `last_ring`.
-pub fn at(
+fn at(
   home: Str,
   neighbors: Walks,
   paths: [Footpath],

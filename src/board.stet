@@ -4,6 +4,7 @@ import ../share/topics { Topic }
 import ./access
 import ./access { Viewer }
 import ./account
+import ./arrivals { Survey }
 import ./replies
 import ./rings
 import ./rough_distance
@@ -18,7 +19,8 @@ pub type Turn = rings.Turn
 // is none once there's nobody left to reach.
 pub data Reach { rings: List<Int>, tally: Tally? }
 
-// What a reader is told. Only the outermost ring learns how many more households are needed.
+// What a reader is told. Only the outermost ring learns how many more households are needed, and
+// only if that wouldn't give a home away.
 pub data Reading { distance: Band, turn: Turn, still_needed: Int? }
 
 pub type Standing = writer(Reach) | housemate | reader(Reading)
@@ -61,8 +63,9 @@ export query list(
   page_count = max(1, found.size.ceil_div(page_size))
   shown_page = page.clamp(1, page_count)
   shown = found[(shown_page - 1) * page_size..min(shown_page * page_size, found.size)]
+  survey = viewer.survey(db, shown.map(((_, post)) => post))
   CardPage {
-    cards: shown.map(((id, post)) => card(db, viewer, id, post)),
+    cards: shown.map(((id, post)) => card(db, viewer, survey, id, post)),
     page: shown_page,
     page_count,
   }
@@ -70,10 +73,11 @@ export query list(
 
 export query one(user: User, now: Now, db: State, id: Text) -> Card {
   viewer = access.viewer(db, user, now)
-  card(db, viewer, id, access.post(db, viewer, id, :read))
+  post = access.post(db, viewer, id, :read)
+  card(db, viewer, viewer.survey(db, [post]), id, post)
 }
 
-fn card(db: State, viewer: Viewer, id: Str, post: Post) -> Card {
+fn card(db: State, viewer: Viewer, survey: Survey, id: Str, post: Post) -> Card {
   claim if succeeds and result.standing is :writer(_) { post.message.owner == viewer.id }
 
   message = access.message(viewer, post)
@@ -85,14 +89,14 @@ fn card(db: State, viewer: Viewer, id: Str, post: Post) -> Card {
     writer: if message.is_signed { account.name_of(db, post.message.owner) } else { none },
     posted_at: post.posted_at,
     is_settled: post.is_settled,
-    standing: standing(db, viewer, post),
+    standing: standing(db, viewer, survey, post),
     reply_count: db.replies.count_under(id),
     update: replies.latest_update(db, viewer, id, post),
     may_take_down: viewer.refusal_of(:take_down, post) is none,
   }
 }
 
-fn standing(db: State, viewer: Viewer, post: Post) -> Standing {
+fn standing(db: State, viewer: Viewer, survey: Survey, post: Post) -> Standing {
   (spread, neighbors) = (post.spread, db.neighbors_of(post.origin))
   tally = if spread.next_edge(neighbors) is none { none } else { some(spread.tally(neighbors)) }
   if post.is_by(viewer.id) {
@@ -101,13 +105,16 @@ fn standing(db: State, viewer: Viewer, post: Post) -> Standing {
 
   if post.origin == viewer.home_id { return :housemate }
 
-  is_outermost = spread.outermost(neighbors).has(viewer.home_id)
+  told = viewer.clues_to(post, neighbors, survey)
+  needed = if spread.outermost(neighbors).has(viewer.home_id) { told.needed } else { none }
   :reader(Reading {
-    distance: viewer.rough_distance_to(post),
+    distance: told.distance,
     turn: spread.turn_of(viewer.home_id, neighbors),
-    still_needed: if is_outermost { tally.map(it => max(1, it.needed - it.passed)) } else { none },
+    still_needed: still_needed(needed, tally?.passed),
   })
 }
+
+fn still_needed(needed: Int?, passed: Int?) -> Int? { max(1, (try needed) - (try passed)) }
 
 // How many households a new post would reach in each ring, if it were passed on to the end.
 export query forecast(user: User, now: Now, db: State) -> List<Int> {

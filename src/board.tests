@@ -1,5 +1,5 @@
 import calls { Edit }
-import server/scenarios { anonymous, wait }
+import server/scenarios { TestClient, anonymous, wait }
 import ./account { joined }
 import ./homes { add_street, Approach }
 import ./main { play }
@@ -15,7 +15,7 @@ test "a post starts with the five nearest households, and nobody else can open i
     id = write_post(ann, "Lost cat")
     expect reach_of(ann, id) == Reach { rings: [5], tally: Tally { passed: 0, needed: 2 } }
     expect flo.send(Server.board.one(id)).standing == :reader(Reading {
-      distance: Band { over: 100, up_to: 250 },
+      distance: Band { over: 0, up_to: 250 },
       turn: :may_pass,
       still_needed: 2,
     })
@@ -25,6 +25,29 @@ test "a post starts with the five nearest households, and nobody else can open i
     expect elm.steward.send(Server.board.one(id)) fails e and e.kind is :forbidden
     expect write_post(joined("newcomer"), "Hello") fails e and e.kind is :forbidden
     expect anonymous().send(Server.board.one(id)) fails e and e.kind is :signed_out
+  })
+}
+
+fn distance_of(reader: TestClient, id: Str) -> Band {
+  :reader(reading) = reader.send(Server.board.one(id)).standing else panic("it's from their home")
+  reading.distance
+}
+
+// Numbers 9 to 12 are also 100 m to 250 m from number 5, but a new post of theirs doesn't reach it.
+test "number 5 can't pick out a new post from number 1, even once the map has changed"
+    with scenarios {
+  play(() => {
+    elm = ElmRow()
+    (id, ed) = (write_post(elm.resident("ann", 1), "Lost cat"), elm.resident("ed", 5))
+    expect distance_of(ed, id) == Band { over: 0, up_to: 250 }
+
+    // With these two households, number 1's next post wouldn't reach number 5.
+    approach = Approach { from: elm.home(1), meters: 9, direction: :west }
+    for index, home_id in add_street(elm.steward, "Elm Row", "1a, 1b", approach) {
+      _ = invited("new{index}", home_id: home_id)
+    }
+
+    expect distance_of(ed, id) == Band { over: 0, up_to: 250 }
   })
 }
 

@@ -234,5 +234,9 @@ pub fn State.walks_from(self, home_id: Str) -> Walks { walks.shortest_from(home_
 
 // The walk from a home to each of the other households.
 pub fn State.neighbors_of(self, home_id: Str) -> Walks {
-  @walks_from(home_id).filter((id, _) => id != home_id and @is_lived_in(id))
+  @other_households(home_id, @walks_from(home_id))
+}
+
+pub fn State.other_households(self, home_id: Str, from_home: Walks) -> Walks {
+  from_home.filter((id, _) => id != home_id and @is_lived_in(id))
 }

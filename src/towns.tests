@@ -6,10 +6,10 @@ import ./walks { Meters }
 
 // The lengths are few, so that many walks tie, and they add up to the marks of a rough distance.
 pub table Stretch | meters: Meters {
-  next_door | 25
-  block     | 50
-  long      | 100
-  lane      | 400
+  next_door       | 25
+  block           | 50
+  long            | 100
+  lane            | 400
 }
 
 // A home that's joined to one of the few before it, and perhaps to any other as well.
@@ -35,4 +35,17 @@ pub fn town_of(plots: [Plot]) -> State {
 pub fn add_home(edit db: State, number: Int, is_lived_in: Bool = true) {
   db.homes.insert("{number}", Private("{number}", Home { address: "Elm Row" }))
   if is_lived_in { db.move_in("{number}", "{number}") }
+}
+
+// Elm Row's twelve homes, and a side street of eight off number 6. They're all 30 m apart.
+pub fn elm_row_and_side_street() -> State {
+  var db = State {}
+  for number in 1..=20 {
+    add_home(edit db, number)
+    if number > 1 {
+      db.set_path("{if number == 13 { 6 } else { number - 1 }}", "{number}", 30)
+    }
+  }
+
+  db
 }

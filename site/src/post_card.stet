@@ -99,7 +99,8 @@ fn describe_turn(reading: Reading) -> Text {
   match (reading.turn, reading.still_needed) {
     (:may_pass, some(needed)) if needed > 1 =>
       "It takes {needed} more households to send it farther."
-    (:may_pass, _) => "Your press would send it farther."
+    (:may_pass, some(_)) => "Your press would send it farther."
+    (:may_pass, none) => "It goes farther if enough households pass it on."
     (:has_passed, some(needed)) => "Your household passed this on. It takes {needed} more."
     (:has_passed, none) => "Your household passed this on."
     (:not_outermost, _) => "This has traveled on to homes farther out."

@@ -24,7 +24,7 @@ test "the board shows what has reached a home, with rough distances, by topic"
     tab.reload()
     expect tab.texts(css(".post h2")) == ["Found a glove", "Lost keys", "Plums", "Lost cat"]
     expect tab.texts(css(".distance"))
-      == ["Your post", "From your home", "Within 100 m", "100 m to 250 m away"]
+      == ["Your post", "From your home", "Within 250 m", "Within 250 m"]
     expect tab.texts(css(".writer")) == ["A neighbor", "A neighbor", "gus", "A neighbor"]
     expect tab.texts(css(".progress"))[0] == "Reached 6 homes" and tab.count(css(".pass")) == 2
 
@@ -52,6 +52,7 @@ test "presses carry a post to a far home's open board, even if a reply is lost"
 
     cy.click("Pass it on: Lost cat")
     expect becomes_true(15s, () => lou.is_visible("This has reached the whole neighborhood."))
+    expect lou.texts(css(".distance")) == ["250 m to 500 m away"]
   })
 }
 
@@ -97,6 +98,21 @@ test "only the outermost ring has the button, and nobody does once a post is set
     ann.send(Server.posts.set_settled(id, true))
     expect becomes_true(15s, () => tabs[2].is_visible("Settled"))
     expect tabs[2].count(css(".pass")) == 0
+  })
+}
+
+// Only a post from number 1 or 2 has a first ring of exactly three that takes in number 3.
+test "a ring isn't told how many households it needs if that would give a home away"
+    with scenarios, test_tabs {
+  play(() => {
+    elm = ElmRow()
+    everyone = Edit.of(Pace { first_ring: 5, percent: 30 }, Pace { first_ring: 3, percent: 100 })
+    _ = elm.steward.send(Server.street_map.set_pace(everyone))
+    _ = write_post(elm.resident("ann", each(1, 5)), "Lost cat")
+    tab = elm.resident("cy", 3).open_tab("/")
+    expect tab.texts(css(".progress")) == ["It goes farther if enough households pass it on."]
+    tab.click("Pass it on: Lost cat")
+    expect tab.texts(css(".progress")) == ["Your household passed this on."]
   })
 }
 
