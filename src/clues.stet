@@ -10,15 +10,65 @@ pub data Clues { distance: Band, needed: Int? }
 // The arrivals that a reader could mistake for this one, beginning with itself. They may well know
 // which ring they're in, and their card says whether the post has reached everyone.
 pub fn lookalikes(own: Arrival, others: [Arrival]) -> List<Arrival> {
+  claim result.has(own)
+  claim every it in result { it.ring == own.ring and it.is_last == own.is_last }
+
   [own] + others.filter(other => other.ring == own.ring and other.is_last == own.is_last)
 }
 
 // `neighbors` has the reader's walk to each other household.
 pub fn Clues.of(own: Arrival, alike: [Arrival], neighbors: [Int], pace: Pace) -> Clues {
+  require alike.has(own) and alike.all(it => it.meters > 0)
+
+  // They're true of the post's own home, and of two others if there are that many.
+  claim result.fits(own, pace)
+  claim alike.count(it => result.fits(it, pace)) >= min(3, alike.size)
+
   distance = rough_distance.band_for(own.meters, neighbors, alike.map(it => it.meters))
   needs = alike.filter(it => distance.holds(it.meters)).map(it => pace.passes_needed(it.households))
 
   // If only the telling numbers were left out, their absence would tell as much.
   is_telling = needs.any(need => needs.count(it => it == need) < min(fewest_households, needs.size))
-  Clues { distance, needed: if is_telling { none } else { pace.passes_needed(own.households) } }
+  if is_telling { return Clues { distance, needed: none } }
+
+  needed = pace.passes_needed(own.households)
+  prove needs.size >= min(3, alike.size)
+  prove alike.filter(it => distance.holds(it.meters)).has(own)
+  prove needs.has(needed)
+  prove needs.count(it => it == needed) >= min(3, alike.size)
+  prove needs.count(it => it == needed)
+    == alike.count(it => distance.holds(it.meters) and pace.passes_needed(it.households) == needed)
+  Clues { distance, needed }
+}
+
+// The harm that rule 6 is about: whichever home a post is from, two others would have left the very
+// same clues, if there are that many.
+pub proof fn clues_never_single_out_a_home(
+  own: Arrival,
+  alike: [Arrival],
+  neighbors: [Int],
+  pace: Pace,
+) {
+  require alike.has(own) and every it in alike { it.meters > 0 }
+
+  spec told = Clues.of(own, alike, neighbors, pace)
+  claim alike.count(it => Clues.of(it, alike, neighbors, pace) == told) >= min(3, alike.size)
+
+  senders = alike.map(it => it.meters)
+  prove every it in alike {
+    if told.distance.holds(it.meters) {
+      Clues.of(it, alike, neighbors, pace).distance == told.distance
+    }
+  } by {
+    rough_distance.all_that_fit_get_the_same_band(own.meters, it.meters, neighbors, senders)
+  }
+
+  prove every it in alike {
+    if told.fits(it, pace) { Clues.of(it, alike, neighbors, pace) == told }
+  }
+}
+
+spec fn Clues.fits(self, arrival: Arrival, pace: Pace) -> Bool {
+  @distance.over < arrival.meters <= (@distance.up_to else arrival.meters)
+    and (@needed is none or @needed == pace.passes_needed(arrival.households))
 }
