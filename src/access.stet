@@ -59,6 +59,7 @@ pub check Viewer {
 }
 
 pub fn viewer(db: State, user: User, now: Moment) -> Viewer {
+  claim succeeds == (db.residents.row(user.id) is not none)
   claim if succeeds {
     result.id == user.id
       and result.is_steward == (user.role >= Role.steward.rank())
@@ -88,6 +89,10 @@ fn Viewer.may_read(self, post: Post) -> Bool {
 spec fn is_theirs_or_has_reached(viewer: Viewer, post: Post) -> Bool {
   post.message.owner == viewer.id
     or (viewer.walks.get(post.origin) is some(meters) and meters <= post.spread.reach())
+}
+
+pub spec fn is_shown(viewer: Viewer, post: Post) -> Bool {
+  is_theirs_or_has_reached(viewer, post) and viewer.now < post.expires_at()
 }
 
 // This is the same whether or not the post exists.
@@ -120,8 +125,11 @@ pub fn Viewer.refusal_of(self, action: Action, post: Post) -> Str? {
 // Returns the post if the viewer may do `action` to it.
 pub fn post(db: State, viewer: Viewer, id: Str, action: Action) -> Post {
   claim if succeeds { db.posts.row(id) is some(saved) and identical(result, saved) }
-  claim if succeeds {
-    is_theirs_or_has_reached(viewer, result) and viewer.now < result.expires_at()
+  claim if succeeds { is_shown(viewer, result) }
+
+  // A post that they may read is only ever refused for one of the reasons above.
+  claim if db.posts.row(id) is some(saved) and is_shown(viewer, saved) {
+    succeeds == (viewer.refusal_of(action, saved) is none)
   }
 
   claim if succeeds and action is :pass_on {
@@ -136,12 +144,22 @@ pub fn post(db: State, viewer: Viewer, id: Str, action: Action) -> Post {
 
 // Each post that the viewer may read, with its id.
 pub fn posts(db: State, viewer: Viewer) -> List<(Text, Post)> {
+  claim every entry in result {
+    db.posts.row(entry.0) is some(saved) and identical(entry.1, saved) and is_shown(viewer, saved)
+  }
+
+  claim every id: Text {
+    if db.posts.row(id) is some(saved) and is_shown(viewer, saved) {
+      any entry in result { entry.0 == id }
+    }
+  }
+
   db.posts.all().to_list().filter(((_, post)) => viewer.may_read(post))
 }
 
 // This is the only way to a post's words.
 pub fn message(viewer: Viewer, post: Post) -> Message {
-  claim succeeds == (is_theirs_or_has_reached(viewer, post) and viewer.now < post.expires_at())
+  claim succeeds == is_shown(viewer, post)
 
   if not viewer.may_read(post) { fail no_such_post() }
   open(post.message)

@@ -78,7 +78,28 @@ export query one(user: User, now: Now, db: State, id: Text) -> Card {
 }
 
 fn card(db: State, viewer: Viewer, survey: Survey, id: Str, post: Post) -> Card {
-  claim if succeeds and result.standing is :writer(_) { post.message.owner == viewer.id }
+  claim succeeds == access.is_shown(viewer, post)
+  claim if succeeds { result.id == id }
+
+  // Its writer, and nobody else, is told how many households it has reached.
+  claim if succeeds {
+    (result.standing is :writer(_)) == (post.message.owner == viewer.id)
+  }
+
+  claim if succeeds and result.standing is :writer(reach) {
+    reach.rings.sum()
+      == db.neighbors_of(post.origin).count((_, meters) => meters <= post.spread.reach())
+  }
+
+  // It has a name on it only if its writer signed it, and then the name is theirs.
+  claim if succeeds {
+    result.writer
+      == if access.message(viewer, post).is_signed {
+        some(account.name_of(db, post.message.owner))
+      } else {
+        none
+      }
+  }
 
   message = access.message(viewer, post)
   Card {

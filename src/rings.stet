@@ -32,6 +32,7 @@ pub fn start(pace: Pace, neighbors: Walks, now: Moment) -> Spread? {
   claim (result is none) == every _, meters in neighbors { meters <= 0 }
   claim if result is some(first) {
     first.rings.size == 1
+      and first.pace == pace
       and first.passed_by.is_empty()
       and is_ring_of_nearest(neighbors, 0, first.reach(), pace.first_ring)
   }
@@ -57,7 +58,19 @@ pub fn Spread.reach(self) -> Int { @rings.last()?.edge else 0 }
 pub fn Spread.reaches(self, meters: Int) -> Bool { meters <= @reach() }
 
 // The position in `rings` of the one that holds a home this far away.
-pub fn Spread.ring_of(self, meters: Int) -> Int { @rings.count(ring => ring.edge < meters) }
+pub fn Spread.ring_of(self, meters: Int) -> Int {
+  claim if @grows_outward() {
+    every index, ring in @rings { (index < result) == (ring.edge < meters) }
+  }
+
+  @rings.count(ring => ring.edge < meters)
+}
+
+spec fn Spread.grows_outward(self) -> Bool {
+  every outer in 0..@rings.size {
+    every inner in 0..outer { @rings[inner].edge < @rings[outer].edge }
+  }
+}
 
 pub fn Spread.reached(self, neighbors: Walks) -> Walks {
   neighbors.filter((_, meters) => @reaches(meters))
@@ -65,8 +78,17 @@ pub fn Spread.reached(self, neighbors: Walks) -> Walks {
 
 // The number of households in each ring that has any, nearest first.
 pub fn Spread.ring_sizes(self, neighbors: Walks) -> List<Int> {
+  // Each household that the post has reached is counted once, and no other is.
+  claim result.sum() == neighbors.count((_, meters) => meters <= @reach())
+  claim every size in result { size > 0 }
+
   var sizes = List.filled(@rings.size, 0)
-  for _, meters in @reached(neighbors) { sizes[@ring_of(meters)] += 1 }
+  for done, meters in @reached(neighbors).values() {
+    invariant sizes.sum() == done and every size in sizes { size >= 0 }
+
+    sizes[@ring_of(meters)] += 1
+  }
+
   sizes.filter(size => size > 0)
 }
 
@@ -170,6 +192,7 @@ pub fn Spread.after_press(self, home: Str, neighbors: Walks, now: Moment) -> Spr
 
   claim result.reach() >= @reach() and result.pace == @pace
   claim every index, ring in @rings { result.rings.get(index) == ring }
+  claim if @grows_outward() { result.grows_outward() }
 
   // It adds one ring at most, and only if enough of the outermost ring have pressed.
   claim result.rings == @rings

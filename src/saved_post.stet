@@ -33,7 +33,11 @@ pub fn Post.is_by(self, user_id: Str) -> Bool {
   @message.owner == user_id
 }
 
-pub fn Post.expires_at(self) -> Moment { @posted_at + 24h * 30 }
+pub fn Post.expires_at(self) -> Moment {
+  claim result == @posted_at + 720h
+
+  @posted_at + 24h * 30
+}
 
 pub data PostIndexes { expiry: store.Due }
 

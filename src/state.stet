@@ -205,16 +205,24 @@ pub fn State.set_path(edit self, from: Str, to: Str, meters: Meters) {
 }
 
 pub fn State.footpaths(self) -> List<Footpath> {
+  claim every path: Footpath {
+    result.has(path) == (@paths.row((path.from, path.to)) == path.meters)
+  }
+
   @paths.all().to_list().map(((ends, meters)) => Footpath { from: ends.0, to: ends.1, meters })
 }
 
 // ## Households
 
 pub fn State.is_lived_in(self, home_id: Str) -> Bool {
+  claim result == any user_id: Text { @residents.row(user_id) == home_id }
+
   @residents.count_by(it => it.home, home_id) > 0
 }
 
 pub fn State.residents_of(self, home_id: Str) -> List<Text> {
+  claim every user_id: Text { result.has(user_id) == (@residents.row(user_id) == home_id) }
+
   @residents.all_with_key(it => it.home, home_id).keys()
 }
 
@@ -230,10 +238,19 @@ pub fn State.move_out(edit self, user_id: Str) {
 }
 
 // The walk from a home to every home that the paths lead to.
-pub fn State.walks_from(self, home_id: Str) -> Walks { walks.shortest_from(home_id, @footpaths()) }
+pub fn State.walks_from(self, home_id: Str) -> Walks {
+  claim walks.are_shortest(result, home_id, @footpaths())
+
+  walks.shortest_from(home_id, @footpaths())
+}
 
 // The walk from a home to each of the other households.
 pub fn State.neighbors_of(self, home_id: Str) -> Walks {
+  claim every id: Text {
+    result.get(id)
+      == if id != home_id and @is_lived_in(id) { @walks_from(home_id).get(id) } else { none }
+  }
+
   @other_households(home_id, @walks_from(home_id))
 }
 
