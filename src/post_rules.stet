@@ -15,6 +15,11 @@ pub fn starts_nearby(db: State, tx: Tx, before: Post?, after: Post?) -> Bool {
   rings.start(db.pace, db.neighbors_of(post.origin), tx.now) == post.spread
 }
 
+pub fn is_dated_now(tx: Tx, before: Post?, after: Post?) -> Bool {
+  (none, some(post)) = (before, after) else return true
+  post.posted_at == tx.now
+}
+
 // What a press can do is proved of `Spread.after_press`.
 pub fn spreads_by_a_press(db: State, tx: Tx, before: Post?, after: Post?) -> Bool {
   (some(was), some(post)) = (before, after) else return true

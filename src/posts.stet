@@ -81,5 +81,5 @@ pub fn expire(edit db: State, edit tx: Tx, id: Str) {
 
 fn remove_with_replies(edit db: State, id: Str) {
   db.posts.remove(id)
-  for (_, number) in db.replies.all().under(id).keys() { db.replies.remove((id, number)) }
+  _ = db.replies.remove_range(:under(id))
 }

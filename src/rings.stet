@@ -73,6 +73,8 @@ spec fn Spread.grows_outward(self) -> Bool {
 }
 
 pub fn Spread.reached(self, neighbors: Walks) -> Walks {
+  claim result.size == neighbors.count((_, meters) => meters <= @reach())
+
   neighbors.filter((_, meters) => @reaches(meters))
 }
 

@@ -85,7 +85,9 @@ pub State is saved_state.Stored {
     is_steward = tx.role >= Role.steward.rank()
 
     only_own_name = names.all_changes(before.names, (member_id, _, _) => member_id == tx.user_id)
-    tx.guard_rule("only a steward can set someone else's name", only_own_name or is_steward)
+    kept_names =
+      tx.keeps_rule("only a steward can set someone else's name", only_own_name or is_steward)
+    proved require kept_names
 
     is_same_map = homes.all_changes(before.homes, (_, _, _) => false)
       and paths.all_changes(before.paths, (_, _, _) => false)
@@ -101,10 +103,12 @@ pub State is saved_state.Stored {
 
     only_own_claim =
       claims.all_changes(before.claims, (id, _, row) => row is none or id == tx.user_id)
-    tx.guard_rule("nobody claims an address for someone else", only_own_claim)
+    kept_only_own_claim = tx.keeps_rule("nobody claims an address for someone else", only_own_claim)
+    proved require kept_only_own_claim
 
     only_own_alerts = alerts_since.all_changes(before.alerts_since, (id, _, _) => id == tx.user_id)
-    tx.guard_rule("nobody switches someone else's emails", only_own_alerts)
+    kept_only_own_alerts = tx.keeps_rule("nobody switches someone else's emails", only_own_alerts)
+    proved require kept_only_own_alerts
 
     is_own_post = posts.all_changes(
       before.posts,
@@ -121,6 +125,11 @@ pub State is saved_state.Stored {
     kept_starts_nearby =
       tx.keeps_rule("a post starts with one ring of the nearest households", starts_nearby)
     proved require kept_starts_nearby
+
+    is_dated_now =
+      posts.all_changes(before.posts, (_, was, post) => post_rules.is_dated_now(tx, was, post))
+    kept_is_dated_now = tx.keeps_rule("a post's 30 days begin when it's written", is_dated_now)
+    proved require kept_is_dated_now
 
     moves_by_presses = posts.all_changes(
       before.posts,
@@ -166,10 +175,12 @@ pub State is saved_state.Stored {
       meters is none or (ends.0 < ends.1 and homes.has(ends.0) and homes.has(ends.1))
     })
 
-    checks.guard_rule("a path joins two listed homes", joins_homes)
+    kept_joins_homes = checks.keeps_rule("a path joins two listed homes", joins_homes)
+    proved require kept_joins_homes
 
     is_listed = residents.all_new_values(before.residents, id => id, id => homes.has(id))
-    checks.guard_rule("a resident lives in a listed home", is_listed)
+    kept_is_listed = checks.keeps_rule("a resident lives in a listed home", is_listed)
+    proved require kept_is_listed
 
     is_unused = homes.all_changes(before.homes, (id, _, home) => {
       home is not none or (paths.count_by(it => it.end, id) == 0 and not after.is_lived_in(id))
@@ -182,7 +193,8 @@ pub State is saved_state.Stored {
       post is not none or replies.count_under(id) == 0
     })
 
-    checks.guard_rule("a reply doesn't outlive its post", has_post and leaves_none)
+    kept_threads = checks.keeps_rule("a reply doesn't outlive its post", has_post and leaves_none)
+    proved require kept_threads
   }
 }
 

@@ -31,10 +31,10 @@ fn new_post(db: State, writer_id: Str, origin: Str) -> Post {
 
 fn edit_post(edit db: State, make_edit: fn(edit Post)) { _ = db.posts.update("ice", make_edit) }
 
-fn press(edit db: State, home_id: Str) {
+fn press(edit db: State, home_id: Str, now: Moment = Moment.epoch()) {
   neighbors = db.neighbors_of("1")
   edit_post(edit db, post => {
-    post.spread = post.spread.after_press(home_id, neighbors, Moment.epoch())
+    post.spread = post.spread.after_press(home_id, neighbors, now)
   })
 }
 
@@ -99,6 +99,26 @@ test "a post starts with one ring of the nearest households" {
     post.spread.rings[0].edge += each(-10, 10)
     db.posts.put("new", post)
   })
+}
+
+test "a post's 30 days begin when it's written" {
+  posted_at = Moment.epoch() + each(-1s, 1s, 24h * 36_500)
+  expect not is_allowed("bo", db => db.posts.put("new", Post {
+    ..new_post(db, "bo", "2"),
+    posted_at,
+  }))
+}
+
+test "a post that's settled or 30 days old can't be pressed" {
+  (is_settled, age) = (each(false, true), each(720h - 1s, 720h))
+  var before = elm_row()
+  edit_post(edit before, post => { post.is_settled = is_settled })
+
+  now = Moment.epoch() + age
+  var after = copy before, tx = saved_state.fake_tx("cy", now, Role.member.rank())
+  press(edit after, "3", now)
+  saved_state.run_rules(before, after, edit tx)
+  expect (tx.broken_rule is none) == (not is_settled and age < 720h)
 }
 
 test "a post only spreads by a press, which counts for the presser's own household" {
