@@ -1,8 +1,9 @@
 import server/access_test { Customer }
 import server/request_search
-import server/scenarios { anonymous }
+import server/scenarios { TestClient, anonymous, wait }
 import server/two_worlds
 import ./account { joined, signed_in }
+import ./alerts
 import ./homes { add_street, Approach }
 import ./main { play }
 import ./neighborhood { ElmRow, write_post }
@@ -44,6 +45,14 @@ test "only stewards can tell what a member's email address is" with scenarios {
 
 const lost_cat = Message { topic: :lost_and_found, headline: "Lost cat" }
 
+// An outsider who has no home, since nobody else can try claiming an address.
+fn passerby() -> TestClient {
+  zed = joined("zed")
+  zed.send(Server.residents.claim_address("1 Elm Row"))
+  _ = zed.send(Server.account.rename(calls.Edit.of("zed", "Zed")))
+  zed
+}
+
 test "someone whom a post hasn't reached can't tell that it exists" with scenarios {
   set_time_limit(10m)
   two_worlds.run(play, worlds => {
@@ -51,7 +60,7 @@ test "someone whom a post hasn't reached can't tell that it exists" with scenari
     (ann, gus) = (elm.resident("ann", 1), elm.resident("gus", 7))
     _ = worlds.secretly(
       owner: ann,
-      outsiders: [gus],
+      outsiders: [gus, passerby()],
       () => ann.post_call(Server.posts.write(lost_cat)),
     )
   })
@@ -77,13 +86,96 @@ test "a reader can't tell which of two homes a post came from" with scenarios {
       (ann, bo) = (elm.resident("ann", 2), elm.resident("bo", 3))
       _ = worlds.secretly_either(
         owner: ann,
-        outsiders: [invited("ed", role, elm.home(5)).0],
+        outsiders: [invited("ed", role, elm.home(5)).0, passerby()],
         () => ann.post_call(Server.posts.write(lost_cat)),
         () => bo.post_call(Server.posts.write(lost_cat)),
       )
     },
     except: if role is :steward { redrawing_the_map } else { [] },
   )
+}
+
+// Writes an unsigned post and an update to it, and has these neighbors pass it on.
+fn spread_word(writer: TestClient, passers: [TestClient]) -> scenarios.Reply {
+  written = writer.post_call(Server.posts.write(lost_cat))
+  id = written.text_at("")
+  writer.send(Server.replies.add(id, "Still missing"))
+  for passer in passers { passer.send(Server.posts.pass_on(id)) }
+  written
+}
+
+// Ed is in the first ring, and Gus and Lou are at the two ends of the second.
+test "neither ring can tell who wrote a post that has been passed on and updated" with scenarios {
+  set_time_limit(10m)
+  two_worlds.run(play, worlds => {
+    elm = ElmRow()
+    (ann, bo) = (elm.resident("ann", 1), elm.resident("bo", 3))
+    passers = [elm.resident("di", 4), elm.resident("ed", 5)]
+    _ = worlds.secretly_either(
+      owner: ann,
+      outsiders: [passers[1], elm.resident("gus", 7), elm.resident("lou", 12), passerby()],
+      () => spread_word(ann, passers),
+      () => spread_word(bo, passers),
+    )
+  })
+}
+
+test "neither the writer, a neighbor nor a steward can tell who pressed" with scenarios {
+  set_time_limit(10m)
+  two_worlds.run(
+    play,
+    worlds => {
+      elm = ElmRow()
+      (ann, bo, cy) = (elm.resident("ann", 1), elm.resident("bo", 2), elm.resident("cy", 3))
+      pressing = Server.posts.pass_on(write_post(ann, "Lost cat"))
+      _ = worlds.secretly_either(
+        owner: bo,
+        outsiders: [ann, elm.resident("di", 4), invited("ed", :steward, elm.home(5)).0, passerby()],
+        () => bo.post_call(pressing),
+        () => cy.post_call(pressing),
+      )
+    },
+    except: ["POST /_calls/residents/set_home"],  // A steward could move in with whoever pressed.
+  )
+}
+
+type Deed = reply | widen | settle | take_down
+
+// With rings this small, Bo's press takes the post as far as number 10.
+test "someone just past a post's second ring can't tell what's done to it" with scenarios {
+  set_time_limit(10m)
+  deed = each(Deed.all)
+  two_worlds.run(play, worlds => {
+    elm = ElmRow()
+    elm.set_pace(first_ring: 3, percent: 30)
+    (ann, bo) = (elm.resident("ann", 1), elm.resident("bo", 2))
+    id = write_post(ann, "Lost cat")
+    _ = worlds.secretly(
+      owner: ann,
+      outsiders: [elm.resident("kit", 11), passerby()],
+      () => match deed {
+        :reply => bo.post_call(Server.replies.add(id, "Try my shed"))
+        :widen => bo.post_call(Server.posts.pass_on(id))
+        :settle => ann.post_call(Server.posts.set_settled(id, true))
+        :take_down => ann.post_call(Server.posts.take_down(id))
+      },
+    )
+  })
+}
+
+test "neither the writer, a housemate nor a steward can tell who gets emails" with scenarios {
+  set_time_limit(10m)
+  two_worlds.run(play, worlds => {
+    elm = ElmRow()
+    (ann, bo) = (elm.resident("ann", 1), elm.resident("bo", 2))
+    _ = worlds.secretly(
+      owner: bo,
+      outsiders: [ann, invited("bea", :steward, elm.home(2)).0, passerby()],
+      () => bo.post_call(Server.alerts.switch(true)),
+    )
+    _ = write_post(ann, "Lost cat")
+    wait(30s)
+  })
 }
 
 // List what a lower role may use after `except`, so that a route that's added later is refused too.

@@ -33,3 +33,31 @@ test "those who ask are mailed once, and only when a post reaches them" with sce
     expect sent.contains("https://app.example/posts/{id}") and not sent.contains("Lost cat")
   })
 }
+
+// The one mail that Gus gets, without its date and its two random ids.
+fn mail_about(id: Str, since: Checkpoint) -> List<Text> {
+  wait(30s)
+  sent = since.outgoing_calls("MAIL gus@example.com")
+  expect sent.size == 1
+  lines = sent[0].text.replace("=\r\n", "").replace(id, "ID").lines().map(line => Text(line))
+  lines.filter(line => not line.starts_with("Date:") and not line.starts_with("Message-ID:"))
+}
+
+// two_worlds doesn't compare mail.
+test "a mail is the same whoever wrote the post, wherever they live and whoever pressed"
+    with scenarios {
+  play(() => {
+    elm = ElmRow()
+    elm.resident("gus", 7).send(Server.alerts.switch(true))
+    at_first = checkpoint()
+    from_next_door = mail_about(write_post(elm.resident("flo", 6), "Lost keys"), at_first)
+
+    later = checkpoint()
+    id = write_post(elm.resident("ann", 1), "Lost cat")
+    for number in [2, 3] {
+      elm.resident("r{number}", number).send(Server.posts.pass_on(id))
+    }
+
+    expect mail_about(id, later) == from_next_door
+  })
+}

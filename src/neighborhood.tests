@@ -7,7 +7,9 @@ import ./board
 import ./homes { add_street }
 import ./people { invited }
 import ./posts { Message }
+import ./rings { Percent, RingSize }
 import ./saved_post { Headline }
+import ./street_map { Pace }
 
 pub data ElmRow { steward: TestClient, home_ids: List<Text> }
 
@@ -24,6 +26,12 @@ pub fn ElmRow.new() -> ElmRow {
 }
 
 pub fn ElmRow.home(self, number: Int) -> Text { @home_ids[number - 1] }
+
+// Changes the pace from the one that a new server has.
+pub fn ElmRow.set_pace(self, first_ring: RingSize, percent: Percent) {
+  change = Edit.of(Pace { first_ring: 5, percent: 30 }, Pace { first_ring, percent })
+  _ = @steward.send(Server.street_map.set_pace(change))
+}
 
 // Signs in a new resident of the home with this number.
 pub fn ElmRow.resident(self, name: Str, number: Int) -> TestClient {

@@ -1,10 +1,8 @@
-import calls { Edit }
 import test_tabs { css }
 import server/scenarios { becomes_true, wait }
 import ../main { play }
 import ../neighborhood { ElmRow, write_post }
 import ../posts { Message }
-import ../street_map { Pace }
 
 test "the board shows what has reached a home, with rough distances, by topic"
     with scenarios, test_tabs {
@@ -77,9 +75,7 @@ test "only the outermost ring has the button, and nobody does once a post is set
     with scenarios, test_tabs {
   play(() => {
     elm = ElmRow()
-    smaller_rings =
-      Edit.of(Pace { first_ring: 5, percent: 30 }, Pace { first_ring: 3, percent: 30 })
-    _ = elm.steward.send(Server.street_map.set_pace(smaller_rings))
+    elm.set_pace(first_ring: 3, percent: 30)
     ann = elm.resident("ann", 1)
     readers = [elm.resident("bo", 2), elm.resident("cy", 3), elm.resident("ed", 5)]
     id = write_post(ann, "Lost cat")
@@ -106,8 +102,7 @@ test "a ring isn't told how many households it needs if that would give a home a
     with scenarios, test_tabs {
   play(() => {
     elm = ElmRow()
-    everyone = Edit.of(Pace { first_ring: 5, percent: 30 }, Pace { first_ring: 3, percent: 100 })
-    _ = elm.steward.send(Server.street_map.set_pace(everyone))
+    elm.set_pace(first_ring: 3, percent: 100)
     _ = write_post(elm.resident("ann", each(1, 5)), "Lost cat")
     tab = elm.resident("cy", 3).open_tab("/")
     expect tab.texts(css(".progress")) == ["It goes farther if enough households pass it on."]
