@@ -6,6 +6,7 @@ import ./main { play }
 import ./neighborhood { ElmRow, headlines, reach_of, write_post }
 import ./people { invited }
 import ./rings { Tally }
+import ./residents
 
 test "two of five households send a post on, and a third is told that it's too late"
     with scenarios {
@@ -35,30 +36,57 @@ test "neither the writer's household nor one that hasn't been reached can pass a
   })
 }
 
-test "a household counts once when three of its members press at once" with scenarios {
+// A simulation tries few orders of a scene this long, so each racer also starts after a drawn lag.
+// That's in tenths of a millisecond, and a press takes several milliseconds.
+type Lag = Int where 0 <= it <= 30
+
+fn status_after(lag: Lag, call: scenarios.Call) -> Int {
+  _ = tasks.sleep(0.1ms * lag)
+  call.send().status()
+}
+
+test "a household counts once when three of its members press at once" (lags: [Lag; 3])
+    with scenarios {
   play(() => {
     elm = ElmRow()
     (ann, family) =
       (elm.resident("ann", 1), ["bo", "bea", "bill"].map(name => elm.resident(name, 2)))
     id = write_post(ann, "Lost cat")
     simulate(only: [], () => {
-      replies = tasks.map_index(family.size, i => family[i].post_call(Server.posts.pass_on(id)))
-      expect replies.all(reply => reply.status() == 200)
+      presses = family.map(member => member.new_call(Server.posts.pass_on(id)))
+      expect tasks.map_index(3, i => status_after(lags[i], presses[i])) == [200, 200, 200]
       expect reach_of(ann, id) == board.Reach { rings: [5], tally: Tally { passed: 1, needed: 2 } }
     })
   })
 }
 
-test "four households that press at once add one ring, and only two are counted" with scenarios {
+test "four households that press at once add one ring, and only two are counted" (lags: [Lag; 4])
+    with scenarios {
   play(() => {
     elm = ElmRow()
     (ann, ring) =
       (elm.resident("ann", 1), [2, 3, 4, 5].map(number => elm.resident("r{number}", number)))
     id = write_post(ann, "Lost cat")
     simulate(only: [], () => {
-      replies = tasks.map_index(ring.size, i => ring[i].post_call(Server.posts.pass_on(id)))
-      expect replies.count(reply => reply.status() == 200) == 2
+      presses = ring.map(neighbor => neighbor.new_call(Server.posts.pass_on(id)))
+      statuses = tasks.map_index(4, i => status_after(lags[i], presses[i]))
+      expect statuses.sorted() == [200, 200, 400, 400]
       expect reach_of(ann, id).rings == [5, 6]
+    })
+  })
+}
+
+test "a press that races a move counts for one of the two homes, and never both" (lags: [Lag; 2])
+    with scenarios {
+  play(() => {
+    elm = ElmRow()
+    (ann, (bo, bo_id)) = (elm.resident("ann", 1), invited("bo", home_id: elm.home(2)))
+    id = write_post(ann, "Lost cat")
+    moving = Server.residents.set_home(bo_id, calls.Edit.of(some(elm.home(2)), some(elm.home(3))))
+    racers = [bo.new_call(Server.posts.pass_on(id)), elm.steward.new_call(moving)]
+    simulate(only: [], () => {
+      expect tasks.map_index(2, i => status_after(lags[i], racers[i])) == [200, 200]
+      expect reach_of(ann, id) == board.Reach { rings: [5], tally: Tally { passed: 1, needed: 2 } }
     })
   })
 }
