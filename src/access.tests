@@ -12,6 +12,7 @@ import ./posts
 import ./replies
 import ./residents
 import ./roles { Role }
+import ./paths
 
 // Two residents live on streets that no path joins. This finds each export by itself, and fails if
 // either of them can see or change what's the other's, or use what's only for stewards.
@@ -207,7 +208,13 @@ fn set_up_users(name: Str) -> Customer {
   post_id = write_post(user, "News from {name}")
   user.send(Server.replies.add(post_id, "More from {name}"))
   user.send(Server.posts.pass_on(write_post(clerk, "Notice for {name}")))
+  _ = user.send(Server.account.rename(calls.Edit.of(Text(name), "{name} Smith")))
   (_, mover_id) = invited("mover-{name}")
+  admin.send(Server.people.set_role(mover_id, :steward))
+  change_who_is_reached(admin, street)
+  _ = admin.send(
+    Server.homes.rename(street[6], calls.Edit.of("7 {name} Street", "9 {name} Street"))
+  )
   _ = admin.send(Server.residents.set_home(mover_id, calls.Edit.of(none, some(street[2]))))
   Customer {
     people: [user, newcomer],
@@ -219,4 +226,13 @@ fn set_up_users(name: Str) -> Customer {
     refused: [(signed_out, "/_calls/account/my_name"), (clerk, only_for_admins)],
     leavers: [(leaver, admin.new_call(Server.people.set_disabled(leaver_id, true)))],
   }
+}
+
+// The search finds an id again by its place in a reply, and only the admin's place in the list of
+// people is the same in every replay. So it's the admin who moves in and out.
+fn change_who_is_reached(admin: TestClient, street: [Text]) {
+  (admin_id, home) = (admin.send(Server.people.list())[0].id, some(street[2]))
+  _ = admin.send(Server.residents.set_home(admin_id, calls.Edit.of(none, home)))
+  _ = admin.send(Server.residents.set_home(admin_id, calls.Edit.of(home, none)))
+  _ = admin.send(Server.paths.set_length(street[4], street[5], calls.Edit.of(30, 900)))
 }
