@@ -1,0 +1,154 @@
+// Compares every board with a plain model, while people post, press and move, and paths change.
+import server/private_rows { Private }
+import server/saved_state
+import ./rings
+import ./saved_post { Message, Post }
+import ./towns { Stretch, add_home }
+
+const home_count = 10
+
+// A home, or the person who starts out in it.
+type Number = Int where 0 <= it < home_count
+
+type Step =
+  | write(person: Number)
+  | press(person: Number)
+  | press_in_turn(people: [Number; 3])
+  | move(person: Number, to: Number?)
+  | set_path(from: Number, to: Number, stretch: Stretch?)
+
+type Steps = List<Step> where it.size <= 14  // So that a board has one page.
+
+data ModelPost { writer: Int, origin: Int, edges: List<Int> = [], pressed: Set<Int> = Set() }
+data Model { homes: Map<Int, Int>, paths: Map<(Int, Int), Int>, posts: List<ModelPost> = [] }
+
+fn Model.walks(self, origin: Int) -> Map<Int, Int> {
+  var found = Map.of_pairs([(origin, 0)])
+  for _ in 0..home_count {
+    for (a, b), meters in @paths {
+      for (from, to) in [(a, b), (b, a)] {
+        total = (found.get(from) else continue) + meters
+        found[to] = min(total, found.get(to) else total)
+      }
+    }
+  }
+
+  found
+}
+
+// The households that are past `inner` and within `outer`, with their walks.
+fn Model.between(self, post: ModelPost, inner: Int, outer: Int) -> Map<Int, Int> {
+  @walks(post.origin).filter((home, walk) => inner < walk <= outer and @homes.values().has(home))
+}
+
+fn Model.rings(self, post: ModelPost) -> List<List<Int>> {
+  edges = [0] + post.edges
+  every_ring = List.filled_by(post.edges.size, i => @between(post, edges[i], edges[i + 1]).keys())
+  every_ring.filter(ring => not ring.is_empty())
+}
+
+fn Model.widened(self, take post: ModelPost) -> ModelPost {
+  var beyond = @between(post, post.edges.last() else 0, Int.max_value()).values().sorted()
+  beyond.truncate(3 * (post.edges.size + 1))
+  if beyond.last() is some(edge) { post.edges.push(edge) }
+  post
+}
+
+fn Model.pressed_by(self, person: Int, take post: ModelPost) -> ModelPost {
+  (some(home), some(ring)) = (@homes.get(person), @rings(post).last()) else return post
+  if person == post.writer or not ring.has(home) or @widened(post) == post { return post }
+  post.pressed.add(home)
+  if ring.count(it => post.pressed.has(it)) * 2 >= ring.size { @widened(post) } else { post }
+}
+
+const noon = Moment.epoch()
+
+fn take_step(edit db: State, edit model: Model, step: Step) {
+  match step {
+    :write(person) => {
+      origin = model.homes.get(person) else return
+      written = model.widened(ModelPost { writer: person, origin })
+      started = rings.start(db.pace, db.neighbors_of("{origin}"), noon)
+      expect (started is none) == written.edges.is_empty()
+      spread = started else return
+      message = Private("{person}", Message { topic: :heads_up, headline: "Ice" })
+      db.posts.insert("{model.posts.size}", Post {
+        origin: "{origin}",
+        posted_at: noon,
+        message,
+        spread,
+      })
+
+      model.posts.push(written)
+    }
+    :press(person) => {
+      model.posts = model.posts.map(post => model.pressed_by(person, post))
+      for id in db.posts.all().keys() {
+        var tx = saved_state.fake_tx("{person}", noon)
+        posts.pass_on(backend.fake_user("{person}"), edit db, edit tx, id) catch _ { continue }
+      }
+    }
+    :press_in_turn(people) => for person in people {
+      take_step(edit db, edit model, :press(person))
+    }
+    :move(person, some(home)) => {
+      db.move_in("{person}", "{home}")
+      model.homes[person] = home
+    }
+    :move(person, none) => {
+      db.move_out("{person}")
+      model.homes.swap_remove(person)
+    }
+    :set_path(from, to, some(stretch)) if from != to => {
+      db.set_path("{from}", "{to}", stretch.meters)
+      model.paths[(min(from, to), max(from, to))] = stretch.meters
+    }
+    :set_path(from, to, _) => {
+      db.paths.remove(state.path_key("{from}", "{to}"))
+      model.paths.swap_remove((min(from, to), max(from, to)))
+    }
+  }
+}
+
+fn check_board(db: State, model: Model, person: Int, home: Int) {
+  cards = board.list(backend.fake_user("{person}"), noon, db).cards
+  for id, post in model.posts {
+    has_reached =
+      model.walks(post.origin).get(home) is some(walk) and post.edges.any(edge => walk <= edge)
+    expect cards.count(it => it.id == "{id}") == Int(has_reached or post.writer == person)
+    card = cards.first_where(it => it.id == "{id}") else continue
+    match card.standing {
+      :writer(reach) => expect post.writer == person
+        and reach.rings == model.rings(post).map(ring => Int(ring.size))
+      :housemate => expect post.writer != person and post.origin == home
+      :reader(reading) => {
+        expect post.writer != person and post.origin != home
+        pressed = model.pressed_by(person, post)
+        expect (reading.turn is :may_pass) == (pressed != post)
+        if reading.turn is :may_pass and reading.still_needed is some(needed) {
+          expect (needed == 1) == (pressed.edges != post.edges)
+        }
+      }
+    }
+  }
+}
+
+test "every board agrees with a plain model, whatever happens to the map" (
+  first_writer: Number,
+  steps: Steps,
+) {
+  var db = State { pace: rings.Pace { first_ring: 3, percent: 50 } }
+  var model = Model { homes: Map(), paths: Map() }
+  for number in 0..home_count {
+    add_home(edit db, number)
+    model.homes[number] = number
+    if number > 0 {
+      take_step(edit db, edit model, :set_path(number - 1, number, :block))
+    }
+  }
+
+  for step in [Step.write(first_writer)] + steps {
+    take_step(edit db, edit model, step)
+    for person, home in model.homes { check_board(db, model, person, home) }
+  }
+}
