@@ -1,5 +1,5 @@
 import tasks
-import server/scenarios { kill, start, wait }
+import server/scenarios { kill, start, stored_rows, wait }
 import ./account { signed_in }
 import ./board
 import ./main { play }
@@ -7,6 +7,7 @@ import ./neighborhood { ElmRow, headlines, reach_of, write_post }
 import ./people { invited }
 import ./rings { Tally }
 import ./residents
+import ./replies
 
 test "two of five households send a post on, and a third is told that it's too late"
     with scenarios {
@@ -145,7 +146,7 @@ test "a steward can take down a post only if it has reached them, and a neighbor
   })
 }
 
-test "a post leaves the board after 30 days" with scenarios {
+test "a post leaves the board after 30 days, and is deleted with its replies" with scenarios {
   play(() => {
     elm = ElmRow()
     (_, id) = (elm.resident("bo", 2), write_post(elm.resident("ann", 1), "Lost cat"))
@@ -154,8 +155,12 @@ test "a post leaves the board after 30 days" with scenarios {
     start([])
     bo = signed_in("bo")
     expect headlines(bo) == ["Lost cat"]
+    bo.send(Server.replies.add(id, "Any news?"))
+    expect stored_rows("posts").size == 1 and stored_rows("replies").size == 1
     wait(1h)
     expect headlines(bo).is_empty()
     expect bo.send(Server.posts.pass_on(id)) fails e and e.kind is :not_found
+    wait(1m)
+    expect stored_rows("posts").is_empty() and stored_rows("replies").is_empty()
   })
 }
