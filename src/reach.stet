@@ -9,7 +9,7 @@ import ./posts
 import ./state { State }
 import ./walks
 
-fn can_open(db: State, user: User, now: Now, id: Text) -> Bool {
+pub fn can_open(db: State, user: User, now: Now, id: Text) -> Bool {
   claim result
     == (db.posts.row(id) is some(post)
       and db.residents.row(user.id) is some(home)
