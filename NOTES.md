@@ -3,9 +3,10 @@
 ## Open questions
 - **What if a post's arrival alone gives its home away?** On an odd map, only one or two homes may have a reader in their first ring, or reach the whole neighborhood with the ring that takes that reader in. A reader who knows the map can then guess the home, whatever distance they're shown. Hiding that would mean sending posts past the nearest homes, or asking for presses that do nothing, so it's left. Watching a post over time can narrow it down too: who replies, when it moves on, and what a change to the map does to it.
 - **What happens to a post when the map changes?** The brief doesn't say. Here a post's reach is a walking distance, and it's always measured on today's map. So a new home inside that distance gets the post at once, and a home that a corrected path puts outside it loses the post. Keeping a fixed list of homes would have let a post skip a nearer one.
-- **Are stewards trusted not to hunt for a writer?** Here they have to be. No screen shows a steward where a post came from, but one who redraws paths or moves people about, and watches the board, could work it out. In the same way, a steward could list themselves at any home and read its posts. Neighbors who compare their boards can also narrow down where a post began.
+- **Are stewards trusted not to hunt for a writer?** Here they have to be. No screen shows a steward where a post came from, but one who redraws paths or moves people about, and watches the board, could work it out. In the same way, a steward could list themselves at any home, read its posts and see which it has passed on. Neighbors who compare their boards can also narrow down where a post began.
 - **Is a name an address?** To a steward, or to someone next door, it nearly is. So a post is from "A neighbor" unless its writer chooses to sign it.
 - **Should stewards read every post, to moderate?** Here they don't, since residents see only what has reached them. So a steward can't take down an unkind post that never reaches their own home.
+- **Does the count of presses tell too much about a post's reach?** A reader who knows the stewards' percentage can work out roughly how large their own ring is, and at 100% exactly. That's allowed here, though rule 7 keeps the number of homes for the writer.
 - **How small is a ring, and how many are enough?** The first ring is 5 households, the second 10, the third 15 and so on, and 30% of a ring, rounded up, is enough. Stewards can change both numbers.
 
 ## Rules that always hold
@@ -36,7 +37,7 @@ Of our own:
 ## Other rules that people will notice
 - A household is a home with at least one resident, even one who hasn't accepted their invitation yet. An empty home isn't counted in any ring, but walks still lead past it.
 - A path can be walked both ways. A home that no path leads to gets no posts.
-- A post stays centered on the home that it was written from, even if its writer moves. Whoever lives there sees it as "From your home". If that home is removed, only the writer still sees it.
+- A post stays centered on the home that it was written from, even if its writer moves. Whoever lives there sees it as "From your home", and they're the household that can't pass it on. If that home is removed, only the writer still sees it.
 - A post keeps the ring sizes and the percentage that were set when it was written.
 - A press can't be taken back, and nobody is shown who pressed. The outermost ring is told how many more households are needed, unless that number could give a home away. Then it's left off for all the homes that the post might be from.
 - Only a press widens a post. If a ring shrinks until those who have pressed are enough, any household in it can press, even again, to send the post on. If it empties, the ring before it takes over.

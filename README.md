@@ -12,27 +12,32 @@ Sign in at http://127.0.0.1:8081, add a street on the Map screen, and give peopl
 To check a change, run `stet prove --thorough` and `stet test --thorough --scripts`.
 
 ## What's proved, and what's only tested
-[NOTES.md](NOTES.md) has the rules, and the questions that the brief leaves open. Given the walks between households, these are proved:
+[NOTES.md](NOTES.md) has the rules, and the questions that the brief leaves open. The proofs cover calls that don't panic, and trust Stet's store, its graph library and its sign-in. These are proved:
 
-- A post starts with one ring of the nearest households, and never reaches a farther home while skipping a nearer one.
-- After that, a post gains a ring only by a press. A press counts for the presser's own household, and pressing again adds nothing to the count.
-- A press from the outermost ring adds one ring exactly when enough of that ring have pressed and there's someone left to reach. A settled or expired post gains none.
-- The only function that opens a post's words does so just for its writer and the homes that it has reached, until it expires. Only the writer's copy of a post has the sizes of its rings.
+- A walk is the shortest along the listed paths, and a household is a home that someone lives in.
+- A post starts with one ring of the nearest households. After that, it gains a ring only by a press. A press counts for the presser's own household, and pressing again adds nothing to the count.
+- While there's someone left to reach, a press from the outermost ring is accepted, and adds one ring exactly when enough of that ring have pressed. A settled or expired post gains none, and neither its writer nor the home that it came from can press.
+- For 30 days, a resident can open a post exactly if they wrote it or it has reached their home. If it has reached a home, everyone who lives nearer can open it too. A board is made from those same posts. Filtering them, sorting them and cutting them into pages is only tested.
+- Only the writer's card says how many homes a post has reached, and that's the number of households that it has reached and that can open it, apart from the one that it came from. How they're split among the rings is only tested.
+- Each of the seven routes that take a post's id refuses a hidden post exactly as it does a missing one. A new route has to be added to src/privacy.stet.
 - A rough distance includes the true one, and fits at least three of the reader's neighbors, if they have that many.
-- The writer's replies to an unsigned post have no name on them.
-- No mutation lets anyone but a steward change the map, the ring sizes or who lives where. None lets someone post or reply as someone else, post from another home, reword a post or settle another's. Only its writer or a steward can remove a post early, or a reply while its post is there.
+- Of the homes that a post could have come from, at least three would give a reader the same rough distance and the same number of presses needed, or all of them if there are fewer. Finding those homes, and putting the answer on the card, is only tested.
+- An unsigned post's card has no name on it, and nor do its writer's replies.
+- No mutation lets anyone but a steward change the map, the ring sizes, who lives where or someone else's name. None lets someone post, reply, claim an address or switch emails as someone else, post from another home, misdate or reword a post, or settle another's. Only its writer or a steward can remove a post early, or a reply while its post is there.
+- No mutation saves a path or a resident at a home that isn't listed, or leaves a reply without its post.
 
-The compiler checks that only the functions listed in src/main.stet can read a saved address, post or reply. Every save is checked for a path, a resident or a reply that has lost its home or its post.
+The compiler checks that only the functions listed in src/main.stet can read a saved address, post or reply. That a home isn't removed while a path or a resident still needs it is checked at each save, and isn't proved.
 
 These are only tested:
 
-- Working out the walks from the paths, which homes are lived in, which ring a distance falls in, and when a post expires. The walks and the rings are compared with plain models on generated maps.
-- That no route tells a resident about a post that hasn't reached them, or which of two nearby homes a post came from. A steward who redraws the map could work that out, as NOTES.md explains.
-- That a press is saved, including when several come at once, a reply is lost or the server crashes.
-- What the screens show, including that the board lists each post that has arrived, and the emails and accounts.
+- That a whole card, as it first appears, fits three of the homes that could have sent it. That's tried from every home of generated maps. NOTES.md says what can still give a home away.
+- That no other route or count tells of a hidden post, who wrote an unsigned one, who pressed or who gets emails. Each is played on one street with two different secrets, and every route's replies are compared. The tests leave out a steward's edits to the paths or to who lives where, if those would tell, and never compare how long a reply takes.
+- That every board agrees with a plain model while people post, press and move, and paths change.
+- That a press lasts and counts once, including when several come at once, a reply is lost or the server crashes, and that an expired post is deleted.
+- That a rough distance is narrow where it safely can be, what the screens show, who is mailed and what a mail says, and the accounts.
 
 ## Reading the code
-Start with src/rings.stet, which is how a post spreads. src/state.stet has what's saved and the rules for changing it, and src/access.stet says who may see what. The page is in site/src/, and the scenes that drive it are in src/screens/.
+Start with src/rings.stet, which is how a post spreads. src/state.stet has what's saved and the rules for changing it, and src/access.stet says who may see what. src/clues.stet keeps a card from giving a home away, and src/reach.stet and src/privacy.stet have the proofs about whole requests. The page is in site/src/, and the scenes that drive it are in src/screens/.
 
 The page uses Stet's look, data tables, zoomable frame, dialogs, menus, comboboxes, toasts and tooltips. It leaves out three parts that might have fitted:
 
