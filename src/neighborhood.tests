@@ -10,6 +10,7 @@ import ./posts { Message }
 import ./rings { Percent, RingSize }
 import ./saved_post { Headline }
 import ./street_map { Pace }
+import ./residents
 
 pub data ElmRow { steward: TestClient, home_ids: List<Text> }
 
@@ -36,6 +37,10 @@ pub fn ElmRow.set_pace(self, first_ring: RingSize, percent: Percent) {
 // Signs in a new resident of the home with this number.
 pub fn ElmRow.resident(self, name: Str, number: Int) -> TestClient {
   invited(name, home_id: @home(number)).0
+}
+
+pub fn ElmRow.move(self, user_id: Str, from: Int, to: Int) {
+  _ = @steward.send(Server.residents.set_home(user_id, Edit.of(some(@home(from)), some(@home(to)))))
 }
 
 pub fn write_post(writer: TestClient, headline: Headline) -> Text {

@@ -37,6 +37,26 @@ test "neither the writer's household nor one that hasn't been reached can pass a
   })
 }
 
+test "a press isn't left behind for the next household, to be counted again from a new home"
+    with scenarios {
+  play(() => {
+    elm = ElmRow()
+    ann = elm.resident("ann", 1)
+    (bo, bo_id) = invited("bo", home_id: elm.home(2))
+    (cy, cy_id) = invited("cy", home_id: elm.home(3))
+    id = write_post(ann, "Lost cat")
+    bo.send(Server.posts.pass_on(id))
+
+    // The steward had listed them the wrong way around.
+    elm.move(bo_id, from: 2, to: 3)
+    elm.move(cy_id, from: 3, to: 2)
+    bo.send(Server.posts.pass_on(id))
+    expect reach_of(ann, id) == board.Reach { rings: [5], tally: Tally { passed: 1, needed: 2 } }
+    cy.send(Server.posts.pass_on(id))
+    expect reach_of(ann, id).rings == [5, 6]
+  })
+}
+
 // A simulation tries few orders of a scene this long, so each racer also starts after a drawn lag.
 // That's in tenths of a millisecond, and a press takes several milliseconds.
 type Lag = Int where 0 <= it <= 30
