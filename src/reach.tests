@@ -15,11 +15,13 @@ type Step =
   | press(person: Number)
   | press_in_turn(people: [Number; 3])
   | move(person: Number, to: Number?)
+  | swap_homes(person: Number, other: Number)
   | set_path(from: Number, to: Number, stretch: Stretch?)
 
 type Steps = List<Step> where it.size <= 14  // So that a board has one page.
 
-data ModelPost { writer: Int, origin: Int, edges: List<Int> = [], pressed: Set<Int> = Set() }
+// `pressed` has the home that each person last pressed from.
+data ModelPost { writer: Int, origin: Int, edges: List<Int> = [], pressed: Map<Int, Int> = Map() }
 data Model { homes: Map<Int, Int>, paths: Map<(Int, Int), Int>, posts: List<ModelPost> = [] }
 
 fn Model.walks(self, origin: Int) -> Map<Int, Int> {
@@ -54,11 +56,21 @@ fn Model.widened(self, take post: ModelPost) -> ModelPost {
   post
 }
 
+// A household is its people, so it has pressed only if one of those who live there now did.
+fn Model.has_pressed(self, home: Int, post: ModelPost) -> Bool {
+  @homes.any((person, theirs) => theirs == home and post.pressed.get(person) == home)
+}
+
+fn Model.are_enough(self, ring: [Int], post: ModelPost) -> Bool {
+  ring.count(home => @has_pressed(home, post)) * 2 >= ring.size
+}
+
 fn Model.pressed_by(self, person: Int, take post: ModelPost) -> ModelPost {
   (some(home), some(ring)) = (@homes.get(person), @rings(post).last()) else return post
   if person == post.writer or not ring.has(home) or @widened(post) == post { return post }
-  post.pressed.add(home)
-  if ring.count(it => post.pressed.has(it)) * 2 >= ring.size { @widened(post) } else { post }
+  if @has_pressed(home, post) and not @are_enough(ring, post) { return post }
+  post.pressed[person] = home
+  if @are_enough(ring, post) { @widened(post) } else { post }
 }
 
 const noon = Moment.epoch()
@@ -99,6 +111,11 @@ fn take_step(edit db: State, edit model: Model, step: Step) {
       db.move_out("{person}")
       model.homes.swap_remove(person)
     }
+    :swap_homes(person, other) => {
+      homes = [person, other].map(it => Number.of(try model.homes.get(it)))
+      take_step(edit db, edit model, :move(person, homes[1]))
+      take_step(edit db, edit model, :move(other, homes[0]))
+    }
     :set_path(from, to, some(stretch)) if from != to => {
       db.set_path("{from}", "{to}", stretch.meters)
       model.paths[(min(from, to), max(from, to))] = stretch.meters
@@ -133,10 +150,7 @@ fn check_board(db: State, model: Model, person: Int, home: Int) {
   }
 }
 
-test "every board agrees with a plain model, whatever happens to the map" (
-  first_writer: Number,
-  steps: Steps,
-) {
+fn check_every_board(steps: [Step]) {
   var db = State { pace: rings.Pace { first_ring: 3, percent: 50 } }
   var model = Model { homes: Map(), paths: Map() }
   for number in 0..home_count {
@@ -147,8 +161,27 @@ test "every board agrees with a plain model, whatever happens to the map" (
     }
   }
 
-  for step in [Step.write(first_writer)] + steps {
+  for step in steps {
     take_step(edit db, edit model, step)
     for person, home in model.homes { check_board(db, model, person, home) }
   }
+}
+
+test "every board agrees with a plain model, whatever happens to the map" (
+  first_writer: Number,
+  steps: Steps,
+) {
+  check_every_board([Step.write(first_writer)] + steps)
+}
+
+// Drawn steps seldom move the very person who has pressed. The first ring is homes 1 to 3.
+test "every board agrees with the model, however people move between two presses" {
+  (person, other) = (each(0, 1, 2), each(1, 2, 4))
+  moves: List<Step> = each(
+    [:swap_homes(person, other)],
+    [:move(other, person), :move(person, none)],
+    [:move(other, person), :move(person, 3)],
+    [:move(person, other), :move(person, person)],
+  )
+  check_every_board([Step.write(0), :press(1)] + moves + [Step.press_in_turn([1, other, 3])])
 }
