@@ -21,7 +21,7 @@ From the brief:
 1. A post starts with the households that are the shortest walk from its writer's home.
 2. A post never reaches a farther home while skipping a nearer one. Homes that are equally far get it together.
 3. A post gains a ring only when enough households in its outermost ring have passed it on, and then it gains just one.
-4. Each household counts once, however many of its members press, and even if they press at once.
+4. Each household counts once, however many of its members press, and even if they press at once or move house. A home counts only if someone who lives there now has pressed.
 5. Residents see only the posts that have reached their home, and those that they wrote.
 6. Nobody is shown the address that a post came from, though its own household knows that it came from home. Other readers get a rough distance, which is never so exact that fewer than three households fit it, unless the reader has fewer than three neighbors. Nor is it enough to count homes that couldn't have sent the post: its card has to fit three of the homes whose post would have come to that reader in the same way, or all of them if there are fewer. "In the same way" means in the same ring, and likewise with or without anyone left to reach.
 7. Only a post's writer sees how many homes it has reached.
@@ -39,7 +39,7 @@ Of our own:
 - A path can be walked both ways. A home that no path leads to gets no posts.
 - A post stays centered on the home that it was written from, even if its writer moves. Whoever lives there sees it as "From your home", and they're the household that can't pass it on. If that home is removed, only the writer still sees it.
 - A post keeps the ring sizes and the percentage that were set when it was written.
-- A press can't be taken back, and nobody is shown who pressed. The outermost ring is told how many more households are needed, unless that number could give a home away. Then it's left off for all the homes that the post might be from.
+- A press can't be taken back, and nobody is shown who pressed. It counts while that person lives at the home that they pressed from. If they move, both they and whoever is left there can press again. The outermost ring is told how many more households are needed, unless that number could give a home away. Then it's left off for all the homes that the post might be from.
 - Only a press widens a post. If a ring shrinks until those who have pressed are enough, any household in it can press, even again, to send the post on. If it empties, the ring before it takes over.
 - The board is in the order that posts arrived at the reader's home, newest first. A post and its replies are deleted 30 days after it was written.
 - Replies travel with their post and have their writer's name, except that the writer of an unsigned post stays unnamed. Their newest reply is shown on the board as an update.

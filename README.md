@@ -15,7 +15,7 @@ To check a change, run `stet prove --thorough` and `stet test --thorough --scrip
 [NOTES.md](NOTES.md) has the rules, and the questions that the brief leaves open. The proofs cover calls that don't panic, and trust Stet's store, its graph library and its sign-in. These are proved:
 
 - A walk is the shortest along the listed paths, and a household is a home that someone lives in.
-- A post starts with one ring of the nearest households. After that, it gains a ring only by a press. A press counts for the presser's own household, and pressing again adds nothing to the count.
+- A post starts with one ring of the nearest households. After that, it gains a ring only by a press. A press counts for the presser's own household, and only while they live there. Pressing again adds nothing to the count.
 - While there's someone left to reach, a press from the outermost ring is accepted, and adds one ring exactly when enough of that ring have pressed. A settled or expired post gains none, and neither its writer nor the home that it came from can press.
 - For 30 days, a resident can open a post exactly if they wrote it or it has reached their home. If it has reached a home, everyone who lives nearer can open it too. A board is made from those same posts. Filtering them, sorting them and cutting them into pages is only tested.
 - Only the writer's card says how many homes a post has reached, and that's the number of households that it has reached and that can open it, apart from the one that it came from. How they're split among the rings is only tested.

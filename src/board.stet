@@ -118,8 +118,13 @@ fn card(db: State, viewer: Viewer, survey: Survey, id: Str, post: Post) -> Card 
 }
 
 fn standing(db: State, viewer: Viewer, survey: Survey, post: Post) -> Standing {
-  (spread, neighbors) = (post.spread, db.neighbors_of(post.origin))
-  tally = if spread.next_edge(neighbors) is none { none } else { some(spread.tally(neighbors)) }
+  (spread, passed_by, neighbors) = (post.spread, db.passed_by(post), db.neighbors_of(post.origin))
+  tally = if spread.next_edge(neighbors) is none {
+    none
+  } else {
+    some(spread.tally(passed_by, neighbors))
+  }
+
   if post.is_by(viewer.id) {
     return :writer(Reach { rings: spread.ring_sizes(neighbors), tally })
   }
@@ -130,7 +135,7 @@ fn standing(db: State, viewer: Viewer, survey: Survey, post: Post) -> Standing {
   needed = if spread.outermost(neighbors).has(viewer.home_id) { told.needed } else { none }
   :reader(Reading {
     distance: told.distance,
-    turn: spread.turn_of(viewer.home_id, neighbors),
+    turn: spread.turn_of(viewer.home_id, passed_by, neighbors),
     still_needed: still_needed(needed, tally?.passed),
   })
 }

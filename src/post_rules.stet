@@ -20,13 +20,13 @@ pub fn is_dated_now(tx: Tx, before: Post?, after: Post?) -> Bool {
   post.posted_at == tx.now
 }
 
-// What a press can do is proved of `Spread.after_press`.
+// What a press can do is proved of `State.after_press`.
 pub fn spreads_by_a_press(db: State, tx: Tx, before: Post?, after: Post?) -> Bool {
   (some(was), some(post)) = (before, after) else return true
-  if post.spread == was.spread { return true }
+  if post.spread == was.spread and post.presses == was.presses { return true }
   if was.is_by(tx.user_id) or was.is_settled or tx.now >= was.expires_at() { return false }
-  home_id = db.residents.get(tx.user_id) else return false
-  post.spread == was.spread.after_press(home_id, db.neighbors_of(was.origin), tx.now)
+  pressed = db.after_press(was, tx.user_id, tx.now)
+  post.spread == pressed.spread and post.presses == pressed.presses
 }
 
 pub fn keeps_its_words(before: Post?, after: Post?) -> Bool {

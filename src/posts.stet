@@ -46,7 +46,7 @@ export mutation pass_on(user: User, edit db: State, edit tx: Tx, id: Text) {
   }
 
   neighbors = db.neighbors_of(post.origin)
-  match post.spread.turn_of(viewer.home_id, neighbors) {
+  match post.spread.turn_of(viewer.home_id, db.passed_by(post), neighbors) {
     :may_pass => {}
     :has_passed => return  // Someone at home got there first, which is all that they wanted.
     :not_outermost =>
@@ -54,10 +54,11 @@ export mutation pass_on(user: User, edit db: State, edit tx: Tx, id: Text) {
     :reached_everyone => fail calls.invalid("This has already reached every home that it can.")
   }
 
-  spread = post.spread.after_press(viewer.home_id, neighbors, tx.now)
-  new_ring = spread.reached(neighbors).filter((_, meters) => not post.spread.reaches(meters))
+  pressed = db.after_press(post, user.id, tx.now)
+  new_ring =
+    pressed.spread.reached(neighbors).filter((_, meters) => not post.spread.reaches(meters))
   alerts.announce(db, edit tx, id, access.message(viewer, post).topic.label, new_ring.keys())
-  db.posts.put(id, Post { ..post, spread })
+  db.posts.put(id, pressed)
 }
 
 // A settled post stays on the board, but can't be passed on.

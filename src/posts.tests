@@ -107,6 +107,7 @@ test "a press that races a move counts for one of the two homes, and never both"
     racers = [bo.new_call(Server.posts.pass_on(id)), elm.steward.new_call(moving)]
     simulate(only: [], () => {
       expect tasks.map_index(2, i => status_after(lags[i], racers[i])) == [200, 200]
+      bo.send(Server.posts.pass_on(id))  // If the press came first, it lapsed as he moved.
       expect reach_of(ann, id) == board.Reach { rings: [5], tally: Tally { passed: 1, needed: 2 } }
     })
   })

@@ -108,5 +108,5 @@ pub fn a_press_from_the_outermost_ring_is_counted(
 
   if not can_open(db, user, tx.now, id) { return false }
   posts.pass_on(user, edit db, edit tx, id) catch _ { return false }
-  db.posts.get(id) is some(pressed) and pressed.spread.passed_by.has(home)
+  db.posts.get(id) is some(pressed) and db.passed_by(pressed).has(home)
 }

@@ -1,5 +1,6 @@
 // How a post spreads. In this file, `neighbors` has the walk from the post's home to each other
-// household, on today's map.
+// household, on today's map, and `passed_by` has the homes whose households have passed it on.
+import server/store
 import ./walks { Walks }
 
 // A smaller first ring would all but tell its readers who wrote.
@@ -23,9 +24,10 @@ pub fn Pace.passes_needed(self, households: Size) -> Int {
 // A ring holds the homes that are past the ring before it, and at most `edge` meters away.
 pub data Ring { edge: Int, reached_at: Moment }
 
-// How far a post has come. `passed_by` has the ids of homes, and not of people, so a household
-// can't count twice.
-pub data Spread { pace: Pace, rings: List<Ring> = [], passed_by: Set<Text> = Set() }
+// How far a post has come.
+pub data Spread { pace: Pace, rings: List<Ring> = [] }
+
+pub Spread is store.Row { removed = ["passed_by"] }
 
 // A new post's spread, or none if there's nobody to reach.
 pub fn start(pace: Pace, neighbors: Walks, now: Moment) -> Spread? {
@@ -33,7 +35,6 @@ pub fn start(pace: Pace, neighbors: Walks, now: Moment) -> Spread? {
   claim if result is some(first) {
     first.rings.size == 1
       and first.pace == pace
-      and first.passed_by.is_empty()
       and is_ring_of_nearest(neighbors, 0, first.reach(), pace.first_ring)
   }
 
@@ -153,10 +154,10 @@ fn edge_around(distances: [Int], wanted: Int) -> Int? {
 // How many households in the outermost ring have passed the post on, and how many have to.
 pub data Tally { passed: Int, needed: Int }
 
-pub fn Spread.tally(self, neighbors: Walks) -> Tally {
+pub fn Spread.tally(self, passed_by: Set<Text>, neighbors: Walks) -> Tally {
   ring = @outermost(neighbors)
   Tally {
-    passed: ring.count((home, _) => @passed_by.has(home)),
+    passed: ring.count((home, _) => passed_by.has(home)),
     needed: @pace.passes_needed(ring.size),
   }
 }
@@ -166,12 +167,16 @@ fn Tally.is_enough(self) -> Bool { @passed >= @needed }
 // Whether a household can send a post any farther, and if not, why.
 pub type Turn = may_pass | has_passed | not_outermost | reached_everyone
 
-pub fn Spread.turn_of(self, home: Str, neighbors: Walks) -> Turn {
+pub fn Spread.turn_of(self, home: Str, passed_by: Set<Text>, neighbors: Walks) -> Turn {
+  claim if passed_by.has(home) and not has_enough(self, passed_by, neighbors) {
+    result is :has_passed
+  }
+
   turn(
-    has_passed: @passed_by.has(home),
+    has_passed: passed_by.has(home),
     is_outermost: @outermost(neighbors).has(home),
     is_anyone_left: neighbors.any((_, meters) => not @reaches(meters)),
-    is_overdue: @tally(neighbors).is_enough(),
+    is_overdue: @tally(passed_by, neighbors).is_enough(),
   )
 }
 
@@ -185,37 +190,30 @@ table turn(has_passed: Bool, is_outermost: Bool, is_anyone_left: Bool, is_overdu
   false | true  | true  | _    => :may_pass
 }
 
-// Counts a household's press if it's their turn, and adds a ring if that makes enough.
-pub fn Spread.after_press(self, home: Str, neighbors: Walks, now: Moment) -> Spread {
-  // A press only counts its own household, and never takes a post away from anyone.
-  claim every other: Text {
-    other == home or result.passed_by.has(other) == @passed_by.has(other)
-  }
-
+// Adds a ring if enough of the outermost one have passed the post on.
+pub fn Spread.widened(self, passed_by: Set<Text>, neighbors: Walks, now: Moment) -> Spread {
+  // It never takes a post away from anyone.
   claim result.reach() >= @reach() and result.pace == @pace
   claim every index, ring in @rings { result.rings.get(index) == ring }
   claim if @grows_outward() { result.grows_outward() }
 
-  // It adds one ring at most, and only if enough of the outermost ring have pressed.
-  claim result.rings == @rings
-    or (result.rings.size == @rings.size + 1 and has_enough(self, result.passed_by, neighbors))
-
-  claim result.rings == @rings
-    or is_ring_of_nearest(neighbors, @reach(), result.reach(), @pace.first_ring * result.rings.size)
-
-  // A press from that ring is always counted while there's anyone left to reach, and widens the
-  // post if it makes enough.
-  claim if @outermost(neighbors).has(home) and any _, meters in neighbors { meters > @reach() } {
-    result.passed_by.has(home)
-      and (result.reach() > @reach()) == has_enough(self, result.passed_by, neighbors)
+  // It adds one ring exactly if there are enough, and there's anyone left to reach.
+  claim if has_enough(self, passed_by, neighbors)
+      and any _, meters in neighbors { meters > @reach() } {
+    result.rings.size == @rings.size + 1
+      and result.reach() > @reach()
+      and is_ring_of_nearest(
+        neighbors,
+        @reach(),
+        result.reach(),
+        @pace.first_ring * result.rings.size,
+      )
   } else {
     result == self
   }
 
   var next = copy self
-  if @turn_of(home, neighbors) is not :may_pass { return next }
-  next.passed_by.add(home)
-  if next.tally(neighbors).is_enough() and @next_edge(neighbors) is some(edge) {
+  if @tally(passed_by, neighbors).is_enough() and @next_edge(neighbors) is some(edge) {
     next.rings.push(Ring { edge, reached_at: now })
   }
 
@@ -223,18 +221,12 @@ pub fn Spread.after_press(self, home: Str, neighbors: Walks, now: Moment) -> Spr
 }
 
 // Whether these homes include the required share of the outermost ring's households.
-spec fn has_enough(spread: Spread, homes: Set<Text>, neighbors: Walks) -> Bool {
+pub spec fn has_enough(spread: Spread, homes: Set<Text>, neighbors: Walks) -> Bool {
   ring = spread.outermost(neighbors)
-  ring.count((home, _) => homes.has(home)) * 100 >= ring.size * spread.pace.percent
+  not ring.is_empty()
+    and ring.count((home, _) => homes.has(home)) * 100 >= ring.size * spread.pace.percent
 }
 
 pub proof fn never_skips_a_nearer_home(spread: Spread, nearer: Int, farther: Int) {
   claim if nearer <= farther and spread.reaches(farther) { spread.reaches(nearer) }
-}
-
-// While a ring is short of households, one that has been counted can't help by pressing again.
-pub proof fn a_household_counts_once(spread: Spread, home: Str, neighbors: Walks, now: Moment) {
-  claim if spread.passed_by.has(home) and not has_enough(spread, spread.passed_by, neighbors) {
-    spread.after_press(home, neighbors, now) == spread
-  }
 }

@@ -10,9 +10,14 @@ fn homes_at(distances: [Int]) -> Walks {
 
 fn street() -> Walks { homes_at(List.filled_by(12, number => (number + 1) * 10)) }
 
-fn pressed_by(homes: [Str], neighbors: Walks) -> Spread {
+fn homes(ids: [Text]) -> Set<Text> { Set.of(ids) }
+
+fn pressed_by(ids: [Text], neighbors: Walks) -> Spread {
   var spread = start(pace, neighbors, noon) else panic("there are neighbors")
-  for home in homes { spread = spread.after_press(home, neighbors, noon) }
+  for so_far in 1..=ids.size {
+    spread = spread.widened(homes(ids[..so_far]), neighbors, noon)
+  }
+
   spread
 }
 
@@ -31,25 +36,32 @@ test "half of three is two households, and the second ring is twice the size of 
 
 test "only the outermost ring's presses count" {
   spread = pressed_by(["0", "1", "2", "3", "4", "11"], street())
-  expect spread.tally(street()) == Tally { passed: 2, needed: 3 }
-  expect spread.turn_of("0", street()) is :has_passed
-  expect spread.turn_of(each("2", "11"), street()) is :not_outermost
-  expect spread.turn_of("5", street()) is :may_pass
+  expect spread.tally(homes(["0", "1", "2", "3", "4", "11"]), street())
+    == Tally { passed: 2, needed: 3 }
+
+  counted = homes(["0", "1", "3", "4"])
+  expect spread.turn_of("0", counted, street()) is :has_passed
+  expect spread.turn_of(each("2", "11"), counted, street()) is :not_outermost
+  expect spread.turn_of("5", counted, street()) is :may_pass
 }
 
 test "a post that has reached everyone has nowhere to go" {
-  spread = pressed_by(["0", "1", "3", "4", "5"], street())
-  expect spread.reach() == 120 and spread.turn_of("11", street()) is :reached_everyone
+  pressers: List<Text> = ["0", "1", "3", "4", "5"]
+  spread = pressed_by(pressers, street())
+  expect spread.reach() == 120
+    and spread.turn_of("11", homes(pressers), street()) is :reached_everyone
 }
 
 test "a post isn't stranded when people move away" {
   spread = pressed_by(["0"], street())
   shrunk = street().filter((home, _) => home != "1" and home != "2")
-  expect spread.turn_of("0", shrunk) is :may_pass
-  expect spread.after_press("0", shrunk, noon).reach() == 90
+  expect spread.turn_of("0", homes(["0"]), shrunk) is :may_pass
+  expect spread.widened(homes(["0"]), shrunk, noon).reach() == 90
 
-  emptied = street().filter((_, meters) => not (30 < meters <= 90))
-  expect pressed_by(["0", "1"], street()).after_press("2", emptied, noon).reach() == 120
+  (wider, emptied) =
+    (pressed_by(["0", "1"], street()), street().filter((_, meters) => not (30 < meters <= 90)))
+  expect wider.turn_of("2", homes(["0", "1"]), emptied) is :may_pass
+  expect wider.widened(homes(["0", "1", "2"]), emptied, noon).reach() == 120
 }
 
 // The distances are few, so that many tie.
@@ -62,7 +74,7 @@ test "a post spreads as it would by going from door to door, and a second press 
 ) {
   neighbors = homes_at(distances.map(meters => Int(meters)))
   var spread = start(Pace { first_ring: 3, percent }, neighbors, noon) else return
-  var unreached = copy neighbors
+  var unreached = copy neighbors, passed_by = Set<Text>()
   var ring = take_nearest(edit unreached, 3), ring_count = 1, passed = Set<Text>()
   for press in presses {
     home = "{Int(press) % distances.size}"
@@ -73,9 +85,10 @@ test "a post spreads as it would by going from door to door, and a second press 
       passed = Set()
     }
 
-    spread = spread.after_press(home, neighbors, noon)
+    if spread.turn_of(home, passed_by, neighbors) is :may_pass { passed_by.add(home) }
+    spread = spread.widened(passed_by, neighbors, noon)
     expect spread.reached(neighbors) == neighbors.filter((id, _) => not unreached.has(id))
-    expect spread.after_press(home, neighbors, noon) == spread
+    expect spread.turn_of(home, passed_by, neighbors) is not :may_pass
   }
 }
 

@@ -17,12 +17,14 @@ pub data Message {
 }
 
 // `origin` is the id of the home that it was written from, which stays the same if its writer
-// moves. The writer is the message's owner.
+// moves. The writer is the message's owner. `presses` has the home that each person last passed it
+// on from, by user id.
 pub data Post {
   origin: Text,
   posted_at: Moment,
   message: Private<Message>,
   spread: Spread,
+  presses: Map<Text, Text> = Map(),
   is_settled: Bool = false,
 }
 

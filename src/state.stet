@@ -269,3 +269,57 @@ pub fn State.neighbors_of(self, home_id: Str) -> Walks {
 pub fn State.other_households(self, home_id: Str, from_home: Walks) -> Walks {
   from_home.filter((id, _) => id != home_id and @is_lived_in(id))
 }
+
+// ## Presses
+
+// The homes whose households have passed a post on. A press doesn't stay with the house when
+// someone moves, or it would count for the next household, and they could be counted again.
+pub fn State.passed_by(self, post: Post) -> Set<Text> {
+  claim every home: Text {
+    result.has(home) == any person: Text {
+      @residents.row(person) == home and post.presses.get(person) == home
+    }
+  }
+
+  Set.of(post.presses.filter((person, home) => @residents.get(person) == home).values())
+}
+
+// Counts someone's press if it's their household's turn, and adds a ring if that makes enough.
+pub fn State.after_press(self, post: Post, user_id: Str, now: Moment) -> Post {
+  spec around = @neighbors_of(post.origin)
+  claim identical(result, Post { ..post, spread: result.spread, presses: result.presses })
+
+  // It's never saved as someone else's press.
+  claim every other: Text {
+    other == user_id or result.presses.get(other) == post.presses.get(other)
+  }
+
+  // A press from the outermost ring is always counted while there's anyone left to reach, and
+  // widens the post if it makes enough. No other press does anything.
+  claim if @residents.row(user_id) is some(theirs)
+      and post.spread.outermost(around).has(theirs)
+      and any _, meters in around { meters > post.spread.reach() } {
+    @passed_by(result).has(theirs)
+      and result.spread == post.spread.widened(@passed_by(result), around, now)
+  } else {
+    identical(result, post)
+  }
+
+  // However people have moved, it takes someone who lives in each of enough homes to add a ring.
+  claim result.spread == post.spread or rings.has_enough(post.spread, @passed_by(result), around)
+
+  // While a ring is short of households, one that has been counted can't help by pressing again.
+  claim if @residents.row(user_id) is some(theirs)
+      and @passed_by(post).has(theirs)
+      and not rings.has_enough(post.spread, @passed_by(post), around) {
+    identical(result, post)
+  }
+
+  var pressed = copy post
+  home = @residents.get(user_id) else return pressed
+  neighbors = @neighbors_of(post.origin)
+  if post.spread.turn_of(home, @passed_by(post), neighbors) is not :may_pass { return pressed }
+  pressed.presses[user_id] = home
+  pressed.spread = post.spread.widened(@passed_by(pressed), neighbors, now)
+  pressed
+}

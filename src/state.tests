@@ -14,7 +14,7 @@ fn elm_row() -> State {
 
   db.move_in("al", "1")
   db.posts.insert("ice", new_post(db, "ann", "1"))
-  press(edit db, "2")
+  press(edit db, "bo")
   db.replies.insert(("ice", 1), reply_from("bo"))
   db
 }
@@ -31,11 +31,9 @@ fn new_post(db: State, writer_id: Str, origin: Str) -> Post {
 
 fn edit_post(edit db: State, make_edit: fn(edit Post)) { _ = db.posts.update("ice", make_edit) }
 
-fn press(edit db: State, home_id: Str, now: Moment = Moment.epoch()) {
-  neighbors = db.neighbors_of("1")
-  edit_post(edit db, post => {
-    post.spread = post.spread.after_press(home_id, neighbors, now)
-  })
+fn press(edit db: State, user_id: Str, now: Moment = Moment.epoch()) {
+  post = db.posts.get("ice") else panic("it hasn't been taken down")
+  db.posts.put("ice", db.after_press(post, user_id, now))
 }
 
 fn take_down(edit db: State) {
@@ -116,15 +114,17 @@ test "a post that's settled or 30 days old can't be pressed" {
 
   now = Moment.epoch() + age
   var after = copy before, tx = saved_state.fake_tx("cy", now, Role.member.rank())
-  press(edit after, "3", now)
+  press(edit after, "cy", now)
   saved_state.run_rules(before, after, edit tx)
   expect (tx.broken_rule is none) == (not is_settled and age < 720h)
 }
 
 test "a post only spreads by a press, which counts for the presser's own household" {
-  expect is_allowed("cy", db => press(edit db, "3"))
-  expect not is_allowed(each("ann", "bo", "di", "sam", ""), db => press(edit db, "3"))
-  expect not is_allowed("gus", db => edit_post(edit db, post => { post.spread.passed_by.add("7") }))
+  expect is_allowed("cy", db => press(edit db, "cy"))
+  expect not is_allowed(each("ann", "bo", "di", "sam", ""), db => press(edit db, "cy"))
+  expect not is_allowed("gus", db => edit_post(edit db, post => { post.presses["gus"] = "7" }))
+  expect not is_allowed("cy", db => edit_post(edit db, post => { post.presses["cy"] = "4" }))
+  expect not is_allowed(each("bo", "sam"), db => edit_post(edit db, post => post.presses.clear()))
 
   wider = rings.Ring { edge: 70, reached_at: Moment.epoch() }
   expect not is_allowed(

@@ -10,7 +10,6 @@ import urllib.request
 
 URL = os.environ["URL"]
 ADMIN = {"email": "admin@example.com", "password": "a-long-password"}
-READER = {"email": "reader@example.com", "password": "a-long-password"}
 
 
 def new_browser():
@@ -20,7 +19,7 @@ def new_browser():
     )
 
 
-admins_browser, readers_browser = new_browser(), new_browser()
+admins_browser = new_browser()
 
 
 def call(export, browser=admins_browser, **arguments):
@@ -48,19 +47,33 @@ def wait_for_server():
     raise SystemExit("The server didn't start.")
 
 
-def add_reader():
-    """Has someone join, by the code that the server prints in place of a mail. Returns their id."""
-    try:
-        call("account/join", readers_browser, name="Reader", code=None, **READER)
-    except urllib.error.HTTPError:
-        pass  # It asks for the code.
-    for _ in range(300):
+def mailed_code(since):
+    """Returns the code that the server prints in place of a mail, past this place in its log."""
+    for _ in range(1000):
         with open("server.log") as printed:
+            printed.seek(since)
             if code := re.search(r"mail: +(\w+-\w+-\w+)\n", printed.read()):
-                call("account/join", readers_browser, name="Reader", code=code[1], **READER)
-                return next(it["id"] for it in call("people/list") if it["email"] == READER["email"])
+                return code[1]
         time.sleep(0.01)
     raise SystemExit("No code was mailed.")
+
+
+class Person:
+    """Someone who has joined, in a browser of their own."""
+
+    def __init__(self, name):
+        self.browser, self.home = new_browser(), None
+        account = {"name": name, "email": f"{name}@example.com", "password": "a-long-password"}
+        since = os.path.getsize("server.log")
+        try:
+            call("account/join", self.browser, code=None, **account)
+        except urllib.error.HTTPError:
+            pass  # It asks for the code.
+        call("account/join", self.browser, code=mailed_code(since), **account)
+        self.id = next(it["id"] for it in call("people/list") if it["email"] == account["email"])
+
+    def move_to(self, home):
+        self.home = call("residents/set_home", id=self.id, change={"was": self.home, "now": home})
 
 
 def add_households():
@@ -86,29 +99,23 @@ def post_from_each(homes):
     return posts
 
 
-def move_reader(reader, home):
-    global readers_home
-    readers_home = call("residents/set_home", id=reader, change={"was": readers_home, "now": home})
-
-
-def pass_to_the_end(reader, post, homes):
-    """Moves the reader down the streets, pressing in 30% of each ring's homes."""
+def pressing_homes():
+    """The positions of enough homes in each ring, at 1%, to take the first home's post to the last."""
     first, size = 1, 5
-    while first + size < len(homes):
-        for home in homes[first : first + (size * 30 + 99) // 100]:
-            move_reader(reader, home)
-            call("posts/pass_on", readers_browser, id=post)
+    while first + size < 2000:
+        yield from range(first, first + (size + 99) // 100)
         first, size = first + size, size + 5
 
 
-readers_home = None
 settings = {"ADMIN_EMAIL": ADMIN["email"], "ADMIN_PASSWORD": ADMIN["password"], "SMTP": "log"}
 with open("server.log", "w") as log:
     server = subprocess.Popen([os.environ["PROGRAM"]], env=os.environ | settings, stdout=log, stderr=log)
 try:
     wait_for_server()
     call("account/sign_in", **ADMIN)
-    reader = add_reader()
+    call("street_map/set_pace", change={"was": {"first_ring": 5, "percent": 30}, "now": {"first_ring": 5, "percent": 1}})
+    reader = Person("reader")
+    passers = {position: Person(f"passer{position}") for position in pressing_homes()}
     homes = add_households()
     posts = post_from_each(homes[:1] + homes[10::20] + homes[1010:1011] * 14)
 
@@ -117,15 +124,17 @@ try:
     assert [card["standing"]["writer"]["rings"] for card in cards] == [[6]] * 15
     assert sum(timed("board/forecast")) == 1999
     assert len(timed("street_map/overview")["homes"]) == 2000
-    assert len(timed("people/list")) == 2002
+    assert len(timed("people/list")) == 2002 + len(passers)
 
     # A reader's cards cost more than a writer's, most of all for a post that has come a long way.
-    move_reader(reader, homes[1011])
-    cards = timed("board/list", browser=readers_browser)["cards"]
+    reader.move_to(homes[1011])
+    cards = timed("board/list", browser=reader.browser)["cards"]
     assert [card["standing"]["reader"]["distance"] for card in cards] == [{"over": 0, "up_to": 100}] * 15
-    pass_to_the_end(reader, posts[0], homes)
-    move_reader(reader, homes[-1])
-    [card] = timed("board/list", browser=readers_browser)["cards"]
+    for position, passer in passers.items():
+        passer.move_to(homes[position])
+        call("posts/pass_on", passer.browser, id=posts[0])
+    reader.move_to(homes[-1])
+    [card] = timed("board/list", browser=reader.browser)["cards"]
     assert card["standing"]["reader"]["distance"]["over"] == 5000
 finally:
     server.kill()
