@@ -185,3 +185,18 @@ test "a post leaves the board after 30 days, and is deleted with its replies" wi
     expect stored_rows("posts").is_empty() and stored_rows("replies").is_empty()
   })
 }
+
+test "one person can have 100 posts up, and no more until one comes down" with scenarios {
+  play(() => {
+    elm = ElmRow()
+    (ann, al) = (elm.resident("ann", 1), elm.resident("al", 1))
+    ids = List.filled_by(100, _ => write_post(ann, "Buy my book"))
+    kill()
+    wait(25h)
+    start([])
+    expect write_post(ann, "One more") fails e and e.message.contains("Take one down")
+    _ = write_post(al, "Lost cat")
+    ann.send(Server.posts.take_down(ids[0]))
+    _ = write_post(ann, "One more")
+  })
+}

@@ -36,3 +36,15 @@ test "people remove only their own replies, and only the one that they saw" with
     expect bo.send(removing) fails e and e.code == "changed_elsewhere"
   })
 }
+
+test "one person can reply to a post 100 times, and that doesn't stop anyone else" with scenarios {
+  play(() => {
+    elm = ElmRow()
+    (ann, bo) = (elm.resident("ann", 1), elm.resident("bo", 2))
+    replying = Server.replies.add(write_post(ann, "Lost cat"), "Buy my book")
+    for _ in 0..100 { bo.send(replying) }
+    expect bo.send(replying) fails e and e.message.contains("Remove one")
+    ann.send(replying)
+    bo.send(Server.replies.add(write_post(ann, "Lost keys"), "Try my shed"))
+  })
+}
