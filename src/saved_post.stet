@@ -4,6 +4,11 @@ import server/store
 import ../share/topics { Topic }
 import ./rings { Spread }
 
+// A board reads every post, and a post's screen every reply, so one person mustn't be able to fill
+// them. The second limit is for each post.
+pub const most_posts_each = 100
+pub const most_replies_each = 100
+
 pub type Headline = Text
   where not it.is_blank() and it.char_count() <= 100, "Write a headline of up to 100 characters."
 
@@ -41,10 +46,13 @@ pub fn Post.expires_at(self) -> Moment {
   @posted_at + 24h * 30
 }
 
-pub data PostIndexes { expiry: store.Due }
+pub data PostIndexes { expiry: store.Due, writer: store.Index<Text> }
 
 pub PostIndexes is store.Indexes<Text, Post> {
-  fn add_keys(edit self, _id: Text, post: Post) { @expiry.add(post.expires_at()) }
+  fn add_keys(edit self, _id: Text, post: Post) {
+    @expiry.add(post.expires_at())
+    @writer.add(post.message.owner)
+  }
 }
 
 pub type ReplyText = Text
@@ -52,3 +60,9 @@ pub type ReplyText = Text
 
 // Whoever wrote it is the text's owner.
 pub data Reply { text: Private<ReplyText>, written_at: Moment }
+
+pub data ReplyIndexes { post_and_writer: store.Index<(Text, Text)> }
+
+pub ReplyIndexes is store.Indexes<(Text, Int), Reply> {
+  fn add_keys(edit self, key: (Text, Int), reply: Reply) { @post_and_writer.add((key.0, reply.text.owner)) }
+}

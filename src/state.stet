@@ -8,7 +8,7 @@ import server/store
 import ./post_rules
 import ./rings { Pace }
 import ./roles { Role }
-import ./saved_post { Post, PostIndexes, Reply }
+import ./saved_post { Post, PostIndexes, Reply, ReplyIndexes, most_posts_each, most_replies_each }
 import ./spots { Spot }
 import ./walks { Footpath, Walks }
 
@@ -51,7 +51,7 @@ pub type State {
   pub claims: store.Table<Text, Private<Address>> = store.Table(),
   pub posts: store.Table<Text, Post, store.InMemory, PostIndexes> = store.Table(),  // by id
   // By the post's id, and a number that's higher than those of its earlier replies.
-  pub replies: store.Table<(Text, Int), Reply> = store.Table(),
+  pub replies: store.Table<(Text, Int), Reply, store.InMemory, ReplyIndexes> = store.Table(),
   // When each person who wants emails asked for them, by user id.
   pub alerts_since: store.Table<Text, Moment> = store.Table(),
   // A post keeps the pace that was set when it was written.
@@ -166,6 +166,20 @@ pub State is saved_state.Stored {
       is_own_reply,
     )
     proved require kept_own_reply
+
+    has_few_posts = posts.all_changes(before.posts, (_, was, post) => {
+      (none, some(added)) = (was, post) else return true
+      after.count_posts_by(added.message.owner) <= most_posts_each
+    })
+
+    has_few_replies = replies.all_changes(before.replies, (key, _, reply) => {
+      added = reply else return true
+      after.count_replies_by(added.text.owner, post_id: key.0) <= most_replies_each
+    })
+
+    kept_limits =
+      tx.keeps_rule("nobody fills the board or a thread", has_few_posts and has_few_replies)
+    proved require kept_limits
   }
 
   fn invariants(before: State, after: State, edit checks: saved_state.Checks) {
@@ -270,7 +284,13 @@ pub fn State.other_households(self, home_id: Str, from_home: Walks) -> Walks {
   from_home.filter((id, _) => id != home_id and @is_lived_in(id))
 }
 
-// ## Presses
+// ## Posts
+
+pub fn State.count_posts_by(self, user_id: Str) -> Int { @posts.count_by(it => it.writer, user_id) }
+
+pub fn State.count_replies_by(self, user_id: Str, post_id: Str) -> Int {
+  @replies.count_by(it => it.post_and_writer, (post_id, user_id))
+}
 
 // The homes whose households have passed a post on. A press doesn't stay with the house when
 // someone moves, or it would count for the next household, and they could be counted again.

@@ -169,3 +169,15 @@ test "nobody switches someone else's emails" {
   expect is_allowed("bo", db => db.alerts_since.put("bo", Moment.epoch()))
   expect not is_allowed("sam", db => db.alerts_since.put("bo", Moment.epoch()))
 }
+
+// Ann has one post already, and Bo one reply.
+test "nobody fills the board or a thread" {
+  total = each(100, 101)
+  expect is_allowed("ann", db => {
+    for number in 2..=total { db.posts.put("{number}", new_post(db, "ann", "1")) }
+  }) == (total == 100)
+
+  expect is_allowed("bo", db => {
+    for number in 2..=total { db.replies.put(("ice", number), reply_from("bo")) }
+  }) == (total == 100)
+}
