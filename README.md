@@ -24,7 +24,7 @@ To check a change, run `stet prove --thorough` and `stet test --thorough --scrip
 - Of the homes that a post could have come from, at least three would give a reader the same rough distance and the same number of presses needed, or all of them if there are fewer. Finding those homes, and putting the answer on the card, is only tested.
 - An unsigned post's card has no name on it, and nor do its writer's replies.
 - No mutation lets anyone but a steward change the map, the ring sizes, who lives where or someone else's name. None lets someone post, reply, claim an address or switch emails as someone else, post from another home, misdate or reword a post, or settle another's. Only its writer or a steward can remove a post early, or a reply while its post is there.
-- No mutation saves a path or a resident at a home that isn't listed, or leaves a reply without its post.
+- No mutation saves a path or a resident at a home that isn't listed, leaves a reply without its post, or takes someone past their limit of posts or replies.
 
 The compiler checks that only the functions listed in src/main.stet can read a saved address, post or reply. That a home isn't removed while a path or a resident still needs it is checked at each save, and isn't proved.
 

@@ -6,7 +6,7 @@ import server/private_rows { Private }
 import ./access
 import ./alerts
 import ./rings
-import ./saved_post { Post }
+import ./saved_post { Post, most_posts_each }
 import ./state { State }
 
 pub type Message = saved_post.Message
@@ -21,6 +21,10 @@ data NewPost { id: Text, message: Message }
 NewPost is backend.Change {
   fn save(self, user: User, edit db: State, edit tx: Tx) -> Text {
     origin = access.home_id(db, user)
+    if db.count_posts_by(user.id) >= most_posts_each {
+      fail calls.invalid("You can have {most_posts_each} posts up at a time. Take one down first.")
+    }
+
     neighbors = db.neighbors_of(origin)
     spread = rings.start(db.pace, neighbors, tx.now) else fail calls.invalid(
       "No path leads from your home to a neighbor yet, so nobody would see this. Ask a steward to add one."

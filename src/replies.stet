@@ -5,7 +5,7 @@ import server/private_rows { Private }
 import ./access
 import ./access { Viewer }
 import ./account
-import ./saved_post { Post }
+import ./saved_post { Post, most_replies_each }
 import ./state { State }
 
 pub type ReplyText = saved_post.ReplyText
@@ -55,6 +55,10 @@ pub fn latest_update(db: State, viewer: Viewer, post_id: Str, post: Post) -> Tex
 
 export mutation add(user: User, edit db: State, edit tx: Tx, post_id: Text, text: ReplyText) {
   _ = access.post(db, access.viewer(db, user, tx.now), post_id, :read)
+  if db.count_replies_by(user.id, post_id) >= most_replies_each {
+    fail calls.invalid("You can have {most_replies_each} replies on a post. Remove one first.")
+  }
+
   number = (db.replies.all().under(post_id).keys().last()?.1 else 0) + 1
   db.replies.insert((post_id, number), saved_post.Reply {
     text: Private(user.id, text),

@@ -89,13 +89,12 @@ def add_households():
     return homes
 
 
-def post_from_each(homes):
-    """Moves the admin from home to home, so that each post has walks of its own."""
-    admin, previous, posts = call("people/list")[0]["id"], None, []
+def post_from_each(writer, homes):
+    """Moves the writer from home to home, so that each post has walks of its own."""
+    message, posts = {"topic": "heads_up", "headline": "Ice", "details": "x" * 2000}, []
     for home in homes:
-        call("residents/set_home", id=admin, change={"was": previous, "now": home})
-        posts.append(call("posts/write", message={"topic": "heads_up", "headline": "Ice", "details": "x" * 2000}))
-        previous = home
+        writer.move_to(home)
+        posts.append(call("posts/write", writer.browser, message=message))
     return posts
 
 
@@ -114,17 +113,18 @@ try:
     wait_for_server()
     call("account/sign_in", **ADMIN)
     call("street_map/set_pace", change={"was": {"first_ring": 5, "percent": 30}, "now": {"first_ring": 5, "percent": 1}})
-    reader = Person("reader")
+    reader, writer, wanderer = Person("reader"), Person("writer"), Person("wanderer")
     passers = {position: Person(f"passer{position}") for position in pressing_homes()}
     homes = add_households()
-    posts = post_from_each(homes[:1] + homes[10::20] + homes[1010:1011] * 14)
+    post_from_each(wanderer, homes[10::20])
+    posts = post_from_each(writer, homes[:1] + homes[1010:1011] * 15)
 
     # A home in the middle of a street has three neighbors on each side in its first ring.
-    cards = timed("board/list")["cards"]
+    cards = timed("board/list", browser=writer.browser)["cards"]
     assert [card["standing"]["writer"]["rings"] for card in cards] == [[6]] * 15
-    assert sum(timed("board/forecast")) == 1999
+    assert sum(timed("board/forecast", browser=writer.browser)) == 1999
     assert len(timed("street_map/overview")["homes"]) == 2000
-    assert len(timed("people/list")) == 2002 + len(passers)
+    assert len(timed("people/list")) == 2004 + len(passers)
 
     # A reader's cards cost more than a writer's, most of all for a post that has come a long way.
     reader.move_to(homes[1011])
