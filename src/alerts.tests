@@ -1,7 +1,8 @@
 import test_tabs
-import server/scenarios { Checkpoint, checkpoint, last_as_reply, wait }
+import server/scenarios { Checkpoint, checkpoint, last_as_reply, set_peer, wait }
 import ./main { play }
 import ./neighborhood { ElmRow, write_post }
+import ./people { invited }
 import ./posts
 
 fn mail_counts(since: Checkpoint) -> List<Int> {
@@ -59,5 +60,22 @@ test "a mail is the same whoever wrote the post, wherever they live and whoever 
     }
 
     expect mail_about(id, later) == from_next_door
+  })
+}
+
+test "a mail that has been held up isn't sent to someone who has since been disabled"
+    with scenarios {
+  play(() => {
+    elm = ElmRow()
+    (ann, (bo, bo_id)) = (elm.resident("ann", 1), invited("bo", home_id: elm.home(2)))
+    bo.send(Server.alerts.switch(true))
+    since = checkpoint()
+    set_peer("smtp", :down)
+    _ = write_post(ann, "Lost cat")
+    wait(10s)
+    elm.steward.send(Server.people.set_disabled(bo_id, true))
+    set_peer("smtp", :ok, optional: true)
+    wait(2m)
+    expect mail_counts(since) == [0, 0, 0]
   })
 }
