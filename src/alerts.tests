@@ -4,6 +4,8 @@ import ./main { play }
 import ./neighborhood { ElmRow, write_post }
 import ./people { invited }
 import ./posts
+import ./paths
+import ./board
 
 fn mail_counts(since: Checkpoint) -> List<Int> {
   wait(30s)
@@ -63,19 +65,37 @@ test "a mail is the same whoever wrote the post, wherever they live and whoever 
   })
 }
 
-test "a mail that has been held up isn't sent to someone who has since been disabled"
-    with scenarios {
+type Meanwhile =
+  | nothing_changes
+  | moves_nearby
+  | moves_far
+  | is_disabled
+  | is_cut_off
+  | post_is_taken_down
+
+test "a mail that has been held up is sent only if its link still works" with scenarios {
+  meanwhile = each(Meanwhile.all)
   play(() => {
     elm = ElmRow()
     (ann, (bo, bo_id)) = (elm.resident("ann", 1), invited("bo", home_id: elm.home(2)))
     bo.send(Server.alerts.switch(true))
     since = checkpoint()
     set_peer("smtp", :down)
-    _ = write_post(ann, "Lost cat")
+    id = write_post(ann, "Lost cat")
     wait(10s)
-    elm.steward.send(Server.people.set_disabled(bo_id, true))
+    match meanwhile {
+      :nothing_changes => {}
+      :moves_nearby => elm.move(bo_id, from: 2, to: 6)
+      :moves_far => elm.move(bo_id, from: 2, to: 7)
+      :is_disabled => elm.steward.send(Server.people.set_disabled(bo_id, true))
+      :is_cut_off => elm.steward.send(Server.paths.remove(elm.home(1), elm.home(2)))
+      :post_is_taken_down => ann.send(Server.posts.take_down(id))
+    }
+
     set_peer("smtp", :ok, optional: true)
     wait(2m)
-    expect mail_counts(since) == [0, 0, 0]
+    can_open = bo.post_call(Server.board.one(id)).status() == 200
+    expect can_open == (meanwhile is :nothing_changes | :moves_nearby)
+    expect mail_counts(since) == [Int(can_open), 0, 0]
   })
 }
