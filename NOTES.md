@@ -46,7 +46,7 @@ Of our own:
 - One person can have 100 posts up at a time, and 100 replies on each post.
 - People choose their own names, and two may have the same one.
 - A writer can reopen a settled post, and people can still reply to one.
-- Emails are off until someone asks for them. One is sent when a new ring takes in their home, but not when a change to the map does. It has the topic and a link, and none of the post's words.
+- Emails are off until someone asks for them. One is sent when a new ring takes in their home, but not when a change to the map does. It has the topic and a link, and none of the post's words. One that's been held up is dropped if they can no longer open the post.
 - Disabling someone moves them out. A home can't be removed while anyone lives there, and takes its paths with it.
 - No address is listed twice, whatever its capitals and spaces. A steward adds up to 200 homes at a time, and a path is from 1 m to 50 km long.
 - Where a home is drawn on the stewards' map makes no difference to any walk.

@@ -68,12 +68,15 @@ pub fn viewer(db: State, user: User, now: Moment) -> Viewer {
       and identical(result.walks, db.walks_from(result.home_id))
   }
 
-  home = home_id(db, user)
+  viewer_at(db, home_id(db, user), user.id, is_steward: user.role >= Role.steward.rank(), now)
+}
+
+fn viewer_at(db: State, home: Str, user_id: Str, is_steward: Bool, now: Moment) -> Viewer {
   from_home = db.walks_from(home)
   Viewer {
-    id: user.id,
+    id: user_id,
     home_id: home,
-    is_steward: user.role >= Role.steward.rank(),
+    is_steward,
     now,
     neighbors: db.other_households(home, from_home),
     walks: from_home,
@@ -155,6 +158,12 @@ pub fn posts(db: State, viewer: Viewer) -> List<(Text, Post)> {
   }
 
   db.posts.all().to_list().filter(((_, post)) => viewer.may_read(post))
+}
+
+// For a job, which has no User.
+pub fn can_open(db: State, user_id: Str, now: Moment, post_id: Str) -> Bool {
+  (some(home), some(found)) = (db.residents.get(user_id), db.posts.get(post_id)) else return false
+  viewer_at(db, home, user_id, is_steward: false, now).may_read(found)
 }
 
 // This is the only way to a post's words.

@@ -6,6 +6,7 @@ import smtp
 import server/backend { Tx, User }
 import server/jobs
 import server/mail
+import ./access
 import ./mail_settings
 import ./mail_settings { Mailer }
 import ./state { database, State }
@@ -46,7 +47,14 @@ pub fn send_queued() {
   Alerts {}.run_calls(database, :one_peer, job => send(mailer, site_url, job))
 }
 
+// A mail can wait for days if the relay is down, and by then the post or its reader may have gone.
+fn Alert.is_still_true(self) -> Bool {
+  member = database.members().by_name(@email) else return false
+  access.can_open(database.state(), member.id, Clock.now(), @post_id)
+}
+
 fn send(mailer: Mailer, site_url: Href, job: jobs.Job<Alert>) {
+  if not job.value.is_still_true() { return }
   address = smtp.Address.parse_international(job.value.email)
     else fail jobs.give_up(error.other("bad address"))
   post_link: Href = "{site_url}/posts/{job.value.post_id}"

@@ -1,3 +1,4 @@
+import calls { Edit }
 import test_tabs
 import server/scenarios { Checkpoint, checkpoint, last_as_reply, set_peer, wait }
 import ./main { play }
@@ -6,6 +7,7 @@ import ./people { invited }
 import ./posts
 import ./paths
 import ./board
+import ./residents
 
 fn mail_counts(since: Checkpoint) -> List<Int> {
   wait(30s)
@@ -97,5 +99,18 @@ test "a mail that has been held up is sent only if its link still works" with sc
     can_open = bo.post_call(Server.board.one(id)).status() == 200
     expect can_open == (meanwhile is :nothing_changes | :moves_nearby)
     expect mail_counts(since) == [Int(can_open), 0, 0]
+  })
+}
+
+test "the first admin, whose address no mail has confirmed, gets alerts too" with scenarios {
+  play(() => {
+    elm = ElmRow()
+    admin_id = elm.steward.send(Server.people.list())[0].id
+    _ = elm.steward.send(Server.residents.set_home(admin_id, Edit.of(none, some(elm.home(2)))))
+    elm.steward.send(Server.alerts.switch(true))
+    since = checkpoint()
+    _ = write_post(elm.resident("ann", 1), "Lost cat")
+    wait(30s)
+    expect since.outgoing_calls("MAIL admin@example.com").size == 1
   })
 }
