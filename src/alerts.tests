@@ -114,3 +114,21 @@ test "the first admin, whose address no mail has confirmed, gets alerts too" wit
     expect since.outgoing_calls("MAIL admin@example.com").size == 1
   })
 }
+
+test "taking each post down again doesn't let someone mail a neighbor without end" with scenarios {
+  play(() => {
+    elm = ElmRow()
+    ann = elm.resident("ann", 1)
+    elm.resident("bo", 2).send(Server.alerts.switch(true))
+    since = checkpoint()
+    for _ in 0..100 {
+      id = write_post(ann, "Buy my book")
+      wait(1s)
+      ann.send(Server.posts.take_down(id))
+    }
+
+    expect write_post(ann, "One more") fails e and e.message.contains("in a day")
+    _ = write_post(elm.resident("al", 1), "Lost cat")
+    expect mail_counts(since) == [101, 0, 0]
+  })
+}
