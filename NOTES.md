@@ -43,7 +43,7 @@ Of our own:
 - Only a press widens a post. If a ring shrinks until those who have pressed are enough, any household in it can press, even again, to send the post on. If it empties, the ring before it takes over.
 - The board is in the order that posts arrived at the reader's home, newest first. A post and its replies are deleted 30 days after it was written.
 - Replies travel with their post and have their writer's name, except that the writer of an unsigned post stays unnamed. Their newest reply is shown on the board as an update.
-- One person can have 100 posts up at a time, and 100 replies on each post.
+- One person can have 100 posts up at a time, and 100 replies on each post. They can try to post 100 times a day, and that count starts again if the server does.
 - People choose their own names, and two may have the same one.
 - A writer can reopen a settled post, and people can still reply to one.
 - Emails are off until someone asks for them. One is sent when a new ring takes in their home, but not when a change to the map does. It has the topic and a link, and none of the post's words. One that's been held up is dropped if they can no longer open the post.

@@ -3,6 +3,7 @@ import calls
 import codec
 import server/backend { After, Tx, User }
 import server/private_rows { Private }
+import server/rate
 import ./access
 import ./alerts
 import ./rings
@@ -11,8 +12,15 @@ import ./state { State }
 
 pub type Message = saved_post.Message
 
+// This counts posts that have been taken down too, since their mails have gone out.
+const daily_posts = rate.Rate { name: "posts", n: 100, per: 24h }
+
 // Returns the post's id. That's random, since gaps in a counter would tell of hidden posts.
-export mutation write(_: User, message: Message) -> After<NewPost, Text> {
+export mutation write(user: User, message: Message) -> After<NewPost, Text> {
+  if not rate.spend(daily_posts, user.id, 1) {
+    fail calls.invalid("You can write {daily_posts.n} posts in a day. Try again tomorrow.")
+  }
+
   After(NewPost { id: codec.hex(Random.bytes(16)), message })
 }
 
