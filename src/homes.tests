@@ -47,7 +47,8 @@ test "no address is listed twice, however it's typed" with scenarios {
   play(() => {
     steward = signed_in("admin")
     elm = add_street(steward, "Elm Row", "1-3")
-    expect add_street(steward, "elm  row", "4, 3") fails e and e.message.contains("listed twice")
+    retyped: StreetName = each("elm  row", "Elm\u{a0}Row", "Elm \u{3000}Row")
+    expect add_street(steward, retyped, "4, 3") fails e and e.message.contains("listed twice")
     expect add_street(steward, "Oak Way", "1, 1") fails e and e.message.contains("listed twice")
     renaming = Server.homes.rename(elm[0], Edit.of("1 Elm Row", "2 ELM ROW"))
     expect steward.send(renaming) fails e and e.message.contains("listed twice")
