@@ -73,7 +73,7 @@ fn new_addresses(row: NewRow, listed: [Home]) -> List<Address> {
 }
 
 // Two addresses are the same if they differ only in capitals or spaces.
-fn address_key(address: Str) -> Text { unicode.name_key(address.words().list().join(" ")) }
+fn address_key(address: Str) -> Text { unicode.name_key(unicode.words(address).join(" ")) }
 
 export mutation rename(steward: Staff, edit db: State, id: Text, change: Edit<Address>) -> Address {
   home = access.home(db, steward, id)
