@@ -2,6 +2,7 @@ import test_tabs { css }
 import server/scenarios { becomes_true, wait }
 import ../main { play }
 import ../neighborhood { ElmRow, write_post }
+import ../paths
 import ../posts { Message }
 
 test "the board shows what has reached a home, with rough distances, by topic"
@@ -51,6 +52,17 @@ test "presses carry a post to a far home's open board, even if a reply is lost"
     cy.click("Pass it on: Lost cat")
     expect becomes_true(15s, () => lou.is_visible("This has reached the whole neighborhood."))
     expect lou.texts(css(".distance")) == ["250 m to 500 m away"]
+  })
+}
+
+test "readers aren't told that everyone has a post that can't cross a gap in the paths"
+    with scenarios, test_tabs {
+  play(() => {
+    elm = ElmRow()
+    elm.steward.send(Server.paths.remove(elm.home(4), elm.home(5)))
+    _ = write_post(elm.resident("ann", 1), "Burst water main")
+    expect elm.resident("bo", 2).open_tab("/").texts(css(".progress"))
+      == ["This has reached every home that it can."]
   })
 }
 
