@@ -104,6 +104,6 @@ fn describe_turn(reading: Reading) -> Text {
     (:has_passed, some(needed)) => "Your household passed this on. It takes {needed} more."
     (:has_passed, none) => "Your household passed this on."
     (:not_outermost, _) => "This has traveled on to homes farther out."
-    (:reached_everyone, _) => "This has reached the whole neighborhood."
+    (:reached_everyone, _) => "This has reached every home that it can."
   }
 }

@@ -50,7 +50,7 @@ test "presses carry a post to a far home's open board, even if a reply is lost"
     expect cy.is_visible("Your press would send it farther.") and not lou.is_visible("Lost cat")
 
     cy.click("Pass it on: Lost cat")
-    expect becomes_true(15s, () => lou.is_visible("This has reached the whole neighborhood."))
+    expect becomes_true(15s, () => lou.is_visible("This has reached every home that it can."))
     expect lou.texts(css(".distance")) == ["250 m to 500 m away"]
   })
 }
