@@ -17,16 +17,16 @@ To check a change, run `stet prove --thorough` and `stet test --thorough --scrip
 - A walk is the shortest along the listed paths, and a household is a home that someone lives in.
 - A post starts with one ring of the nearest households. After that, it gains a ring only by a press. A press counts for the presser's own household, and only while they live there. Pressing again adds nothing to the count.
 - While there's someone left to reach, a press from the outermost ring is accepted, and adds one ring exactly when enough of that ring have pressed. A settled or expired post gains none, and neither its writer nor the home that it came from can press.
-- For 30 days, a resident can open a post exactly if they wrote it or it has reached their home. If it has reached a home, everyone who lives nearer can open it too. A board is made from those same posts. Filtering them, sorting them and cutting them into pages is only tested.
+- For 30 days, a resident can open a post exactly if they wrote it or it has reached their home. If it has reached a home, everyone who lives nearer can open it too. A board has no other posts on it. That filtering, sorting and paging lose none of them is only tested.
 - Only the writer's card says how many homes a post has reached, and that's the number of households that it has reached and that can open it, apart from the one that it came from. How they're split among the rings is only tested.
 - Each of the seven routes that take a post's id refuses a hidden post exactly as it does a missing one. A new route has to be added to src/privacy.stet.
 - A rough distance includes the true one, and fits at least three of the reader's neighbors, if they have that many.
 - Of the homes that a post could have come from, at least three would give a reader the same rough distance and the same number of presses needed, or all of them if there are fewer. Finding those homes, and putting the answer on the card, is only tested.
 - An unsigned post's card has no name on it, and nor do its writer's replies.
 - No mutation lets anyone but a steward change the map, the ring sizes, who lives where or someone else's name. None lets someone post, reply, claim an address or switch emails as someone else, post from another home, misdate or reword a post, or settle another's. Only its writer or a steward can remove a post early, or a reply while its post is there.
-- No mutation saves a path or a resident at a home that isn't listed, leaves a reply without its post, or takes someone past their limit of posts or replies.
+- No mutation saves a path or a resident at a home that isn't listed, removes a home that either still needs, leaves a reply without its post, or takes someone past their limit of posts or replies.
 
-The compiler checks that only the functions listed in src/main.stet can read a saved address, post or reply. That a home isn't removed while a path or a resident still needs it is checked at each save, and isn't proved.
+The compiler checks that only the functions listed in src/main.stet can read a saved address, post or reply. The only one that gives a resident a home's address is proved to give their own.
 
 These are only tested:
 

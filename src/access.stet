@@ -33,6 +33,13 @@ pub fn claim_of(db: State, _: Staff, user_id: Str) -> Text? {
 }
 
 pub fn own_address(db: State, user: User) -> Text? {
+  claim result
+    == if db.residents.row(user.id) is some(theirs) and db.homes.row(theirs) is some(stored) {
+      some(Text(open(stored).address))
+    } else {
+      none
+    }
+
   id = try db.residents.get(user.id)
   Text(open(try db.homes.get(id)).address)
 }
@@ -200,7 +207,7 @@ pub fn Viewer.arrival_of(self, post: Post) -> Moment {
 // ## Replies
 
 pub fn reply_text(viewer: Viewer, post: Post, reply: Reply) -> Text {
-  claim if succeeds { is_theirs_or_has_reached(viewer, post) }
+  claim succeeds == is_shown(viewer, post)
 
   if not viewer.may_read(post) { fail no_such_post() }
   open(reply.text)

@@ -53,16 +53,35 @@ export query list(
   only_mine: Bool = false,
   page: Int = 1,
 ) -> CardPage {
+  claim if succeeds {
+    every listed in result.cards {
+      db.posts.row(listed.id) is some(saved)
+        and access.is_shown(access.viewer(db, user, now), saved)
+    }
+  }
+
   viewer = access.viewer(db, user, now)
   var found = access.posts(db, viewer)
   found.retain(((_, post)) => not only_mine or post.is_by(viewer.id))
   found.retain(((_, post)) => topic is none or topic == access.message(viewer, post).topic)
+  spec chosen = found
   found.sort_by(((_, post)) => viewer.arrival_of(post))
   found.reverse()
+  prove every entry in chosen {
+    db.posts.row(entry.0) is some(saved) and access.is_shown(viewer, saved)
+  }
+
+  prove every entry in found {
+    db.posts.row(entry.0) is some(saved) and access.is_shown(viewer, saved)
+  }
 
   page_count = max(1, found.size.ceil_div(page_size))
   shown_page = page.clamp(1, page_count)
   shown = found[(shown_page - 1) * page_size..min(shown_page * page_size, found.size)]
+  prove every entry in shown {
+    db.posts.row(entry.0) is some(saved) and access.is_shown(viewer, saved)
+  }
+
   survey = viewer.survey(db, shown.map(((_, post)) => post))
   CardPage {
     cards: shown.map(((id, post)) => card(db, viewer, survey, id, post)),

@@ -101,5 +101,14 @@ export mutation remove(_: Staff, edit db: State, id: Text) {
   }
 
   db.homes.remove(id)
-  for ends in db.paths.all_with_key(it => it.end, id).keys() { db.paths.remove(ends) }
+  its_paths = db.paths.all_with_key(it => it.end, id).keys()
+  for done, ends in its_paths {
+    invariant every left: (Text, Text) {
+      if db.paths.row(left) is not none and (left.0 == id or left.1 == id) {
+        its_paths[done..].has(left)
+      }
+    }
+
+    db.paths.remove(ends)
+  }
 }

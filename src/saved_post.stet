@@ -64,5 +64,7 @@ pub data Reply { text: Private<ReplyText>, written_at: Moment }
 pub data ReplyIndexes { post_and_writer: store.Index<(Text, Text)> }
 
 pub ReplyIndexes is store.Indexes<(Text, Int), Reply> {
-  fn add_keys(edit self, key: (Text, Int), reply: Reply) { @post_and_writer.add((key.0, reply.text.owner)) }
+  fn add_keys(edit self, key: (Text, Int), reply: Reply) {
+    @post_and_writer.add((key.0, reply.text.owner))
+  }
 }

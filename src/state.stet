@@ -101,9 +101,14 @@ pub State is saved_state.Stored {
       tx.keeps_rule("only a steward says who lives where", is_steward or nobody_moves)
     proved require kept_residents
 
-    only_own_claim =
-      claims.all_changes(before.claims, (id, _, row) => row is none or id == tx.user_id)
-    kept_only_own_claim = tx.keeps_rule("nobody claims an address for someone else", only_own_claim)
+    only_own_claim = claims.all_changes(
+      before.claims,
+      (id, _, row) => id == tx.user_id or (row is none and is_steward),
+    )
+    kept_only_own_claim = tx.keeps_rule(
+      "nobody claims an address for someone else, and only a steward drops their claim",
+      only_own_claim,
+    )
     proved require kept_only_own_claim
 
     only_own_alerts = alerts_since.all_changes(before.alerts_since, (id, _, _) => id == tx.user_id)
@@ -200,7 +205,8 @@ pub State is saved_state.Stored {
       home is not none or (paths.count_by(it => it.end, id) == 0 and not after.is_lived_in(id))
     })
 
-    checks.guard_rule("a home that's in use isn't removed", is_unused)
+    kept_is_unused = checks.keeps_rule("a home that's in use isn't removed", is_unused)
+    proved require kept_is_unused
 
     has_post = replies.all_changes(before.replies, (key, _, row) => row is none or posts.has(key.0))
     leaves_none = posts.all_changes(before.posts, (id, _, post) => {

@@ -85,6 +85,17 @@ test "nobody claims an address for someone else" {
   expect not is_allowed("bo", db => db.claims.put("zed", Private("zed", "9 Elm Row")))
 }
 
+test "only a steward drops someone else's claim" {
+  var before = elm_row()
+  before.claims.put("zed", Private("zed", "9 Elm Row"))
+  role = each(Role.all)
+  var tx = saved_state.fake_tx("bo", Moment.epoch(), role.rank())
+  var after = copy before
+  after.claims.remove("zed")
+  saved_state.run_rules(before, after, edit tx)
+  expect (tx.broken_rule is none) == (role is not :member)
+}
+
 test "people post only as themselves, from their own home" {
   expect is_allowed("bo", db => db.posts.put("new", new_post(db, "bo", "2")))
   expect not is_allowed("bo", db => db.posts.put("new", new_post(db, "cy", "2")))
