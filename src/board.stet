@@ -78,10 +78,6 @@ export query list(
   page_count = max(1, found.size.ceil_div(page_size))
   shown_page = page.clamp(1, page_count)
   shown = found[(shown_page - 1) * page_size..min(shown_page * page_size, found.size)]
-  prove every entry in shown {
-    db.posts.row(entry.0) is some(saved) and access.is_shown(viewer, saved)
-  }
-
   survey = viewer.survey(db, shown.map(((_, post)) => post))
   CardPage {
     cards: shown.map(((id, post)) => card(db, viewer, survey, id, post)),
