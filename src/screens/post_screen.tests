@@ -54,3 +54,16 @@ test "a reader and a writer talk, and the reader never sees the writer's name"
     expect reader.is_visible("Update: Found him") and reader.is_visible("1 reply")
   })
 }
+
+test "a half-typed reply is still there after a reload, even if the post has moved on"
+    with scenarios, test_tabs {
+  play(() => {
+    elm = ElmRow()
+    id = write_post(elm.resident("ann", 1), "Lost cat")
+    tab = elm.resident("bo", 2).open_tab("/posts/{id}")
+    tab.type("Your reply", "Try my")
+    tab.click("Pass it on: Lost cat")
+    tab.reload()
+    expect tab.value("Your reply") == "Try my"
+  })
+}
