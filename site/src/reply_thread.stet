@@ -18,6 +18,7 @@ pub view ReplyThread(card: Card, thread: List<ListedReply>) {
       for listed in thread key listed.reply.number { <ReplyRow post_id={card.id} listed={listed}/> }
     </ul>
     <form
+      key={card.id}
       on.submit={
         await Server.replies.add(card.id, form)
         form.reset()

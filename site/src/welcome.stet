@@ -46,6 +46,7 @@ view AddressForm(claimed: Text?) {
       </p>
     }
     <form
+      key={1}
       on.submit={
         await Server.residents.claim_address(form)
         form.reset()
