@@ -110,6 +110,14 @@ test "a post starts with one ring of the nearest households" {
   })
 }
 
+test "a post starts with no presses" {
+  expect not is_allowed("bo", db => {
+    var post = new_post(db, "bo", "2")
+    post.presses["cy"] = "3"
+    db.posts.put("new", post)
+  })
+}
+
 test "a post's 30 days begin when it's written" {
   posted_at = Moment.epoch() + each(-1s, 1s, 24h * 36_500)
   expect not is_allowed("bo", db => db.posts.put("new", Post {
