@@ -1,13 +1,18 @@
 # Notes
 
 ## Open questions
-- **What if a post's arrival alone gives its home away?** On an odd map, only one or two homes may have a reader in their first ring, or reach the whole neighborhood with the ring that takes that reader in. A reader who knows the map can then guess the home, whatever distance they're shown. Hiding that would mean sending posts past the nearest homes, or asking for presses that do nothing, so it's left. Watching a post over time can narrow it down too: who replies, when it moves on, and what a change to the map does to it.
+The first three bear on "never the writer's address", and need an answer before a release.
+
+- **What if a post's arrival alone gives its home away?** With two farms past the end of a street, each is in only the other's first ring, so each knows who wrote any new post. "This has reached every home that it can" may point to one or two homes too, and so can who replies to a post and when it moves on. Hiding that would mean sending posts past the nearest homes, or asking for presses that do nothing. The page could instead warn writers that neighbors may guess.
+- **Must a card still hide its home after someone moves?** Its clues are blurred for today's map, but its rings were drawn on an earlier one. In the tests' town of 20 homes, once one household has left, 7% of the cards for earlier posts fit fewer than three homes, and 3% fit just one. Telling which takes the exact map, before and after. The sure way to stop it is to show no distance and no count of presses on a post that's older than the last change to the map.
+- **Are stewards trusted not to hunt for a writer?** Here they have to be. A steward can list themselves at any home, and read its posts. At the one that a post came from they see "From your home", as anyone who moves in there does. They can also find who pressed, since moving or disabling that person lowers the count. Nobody is told of any of that. Moves could instead be shown to the household, or need a second steward. Neighbors who compare their boards can also narrow down where a post began.
 - **What happens to a post when the map changes?** The brief doesn't say. Here a post's reach is a walking distance, and it's always measured on today's map. So a new home inside that distance gets the post at once, and a home that a corrected path puts outside it loses the post. Keeping a fixed list of homes would have let a post skip a nearer one.
-- **Are stewards trusted not to hunt for a writer?** Here they have to be. No screen shows a steward where a post came from, but one who redraws paths or moves people about, and watches the board, could work it out. In the same way, a steward could list themselves at any home, read its posts and see which it has passed on. Neighbors who compare their boards can also narrow down where a post began.
 - **Is a name an address?** To a steward, or to someone next door, it nearly is. So a post is from "A neighbor" unless its writer chooses to sign it.
 - **Should stewards read every post, to moderate?** Here they don't, since residents see only what has reached them. So a steward can't take down an unkind post that never reaches their own home.
 - **Does the count of presses tell too much about a post's reach?** A reader who knows the stewards' percentage can work out roughly how large their own ring is, and at 100% exactly. That's allowed here, though rule 7 keeps the number of homes for the writer.
 - **How small is a ring, and how many are enough?** The first ring is 5 households, the second 10, the third 15 and so on, and 30% of a ring, rounded up, is enough. Stewards can change both numbers.
+- **Should a ring count households that can't press?** It counts those who haven't accepted an invitation, and a writer who has moved into it. So if four of the first five haven't joined, a post can never go farther. Leaving them out would make rings wider while people are still joining.
+- **How large can a neighborhood be?** At 2,000 households, a post that reaches everyone overloads the server if a few hundred keep their boards open. README.md has the figures. Boards could refresh less often, or far rings could have a cheaper, less careful blur.
 
 ## Rules that always hold
 Who may see and do what:
@@ -23,12 +28,12 @@ From the brief:
 3. A post gains a ring only when enough households in its outermost ring have passed it on, and then it gains just one.
 4. Each household counts once, however many of its members press, and even if they press at once or move house. A home counts only if someone who lives there now has pressed.
 5. Residents see only the posts that have reached their home, and those that they wrote.
-6. Nobody is shown the address that a post came from, though its own household knows that it came from home. Other readers get a rough distance, which is never so exact that fewer than three households fit it, unless the reader has fewer than three neighbors. Nor is it enough to count homes that couldn't have sent the post: its card has to fit three of the homes whose post would have come to that reader in the same way, or all of them if there are fewer. "In the same way" means in the same ring, and likewise with or without anyone left to reach.
+6. Nobody is shown the address that a post came from, though whoever lives there knows that it came from home. Other readers get a rough distance, which is never so exact that fewer than three households fit it, unless the reader has fewer than three neighbors. Nor is it enough to count homes that couldn't have sent the post: its card has to fit three of the homes whose post would have come to that reader in the same way, or all of them if there are fewer. "In the same way" means in the same ring, and likewise with or without anyone left to reach. That holds only while the map and its households are as they were when the post was written.
 7. Only a post's writer sees how many homes it has reached.
 
 Of our own:
 
-8. Nobody posts, replies or passes a post on in someone else's name, or from a home that isn't theirs. The writer's own household can't pass it on.
+8. Nobody posts, replies or passes a post on in someone else's name, or from a home that isn't theirs. Neither its writer nor anyone in the home that it came from can pass it on.
 9. A post's words never change, so nobody has passed on something that they didn't read.
 10. Only its writer can mark a post as settled. Only its writer or a steward can take down a post or a reply.
 11. A post that's settled or 30 days old travels no farther.
@@ -47,6 +52,7 @@ Of our own:
 - People choose their own names, and two may have the same one.
 - A writer can reopen a settled post, and people can still reply to one.
 - Emails are off until someone asks for them. One is sent when a new ring takes in their home, but not when a change to the map does. It has the topic and a link, and none of the post's words. One that's been held up is dropped if they can no longer open the post.
+- Someone who has no home can't open or take down even their own posts.
 - Disabling someone moves them out. A home can't be removed while anyone lives there, and takes its paths with it.
 - No address is listed twice, whatever its capitals and spaces. A steward adds up to 200 homes at a time, and a path is from 1 m to 50 km long.
 - Where a home is drawn on the stewards' map makes no difference to any walk.

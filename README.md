@@ -24,13 +24,13 @@ To check a change, run `stet prove --thorough` and `stet test --thorough --scrip
 - Of the homes that a post could have come from, at least three would give a reader the same rough distance and the same number of presses needed, or all of them if there are fewer. Finding those homes, and putting the answer on the card, is only tested.
 - An unsigned post's card has no name on it, and nor do its writer's replies.
 - No mutation lets anyone but a steward change the map, the ring sizes, who lives where or someone else's name. None lets someone post, reply, claim an address or switch emails as someone else, post from another home, misdate or reword a post, or settle another's. Only its writer or a steward can remove a post early, or a reply while its post is there.
-- No mutation saves a path or a resident at a home that isn't listed, removes a home that either still needs, leaves a reply without its post, or takes someone past their limit of posts or replies.
+- No mutation saves a path or a resident at a home that isn't listed, removes a home that either still needs, leaves a reply without its post, or takes someone past their limit of posts or replies. Counting those, and the limit on posts in a day, are only tested.
 
 The compiler checks that only the functions listed in src/main.stet can read a saved address, post or reply. The only one that gives a resident a home's address is proved to give their own.
 
 These are only tested:
 
-- That a whole card, as it first appears, fits three of the homes that could have sent it. That's tried from every home of generated maps. NOTES.md says what can still give a home away.
+- That a whole card, as it first appears on an unchanged map, fits three of the homes that could have sent it. That's tried from every home of generated maps. NOTES.md says what can still give a home away.
 - That no other route or count tells of a hidden post, who wrote an unsigned one, who pressed or who gets emails. Each is played on one street with two different secrets, and every route's replies are compared. The tests leave out a steward's edits to the paths or to who lives where, if those would tell, and never compare how long a reply takes.
 - That every board agrees with a plain model while people post, press and move, and paths change.
 - That a press lasts and counts once, including when several come at once, a reply is lost or the server crashes, and that an expired post is deleted.
@@ -47,6 +47,8 @@ The page uses Stet's look, data tables, zoomable frame, dialogs, menus, combobox
 
 ## Putting it online
 Stet's pages are experimental, and `stet doc KNOWN.pages` lists their known bugs.
+
+An open board is worked out again every two seconds, and costs most when it has a post that has crossed the neighborhood. A hundred such boards took a third of a core with 500 households, nearly one with 1,000, and three with 2,000. At that size, 300 boards got some 503s.
 
 For a hosting service, run `stet release --verify --target x86_64-linux-gnu` and then `stet deploy docker`, which adds a Dockerfile and out/backup. Ship everything in out/, and give it these settings. `stet doc DEPLOY BACKUPS` has the rest.
 - HOST=0.0.0.0 serves other machines, and PORT is 8080 by default. HOSTS lists the names that people call it by, separated by commas, such as notes.example.com or a router's nas.lan or nas.fritz.box. The server refuses any other, apart from an address or a local name such as localhost.
