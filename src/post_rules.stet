@@ -12,7 +12,8 @@ pub fn is_from_own_home(db: State, tx: Tx, before: Post?, after: Post?) -> Bool 
 
 pub fn starts_nearby(db: State, tx: Tx, before: Post?, after: Post?) -> Bool {
   (none, some(post)) = (before, after) else return true
-  rings.start(db.pace, db.neighbors_of(post.origin), tx.now) == post.spread and post.presses.is_empty()
+  rings.start(db.pace, db.neighbors_of(post.origin), tx.now) == post.spread
+    and post.presses.is_empty()
 }
 
 pub fn is_dated_now(tx: Tx, before: Post?, after: Post?) -> Bool {
