@@ -7,7 +7,7 @@ import ./alerts
 import ./homes { add_street, Approach }
 import ./main { play }
 import ./neighborhood { ElmRow, write_post }
-import ./people { invited }
+import ./people { accept, invite_only, invited }
 import ./posts
 import ./replies
 import ./residents
@@ -191,8 +191,10 @@ fn set_up_users(name: Str) -> Customer {
   (signed_out, admin) = (joined("old-{name}"), signed_in("admin"))
   street = add_street(admin, "{name} Street", "1-7")
   for number in 2..7 {
-    admin.send(Server.people.invite(name, "{name}{number}@example.com", :member, street[number]))
+    accept(invite_only(admin, "{name}{number}", :member, street[number]))
   }
+
+  _ = invite_only(admin, "slow-{name}", :member, street[6])
 
   _ = add_street(admin, "{name} Yard", "1", Approach {
     from: street[0],

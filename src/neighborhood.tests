@@ -5,7 +5,7 @@ import server/scenarios { TestClient }
 import ./account { signed_in }
 import ./board
 import ./homes { add_street }
-import ./people { invited }
+import ./people { accept, invite_only, invited }
 import ./posts { Message }
 import ./rings { Percent, RingSize }
 import ./saved_post { Headline }
@@ -18,9 +18,7 @@ pub fn ElmRow.new() -> ElmRow {
   steward = signed_in("admin")
   home_ids = add_street(steward, "Elm Row", "1-12")
   for index, home_id in home_ids {
-    steward.send(
-      Server.people.invite("Owner {index + 1}", "owner{index + 1}@example.com", :member, home_id)
-    )
+    accept(invite_only(steward, "Owner {index + 1}", :member, home_id))
   }
 
   ElmRow { steward, home_ids }

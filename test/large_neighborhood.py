@@ -7,6 +7,7 @@ import re
 import subprocess
 import time
 import urllib.request
+from concurrent.futures import ThreadPoolExecutor
 
 URL = os.environ["URL"]
 ADMIN = {"email": "admin@example.com", "password": "a-long-password"}
@@ -19,7 +20,7 @@ def new_browser():
     )
 
 
-admins_browser = new_browser()
+admins_browser, visitors_browser = new_browser(), new_browser()
 
 
 def call(export, browser=admins_browser, **arguments):
@@ -47,13 +48,13 @@ def wait_for_server():
     raise SystemExit("The server didn't start.")
 
 
-def mailed_code(since):
-    """Returns the code that the server prints in place of a mail, past this place in its log."""
-    for _ in range(1000):
+def mailed_codes(pattern, since, count=1):
+    """Returns the codes that the server prints in place of mail, past this place in its log."""
+    for _ in range(3000):
         with open("server.log") as printed:
             printed.seek(since)
-            if code := re.search(r"mail: +(\w+-\w+-\w+)\n", printed.read()):
-                return code[1]
+            if len(codes := re.findall(pattern, printed.read())) >= count:
+                return codes
         time.sleep(0.01)
     raise SystemExit("No code was mailed.")
 
@@ -69,7 +70,8 @@ class Person:
             call("account/join", self.browser, code=None, **account)
         except urllib.error.HTTPError:
             pass  # It asks for the code.
-        call("account/join", self.browser, code=mailed_code(since), **account)
+        [code] = mailed_codes(r"mail: +(\w+-\w+-\w+)\n", since)
+        call("account/join", self.browser, code=code, **account)
         self.id = next(it["id"] for it in call("people/list") if it["email"] == account["email"])
 
     def move_to(self, home):
@@ -84,9 +86,16 @@ def add_households():
         if homes:
             row["approach"] = {"from": homes[-1], "meters": 20, "direction": "south"}
         homes += call("homes/add_row", row=row)
+    since = os.path.getsize("server.log")
     for number, home in enumerate(homes):
         call("people/invite", name="Pat", email=f"{number}@example.com", role="member", home_id=home)
+    with ThreadPoolExecutor(3) as pool:
+        list(pool.map(accept, mailed_codes(r"/reset#(\w+)", since, len(homes))))
     return homes
+
+
+def accept(code):
+    call("reset/set_password", visitors_browser, code=code, password="a-long-password")
 
 
 def post_from_each(writer, homes):
