@@ -12,17 +12,26 @@ import ./saved_post { Headline }
 import ./street_map { Pace }
 import ./residents
 
-pub data ElmRow { steward: TestClient, home_ids: List<Text> }
+// `codes` has the invitations that haven't been accepted, by house number.
+pub data ElmRow { steward: TestClient, home_ids: List<Text> = [], codes: Map<Int, Text> = Map() }
 
-pub fn ElmRow.new() -> ElmRow {
-  steward = signed_in("admin")
-  home_ids = add_street(steward, "Elm Row", "1-12")
-  for index, home_id in home_ids {
-    accept(invite_only(steward, "Owner {index + 1}", :member, home_id))
-  }
-
-  ElmRow { steward, home_ids }
+pub fn ElmRow.new(only_invited: [Int] = []) -> ElmRow {
+  var elm = ElmRow { steward: signed_in("admin") }
+  elm.add_owners(add_street(elm.steward, "Elm Row", "1-12"), only_invited)
+  elm
 }
+
+fn ElmRow.add_owners(edit self, home_ids: [Text], only_invited: [Int]) {
+  for home_id in home_ids {
+    @home_ids.push(home_id)
+    number = @home_ids.size
+    code = invite_only(@steward, "Owner {number}", :member, home_id)
+    if only_invited.has(number) { @codes[number] = code } else { accept(code) }
+  }
+}
+
+// Signs in whoever was first listed at this number.
+pub fn ElmRow.owner(self, number: Int) -> TestClient { signed_in("owner{number}") }
 
 pub fn ElmRow.home(self, number: Int) -> Text { @home_ids[number - 1] }
 
@@ -47,6 +56,10 @@ pub fn write_post(writer: TestClient, headline: Headline) -> Text {
 
 pub fn headlines(reader: TestClient) -> List<Text> {
   reader.send(Server.board.list()).cards.map(card => card.headline)
+}
+
+pub fn has_post(reader: TestClient, id: Str) -> Bool {
+  reader.send(Server.board.list()).cards.any(card => card.id == id)
 }
 
 pub fn reach_of(writer: TestClient, id: Str) -> board.Reach {
