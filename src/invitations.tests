@@ -1,10 +1,16 @@
 // A home where people have only been invited isn't a household yet.
-import server/scenarios
+import calls { Edit }
+import server/scenarios { TestClient, anonymous, checkpoint, kill, start, wait }
+import ./account { joined, mailed_code, signed_in }
 import ./board { Reach, Tally }
+import ./homes { add_street }
 import ./main { play }
 import ./neighborhood { ElmRow, has_post, reach_of, write_post }
-import ./people { accept }
+import ./people { Person, accept, invite_only }
 import ./posts
+import ./reset
+import ./residents
+import ./street_map
 
 test "a post's rings pass over the homes where nobody has accepted" with scenarios {
   play(() => {
@@ -42,5 +48,84 @@ test "a post is refused until a neighbor has joined" with scenarios {
     accept(elm.codes[12])
     id = write_post(writer, "Hello")
     expect reach_of(writer, id).rings == [1] and has_post(elm.owner(12), id)
+  })
+}
+
+type Name = ann | bo
+type House = Int where 1 <= it <= 2
+
+type Event =
+  | is_invited(House?)
+  | accepts
+  | resets_password
+  | joins
+  | is_listed(House?)
+  | is_withdrawn
+  | is_disabled(Bool)
+  | server_restarts
+
+type Events = List<(Name, Event)> where it.size <= 12
+
+// `codes` has each person's newest invitation.
+data Yard { steward: TestClient, home_ids: List<Text>, codes: Map<Text, Text> = Map() }
+
+fn Yard.person(self, name: Str) -> Person? {
+  @steward.send(Server.people.list()).first_where(it => it.email == "{name}@example.com")
+}
+
+fn Yard.live_through(edit self, name: Str, event: Event) {
+  match (event, @person(name)) {
+    (:is_invited(house), _) =>
+      @codes[name] = invite_only(@steward, name, :member, house.map(it => @home_ids[it]))
+    (:accepts, _) => accept(@codes.get(name) else return)
+    (:joins, none) => { _ = joined(name) }
+    (:resets_password, some(person)) if not person.is_disabled => {
+      wait(11m)  // Links aren't sent more often than that.
+      since = checkpoint()
+      anonymous().send(Server.reset.send_link(person.email))
+      accept(mailed_code(name, since))
+    }
+    (:is_listed(house), some(person)) => {
+      change = Edit.of(person.home_id, house.map(it => @home_ids[it]))
+      _ = @steward.send(Server.residents.set_home(person.id, change))
+    }
+    (:is_withdrawn, some(person)) => @steward.send(Server.people.withdraw(person.id))
+    (:is_disabled(is_disabled), some(person)) =>
+      @steward.send(Server.people.set_disabled(person.id, is_disabled))
+    (:server_restarts, _) => {
+      kill()
+      start([])
+    }
+    else => {}
+  }
+}
+
+// The home that the stewards have them at, if they can really sign in.
+fn Yard.home_of(self, name: Str) -> Text? {
+  anonymous().send(Server.account.sign_in("{name}@example.com", "a-password")) catch e {
+    expect e.message == "Those details don't match an account."
+    return none
+  }
+
+  try @person(name)?.home_id
+}
+
+test "the rings have just the homes where someone can sign in, whatever happens to the accounts" (
+  first_house: House,
+  events: Events,
+) with scenarios {
+  set_time_limit(5m)
+  play(() => {
+    steward = signed_in("admin")
+    var yard = Yard { steward, home_ids: add_street(steward, "Elm Row", "1-3") }
+    for (name, event) in [(Name.ann, Event.is_invited(first_house))] + events {
+      yard.live_through(name.name, event) catch refusal {
+        expect refusal.kind is :invalid | :forbidden
+      }
+
+      wait(1m)  // So that wrong passwords aren't taken for guessing.
+      in_rings = steward.send(Server.street_map.rings_around(yard.home_ids[0])).keys()
+      expect Set.of(in_rings) == Set.of(Name.all.filter_map(it => yard.home_of(it.name)))
+    }
   })
 }
