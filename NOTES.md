@@ -11,14 +11,13 @@ The first three bear on "never the writer's address", and need an answer before 
 - **Should stewards read every post, to moderate?** Here they don't, since residents see only what has reached them. So a steward can't take down an unkind post that never reaches their own home.
 - **Does the count of presses tell too much about a post's reach?** A reader who knows the stewards' percentage can work out roughly how large their own ring is, and at 100% exactly. That's allowed here, though rule 7 keeps the number of homes for the writer.
 - **How small is a ring, and how many are enough?** The first ring is 5 households, the second 10, the third 15 and so on, and 30% of a ring, rounded up, is enough. Stewards can change both numbers.
-- **Should a ring count households that can't press?** It counts those who haven't accepted an invitation, and a writer who has moved into it. So if four of the first five haven't joined, a post can never go farther. Leaving them out would make rings wider while people are still joining.
 - **How large can a neighborhood be?** At 2,000 households, a post that reaches everyone overloads the server if a few hundred keep their boards open. README.md has the figures. Boards could refresh less often, or far rings could have a cheaper, less careful blur.
 
 ## Rules that always hold
 Who may see and do what:
 - A **visitor** can only join, sign in or reset a password.
 - A **newcomer** has an account and no home. They can tell the stewards where they live, and see no posts.
-- A **resident** is someone whom a steward has listed at a home. They can write posts, and read, answer and pass on those that have reached their home. The only address that they see is their own.
+- A **resident** is someone whom a steward has listed at a home, and who has accepted their invitation or joined by themselves. They can write posts, and read, answer and pass on those that have reached their home. The only address that they see is their own.
 - A **steward** lists the homes, their residents and the paths, and sets the size of the rings. Nobody else can. On the board they see what any resident of their home would.
 - An **admin** is a steward who can also give out roles.
 
@@ -37,10 +36,13 @@ Of our own:
 9. A post's words never change, so nobody has passed on something that they didn't read.
 10. Only its writer can mark a post as settled. Only its writer or a steward can take down a post or a reply.
 11. A post that's settled or 30 days old travels no farther.
-12. Every path joins two listed homes, and every resident lives in one listed home.
+12. Every path joins two listed homes, and everyone who is given a home is given one that's listed.
+13. No ring waits for a home where nobody can sign in.
 
 ## Other rules that people will notice
-- A household is a home with at least one resident, even one who hasn't accepted their invitation yet. An empty home isn't counted in any ring, but walks still lead past it.
+- A household is a home with at least one resident. A home that's empty, or whose people are only invited, is in no ring and no count, and isn't among the homes that a card must fit. Walks still lead past it.
+- Someone who accepts gets each post whose reach covers their home, as someone who moves in does. Until then, stewards see them at that home, which is marked "Invited" and isn't counted as lived in.
+- A post is refused until a path leads to a neighbor who has joined.
 - A path can be walked both ways. A home that no path leads to gets no posts.
 - A post stays centered on the home that it was written from, even if its writer moves. Whoever lives there sees it as "From your home", and they're the household that can't pass it on. If that home is removed, only the writer still sees it.
 - A post keeps the ring sizes and the percentage that were set when it was written.
@@ -53,6 +55,6 @@ Of our own:
 - A writer can reopen a settled post, and people can still reply to one.
 - Emails are off until someone asks for them. One is sent when a new ring takes in their home, but not when a change to the map does. It has the topic and a link, and none of the post's words. One that's been held up is dropped if they can no longer open the post.
 - Someone who has no home can't open or take down even their own posts.
-- Disabling someone moves them out. A home can't be removed while anyone lives there, and takes its paths with it.
+- Disabling someone moves them out. A home can't be removed while anyone lives there or is invited there, and takes its paths with it.
 - No address is listed twice, whatever its capitals and spaces. A steward adds up to 200 homes at a time, and a path is from 1 m to 50 km long.
 - Where a home is drawn on the stewards' map makes no difference to any walk.

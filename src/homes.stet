@@ -96,7 +96,7 @@ export mutation nudge(steward: Staff, edit db: State, id: Text, direction: Direc
 
 // Removes a home and its paths.
 export mutation remove(_: Staff, edit db: State, id: Text) {
-  if db.is_lived_in(id) {
+  if db.has_anyone_listed(id) {
     fail calls.invalid("Someone lives there. Move them out first.")
   }
 

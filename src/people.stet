@@ -7,6 +7,7 @@
 import server/backend { After, Staff, Tx }
 import server/members
 import server/password_reset
+import server/rules
 import ./access
 import ./account
 import ./account { UserName }
@@ -25,6 +26,17 @@ pub fn add_first_admin() {
     Role.admin.rank(),
     (draft, admin) => { draft.state.names.insert(admin.id, "Admin") },
   )
+}
+
+// Data from before there was a table of invitees has them among the residents.
+pub fn upgrade_invitees() {
+  database.change(rules.no_caller(), (db, tx) => set_invitees_apart(edit db, tx.members))
+}
+
+fn set_invitees_apart(edit db: State, accounts: members.Members) {
+  for id in db.residents.all().keys() {
+    if state.is_invited(accounts, id) { db.set_accepted(id, false) }
+  }
 }
 
 pub data Person {
@@ -47,7 +59,7 @@ export query list(staff: Staff) -> List<Person> {
     name: account.name_of(db, member.id),
     email: member.name,
     role: roles.with_rank(member.role),
-    home_id: db.residents.get(member.id),
+    home_id: db.listed_home(member.id),
     address: address_of(db, staff, member.id),
     claimed: access.claim_of(db, staff, member.id),
     is_invited: member.invited,
@@ -58,7 +70,7 @@ export query list(staff: Staff) -> List<Person> {
 }
 
 fn address_of(db: State, staff: Staff, user_id: Str) -> Text {
-  access.home(db, staff, db.residents.get(user_id) else return "").address
+  access.home(db, staff, db.listed_home(user_id) else return "").address
 }
 
 // Adds a member, and mails them a link. Until they've used it, inviting them again sends a new one.
@@ -83,7 +95,7 @@ Invitation is backend.Change {
     member = password_reset.invite(edit tx, @email, members.as_staff(staff), database)
     members.set_role(edit tx, member.id, @role.rank(), members.as_staff(staff), database)
     db.names.put(member.id, @name)
-    if @home_id is some(home_id) { db.move_in(member.id, home_id) }
+    if @home_id is some(home_id) { db.move_in(member.id, home_id, has_accepted: false) }
   }
 }
 

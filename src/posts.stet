@@ -35,7 +35,7 @@ NewPost is backend.Change {
 
     neighbors = db.neighbors_of(origin)
     spread = rings.start(db.pace, neighbors, tx.now) else fail calls.invalid(
-      "No path leads from your home to a neighbor yet, so nobody would see this. Ask a steward to add one."
+      "No neighbor has joined yet, or no path leads to one who has, so nobody would see this. A steward can invite people and add paths."
     )
     alerts.announce(db, edit tx, @id, @message.topic.label, spread.reached(neighbors).keys())
     db.posts.insert(@id, Post {

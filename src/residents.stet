@@ -35,7 +35,12 @@ export mutation set_home(
     fail calls.invalid("Their account is disabled. Enable it first.")
   }
 
-  home_id = change.over(db.residents.get(id))
-  if home_id is some(chosen) { db.move_in(id, chosen) } else { db.move_out(id) }
+  home_id = change.over(db.listed_home(id))
+  if home_id is some(chosen) {
+    db.move_in(id, chosen, has_accepted: not member.invited)
+  } else {
+    db.move_out(id)
+  }
+
   home_id
 }

@@ -47,6 +47,8 @@ pub type State {
   pub paths: store.Table<(Text, Text), Meters, store.InMemory, PathIndexes> = store.Table(),
   // The id of each resident's home, by user id.
   pub residents: store.Table<Text, Text, store.InMemory, ResidentIndexes> = store.Table(),
+  // The same for those who haven't accepted their invitation. They make no home a household.
+  pub invitees: store.Table<Text, Text, store.InMemory, ResidentIndexes> = store.Table(),
   // Where newcomers say that they live, by user id.
   pub claims: store.Table<Text, Private<Address>> = store.Table(),
   pub posts: store.Table<Text, Post, store.InMemory, PostIndexes> = store.Table(),  // by id
@@ -81,7 +83,8 @@ pub State is saved_state.Stored {
   // This runs after every change, whichever mutation, job or sign-up made it. If a rule is broken,
   // nothing is saved.
   fn rules(before: State, after: State, edit tx: saved_state.Tx) {
-    State { names, homes, paths, residents, claims, posts, replies, alerts_since, pace } = after
+    State { names, homes, paths, residents, invitees, claims, posts, replies, alerts_since, pace } =
+      after
     is_steward = tx.role >= Role.steward.rank()
 
     only_own_name = names.all_changes(before.names, (member_id, _, _) => member_id == tx.user_id)
@@ -96,10 +99,27 @@ pub State is saved_state.Stored {
       tx.keeps_rule("only a steward changes the map or the pace", is_steward or is_same_map)
     proved require kept_map
 
-    nobody_moves = residents.all_changes(before.residents, (_, _, _) => false)
+    nobody_moves = residents.all_changes(
+      before.residents,
+      (id, _, _) => after.listed_home(id) == before.listed_home(id),
+    )
+      and invitees.all_changes(
+        before.invitees,
+        (id, _, _) => after.listed_home(id) == before.listed_home(id),
+      )
     kept_residents =
       tx.keeps_rule("only a steward says who lives where", is_steward or nobody_moves)
     proved require kept_residents
+
+    have_accepted = residents.all_changes(
+      before.residents,
+      (id, _, home) => home is none or not is_invited(tx.members, id),
+    )
+    have_not = invitees.all_changes(
+      before.invitees,
+      (id, _, home) => home is none or is_invited(tx.members, id),
+    )
+    tx.guard_rule("someone is a resident only once they've accepted", have_accepted and have_not)
 
     only_own_claim = claims.all_changes(
       before.claims,
@@ -188,7 +208,7 @@ pub State is saved_state.Stored {
   }
 
   fn invariants(before: State, after: State, edit checks: saved_state.Checks) {
-    State { homes, paths, residents, posts, replies, .. } = after
+    State { homes, paths, residents, invitees, posts, replies, .. } = after
 
     joins_homes = paths.all_changes(before.paths, (ends, _, meters) => {
       meters is none or (ends.0 < ends.1 and homes.has(ends.0) and homes.has(ends.1))
@@ -198,11 +218,13 @@ pub State is saved_state.Stored {
     proved require kept_joins_homes
 
     is_listed = residents.all_new_values(before.residents, id => id, id => homes.has(id))
-    kept_is_listed = checks.keeps_rule("a resident lives in a listed home", is_listed)
+      and invitees.all_new_values(before.invitees, id => id, id => homes.has(id))
+    kept_is_listed = checks.keeps_rule("a resident or an invitee has a listed home", is_listed)
     proved require kept_is_listed
 
     is_unused = homes.all_changes(before.homes, (id, _, home) => {
-      home is not none or (paths.count_by(it => it.end, id) == 0 and not after.is_lived_in(id))
+      home is not none
+        or (paths.count_by(it => it.end, id) == 0 and not after.has_anyone_listed(id))
     })
 
     kept_is_unused = checks.keeps_rule("a home that's in use isn't removed", is_unused)
@@ -258,14 +280,52 @@ pub fn State.residents_of(self, home_id: Str) -> List<Text> {
   @residents.all_with_key(it => it.home, home_id).keys()
 }
 
-pub fn State.move_in(edit self, user_id: Str, home_id: Str) {
+pub fn is_invited(accounts: members.Members, user_id: Str) -> Bool {
+  accounts.get(user_id)?.invited == true
+}
+
+// Where the stewards have put someone, whether or not they've accepted.
+pub fn State.listed_home(self, user_id: Str) -> Text? {
+  @residents.get(user_id) else @invitees.get(user_id)
+}
+
+pub fn State.listed_at(self, home_id: Str) -> List<Text> {
+  @residents_of(home_id) + @invitees.all_with_key(it => it.home, home_id).keys()
+}
+
+pub fn State.has_anyone_listed(self, home_id: Str) -> Bool {
+  claim result == any user_id: Text {
+    @residents.row(user_id) == home_id or @invitees.row(user_id) == home_id
+  }
+
+  @is_lived_in(home_id) or @invitees.count_by(it => it.home, home_id) > 0
+}
+
+pub fn State.move_in(edit self, user_id: Str, home_id: Str, has_accepted: Bool = true) {
   if not @homes.has(home_id) { fail home_is_gone() }
-  @residents.put(user_id, home_id)
+  @list_at(user_id, home_id, has_accepted)
   @claims.remove(user_id)
+}
+
+// Makes someone a resident or an invitee of the home that they're already listed at, if any.
+pub fn State.set_accepted(edit self, user_id: Str, has_accepted: Bool) {
+  @list_at(user_id, @listed_home(user_id) else return, has_accepted)
+}
+
+fn State.list_at(edit self, user_id: Str, home_id: Str, has_accepted: Bool) {
+  if not @homes.has(home_id) { panic("a home that's in use isn't removed") }
+  if has_accepted {
+    @invitees.remove(user_id)
+    @residents.put(user_id, home_id)
+  } else {
+    @residents.remove(user_id)
+    @invitees.put(user_id, home_id)
+  }
 }
 
 pub fn State.move_out(edit self, user_id: Str) {
   @residents.remove(user_id)
+  @invitees.remove(user_id)
   @claims.remove(user_id)
 }
 

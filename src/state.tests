@@ -43,7 +43,10 @@ fn take_down(edit db: State) {
 
 // Returns whether the rules let `user_id` make this edit. Sam is a steward.
 fn is_allowed(user_id: Str, make_edit: fn(edit State)) -> Bool {
-  before = elm_row()
+  is_allowed_from(elm_row(), user_id, make_edit)
+}
+
+fn is_allowed_from(before: State, user_id: Str, make_edit: fn(edit State)) -> Bool {
   role: Role = if user_id == "sam" { :steward } else { :member }
   var after = copy before, tx = saved_state.fake_tx(user_id, Moment.epoch(), role.rank())
   make_edit(edit after)
@@ -78,6 +81,28 @@ test "only a steward says who lives where, and that's in a listed home" {
     db.paths.remove(("7", "8"))
     db.homes.remove("8")
   })
+}
+
+test "someone is a resident only once they've accepted" {
+  var tx = saved_state.fake_tx("", Moment.epoch(), Role.steward.rank())
+  zed = members.add_account(edit tx, "zed@example.com", members.no_password(), database).id
+  (user_id, has_accepted) = (each(copy zed, Text("bo")), each(false, true))
+  before = elm_row()
+  var after = copy before
+  after.move_in(user_id, "3", has_accepted)
+  saved_state.run_rules(before, after, edit tx)
+  expect (tx.broken_rule is none) == (has_accepted == (user_id == "bo"))
+}
+
+test "only a steward says where an invitee lives, and that home isn't removed" {
+  var before = elm_row()
+  before.move_in("sam", "8", has_accepted: false)
+  before.paths.remove(("7", "8"))
+  expect not is_allowed_from(before, "sam", db => db.homes.remove("8"))
+  before.move_in("bo", "8", has_accepted: false)
+  expect is_allowed_from(before, "bo", db => db.set_accepted("bo", true))
+  expect not is_allowed_from(before, "bo", db => db.move_in("bo", "2"))
+  expect not is_allowed_from(before, "bo", db => db.invitees.remove("sam"))
 }
 
 test "nobody claims an address for someone else" {

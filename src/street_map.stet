@@ -18,11 +18,13 @@ fn shown_pace(db: State) -> Pace {
   Pace { first_ring: db.pace.first_ring, percent: db.pace.percent }
 }
 
+// `residents` includes those who are only invited, and `is_lived_in` leaves them out.
 pub data MappedHome {
   key id: Text,
   address: state.Address,
   spot: Spot,
   residents: List<Text>,
+  is_lived_in: Bool,
   is_cut_off: Bool,
 }
 
@@ -34,7 +36,8 @@ export query overview(steward: Staff, db: State) -> Overview {
     id,
     address: home.address,
     spot: home.spot,
-    residents: db.residents_of(id).map(user_id => account.name_of(db, user_id)),
+    residents: db.listed_at(id).map(user_id => account.name_of(db, user_id)),
+    is_lived_in: db.is_lived_in(id),
     is_cut_off: not joined.has(id),
   })
 

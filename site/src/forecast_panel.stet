@@ -17,7 +17,9 @@ pub view ForecastPanel(rings: List<Int>) {
       }
       <p class="muted">"Readers see a rough distance, and never your address."</p>
     } else {
-      <p>"No path leads from your home to a neighbor yet. A steward can add one."</p>
+      <p>
+        "No neighbor has joined yet, or no path leads to one who has. A steward can invite people and add paths."
+      </p>
     }
   </aside>
 }

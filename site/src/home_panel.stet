@@ -39,6 +39,9 @@ pub view HomePanel(home: MappedHome, map: Overview) {
     <p class="muted">
       if home.residents.is_empty() { "Nobody is listed here." } else { {home.residents.join(", ")} }
     </p>
+    if not home.is_lived_in and not home.residents.is_empty() {
+      <p class="muted">"It's in no ring until someone here accepts their invitation."</p>
+    }
   </div>
   <PathList home={home} map={map}/>
   <div class="row">

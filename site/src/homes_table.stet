@@ -10,10 +10,12 @@ HomeRow is fields.Fields
 fn row_for(home: MappedHome) -> HomeRow {
   status = if home.is_cut_off {
     "Cut off"
+  } else if home.is_lived_in {
+    "Lived in"
   } else if home.residents.is_empty() {
     "Empty"
   } else {
-    "Lived in"
+    "Invited"
   }
 
   HomeRow { id: home.id, address: home.address, residents: home.residents.join(", "), status }

@@ -51,7 +51,7 @@ view Legend() {
     <span><i class="ring-2"></i>"Second"</span>
     <span><i class="ring-3"></i>"Third"</span>
     <span><i></i>"Others"</span>
-    <span><i class="vacant"></i>"Empty"</span>
+    <span><i class="vacant"></i>"Empty or only invited"</span>
     <span class="end">"Paths are in meters"</span>
   </div>
 }
@@ -84,7 +84,7 @@ view House(home: MappedHome, ring: Int, is_chosen: Bool, ...g) {
   <g
     class="house ring-{ring}"
     class.chosen={is_chosen}
-    class.vacant={home.residents.is_empty()}
+    class.vacant={not home.is_lived_in}
     transform="translate({home.spot.east} {home.spot.south})"
     data-tip={home.address}
     ...

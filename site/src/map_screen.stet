@@ -61,7 +61,7 @@ view MapScreen(edit home: Text = "") at "/map" in Shell {
 }
 
 fn summary(map: Overview) -> Text {
-  lived_in = map.homes.count(home => not home.residents.is_empty())
+  lived_in = map.homes.count(home => home.is_lived_in)
   "{wording.homes(map.homes.size)} · {lived_in} lived in · {map.paths.size.with_noun("path", "paths")}"
 }
 

@@ -85,3 +85,22 @@ test "a steward corrects an address, and is told why a home can't be removed"
     expect tab.is_visible("Someone lives there. Move them out first.")
   })
 }
+
+test "a home that's only invited is in no ring, but has its names and can't be removed"
+    with scenarios, test_tabs {
+  play(() => {
+    tab = ElmRow(only_invited: [3, 4]).steward.open_tab("/map")
+    expect tab.is_visible("12 homes · 10 lived in · 11 paths")
+    tab.click("1 Elm Row")
+    expect tab.texts(css(".house.ring-1 text")) == ["2", "5", "6", "7", "8"]
+    expect tab.texts(css(".house.vacant text")) == ["3", "4"]
+
+    tab.click("3 Elm Row")
+    expect tab.has_text(css("aside"), "Owner 3")
+    expect tab.is_visible("It's in no ring until someone here accepts their invitation.")
+    tab.click("Change this home")
+    tab.click("Remove this home")
+    tab.click("Remove it")
+    expect tab.is_visible("Someone lives there. Move them out first.")
+  })
+}

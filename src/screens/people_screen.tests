@@ -35,11 +35,13 @@ test "a steward lists a newcomer, invites a housemate, and moves someone out"
     tab.click("Change bo@example.com")
     tab.click("Invite again")
     tab.click("Map")
-    expect tab.is_visible("3 homes · 1 lived in · 2 paths")
+    expect tab.is_visible("3 homes · 0 lived in · 2 paths")
+    expect tab.texts(css("tbody tr:nth-child(2) > *")) == ["2 Elm Row", "bo", "Invited"]
     tab.click("People")
     tab.click("Change bo@example.com")
     tab.click("Withdraw the invitation")
     tab.click("Map")
     expect tab.is_visible("3 homes · 0 lived in · 2 paths")
+    expect tab.texts(css("tbody tr:nth-child(2) > *")) == ["2 Elm Row", "", "Empty"]
   })
 }

@@ -28,3 +28,11 @@ test "a writer sees whom a post will reach, and it's posted once" with scenarios
       == ["Giving away", "ann", "Bring a bag."]
   })
 }
+
+test "the first person to join is told why they can't post yet" with scenarios, test_tabs {
+  play(() => {
+    tab = ElmRow(only_invited: List.filled_by(11, index => index + 2)).owner(1).open_tab("/write")
+    expect tab.has_text(css("aside"), "No neighbor has joined yet")
+    expect tab.is_disabled("Post to 0 households")
+  })
+}
