@@ -4,8 +4,8 @@ import calls { Edit }
 import server/scenarios { TestClient }
 import ./account { signed_in }
 import ./board
-import ./homes { add_street }
-import ./people { accept, invite_only, invited }
+import ./homes { Approach, add_street }
+import ./people { accept, id_of, invite_only, invited }
 import ./posts { Message }
 import ./rings { Percent, RingSize }
 import ./saved_post { Headline }
@@ -18,6 +18,14 @@ pub data ElmRow { steward: TestClient, home_ids: List<Text> = [], codes: Map<Int
 pub fn ElmRow.new(only_invited: [Int] = []) -> ElmRow {
   var elm = ElmRow { steward: signed_in("admin") }
   elm.add_owners(add_street(elm.steward, "Elm Row", "1-12"), only_invited)
+  elm
+}
+
+// Adds Oak Way, whose eight homes lead off number 6. Here they go by the numbers 13 to 20.
+pub fn ElmRow.with_oak_way() -> ElmRow {
+  var elm = ElmRow()
+  approach = Approach { from: elm.home(6), meters: 30, direction: :south }
+  elm.add_owners(add_street(elm.steward, "Oak Way", "1-8", approach), [])
   elm
 }
 
@@ -46,9 +54,13 @@ pub fn ElmRow.resident(self, name: Str, number: Int) -> TestClient {
   invited(name, home_id: @home(number)).0
 }
 
-pub fn ElmRow.move(self, user_id: Str, from: Int, to: Int) {
-  _ = @steward.send(Server.residents.set_home(user_id, Edit.of(some(@home(from)), some(@home(to)))))
+// None is out of the neighborhood.
+pub fn ElmRow.move(self, user_id: Str, from: Int?, to: Int?) {
+  change = Edit.of(from.map(number => @home(number)), to.map(number => @home(number)))
+  _ = @steward.send(Server.residents.set_home(user_id, change))
 }
+
+pub fn ElmRow.owner_id(self, number: Int) -> Text { id_of(@steward, "owner{number}") }
 
 pub fn write_post(writer: TestClient, headline: Headline) -> Text {
   writer.send(Server.posts.write(Message { topic: :lost_and_found, headline }))
