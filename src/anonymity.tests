@@ -1,37 +1,43 @@
 // Rule 6, from the side of a reader who knows the map and wants to find a writer. The same words
 // are posted from every home, and each reader compares the cards that they get.
 import server/backend
-import server/private_rows { Private }
 import ./board { Card }
 import ./rings
-import ./saved_post { Message, Post }
 import ./state { State }
 import ./towns { Plots, elm_row_and_side_street, town_of }
+import ./posts
 
 const noon = Moment.epoch()
 
-// A card as it first appears, and the ring that brought it.
-data Sighting { origin: Text, ring: Int, card: Card }
+// A card, and the way that its post first came.
+data Sighting { origin: Text, ring: Int, had_reached_everyone: Bool, card: Card }
 
-fn Sighting.has_reached_everyone(self) -> Bool {
-  @card.standing is :reader(reading) and reading.turn is :reached_everyone
+// Writes a post, whose id is its home's, and has it passed on until it comes to the reader.
+fn send_word(edit db: State, origin: Str, reader: Str) {
+  posts.write_directly(edit db, origin, id: origin)
+  neighbors = db.neighbors_of(origin)
+  for home in neighbors.keys().sorted_by(home => neighbors[home]) {
+    spread = copy (db.posts.get(origin) else panic("it was written")).spread
+    if spread.reaches(neighbors[reader]) { return }
+    if spread.outermost(neighbors).has(home) { posts.press_directly(edit db, home, origin) }
+  }
 }
 
-fn just_arrived(town: State, origin: Str, reader: Str) -> Post {
-  neighbors = town.neighbors_of(origin)
-  var spread = rings.widest(town.pace, neighbors, noon)
-  spread.rings.truncate(spread.ring_of(neighbors[reader]) + 1)
-  message = Private(origin, Message { topic: :heads_up, headline: "Ice" })
-  Post { origin, posted_at: noon, message, spread }
+fn card_for(reader: Str, db: State, id: Str) -> Card {
+  Card { ..board.one(backend.fake_user(reader), noon, db, id), id: "" }
 }
 
-fn sightings_by(reader: Str, town: State) -> List<Sighting> {
-  town.neighbors_of(reader).keys().map(origin => {
-    var db = copy town
-    post = just_arrived(town, origin, reader)
-    ring = post.spread.rings.size - 1
-    db.posts.put("ice", post)
-    Sighting { origin, ring, card: board.one(backend.fake_user(reader), noon, db, "ice") }
+// Each of the reader's neighbors sends them word.
+fn sightings_by(reader: Str, edit db: State) -> List<Sighting> {
+  db.neighbors_of(reader).keys().map(origin => {
+    send_word(edit db, origin, reader)
+    card = card_for(reader, db, origin)
+    Sighting {
+      origin,
+      ring: (db.posts.get(origin) else panic("it was written")).spread.rings.size - 1,
+      had_reached_everyone: card.standing is :reader(reading) and reading.turn is :reached_everyone,
+      card,
+    }
   })
 }
 
@@ -40,8 +46,7 @@ fn sightings_by(reader: Str, town: State) -> List<Sighting> {
 fn given_away(sightings: [Sighting]) -> List<Text> {
   exposed = sightings.filter(seen => {
     alike = sightings.filter(
-      other => other.ring == seen.ring
-        and other.has_reached_everyone() == seen.has_reached_everyone()
+      other => other.ring == seen.ring and other.had_reached_everyone == seen.had_reached_everyone
     )
     alike.count(other => other.card == seen.card) < min(3, alike.size)
   })
@@ -50,10 +55,10 @@ fn given_away(sightings: [Sighting]) -> List<Text> {
 }
 
 test "each of the 111 cards for a new post on Elm Row and its side street fits three homes" {
-  town = elm_row_and_side_street()
   var fits = List<Int>()
   for reader in 1..=20 {
-    new_posts = sightings_by("{reader}", town).filter(seen => seen.ring == 0)
+    var town = elm_row_and_side_street()
+    new_posts = sightings_by("{reader}", edit town).filter(seen => seen.ring == 0)
     for seen in new_posts { fits.push(new_posts.count(other => other.card == seen.card)) }
   }
 
@@ -70,7 +75,33 @@ test "no card gives a home away, on any map and in any ring" (
   town.pace = rings.Pace { first_ring: 3 + Int(first_ring) % 4, percent }
   households = town.residents.all().values()
   home = households.get(Int(reader) % max(1, households.size)) else return
-  expect given_away(sightings_by(home, town)) == []
+  expect given_away(sightings_by(home, edit town)) == []
+}
+
+// Who can press goes by today's map, so this leaves out whose turn it is.
+fn after_moves(seen: Sighting, reader: Str, db: State) -> Sighting {
+  card = card_for(reader, db, seen.origin)
+  :reader(reading) = card.standing else panic("it's from another home")
+  standing = board.Standing.reader(board.Reading { ..reading, turn: :may_pass })
+  Sighting { ..seen, card: Card { ..card, standing } }
+}
+
+test "no card gives a home away, however many households come and go" (
+  plots: Plots,
+  reader: u8,
+  movers: List<u8>,
+  percent: rings.Percent,
+) {
+  var town = town_of(plots)
+  town.pace = rings.Pace { first_ring: 3, percent }
+  households = town.residents.all().values()
+  home = households.get(Int(reader) % max(1, households.size)) else return
+  sightings = sightings_by(home, edit town)
+  for mover in movers.map(it => "{Int(it) % plots.size}").filter(it => it != home) {
+    if town.is_lived_in(mover) { town.move_out(mover) } else { town.move_in(mover, mover) }
+  }
+
+  expect given_away(sightings.map(seen => after_moves(seen, home, town))) == []
 }
 
 test "a card is the same by itself as among posts of other paces and rings" {
@@ -78,7 +109,7 @@ test "a card is the same by itself as among posts of other paces and rings" {
   reader = backend.fake_user("{each(1..=20)}")
   for index, origin in db.neighbors_of(reader.id).keys() {
     db.pace.first_ring = 3 + index % 3
-    db.posts.put(origin, just_arrived(db, origin, reader.id))
+    send_word(edit db, origin, reader.id)
   }
 
   cards = [1, 2].flat_map(page => board.list(reader, noon, db, page: page).cards)

@@ -1,4 +1,5 @@
 import tasks
+import server/saved_state
 import server/scenarios { kill, start, stored_rows, wait }
 import ./account { signed_in }
 import ./board
@@ -8,6 +9,18 @@ import ./people { invited }
 import ./rings { Tally }
 import ./residents
 import ./replies
+
+// Writes a post with no server, at the start of 1970.
+pub fn write_directly(edit db: State, writer_id: Str, id: Str) {
+  var tx = saved_state.fake_tx(writer_id, Moment.epoch())
+  new_post = NewPost { id, message: Message { topic: :heads_up, headline: "Ice" } }
+  _ = new_post.save(backend.fake_user(writer_id), edit db, edit tx)
+}
+
+pub fn press_directly(edit db: State, user_id: Str, id: Str) {
+  var tx = saved_state.fake_tx(user_id, Moment.epoch())
+  pass_on(backend.fake_user(user_id), edit db, edit tx, id)
+}
 
 test "two of five households send a post on, and a third is told that it's too late"
     with scenarios {

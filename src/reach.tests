@@ -1,8 +1,6 @@
 // Compares every board with a plain model, while people post, press and move, and paths change.
-import server/private_rows { Private }
-import server/saved_state
 import ./rings
-import ./saved_post { Message, Post }
+import ./rough_distance { Band }
 import ./towns { Stretch, add_home }
 
 const home_count = 10
@@ -20,8 +18,17 @@ type Step =
 
 type Steps = List<Step> where it.size <= 14  // So that a board has one page.
 
-// `pressed` has the home that each person last pressed from.
-data ModelPost { writer: Int, origin: Int, edges: List<Int> = [], pressed: Map<Int, Int> = Map() }
+// `pressed` has the home that each person last pressed from. `first_seen` has the distance on each
+// home's card from before any change.
+data ModelPost {
+  writer: Int,
+  origin: Int,
+  edges: List<Int> = [],
+  pressed: Map<Int, Int> = Map(),
+  is_before_a_change: Bool = false,
+  first_seen: Map<Int, Band> = Map(),
+}
+
 data Model { homes: Map<Int, Int>, paths: Map<(Int, Int), Int>, posts: List<ModelPost> = [] }
 
 fn Model.walks(self, origin: Int) -> Map<Int, Int> {
@@ -76,28 +83,30 @@ fn Model.pressed_by(self, person: Int, take post: ModelPost) -> ModelPost {
 const noon = Moment.epoch()
 
 fn take_step(edit db: State, edit model: Model, step: Step) {
+  (paths, households) = (copy model.paths, Set.of(model.homes.values()))
+  carry_out(edit db, edit model, step)
+  if model.paths != paths or Set.of(model.homes.values()) != households {
+    for edit post in model.posts { post.is_before_a_change = true }
+  }
+}
+
+fn carry_out(edit db: State, edit model: Model, step: Step) {
   match step {
     :write(person) => {
       origin = model.homes.get(person) else return
       written = model.widened(ModelPost { writer: person, origin })
-      started = rings.start(db.pace, db.neighbors_of("{origin}"), noon)
-      expect (started is none) == written.edges.is_empty()
-      spread = started else return
-      message = Private("{person}", Message { topic: :heads_up, headline: "Ice" })
-      db.posts.insert("{model.posts.size}", Post {
-        origin: "{origin}",
-        posted_at: noon,
-        message,
-        spread,
-      })
+      posts.write_directly(edit db, "{person}", "{model.posts.size}") catch _ {
+        expect written.edges.is_empty()
+        return
+      }
 
+      expect not written.edges.is_empty()
       model.posts.push(written)
     }
     :press(person) => {
       model.posts = model.posts.map(post => model.pressed_by(person, post))
       for id in db.posts.all().keys() {
-        var tx = saved_state.fake_tx("{person}", noon)
-        posts.pass_on(backend.fake_user("{person}"), edit db, edit tx, id) catch _ { continue }
+        posts.press_directly(edit db, "{person}", id) catch _ { continue }
       }
     }
     :press_in_turn(people) => for person in people {
@@ -127,9 +136,9 @@ fn take_step(edit db: State, edit model: Model, step: Step) {
   }
 }
 
-fn check_board(db: State, model: Model, person: Int, home: Int) {
+fn check_board(db: State, edit model: Model, person: Int, home: Int) {
   cards = board.list(backend.fake_user("{person}"), noon, db).cards
-  for id, post in model.posts {
+  for id, post in copy model.posts {
     has_reached =
       model.walks(post.origin).get(home) is some(walk) and post.edges.any(edge => walk <= edge)
     expect cards.count(it => it.id == "{id}") == Int(has_reached or post.writer == person)
@@ -144,6 +153,15 @@ fn check_board(db: State, model: Model, person: Int, home: Int) {
         expect (reading.turn is :may_pass) == (pressed != post)
         if reading.turn is :may_pass and reading.still_needed is some(needed) {
           expect (needed == 1) == (pressed.edges != post.edges)
+        }
+
+        if post.is_before_a_change {
+          expect reading.still_needed is none
+          expect reading.distance == (post.first_seen.get(home) else Band { over: 0, up_to: none })
+        } else {
+          expect reading.distance
+            == model.posts[id].first_seen.get_or_insert(home, reading.distance)
+          expect reading.distance.holds(model.walks(post.origin)[home])
         }
       }
     }
@@ -163,7 +181,7 @@ fn check_every_board(steps: [Step]) {
 
   for step in steps {
     take_step(edit db, edit model, step)
-    for person, home in model.homes { check_board(db, model, person, home) }
+    for person, home in copy model.homes { check_board(db, edit model, person, home) }
   }
 }
 
