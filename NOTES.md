@@ -4,7 +4,6 @@
 The first three bear on "never the writer's address", and need an answer before a release.
 
 - **What if a post's arrival alone gives its home away?** With two farms past the end of a street, each is in only the other's first ring, so each knows who wrote any new post. "This has reached every home that it can" may point to one or two homes too, and so can who replies to a post and when it moves on. Hiding that would mean sending posts past the nearest homes, or asking for presses that do nothing. The page could instead warn writers that neighbors may guess.
-- **Must a card still hide its home after someone moves?** Its clues are blurred for today's map, but its rings were drawn on an earlier one. In the tests' town of 20 homes, once one household has left, 7% of the cards for earlier posts fit fewer than three homes, and 3% fit just one. Telling which takes the exact map, before and after. The sure way to stop it is to show no distance and no count of presses on a post that's older than the last change to the map.
 - **Are stewards trusted not to hunt for a writer?** Here they have to be. A steward can list themselves at any home, and read its posts. At the one that a post came from they see "From your home", as anyone who moves in there does. They can also find who pressed, since moving or disabling that person lowers the count. Nobody is told of any of that. Moves could instead be shown to the household, or need a second steward. Neighbors who compare their boards can also narrow down where a post began.
 - **What happens to a post when the map changes?** The brief doesn't say. Here a post's reach is a walking distance, and it's always measured on today's map. So a new home inside that distance gets the post at once, and a home that a corrected path puts outside it loses the post. Keeping a fixed list of homes would have let a post skip a nearer one.
 - **Is a name an address?** To a steward, or to someone next door, it nearly is. So a post is from "A neighbor" unless its writer chooses to sign it.
@@ -27,7 +26,7 @@ From the brief:
 3. A post gains a ring only when enough households in its outermost ring have passed it on, and then it gains just one.
 4. Each household counts once, however many of its members press, and even if they press at once or move house. A home counts only if someone who lives there now has pressed.
 5. Residents see only the posts that have reached their home, and those that they wrote.
-6. Nobody is shown the address that a post came from, though whoever lives there knows that it came from home. Other readers get a rough distance, which is never so exact that fewer than three households fit it, unless the reader has fewer than three neighbors. Nor is it enough to count homes that couldn't have sent the post: its card has to fit three of the homes whose post would have come to that reader in the same way, or all of them if there are fewer. "In the same way" means in the same ring, and likewise with or without anyone left to reach. That holds only while the map and its households are as they were when the post was written.
+6. Nobody is shown the address that a post came from, though whoever lives there knows that it came from home. Other readers get a rough distance, which is never so exact that fewer than three households fit it, unless the reader has fewer than three neighbors. Nor is it enough to count homes that couldn't have sent the post: its card has to fit three of the homes whose post would have come to that reader in the same way, or all of them if there are fewer. "In the same way" means in the same ring, and likewise with or without anyone left to reach. However people move and paths change, a card's distance and count never give its home away.
 7. Only a post's writer sees how many homes it has reached.
 
 Of our own:
@@ -45,6 +44,10 @@ Of our own:
 - A post is refused until a path leads to a neighbor who has joined.
 - A path can be walked both ways. A home that no path leads to gets no posts.
 - A post stays centered on the home that it was written from, even if its writer moves. Whoever lives there sees it as "From your home", and they're the household that can't pass it on. If that home is removed, only the writer still sees it.
+- A *change* is a path being added, removed or given another length, or a home becoming or ceasing to be a household, anywhere on the map, even if it's later undone. For a post that was written before a change:
+  - A home that already had the post keeps the distance that its card had, whether or not anyone had looked, and whoever lives there now. That's so even if it loses the post and gets it back, or the walk is no longer that long.
+  - A home that first gets it afterward, in whatever way, sees "In the neighborhood". So does every reader of a post that was saved before distances were.
+  - No reader is told how many more presses are needed. Its writer still is.
 - A post keeps the ring sizes and the percentage that were set when it was written.
 - A press can't be taken back, and nobody is shown who pressed. It counts while that person lives at the home that they pressed from. If they move, both they and whoever is left there can press again. The outermost ring is told how many more households are needed, unless that number could give a home away. Then it's left off for all the homes that the post might be from.
 - Only a press widens a post. If a ring shrinks until those who have pressed are enough, any household in it can press, even again, to send the post on. If it empties, the ring before it takes over.

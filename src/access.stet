@@ -3,8 +3,6 @@
 import calls
 import server/backend { Staff, User }
 import server/private_rows { Private }
-import ./arrivals { Arrival, Survey }
-import ./clues { Clues }
 import ./roles { Role }
 import ./saved_post { Message, Post, Reply }
 import ./state { Home, State }
@@ -62,7 +60,6 @@ pub check Viewer {
   is_steward: Bool,
   now: Moment,
   walks: Walks,
-  neighbors: Walks,
 }
 
 pub fn viewer(db: State, user: User, now: Moment) -> Viewer {
@@ -79,15 +76,7 @@ pub fn viewer(db: State, user: User, now: Moment) -> Viewer {
 }
 
 fn viewer_at(db: State, home: Str, user_id: Str, is_steward: Bool, now: Moment) -> Viewer {
-  from_home = db.walks_from(home)
-  Viewer {
-    id: user_id,
-    home_id: home,
-    is_steward,
-    now,
-    neighbors: db.other_households(home, from_home),
-    walks: from_home,
-  }
+  Viewer { id: user_id, home_id: home, is_steward, now, walks: db.walks_from(home) }
 }
 
 fn Viewer.may_read(self, post: Post) -> Bool {
@@ -179,23 +168,6 @@ pub fn message(viewer: Viewer, post: Post) -> Message {
 
   if not viewer.may_read(post) { fail no_such_post() }
   open(post.message)
-}
-
-// What `clues_to` needs for these posts.
-pub fn Viewer.survey(self, db: State, shown: [Post]) -> Survey {
-  from_others = shown.filter(post => not post.is_by(@id) and post.origin != @home_id)
-  wanted = from_others.filter_map(
-    post => some((post.spread.pace.first_ring, post.spread.ring_of(try @walks.get(post.origin))))
-  )
-  Survey(@home_id, @neighbors, db.footpaths(), wanted)
-}
-
-// All that a reader learns of where a post came from. `around` has the walks from there.
-pub fn Viewer.clues_to(self, post: Post, around: Walks, survey: Survey) -> Clues {
-  meters = @walks.get(post.origin) else panic("a post only reaches homes that paths lead to")
-  (own, pace) = (Arrival.of(post.spread, meters, around), post.spread.pace)
-  alike = clues.lookalikes(own, survey.apart_from(post.origin, pace.first_ring))
-  Clues.of(own, alike, @neighbors.values(), pace)
 }
 
 // When the post gained the ring that the viewer lives in.

@@ -18,80 +18,86 @@ pub fn Arrival.of(spread: Spread, meters: Int, neighbors: Walks) -> Arrival {
   }
 }
 
-// The answers of `at` for one reader, by the size of the first ring. One serves a whole page of
-// cards, since it takes a search from every household.
-pub type Survey { by_first_ring: Map<RingSize, Map<Text, Arrival>> }
+// A post's streets, for a search from each household on them. Building the streets again for each,
+// as `State.neighbors_of` would, takes seconds in a large neighborhood.
+pub type Survey { streets: Streets, is_lived_in: List<Bool>, search: graph.Search }
 
-// `wanted` has the size of each post's first ring, and the ring that the reader is in.
-pub fn Survey.new(
-  home: Str,
-  neighbors: Walks,
-  paths: [Footpath],
-  wanted: [(RingSize, Int)],
-) -> Survey {
-  var by_first_ring = Map<RingSize, Map<Text, Arrival>>()
-  for (first_ring, ring) in wanted.sorted_by(it => -it.1) {
-    if by_first_ring.has(first_ring) { continue }
-    by_first_ring[first_ring] = at(home, neighbors, paths, first_ring, last_ring: ring)
+// `neighbors` has the walks from `origin`, which is the post's home.
+pub fn Survey.new(origin: Str, neighbors: Walks, paths: [Footpath]) -> Survey {
+  streets = Streets.around(origin, paths)
+  Survey {
+    is_lived_in: streets.homes.keys().map(id => id == origin or neighbors.has(id)),
+    search: graph.Search.new(streets.network.graph.node_count),
+    streets,
   }
-
-  Survey { by_first_ring }
 }
 
-// How the same post would have come from each other home.
-pub fn Survey.apart_from(self, origin: Str, first_ring: RingSize) -> List<Arrival> {
-  found = @by_first_ring.get(first_ring) else panic("a survey covers each post that's shown")
-  found.filter((id, _) => id != origin).values()
-}
-
-// How a post that's written today would come to `home`, from each of its neighbors whose post would
-// get there by `last_ring`.
-fn at(
-  home: Str,
-  neighbors: Walks,
-  paths: [Footpath],
+// For each of the readers, how a post would come from each other home that has them in this ring.
+pub fn Survey.arrivals_at(
+  edit self,
+  readers: [Text],
   first_ring: RingSize,
-  last_ring: Int,
-) -> Map<Text, Arrival> {
-  streets = Streets.around(home, paths)
-  ids = streets.homes.keys()
-  is_lived_in = ids.map(id => id == home or neighbors.has(id))
-  var search = graph.Search.new(streets.network.graph.node_count), found = Map<Text, Arrival>()
-  for writer, id in ids {
-    if id == home or not is_lived_in[writer] { continue }
-    if walk_out(edit search, streets, is_lived_in, writer, first_ring, last_ring) is some(arrival) {
-      found[id] = arrival
+  ring: Int,
+) -> Map<Text, List<Arrival>> {
+  var found = List.filled(@is_lived_in.size, List<Arrival>())
+  is_reader = Set.of(readers.map(id => @number_of(id)))
+  for writer in 0..@is_lived_in.size {
+    if writer == @streets.origin or not @is_lived_in[writer] { continue }
+    (members, is_last) = @ring_around(writer, first_ring, ring)
+    for (home, meters) in members {
+      if is_reader.has(home) {
+        found[home].push(Arrival { meters, ring, households: members.size, is_last })
+      }
     }
   }
 
+  Map.of(readers, id => (id, found[@number_of(id)]))
+}
+
+// The walk from a home to each of the other households.
+pub fn Survey.walks_from(edit self, id: Str) -> List<Int> {
+  var found = List<Int>()
+  @start_at(@number_of(id))
+  while @next_household() is some((_, walk)) { found.push(walk) }
   found
 }
 
-// Fills rings around the writer's home until one holds `streets.origin`. Working out every walk
-// from every home, as `rings.widest` would need, takes seconds in a large neighborhood.
-fn walk_out(
-  edit search: graph.Search,
-  streets: Streets,
-  is_lived_in: [Bool],
+// Fills rings around the writer's home, and returns the homes in the `wanted` one with their walks,
+// and whether nobody lives beyond it.
+fn Survey.ring_around(
+  edit self,
   writer: Size,
   first_ring: RingSize,
-  last_ring: Int,
-) -> Arrival? {
-  var ring = 0, households = 0, edge = 0
-  var to_reader: Int? = none
-  search.start([graph.Step { to: writer, cost: 0 }])
-  while search.next() is some((home, walk)) {
-    search.relax_out_edges(streets.network, streets.lengths, _ => 0)
-    if home == writer or not is_lived_in[home] { continue }
-    if households >= first_ring * (ring + 1) and walk > edge {
-      if to_reader is some(meters) { return Arrival { meters, ring, households, is_last: false } }
-      if ring >= last_ring { return none }
-      (ring, households) = (ring + 1, 0)
+  wanted: Int,
+) -> (List<(Size, Int)>, Bool) {
+  var ring = 0, members = List<(Size, Int)>()
+  @start_at(writer)
+  while @next_household() is some((home, walk)) {
+    if members.size >= first_ring * (ring + 1) and members.last()?.1 != walk {
+      if ring == wanted { return (members, false) }
+      members.clear()
+      ring += 1
     }
 
-    (households, edge) = (households + 1, walk)
-    if home == streets.origin { to_reader = walk }
+    members.push((home, walk))
   }
 
-  Arrival { meters: try to_reader, ring, households, is_last: true }
+  if ring != wanted { members.clear() }
+  (members, true)
+}
+
+fn Survey.number_of(self, id: Str) -> Size {
+  @streets.homes.position(id) else panic("a post only reaches homes that paths lead to")
+}
+
+fn Survey.start_at(edit self, home: Size) { @search.start([graph.Step { to: home, cost: 0 }]) }
+
+// The next nearest household to where the search began, and the walk to it.
+fn Survey.next_household(edit self) -> (Size, Int)? {
+  while @search.next() is some((home, walk)) {
+    @search.relax_out_edges(@streets.network, @streets.lengths, _ => 0)
+    if walk > 0 and @is_lived_in[home] { return (home, walk) }
+  }
+
+  none
 }

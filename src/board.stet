@@ -4,7 +4,6 @@ import ../share/topics { Topic }
 import ./access
 import ./access { Viewer }
 import ./account
-import ./arrivals { Survey }
 import ./replies
 import ./rings
 import ./rough_distance
@@ -20,7 +19,7 @@ pub type Turn = rings.Turn
 pub data Reach { rings: List<Int>, tally: Tally? }
 
 // What a reader is told. Only the outermost ring learns how many more households are needed, and
-// only if that wouldn't give a home away.
+// only if that wouldn't give a home away and the map hasn't changed since the post was written.
 pub data Reading { distance: Band, turn: Turn, still_needed: Int? }
 
 pub type Standing = writer(Reach) | housemate | reader(Reading)
@@ -78,9 +77,8 @@ export query list(
   page_count = max(1, found.size.ceil_div(page_size))
   shown_page = page.clamp(1, page_count)
   shown = found[(shown_page - 1) * page_size..min(shown_page * page_size, found.size)]
-  survey = viewer.survey(db, shown.map(((_, post)) => post))
   CardPage {
-    cards: shown.map(((id, post)) => card(db, viewer, survey, id, post)),
+    cards: shown.map(((id, post)) => card(db, viewer, id, post)),
     page: shown_page,
     page_count,
   }
@@ -89,10 +87,10 @@ export query list(
 export query one(user: User, now: Now, db: State, id: Text) -> Card {
   viewer = access.viewer(db, user, now)
   post = access.post(db, viewer, id, :read)
-  card(db, viewer, viewer.survey(db, [post]), id, post)
+  card(db, viewer, id, post)
 }
 
-fn card(db: State, viewer: Viewer, survey: Survey, id: Str, post: Post) -> Card {
+fn card(db: State, viewer: Viewer, id: Str, post: Post) -> Card {
   claim succeeds == access.is_shown(viewer, post)
   claim if succeeds { result.id == id }
 
@@ -104,6 +102,13 @@ fn card(db: State, viewer: Viewer, survey: Survey, id: Str, post: Post) -> Card 
   claim if succeeds and result.standing is :writer(reach) {
     reach.rings.sum()
       == db.neighbors_of(post.origin).count((_, meters) => meters <= post.spread.reach())
+  }
+
+  // A reader gets the distance that was saved for their home, or none, and no count after a change.
+  claim if succeeds and result.standing is :reader(reading) {
+    reading.distance
+        == (post.clues.get(viewer.home_id)?.distance else Band { over: 0, up_to: none })
+      and (reading.still_needed is none or post.map_version == db.map_version)
   }
 
   // It has a name on it only if its writer signed it, and then the name is theirs.
@@ -125,14 +130,14 @@ fn card(db: State, viewer: Viewer, survey: Survey, id: Str, post: Post) -> Card 
     writer: if message.is_signed { account.name_of(db, post.message.owner) } else { none },
     posted_at: post.posted_at,
     is_settled: post.is_settled,
-    standing: standing(db, viewer, survey, post),
+    standing: standing(db, viewer, post),
     reply_count: db.replies.count_under(id),
     update: replies.latest_update(db, viewer, id, post),
     may_take_down: viewer.refusal_of(:take_down, post) is none,
   }
 }
 
-fn standing(db: State, viewer: Viewer, survey: Survey, post: Post) -> Standing {
+fn standing(db: State, viewer: Viewer, post: Post) -> Standing {
   (spread, passed_by, neighbors) = (post.spread, db.passed_by(post), db.neighbors_of(post.origin))
   tally = if spread.next_edge(neighbors) is none {
     none
@@ -146,10 +151,11 @@ fn standing(db: State, viewer: Viewer, survey: Survey, post: Post) -> Standing {
 
   if post.origin == viewer.home_id { return :housemate }
 
-  told = viewer.clues_to(post, neighbors, survey)
-  needed = if spread.outermost(neighbors).has(viewer.home_id) { told.needed } else { none }
+  told = post.clues.get(viewer.home_id)
+  is_counting = not db.has_changed_since(post) and spread.outermost(neighbors).has(viewer.home_id)
+  needed = if is_counting { told?.needed } else { none }
   :reader(Reading {
-    distance: told.distance,
+    distance: told?.distance else rough_distance.anywhere,
     turn: spread.turn_of(viewer.home_id, passed_by, neighbors),
     still_needed: still_needed(needed, tally?.passed),
   })

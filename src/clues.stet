@@ -1,15 +1,35 @@
 // The two things on a reader's card that depend on where a post was written: how far away that is,
 // and how many households their ring needs. Both are blurred until several homes fit them.
-import ./arrivals { Arrival }
-import ./rings { Pace }
+import ./arrivals { Arrival, Survey }
+import ./rings { Pace, Spread }
 import ./rough_distance { Band, fewest_households }
+import ./walks { Footpath, Walks }
 
 // `needed` is none if it would give a home away.
 pub data Clues { distance: Band, needed: Int? }
 
+// The clues for each household in a post's last ring. They hide its home only if all of its rings
+// were drawn on this map. `neighbors` has the walks from `origin`, which is the post's home.
+pub fn for_last_ring(
+  spread: Spread,
+  origin: Str,
+  neighbors: Walks,
+  paths: [Footpath],
+) -> Map<Text, Clues> {
+  readers = spread.outermost(neighbors)
+  var survey = Survey(origin, neighbors, paths), told = Map<Text, Clues>()
+  others = survey.arrivals_at(readers.keys(), spread.pace.first_ring, spread.rings.size - 1)
+  for home, meters in readers {
+    own = Arrival.of(spread, meters, neighbors)
+    told[home] = Clues.of(own, lookalikes(own, others[home]), survey.walks_from(home), spread.pace)
+  }
+
+  told
+}
+
 // The arrivals that a reader could mistake for this one, beginning with itself. They may well know
 // which ring they're in, and their card says whether the post has reached everyone.
-pub fn lookalikes(own: Arrival, others: [Arrival]) -> List<Arrival> {
+fn lookalikes(own: Arrival, others: [Arrival]) -> List<Arrival> {
   claim result.has(own)
   claim every it in result { it.ring == own.ring and it.is_last == own.is_last }
 

@@ -35,6 +35,14 @@ pub fn keeps_its_words(before: Post?, after: Post?) -> Bool {
   post.message == was.message and post.origin == was.origin and post.posted_at == was.posted_at
 }
 
+pub fn keeps_its_clues(db: State, before: Post?, after: Post?) -> Bool {
+  post = after else return true
+  was = before else return post.map_version == db.map_version
+  post.map_version == was.map_version
+    and was.clues.all((home, told) => post.clues.get(home) == told)
+    and (was.map_version == db.map_version or post.clues.size == was.clues.size)
+}
+
 pub fn ends_rightly(tx: Tx, is_steward: Bool, before: Post?, after: Post?) -> Bool {
   was = before else return true
   if was.is_by(tx.user_id) { return true }

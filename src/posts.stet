@@ -38,13 +38,16 @@ NewPost is backend.Change {
       "No neighbor has joined yet, or no path leads to one who has, so nobody would see this. A steward can invite people and add paths."
     )
     alerts.announce(db, edit tx, @id, @message.topic.label, spread.reached(neighbors).keys())
-    db.posts.insert(@id, Post {
+    var post = Post {
       origin,
       posted_at: tx.now,
       message: Private(user.id, @message),
       spread,
-    })
+      map_version: db.map_version,
+    }
 
+    db.add_clues(edit post)
+    db.posts.insert(@id, post)
     @id
   }
 }
@@ -66,7 +69,8 @@ export mutation pass_on(user: User, edit db: State, edit tx: Tx, id: Text) {
     :reached_everyone => fail calls.invalid("This has already reached every home that it can.")
   }
 
-  pressed = db.after_press(post, user.id, tx.now)
+  var pressed = db.after_press(post, user.id, tx.now)
+  if pressed.spread != post.spread { db.add_clues(edit pressed) }
   new_ring =
     pressed.spread.reached(neighbors).filter((_, meters) => not post.spread.reaches(meters))
   alerts.announce(db, edit tx, id, access.message(viewer, post).topic.label, new_ring.keys())

@@ -84,7 +84,10 @@ const noon = Moment.epoch()
 
 fn take_step(edit db: State, edit model: Model, step: Step) {
   (paths, households) = (copy model.paths, Set.of(model.homes.values()))
+  before = copy db
   carry_out(edit db, edit model, step)
+  if step is :swap_homes(_, _) { return }  // That's two transactions, which have been counted.
+  db.set_map_version(before)
   if model.paths != paths or Set.of(model.homes.values()) != households {
     for edit post in model.posts { post.is_before_a_change = true }
   }

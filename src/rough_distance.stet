@@ -8,6 +8,9 @@ pub const fewest_households = 3
 // The walks that are longer than `over` meters, and no longer than `up_to`.
 pub data Band { over: Int, up_to: Int? }
 
+// This says nothing, and is shown as "In the neighborhood".
+pub const anywhere = Band { over: 0, up_to: none }
+
 pub fn Band.holds(self, meters: Int) -> Bool { @over < meters and meters <= (@up_to else meters) }
 
 // The band for a walk of `meters`. `neighbors` has the reader's walk to each other household, and

@@ -2,6 +2,7 @@
 import server/private_rows { Private }
 import server/store
 import ../share/topics { Topic }
+import ./clues { Clues }
 import ./rings { Spread }
 
 // A board reads every post, and a post's screen every reply, so one person mustn't be able to fill
@@ -24,6 +25,10 @@ pub data Message {
 // `origin` is the id of the home that it was written from, which stays the same if its writer
 // moves. The writer is the message's owner. `presses` has the home that each person last passed it
 // on from, by user id.
+//
+// `map_version` is the State's when it was written, or none in older data. `clues` has what each
+// home was told as the post came to it, if the map was still at that version. They're frozen so
+// that a board can copy a post cheaply.
 pub data Post {
   origin: Text,
   posted_at: Moment,
@@ -31,6 +36,8 @@ pub data Post {
   spread: Spread,
   presses: Map<Text, Text> = Map(),
   is_settled: Bool = false,
+  map_version: Int? = none,
+  clues: Frozen<Map<Text, Clues>> = Frozen.of(Map()),
 }
 
 pub fn Post.is_by(self, user_id: Str) -> Bool {

@@ -5,6 +5,7 @@ import server/members
 import server/private_rows { Private }
 import server/saved_state
 import server/store
+import ./clues
 import ./post_rules
 import ./rings { Pace }
 import ./roles { Role }
@@ -58,6 +59,8 @@ pub type State {
   pub alerts_since: store.Table<Text, Moment> = store.Table(),
   // A post keeps the pace that was set when it was written.
   pub pace: Pace = Pace {},
+  // This goes up with each change to the paths, or to which homes are households.
+  pub map_version: Int = 0,
 }
 
 pub State is store.Tables
@@ -80,11 +83,27 @@ pub State is saved_state.Stored {
   keeps_jobs = true
   staff_role = Role.steward.rank()  // The lowest rank for an export that takes `Staff`.
 
+  fn add_to_change(before: State, edit after: State, edit _tx: saved_state.Tx) {
+    after.set_map_version(before)
+  }
+
   // This runs after every change, whichever mutation, job or sign-up made it. If a rule is broken,
   // nothing is saved.
   fn rules(before: State, after: State, edit tx: saved_state.Tx) {
-    State { names, homes, paths, residents, invitees, claims, posts, replies, alerts_since, pace } =
-      after
+    State {
+      names,
+      homes,
+      paths,
+      residents,
+      invitees,
+      claims,
+      posts,
+      replies,
+      alerts_since,
+      pace,
+      map_version: _,
+    } = after
+
     is_steward = tx.role >= Role.steward.rank()
 
     only_own_name = names.all_changes(before.names, (member_id, _, _) => member_id == tx.user_id)
@@ -170,6 +189,16 @@ pub State is saved_state.Stored {
       posts.all_changes(before.posts, (_, was, post) => post_rules.keeps_its_words(was, post))
     kept_words = tx.keeps_rule("a post's words, home and date never change", is_same_post)
     proved require kept_words
+
+    has_same_clues = posts.all_changes(
+      before.posts,
+      (_, was, post) => post_rules.keeps_its_clues(before, was, post),
+    )
+    kept_clues = tx.keeps_rule(
+      "a home's clues never change, and none are added once the map has",
+      has_same_clues,
+    )
+    proved require kept_clues
 
     writer_decides = posts.all_changes(
       before.posts,
@@ -266,6 +295,24 @@ pub fn State.footpaths(self) -> List<Footpath> {
   @paths.all().to_list().map(((ends, meters)) => Footpath { from: ends.0, to: ends.1, meters })
 }
 
+// `before` is the State as this transaction found it.
+pub fn State.set_map_version(edit self, before: State) {
+  @map_version = before.map_version + if @has_same_map_as(before) { 0 } else { 1 }
+}
+
+fn State.has_same_map_as(self, before: State) -> Bool {
+  claim result
+    == ((every ends: (Text, Text) { @paths.row(ends) == before.paths.row(ends) })
+      and every home: Text { @is_lived_in(home) == before.is_lived_in(home) })
+
+  has_same_households = @residents.all_changes(before.residents, (_, from, to) => {
+    if from is some(left) and not @is_lived_in(left) { return false }
+    before.is_lived_in(to else return true)
+  })
+
+  has_same_households and @paths.all_changes(before.paths, (_, _, _) => false)
+}
+
 // ## Households
 
 pub fn State.is_lived_in(self, home_id: Str) -> Bool {
@@ -343,11 +390,7 @@ pub fn State.neighbors_of(self, home_id: Str) -> Walks {
       == if id != home_id and @is_lived_in(id) { @walks_from(home_id).get(id) } else { none }
   }
 
-  @other_households(home_id, @walks_from(home_id))
-}
-
-pub fn State.other_households(self, home_id: Str, from_home: Walks) -> Walks {
-  from_home.filter((id, _) => id != home_id and @is_lived_in(id))
+  @walks_from(home_id).filter((id, _) => id != home_id and @is_lived_in(id))
 }
 
 // ## Posts
@@ -356,6 +399,21 @@ pub fn State.count_posts_by(self, user_id: Str) -> Int { @posts.count_by(it => i
 
 pub fn State.count_replies_by(self, user_id: Str, post_id: Str) -> Int {
   @replies.count_by(it => it.post_and_writer, (post_id, user_id))
+}
+
+pub fn State.has_changed_since(self, post: Post) -> Bool { post.map_version != @map_version }
+
+// Gives a post the clues for the ring that it has just gained. After a change it gets none, since
+// no blurring on today's map can hide rings that were drawn on another.
+pub fn State.add_clues(self, edit post: Post) {
+  claim identical(post, Post { ..old post, clues: post.clues })
+  claim every home, told in (old post).clues.value { post.clues.get(home) == told }
+  claim if @has_changed_since(post) { identical(post, old post) }
+
+  if @has_changed_since(post) { return }
+  var all = clues.for_last_ring(post.spread, post.origin, @neighbors_of(post.origin), @footpaths())
+  for home, told in post.clues.value { all[home] = told }
+  post.clues = Frozen.of(all)
 }
 
 // The homes whose households have passed a post on. A press doesn't stay with the house when

@@ -1,6 +1,8 @@
 // These tests break each rule on purpose. The mutations never do, so nothing else would notice if a
 // rule were weakened or removed.
 
+import ./rough_distance
+
 // Eight homes in a row, 10 m apart, whose ids are "1" to "8". Al lives with Ann in the first. Her
 // post "ice" has reached homes 2 to 6, and Bo has passed it on and replied.
 fn elm_row() -> State {
@@ -20,13 +22,17 @@ fn elm_row() -> State {
 }
 
 fn new_post(db: State, writer_id: Str, origin: Str) -> Post {
-  Post {
+  var post = Post {
     origin,
     posted_at: Moment.epoch(),
     message: Private(writer_id, saved_post.Message { topic: :heads_up, headline: "Ice" }),
     spread: rings.start(db.pace, db.neighbors_of(origin), Moment.epoch())
       else panic("no neighbors"),
+    map_version: db.map_version,
   }
+
+  db.add_clues(edit post)
+  post
 }
 
 fn edit_post(edit db: State, make_edit: fn(edit Post)) { _ = db.posts.update("ice", make_edit) }
@@ -182,6 +188,22 @@ test "a post's words, home and date never change" {
   expect not is_allowed("ann", db => edit_post(edit db, post => { post.message = advert }))
   expect not is_allowed("ann", db => edit_post(edit db, post => { post.origin = "8" }))
   expect not is_allowed("ann", db => edit_post(edit db, post => { post.posted_at += 1h }))
+}
+
+test "a home's clues never change, and none are added once the map has" {
+  vague = clues.Clues { distance: rough_distance.anywhere, needed: none }
+  (home, has_changed) = (each("2", "7"), each(false, true))
+  var before = elm_row()
+  before.map_version += Int(has_changed)
+  expect is_allowed_from(before, "cy", db => edit_post(edit db, post => {
+    post.clues.edit_value(told => { told[home] = vague })
+  })) == (home == "7" and not has_changed)
+
+  expect not is_allowed("cy", db => edit_post(edit db, post => { post.map_version = 1 }))
+  expect not is_allowed("bo", db => db.posts.put("new", Post {
+    ..new_post(db, "bo", "2"),
+    map_version: 1,
+  }))
 }
 
 test "only its writer settles a post, and only they or a steward take it down early" {
