@@ -1,7 +1,9 @@
+import calls { Edit }
 import test_tabs { css }
-import server/scenarios { becomes_true }
+import server/scenarios { becomes_true, wait }
 import ../main { play }
-import ../neighborhood { ElmRow, write_post }
+import ../neighborhood { ElmRow, headlines, write_post }
+import ../paths
 import ../posts
 
 test "a writer watches a post spread, settles it and takes it down" with scenarios, test_tabs {
@@ -65,5 +67,33 @@ test "a half-typed reply is still there after a reload, even if the post has mov
     tab.click("Pass it on: Lost cat")
     tab.reload()
     expect tab.value("Your reply") == "Try my"
+  })
+}
+
+const no_readers = "No home has this now, because the neighborhood has changed. Write it again to reach your neighbors."
+
+test "a writer is told while a longer path leaves their post with no readers"
+    with scenarios, test_tabs {
+  play(() => {
+    elm = ElmRow.with_oak_way()
+    ann = elm.owner(1)
+    id = write_post(ann, "Lost cat")
+    _ = elm.steward.send(Server.paths.set_length(elm.home(1), elm.home(2), Edit.of(30, 160)))
+    wait(1h)
+    expect headlines(elm.owner(2)).is_empty()
+    tab = ann.open_tab("/")
+    expect tab.texts(css(".progress")) == [no_readers]
+    tab.click("Lost cat")
+    expect tab.texts(css("aside p")) == [no_readers] and tab.count(css("progress")) == 0
+
+    tab.click("Mark as settled")
+    expect not tab.screen().contains("No home has this")
+    tab.click("Reopen")
+    expect tab.texts(css(".progress")) == [no_readers]
+
+    _ = elm.steward.send(Server.paths.set_length(elm.home(1), elm.home(2), Edit.of(160, 30)))
+    tab.visit("/posts/{id}")
+    expect tab.texts(css(".progress")) == ["Reached 5 homes"]
+    expect tab.is_visible("Passed on by 0 of the 2 households needed for the next ring.")
   })
 }
