@@ -1,9 +1,11 @@
 import calls { Edit }
 import test_tabs { css }
 import server/scenarios { becomes_true, wait }
+import ../board
 import ../main { play }
 import ../neighborhood { ElmRow, headlines, write_post }
-import ../paths
+import ../paths { Meters }
+import ../people { invited }
 import ../posts
 
 test "a writer watches a post spread, settles it and takes it down" with scenarios, test_tabs {
@@ -95,5 +97,37 @@ test "a writer is told while a longer path leaves their post with no readers"
     tab.visit("/posts/{id}")
     expect tab.texts(css(".progress")) == ["Reached 5 homes"]
     expect tab.is_visible("Passed on by 0 of the 2 households needed for the next ring.")
+  })
+}
+
+type PathEdit = is_left | is_lengthened(Meters) | is_removed
+
+// The first ring is numbers 2 to 4. Ann may move into it, but can't press for her own post.
+test "a writer is told to write again exactly if nobody at another home can open their post"
+    with scenarios, test_tabs {
+  path: PathEdit = each(:is_left, :is_lengthened(90), :is_lengthened(91), :is_removed)
+  leavers: List<Int> = each([], [2], [2, 3, 4])
+  anns_home = each(1, 2)
+  play(() => {
+    elm = ElmRow()
+    elm.set_pace(first_ring: 3, percent: 30)
+    (ann, ann_id) = invited("ann", home_id: elm.home(1))
+    id = write_post(ann, "Lost cat")
+    for number in leavers { elm.move(elm.owner_id(number), from: number, to: none) }
+    elm.move(ann_id, from: 1, to: anns_home)
+    match path {
+      :is_left => {}
+      :is_lengthened(meters) => {
+        _ = elm.steward.send(Server.paths.set_length(elm.home(1), elm.home(2), Edit.of(30, meters)))
+      }
+      :is_removed => elm.steward.send(Server.paths.remove(elm.home(1), elm.home(2)))
+    }
+
+    neighbors = List.filled_by(11, index => elm.owner(index + 2))
+    is_read = neighbors.any(it => it.post_call(Server.board.one(id)).status() == 200)
+    tab = ann.open_tab("/posts/{id}")
+    expect tab.texts(css(".progress, aside p")).count(it => it == no_readers)
+      == if is_read { 0 } else { 2 }
+    expect tab.screen().contains("needed for the next ring") == is_read
   })
 }
