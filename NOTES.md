@@ -51,6 +51,7 @@ Of our own:
 - A post keeps the ring sizes and the percentage that were set when it was written.
 - A press can't be taken back, and nobody is shown who pressed. It counts while that person lives at the home that they pressed from. If they move, both they and whoever is left there can press again. The outermost ring is told how many more households are needed, unless that number could give a home away. Then it's left off for all the homes that the post might be from.
 - Only a press widens a post. If a ring shrinks until those who have pressed are enough, any household in it can press, even again, to send the post on. If it empties, the ring before it takes over.
+- While an unsettled post reaches no other household, its writer's card and screen say so in place of its counts, and tell them to write it again. That includes a post whose only reached home is one that the writer has since moved into alone. It doesn't widen by itself.
 - The board is in the order that posts arrived at the reader's home, newest first. A post and its replies are deleted 30 days after it was written.
 - Replies travel with their post and have their writer's name, except that the writer of an unsigned post stays unnamed. Their newest reply is shown on the board as an update.
 - One person can have 100 posts up at a time, and 100 replies on each post. They can try to post 100 times a day, and that count starts again if the server does.

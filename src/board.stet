@@ -15,8 +15,9 @@ pub type Tally = rings.Tally
 pub type Turn = rings.Turn
 
 // What a writer is told. `rings` has the number of households in each, nearest first, and `tally`
-// is none once there's nobody left to reach.
-pub data Reach { rings: List<Int>, tally: Tally? }
+// is none once there's nobody left to reach. `has_readers` is false if nobody but the writer lives
+// in any of them.
+pub data Reach { rings: List<Int>, tally: Tally?, has_readers: Bool = true }
 
 // What a reader is told. Only the outermost ring learns how many more households are needed, and
 // only if that wouldn't give a home away and the map hasn't changed since the post was written.
@@ -146,7 +147,8 @@ fn standing(db: State, viewer: Viewer, post: Post) -> Standing {
   }
 
   if post.is_by(viewer.id) {
-    return :writer(Reach { rings: spread.ring_sizes(neighbors), tally })
+    has_readers = spread.reached(neighbors).any((home, _) => db.residents_of(home).any(id => id != viewer.id))
+    return :writer(Reach { rings: spread.ring_sizes(neighbors), tally, has_readers })
   }
 
   if post.origin == viewer.home_id { return :housemate }

@@ -147,8 +147,12 @@ fn check_board(db: State, edit model: Model, person: Int, home: Int) {
     expect cards.count(it => it.id == "{id}") == Int(has_reached or post.writer == person)
     card = cards.first_where(it => it.id == "{id}") else continue
     match card.standing {
-      :writer(reach) => expect post.writer == person
-        and reach.rings == model.rings(post).map(ring => Int(ring.size))
+      :writer(reach) => {
+        rings = model.rings(post)
+        expect post.writer == person and reach.rings == rings.map(ring => Int(ring.size))
+        expect reach.has_readers
+          == model.homes.any((other, theirs) => other != person and rings.any(it => it.has(theirs)))
+      }
       :housemate => expect post.writer != person and post.origin == home
       :reader(reading) => {
         expect post.writer != person and post.origin != home

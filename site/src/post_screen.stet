@@ -46,10 +46,16 @@ view PostScreen(id: Text) at "/posts/{id}" in Shell {
 }
 
 view WriterPanel(card: Card, reach: Reach) {
-  <h2>"{wording.homes(reach.rings.sum())} reached"</h2>
-  <RingDrawing rings={reach.rings} reached={reach.rings.size}/>
+  if reach.has_readers or card.is_settled {
+    <h2>"{wording.homes(reach.rings.sum())} reached"</h2>
+    <RingDrawing rings={reach.rings} reached={reach.rings.size}/>
+  } else {
+    <h2>"No readers"</h2>
+  }
   if card.is_settled {
     <p>"You've marked this as settled, so it goes no farther."</p>
+  } else if not reach.has_readers {
+    <p>{wording.no_readers}</p>
   } else if reach.tally is some(tally) {
     <progress aria-label="Toward the next ring" value={tally.passed} max={tally.needed}></progress>
     <p>

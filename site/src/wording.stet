@@ -1,6 +1,9 @@
 // Phrases that several screens use.
 import ../../src/board { Band }
 
+pub const no_readers =
+  "No home has this now, because the neighborhood has changed. Write it again to reach your neighbors."
+
 pub fn households(count: Int) -> Text { count.with_noun("household", "households") }
 
 pub fn homes(count: Int) -> Text { count.with_noun("home", "homes") }
