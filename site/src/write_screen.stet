@@ -59,6 +59,9 @@ view WriteScreen() at "/write" in Shell {
             "Otherwise it's from “A neighbor”. Stewards, and people who know you, can tell where you live from your name."
           </small>
         </div>
+        <p class="muted">
+          "Close neighbors may still guess who wrote it, and a steward could find out."
+        </p>
         <footer>
           <button class="primary" disabled={@forecast.is_empty()}>
             "Post to {wording.households(@forecast.first() else 0)}"
