@@ -69,8 +69,9 @@ pub view TopicLabel(topic: Topic) {
 
 view Progress(card: Card) {
   match card.standing {
-    :writer(reach) if not reach.has_readers and not card.is_settled =>
-      <p class="progress">{wording.no_readers}</p>
+    :writer(reach) if not reach.has_readers and not card.is_settled => <p class="progress">
+      {wording.no_readers}
+    </p>
     :writer(reach) => <p class="progress done">
       <Icon name={icons.radio}/>"Reached {wording.homes(reach.rings.sum())}"
     </p>

@@ -1,8 +1,7 @@
 // Phrases that several screens use.
 import ../../src/board { Band }
 
-pub const no_readers =
-  "No home has this now, because the neighborhood has changed. Write it again to reach your neighbors."
+pub const no_readers = "No home has this now, because the neighborhood has changed. Write it again to reach your neighbors."
 
 pub fn households(count: Int) -> Text { count.with_noun("household", "households") }
 
