@@ -8,7 +8,7 @@ import ./replies
 import ./rings
 import ./rough_distance
 import ./saved_post { Post }
-import ./state { State }
+import ./state { State, Town }
 
 pub type Band = rough_distance.Band
 pub type Tally = rings.Tally
@@ -78,8 +78,9 @@ export query list(
   page_count = max(1, found.size.ceil_div(page_size))
   shown_page = page.clamp(1, page_count)
   shown = found[(shown_page - 1) * page_size..min(shown_page * page_size, found.size)]
+  town = db.town()
   CardPage {
-    cards: shown.map(((id, post)) => card(db, viewer, id, post)),
+    cards: shown.map(((id, post)) => card(db, town, viewer, id, post)),
     page: shown_page,
     page_count,
   }
@@ -88,10 +89,11 @@ export query list(
 export query one(user: User, now: Now, db: State, id: Text) -> Card {
   viewer = access.viewer(db, user, now)
   post = access.post(db, viewer, id, :read)
-  card(db, viewer, id, post)
+  card(db, db.town(), viewer, id, post)
 }
 
-fn card(db: State, viewer: Viewer, id: Str, post: Post) -> Card {
+fn card(db: State, town: Town, viewer: Viewer, id: Str, post: Post) -> Card {
+  proved require identical(town, db.town())
   claim succeeds == access.is_shown(viewer, post)
   claim if succeeds { result.id == id }
 
@@ -131,15 +133,15 @@ fn card(db: State, viewer: Viewer, id: Str, post: Post) -> Card {
     writer: if message.is_signed { account.name_of(db, post.message.owner) } else { none },
     posted_at: post.posted_at,
     is_settled: post.is_settled,
-    standing: standing(db, viewer, post),
+    standing: standing(db, town, viewer, post),
     reply_count: db.replies.count_under(id),
     update: replies.latest_update(db, viewer, id, post),
     may_take_down: viewer.refusal_of(:take_down, post) is none,
   }
 }
 
-fn standing(db: State, viewer: Viewer, post: Post) -> Standing {
-  (spread, passed_by, neighbors) = (post.spread, db.passed_by(post), db.neighbors_of(post.origin))
+fn standing(db: State, town: Town, viewer: Viewer, post: Post) -> Standing {
+  (spread, passed_by, neighbors) = (post.spread, db.passed_by(post), town.neighbors_of(post.origin))
   tally = if spread.next_edge(neighbors) is none {
     none
   } else {
@@ -147,7 +149,8 @@ fn standing(db: State, viewer: Viewer, post: Post) -> Standing {
   }
 
   if post.is_by(viewer.id) {
-    has_readers = spread.reached(neighbors).any((home, _) => db.residents_of(home).any(id => id != viewer.id))
+    has_readers =
+      spread.reached(neighbors).any((home, _) => db.residents_of(home).any(id => id != viewer.id))
     return :writer(Reach { rings: spread.ring_sizes(neighbors), tally, has_readers })
   }
 

@@ -48,7 +48,8 @@ pub fn Clues.of(own: Arrival, alike: [Arrival], neighbors: [Int], pace: Pace) ->
   needs = alike.filter(it => distance.holds(it.meters)).map(it => pace.passes_needed(it.households))
 
   // If only the telling numbers were left out, their absence would tell as much.
-  is_telling = needs.any(need => needs.count(it => it == need) < min(fewest_households, needs.size))
+  is_telling =
+    Set.of(needs).any(need => needs.count(it => it == need) < min(fewest_households, needs.size))
   if is_telling { return Clues { distance, needed: none } }
 
   needed = pace.passes_needed(own.households)

@@ -390,7 +390,20 @@ pub fn State.neighbors_of(self, home_id: Str) -> Walks {
       == if id != home_id and @is_lived_in(id) { @walks_from(home_id).get(id) } else { none }
   }
 
-  @walks_from(home_id).filter((id, _) => id != home_id and @is_lived_in(id))
+  @town().neighbors_of(home_id)
+}
+
+// The paths and the households. Reading them costs more than a search, so a board does it once.
+pub type Town { paths: List<Footpath>, households: Set<Text> }
+
+pub fn State.town(self) -> Town {
+  Town { paths: @footpaths(), households: Set.of(@residents.all().values()) }
+}
+
+pub fn Town.neighbors_of(self, home_id: Str) -> Walks {
+  var found = walks.shortest_from(home_id, @paths)
+  found.retain((id, _) => id != home_id and @households.has(id))
+  found
 }
 
 // ## Posts
