@@ -100,7 +100,7 @@ test "no card gives a home away, however many households come and go" (
   for mover in movers.map(it => "{Int(it) % plots.size}").filter(it => it != home) {
     before = copy town
     if town.is_lived_in(mover) { town.move_out(mover) } else { town.move_in(mover, mover) }
-    town.set_map_version(before)
+    town.map_version = town.map_version_after(before)
   }
 
   expect given_away(sightings.map(seen => after_moves(seen, home, town))) == []

@@ -104,7 +104,7 @@ fn card(db: State, town: Town, viewer: Viewer, id: Str, post: Post) -> Card {
 
   claim if succeeds and result.standing is :writer(reach) {
     reach.rings.sum()
-      == db.neighbors_of(post.origin).count((_, meters) => meters <= post.spread.reach())
+      == town.neighbors_of(post.origin).count((_, meters) => meters <= post.spread.reach())
   }
 
   // A reader gets the distance that was saved for their home, or none, and no count after a change.

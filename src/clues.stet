@@ -48,9 +48,7 @@ pub fn Clues.of(own: Arrival, alike: [Arrival], neighbors: [Int], pace: Pace) ->
   needs = alike.filter(it => distance.holds(it.meters)).map(it => pace.passes_needed(it.households))
 
   // If only the telling numbers were left out, their absence would tell as much.
-  is_telling =
-    Set.of(needs).any(need => needs.count(it => it == need) < min(fewest_households, needs.size))
-  if is_telling { return Clues { distance, needed: none } }
+  if has_a_rare_one(needs) { return Clues { distance, needed: none } }
 
   needed = pace.passes_needed(own.households)
   prove needs.size >= min(3, alike.size)
@@ -60,6 +58,21 @@ pub fn Clues.of(own: Arrival, alike: [Arrival], neighbors: [Int], pace: Pace) ->
   prove needs.count(it => it == needed)
     == alike.count(it => distance.holds(it.meters) and pace.passes_needed(it.households) == needed)
   Clues { distance, needed }
+}
+
+fn has_a_rare_one(needs: [Int]) -> Bool {
+  claim result == needs.any(need => needs.count(it => it == need) < min(3, needs.size))
+
+  // A large ring has many needs, but they're close together.
+  for need in (needs.min() else 0)..=(needs.max() else 0) {
+    invariant every done in needs {
+      done >= need or needs.count(it => it == done) >= min(3, needs.size)
+    }
+
+    if 0 < needs.count(it => it == need) < min(fewest_households, needs.size) { return true }
+  }
+
+  false
 }
 
 // The harm that rule 6 is about: whichever home a post is from, two others would have left the very

@@ -34,7 +34,10 @@ pub fn upgrade_invitees() {
 }
 
 fn set_invitees_apart(edit db: State, accounts: members.Members) {
+  spec at_first = db
   for id in db.residents.all().keys() {
+    invariant every person: Text { db.listed_home(person) == at_first.listed_home(person) }
+
     if state.is_invited(accounts, id) { db.set_accepted(id, false) }
   }
 }

@@ -87,7 +87,7 @@ fn take_step(edit db: State, edit model: Model, step: Step) {
   before = copy db
   carry_out(edit db, edit model, step)
   if step is :swap_homes(_, _) { return }  // That's two transactions, which have been counted.
-  db.set_map_version(before)
+  db.map_version = db.map_version_after(before)
   if model.paths != paths or Set.of(model.homes.values()) != households {
     for edit post in model.posts { post.is_before_a_change = true }
   }

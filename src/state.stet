@@ -84,7 +84,7 @@ pub State is saved_state.Stored {
   staff_role = Role.steward.rank()  // The lowest rank for an export that takes `Staff`.
 
   fn add_to_change(before: State, edit after: State, edit _tx: saved_state.Tx) {
-    after.set_map_version(before)
+    after.map_version = after.map_version_after(before)
   }
 
   // This runs after every change, whichever mutation, job or sign-up made it. If a rule is broken,
@@ -295,28 +295,25 @@ pub fn State.footpaths(self) -> List<Footpath> {
   @paths.all().to_list().map(((ends, meters)) => Footpath { from: ends.0, to: ends.1, meters })
 }
 
-// `before` is the State as this transaction found it.
-pub fn State.set_map_version(edit self, before: State) {
-  @map_version = before.map_version + if @has_same_map_as(before) { 0 } else { 1 }
-}
+// The version that a transaction leaves the map at. `before` is the State as it found it.
+pub fn State.map_version_after(self, before: State) -> Int {
+  claim result >= before.map_version
+  claim if result == before.map_version {
+    (every ends: (Text, Text) { @paths.row(ends) == before.paths.row(ends) })
+      and every home: Text { has_resident(self, home) == has_resident(before, home) }
+  }
 
-fn State.has_same_map_as(self, before: State) -> Bool {
-  claim result
-    == ((every ends: (Text, Text) { @paths.row(ends) == before.paths.row(ends) })
-      and every home: Text { @is_lived_in(home) == before.is_lived_in(home) })
-
-  has_same_households = @residents.all_changes(before.residents, (_, from, to) => {
-    if from is some(left) and not @is_lived_in(left) { return false }
-    before.is_lived_in(to else return true)
-  })
-
-  has_same_households and @paths.all_changes(before.paths, (_, _, _) => false)
+  before.map_version + if @town() == before.town() { 0 } else { 1 }
 }
 
 // ## Households
 
+spec fn has_resident(db: State, home_id: Str) -> Bool {
+  any user_id: Text { db.residents.row(user_id) == home_id }
+}
+
 pub fn State.is_lived_in(self, home_id: Str) -> Bool {
-  claim result == any user_id: Text { @residents.row(user_id) == home_id }
+  claim result == has_resident(self, home_id)
 
   @residents.count_by(it => it.home, home_id) > 0
 }
@@ -387,7 +384,7 @@ pub fn State.walks_from(self, home_id: Str) -> Walks {
 pub fn State.neighbors_of(self, home_id: Str) -> Walks {
   claim every id: Text {
     result.get(id)
-      == if id != home_id and @is_lived_in(id) { @walks_from(home_id).get(id) } else { none }
+      == if id != home_id and has_resident(self, id) { @walks_from(home_id).get(id) } else { none }
   }
 
   @town().neighbors_of(home_id)
@@ -397,13 +394,14 @@ pub fn State.neighbors_of(self, home_id: Str) -> Walks {
 pub type Town { paths: List<Footpath>, households: Set<Text> }
 
 pub fn State.town(self) -> Town {
+  claim identical(result.paths, @footpaths())
+  claim every home: Text { result.households.has(home) == has_resident(self, home) }
+
   Town { paths: @footpaths(), households: Set.of(@residents.all().values()) }
 }
 
 pub fn Town.neighbors_of(self, home_id: Str) -> Walks {
-  var found = walks.shortest_from(home_id, @paths)
-  found.retain((id, _) => id != home_id and @households.has(id))
-  found
+  walks.shortest_from(home_id, @paths).filter((id, _) => id != home_id and @households.has(id))
 }
 
 // ## Posts
