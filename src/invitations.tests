@@ -1,5 +1,6 @@
 // A home where people have only been invited isn't a household yet.
 import calls { Edit }
+import tasks
 import server/scenarios { TestClient, anonymous, checkpoint, kill, start, wait }
 import ./account { joined, mailed_code, signed_in }
 import ./board { Reach, Tally }
@@ -7,7 +8,7 @@ import ./homes { add_street }
 import ./main { play }
 import ./neighborhood { ElmRow, has_post, reach_of, write_post }
 import ./people { Person, accept, invite_only }
-import ./posts
+import ./posts { Lag, Message, status_after }
 import ./reset
 import ./residents
 import ./street_map
@@ -48,6 +49,31 @@ test "a post is refused until a neighbor has joined" with scenarios {
     accept(elm.codes[12])
     id = write_post(writer, "Hello")
     expect reach_of(writer, id).rings == [1] and has_post(elm.owner(12), id)
+  })
+}
+
+// They get a distance only if both came before the post, whose ring was then drawn with them in it.
+test "someone who accepts while they're moved and a post is written ends up with the post" (
+  lags: [Lag; 3],
+) with scenarios {
+  play(() => {
+    elm = ElmRow(only_invited: [3, 4, 5, 6])
+    (writer, moving) = (elm.owner(1), Edit.of(some(elm.home(3)), some(elm.home(4))))
+    racers = [
+      anonymous().new_call(Server.reset.set_password(elm.codes[3], "a-password")),
+      elm.steward.new_call(Server.residents.set_home(elm.owner_id(3), moving)),
+      writer.new_call(Server.posts.write(Message { topic: :heads_up, headline: "Ice" })),
+    ]
+
+    simulate(only: [], () => {
+      expect tasks.map_index(3, i => status_after(lags[i], racers[i])) == [200, 200, 200]
+      expect elm.owner(3).send(Server.residents.my_home()).address == "4 Elm Row"
+      card = copy elm.owner(3).send(Server.board.list()).cards[0]
+      :reader(reading) = card.standing else panic("it's from another home")
+      has_distance = reading.distance.up_to is not none
+      expect has_distance or reading.still_needed is none
+      expect reach_of(writer, card.id).rings == [5] or not has_distance
+    })
   })
 }
 
@@ -103,7 +129,14 @@ fn Yard.live_through(edit self, name: Str, event: Event) {
 // The home that the stewards have them at, if they can really sign in.
 fn Yard.home_of(self, name: Str) -> Text? {
   anonymous().send(Server.account.sign_in("{name}@example.com", "a-password")) catch e {
-    expect e.message == "Those details don't match an account."
+    is_shut_out = @person(name) is some(person) and person.is_disabled and not person.is_invited
+    expect e.message
+      == if is_shut_out {
+        "That account has been disabled."
+      } else {
+        "Those details don't match an account."
+      }
+
     return none
   }
 

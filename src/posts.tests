@@ -72,9 +72,9 @@ test "a press isn't left behind for the next household, to be counted again from
 
 // A simulation tries few orders of a scene this long, so each racer also starts after a drawn lag.
 // That's in tenths of a millisecond, and a press takes several milliseconds.
-type Lag = Int where 0 <= it <= 30
+pub type Lag = Int where 0 <= it <= 30
 
-fn status_after(lag: Lag, call: scenarios.Call) -> Int {
+pub fn status_after(lag: Lag, call: scenarios.Call) -> Int {
   _ = tasks.sleep(0.1ms * lag)
   call.send().status()
 }
