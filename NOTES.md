@@ -1,23 +1,15 @@
 # Notes
 
 ## Open questions
-The first three bear on "never the writer's address", and need an answer before a release.
-
-- **What if a post's arrival alone gives its home away?** With two farms past the end of a street, each is in only the other's first ring, so each knows who wrote any new post. "This has reached every home that it can" may point to one or two homes too, and so can who replies to a post and when it moves on. Hiding that would mean sending posts past the nearest homes, or asking for presses that do nothing. The page could instead warn writers that neighbors may guess.
-- **Are stewards trusted not to hunt for a writer?** Here they have to be. A steward can list themselves at any home, and read its posts. At the one that a post came from they see "From your home", as anyone who moves in there does. They can also find who pressed, since moving or disabling that person lowers the count. Nobody is told of any of that. Moves could instead be shown to the household, or need a second steward. Neighbors who compare their boards can also narrow down where a post began.
-- **What happens to a post when the map changes?** The brief doesn't say. Here a post's reach is a walking distance, and it's always measured on today's map. So a new home inside that distance gets the post at once, and a home that a corrected path puts outside it loses the post. Keeping a fixed list of homes would have let a post skip a nearer one.
-- **Is a name an address?** To a steward, or to someone next door, it nearly is. So a post is from "A neighbor" unless its writer chooses to sign it.
-- **Should stewards read every post, to moderate?** Here they don't, since residents see only what has reached them. So a steward can't take down an unkind post that never reaches their own home.
-- **Does the count of presses tell too much about a post's reach?** A reader who knows the stewards' percentage can work out roughly how large their own ring is, and at 100% exactly. That's allowed here, though rule 7 keeps the number of homes for the writer.
-- **How small is a ring, and how many are enough?** The first ring is 5 households, the second 10, the third 15 and so on, and 30% of a ring, rounded up, is enough. Stewards can change both numbers.
-- **How large can a neighborhood be?** At 2,000 households, a post that reaches everyone overloads the server if a few hundred keep their boards open. README.md has the figures. Boards could refresh less often, or far rings could have a cheaper, less careful blur.
+- **Should someone who moves see their new home's distance on an earlier post?** Here they do, since a home keeps its distance. Each card hides the post's home, but someone who remembers their last one has two, as neighbors who compare their boards do, and two may narrow it down. They could be shown "In the neighborhood" instead.
+- **Should a ring count a writer who has moved into it alone?** Here it does, though they can't press. So a ring that needs every household, as at 100%, then waits until someone else lives there.
 
 ## Rules that always hold
 Who may see and do what:
 - A **visitor** can only join, sign in or reset a password.
 - A **newcomer** has an account and no home. They can tell the stewards where they live, and see no posts.
 - A **resident** is someone whom a steward has listed at a home, and who has accepted their invitation or joined by themselves. They can write posts, and read, answer and pass on those that have reached their home. The only address that they see is their own.
-- A **steward** lists the homes, their residents and the paths, and sets the size of the rings. Nobody else can. On the board they see what any resident of their home would.
+- A **steward** lists the homes, their residents and the paths, and sets the size of the rings. Nobody else can. On the board they see what any resident of their home would, so they can't take down a post that hasn't reached them.
 - An **admin** is a steward who can also give out roles.
 
 From the brief:
@@ -27,7 +19,7 @@ From the brief:
 4. Each household counts once, however many of its members press, and even if they press at once or move house. A home counts only if someone who lives there now has pressed.
 5. Residents see only the posts that have reached their home, and those that they wrote.
 6. Nobody is shown the address that a post came from, though whoever lives there knows that it came from home. Other readers get a rough distance, which is never so exact that fewer than three households fit it, unless the reader has fewer than three neighbors. Nor is it enough to count homes that couldn't have sent the post: its card has to fit three of the homes whose post would have come to that reader in the same way, or all of them if there are fewer. "In the same way" means in the same ring, and likewise with or without anyone left to reach. However people move and paths change, a card's distance and count never give its home away.
-7. Only a post's writer sees how many homes it has reached.
+7. Only a post's writer sees how many homes it has reached, though a reader may work out the size of their own ring.
 
 Of our own:
 
@@ -42,6 +34,13 @@ Of our own:
 - A household is a home with at least one resident. A home that's empty, or whose people are only invited, is in no ring and no count, and isn't among the homes that a card must fit. Walks still lead past it.
 - Someone who accepts gets each post whose reach covers their home, as someone who moves in does. Until then, stewards see them at that home, which is marked "Invited" and isn't counted as lived in.
 - A post is refused until a path leads to a neighbor who has joined.
+- The first ring is 5 households, the second 10, the third 15 and so on, and 30% of a ring, rounded up, is enough. Stewards can change both numbers.
+- A post is from "A neighbor" unless its writer chooses to sign it.
+- A post's arrival alone may point to a home, as with two farms past the end of a street. So may its leaving after a change, whose turn it is to press, who replies, and "This has reached every home that it can".
+- Stewards are trusted. By listing themselves at a home, moving people or redrawing paths, they could find where a post came from or who pressed, and nobody is told.
+- The form for a post always says: "Close neighbors may still guess who wrote it, and a steward could find out."
+- The board is meant for up to 1,000 households. At that size it serves 300 open boards, and a post or a press takes under a second. Nothing refuses more.
+- A post's reach is a walking distance, so who has it and who can press go by today's map. A new household inside that distance gets it at once, and a home that a corrected path puts outside it loses it.
 - A path can be walked both ways. A home that no path leads to gets no posts.
 - A post stays centered on the home that it was written from, even if its writer moves. Whoever lives there sees it as "From your home", and they're the household that can't pass it on. If that home is removed, only the writer still sees it.
 - A *change* is a path being added, removed or given another length, or a home becoming or ceasing to be a household, anywhere on the map, even if it's later undone. For a post that was written before a change:

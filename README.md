@@ -7,32 +7,34 @@ It needs Stet, and Node 22.15 or later.
 
     ADMIN_EMAIL=you@example.com ADMIN_PASSWORD=a-long-password stet run --watch
 
-Sign in at http://127.0.0.1:8081, add a street on the Map screen, and give people their homes on the People screen. They can be invited, or join and wait to be listed. `stet run` prints each mail instead of sending it. Any admin can demote or disable the others.
+Sign in at http://127.0.0.1:8081, add a street on the Map screen, and give people their homes on the People screen. They can be invited, or join and wait to be listed. A home counts once someone there has accepted or joined. `stet run` prints each mail instead of sending it. Any admin can demote or disable the others.
 
-To check a change, run `stet prove --thorough` and `stet test --thorough --scripts`.
+To check a change, run `stet prove --thorough` and `stet test --thorough --scripts`. If it could slow the server, also run `stet build` and `slow/open_boards.py tmp/main`, which takes a few minutes.
 
 ## What's proved, and what's only tested
-[NOTES.md](NOTES.md) has the rules, and the questions that the brief leaves open. The proofs cover calls that don't panic, and trust Stet's store, its graph library and its sign-in. These are proved:
+[NOTES.md](NOTES.md) has the rules, and the questions that are still open. The proofs cover calls that don't panic, and trust Stet's store, its graph library and its sign-in. These are proved:
 
-- A walk is the shortest along the listed paths, and a household is a home that someone lives in.
+- A walk is the shortest along the listed paths, and a household is a home with a resident. That nobody is made a resident before accepting their invitation is checked on every save.
 - A post starts with one ring of the nearest households. After that, it gains a ring only by a press. A press counts for the presser's own household, and only while they live there. Pressing again adds nothing to the count.
 - While there's someone left to reach, a press from the outermost ring is accepted, and adds one ring exactly when enough of that ring have pressed. A settled or expired post gains none, and neither its writer nor the home that it came from can press.
 - For 30 days, a resident can open a post exactly if they wrote it or it has reached their home. If it has reached a home, everyone who lives nearer can open it too. A board has no other posts on it. That filtering, sorting and paging lose none of them is only tested.
 - Only the writer's card says how many homes a post has reached, and that's the number of households that it has reached and that can open it, apart from the one that it came from. How they're split among the rings is only tested.
 - Each of the seven routes that take a post's id refuses a hidden post exactly as it does a missing one. A new route has to be added to src/privacy.stet.
-- A rough distance includes the true one, and fits at least three of the reader's neighbors, if they have that many.
-- Of the homes that a post could have come from, at least three would give a reader the same rough distance and the same number of presses needed, or all of them if there are fewer. Finding those homes, and putting the answer on the card, is only tested.
+- When it's worked out, a rough distance includes the true one, and fits at least three of the reader's neighbors, if they have that many. Finding the walks to those neighbors is only tested.
+- Of the homes that a post could have come from, at least three would give a reader the same rough distance and the same number of presses needed, or all of them if there are fewer. Finding those homes, and saving the answer for the right reader, is only tested.
+- A reader's card has the distance that was saved for their home, or none if none was, and a saved one never changes. Any change to the paths or the households raises the map's version. A post from an earlier version gains no distances, and tells no reader how many presses it needs. That nothing else raises the version is only tested.
 - An unsigned post's card has no name on it, and nor do its writer's replies.
 - No mutation lets anyone but a steward change the map, the ring sizes, who lives where or someone else's name. None lets someone post, reply, claim an address or switch emails as someone else, post from another home, misdate or reword a post, or settle another's. Only its writer or a steward can remove a post early, or a reply while its post is there.
-- No mutation saves a path or a resident at a home that isn't listed, removes a home that either still needs, leaves a reply without its post, or takes someone past their limit of posts or replies. Counting those, and the limit on posts in a day, are only tested.
+- No mutation saves a path, a resident or an invitee at a home that isn't listed, removes a home that one of them still needs, leaves a reply without its post, or takes someone past their limit of posts or replies. Counting those, and the limit on posts in a day, are only tested.
 
 The compiler checks that only the functions listed in src/main.stet can read a saved address, post or reply. The only one that gives a resident a home's address is proved to give their own.
 
 These are only tested:
 
-- That a whole card, as it first appears on an unchanged map, fits three of the homes that could have sent it. That's tried from every home of generated maps. NOTES.md says what can still give a home away.
+- That a whole card, as it first appears, fits three of the homes that could have sent it, and that its distance and count still do after households come and go. That's tried from every home of generated maps. NOTES.md says what can still give a home away.
 - That no other route or count tells of a hidden post, who wrote an unsigned one, who pressed or who gets emails. Each is played on one street with two different secrets, and every route's replies are compared. The tests leave out a steward's edits to the paths or to who lives where, if those would tell, and never compare how long a reply takes.
 - That every board agrees with a plain model while people post, press and move, and paths change.
+- That the rings have just the homes where someone can sign in, and that a writer is told when their post has no readers left.
 - That a press lasts and counts once, including when several come at once, a reply is lost or the server crashes, and that an expired post is deleted.
 - That a rough distance is narrow where it safely can be, what the screens show, who is mailed and what a mail says, and the accounts.
 
@@ -48,7 +50,9 @@ The page uses Stet's look, data tables, zoomable frame, dialogs, menus, combobox
 ## Putting it online
 Stet's pages are experimental, and `stet doc KNOWN.pages` lists their known bugs.
 
-An open board is worked out again every two seconds, and costs most when it has a post that has crossed the neighborhood. A hundred such boards took a third of a core with 500 households, nearly one with 1,000, and three with 2,000. At that size, 300 boards got some 503s.
+An open board is worked out again every two seconds, and costs most when it's full of posts that have crossed the neighborhood. The board is meant for up to 1,000 households. At that size, 300 such boards took about two cores, so give it four. The slowest press took 0.2 s, and the slowest post, which reached every home at once, 0.3 s.
+
+Back up before upgrading, since an earlier release can't read this one's data. In data from before distances were saved, readers see "In the neighborhood", and homes that are only invited stop counting.
 
 For a hosting service, run `stet release --verify --target x86_64-linux-gnu` and then `stet deploy docker`, which adds a Dockerfile and out/backup. Ship everything in out/, and give it these settings. `stet doc DEPLOY BACKUPS` has the rest.
 - HOST=0.0.0.0 serves other machines, and PORT is 8080 by default. HOSTS lists the names that people call it by, separated by commas, such as notes.example.com or a router's nas.lan or nas.fritz.box. The server refuses any other, apart from an address or a local name such as localhost.
