@@ -192,9 +192,8 @@ fn set_up_users(name: Str) -> Customer {
   street = add_street(admin, "{name} Street", "1-7")
   for number in 2..7 {
     accept(invite_only(admin, "{name}{number}", :member, street[number]))
+    _ = invite_only(admin, "slow-{name}{number}", :member, street[number])
   }
-
-  _ = invite_only(admin, "slow-{name}", :member, street[6])
 
   _ = add_street(admin, "{name} Yard", "1", Approach {
     from: street[0],
