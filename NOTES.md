@@ -1,14 +1,13 @@
 # Notes
 
 ## Open questions
-- **Should someone who moves see their new home's distance on an earlier post?** Here they do, since a home keeps its distance. Each card hides the post's home, but someone who remembers their last one has two, as neighbors who compare their boards do, and two may narrow it down. They could be shown "In the neighborhood" instead.
-- **Should a ring count a writer who has moved into it alone?** Here it does, though they can't press. So a ring that needs every household, as at 100%, then waits until someone else lives there.
+None.
 
 ## Rules that always hold
 Who may see and do what:
 - A **visitor** can only join, sign in or reset a password.
 - A **newcomer** has an account and no home. They can tell the stewards where they live, and see no posts.
-- A **resident** is someone whom a steward has listed at a home, and who has accepted their invitation or joined by themselves. They can write posts, and read, answer and pass on those that have reached their home. The only address that they see is their own.
+- A **resident** is someone whom a steward has listed at a home, and who has accepted their invitation or joined by themselves. They can write posts, and read, answer and pass on those that have reached their home. They can answer with a reply or in private. The only address that they see is their own.
 - A **steward** lists the homes, their residents and the paths, and sets the size of the rings. Nobody else can. On the board they see what any resident of their home would, so they can't take down a post that hasn't reached them.
 - An **admin** is a steward who can also give out roles.
 
@@ -30,6 +29,12 @@ Of our own:
 12. Every path joins two listed homes, and everyone who is given a home is given one that's listed.
 13. No ring waits for a home where nobody can sign in.
 
+Of private conversations:
+
+14. Only its two people can read a conversation, add to it, or learn that it exists. Housemates, stewards and admins are refused it exactly as one that doesn't exist.
+15. Apart from what its writer types, no conversation tells who wrote an unsigned post, or where they live.
+16. Nobody sees a conversation while they can't open its post.
+
 ## Other rules that people will notice
 - A household is a home with at least one resident. A home that's empty, or whose people are only invited, is in no ring and no count, and isn't among the homes that a card must fit. Walks still lead past it.
 - Someone who accepts gets each post whose reach covers their home, as someone who moves in does. Until then, stewards see them at that home, which is marked "Invited" and isn't counted as lived in.
@@ -37,6 +42,7 @@ Of our own:
 - The first ring is 5 households, the second 10, the third 15 and so on, and 30% of a ring, rounded up, is enough. Stewards can change both numbers.
 - A post is from "A neighbor" unless its writer chooses to sign it.
 - A post's arrival alone may point to a home, as with two farms past the end of a street. So may its leaving after a change, whose turn it is to press, who replies, and "This has reached every home that it can".
+- Someone who moves sees their new home's distance on an earlier post. Each card hides the post's home, but two cards compared may tell more than one.
 - Stewards are trusted. By listing themselves at a home, moving people or redrawing paths, they could find where a post came from or who pressed, and nobody is told.
 - The form for a post always says: "Close neighbors may still guess who wrote it, and a steward could find out."
 - The board is meant for up to 1,000 households. At that size it serves 300 open boards, and a post or a press takes under a second. Nothing refuses more.
@@ -50,14 +56,28 @@ Of our own:
 - A post keeps the ring sizes and the percentage that were set when it was written.
 - A press can't be taken back, and nobody is shown who pressed. It counts while that person lives at the home that they pressed from. If they move, both they and whoever is left there can press again. The outermost ring is told how many more households are needed, unless that number could give a home away. Then it's left off for all the homes that the post might be from.
 - Only a press widens a post. If a ring shrinks until those who have pressed are enough, any household in it can press, even again, to send the post on. If it empties, the ring before it takes over.
+- A ring counts a writer who has moved into it alone, though they can't press. So a ring that needs every household, as at 100%, then waits until someone else lives there.
 - While an unsettled post reaches no other household, its writer's card and screen say so in place of its counts, and tell them to write it again. That includes a post whose only reached home is one that the writer has since moved into alone. It doesn't widen by itself.
-- The board is in the order that posts arrived at the reader's home, newest first. A post and its replies are deleted 30 days after it was written.
+- The board is in the order that posts arrived at the reader's home, newest first. A post, its replies and its conversations are deleted 30 days after it was written.
 - Replies travel with their post and have their writer's name, except that the writer of an unsigned post stays unnamed. Their newest reply is shown on the board as an update.
 - One person can have 100 posts up at a time, and 100 replies on each post. They can try to post 100 times a day, and that count starts again if the server does.
 - People choose their own names, and two may have the same one.
 - A writer can reopen a settled post, and people can still reply to one.
-- Emails are off until someone asks for them. One is sent when a new ring takes in their home, but not when a change to the map does. It has the topic and a link, and none of the post's words. One that's been held up is dropped if they can no longer open the post.
+- Emails are off until someone asks for them, and one switch covers posts and private messages. One is sent when a new ring takes in their home, but not when a change to the map does. It has the topic and a link, and none of the post's words. One that's been held up is dropped if they can no longer open the post.
 - Someone who has no home can't open or take down even their own posts.
 - Disabling someone moves them out. A home can't be removed while anyone lives there or is invited there, and takes its paths with it.
 - No address is listed twice, whatever its capitals and spaces. A steward adds up to 200 homes at a time, and a path is from 1 m to 50 km long.
 - Where a home is drawn on the stewards' map makes no difference to any walk.
+
+Private conversations:
+- Anyone who can open a post, except its writer, can answer it in private, even if it's settled or they live with the writer. Their first message starts their one conversation on that post, with its writer.
+- A message isn't blank, has up to 1,000 characters, and can't be changed or removed. Each person can send 100 in a conversation. Messages are shown oldest first with their times, and an open screen gets a new one within about two seconds.
+- The writer sees the reader's name, and no address or distance. The reader sees "A neighbor" unless the post is signed. The form tells each what the other will see, and is never on the same screen as the form for a reply.
+- A conversation changes no count of replies, update, press or order on any board.
+- "Messages" counts one's conversations that have something unread, and lists them all, latest message first. Someone who has no home has none.
+- A message is read once its conversation's screen has shown it, in a tab that isn't hidden. Answering doesn't make it read, and one's own are never unread. Nobody is told what the other has read.
+- An email is sent when a message takes a conversation from nothing unread to something unread, even if its screen is open. It has a link, and no name, topic, headline or message. One that's been held up is dropped if they can no longer open the conversation.
+- Either person can close a conversation, and undo only their own closing. While either has it closed, both can read it and see that it's closed, and neither can add to it.
+- Someone who loses a post loses its conversations from their list and count, and gets no email for them, then or later. They come back whole if the post does. The other person isn't told, and can still write.
+- Conversations are deleted with their post. The question before taking a post down says so, whether or not it has any.
+- With 1,000 households and 5,000 conversations, 300 open boards are still served, and sending a message takes under a second.
