@@ -4,6 +4,7 @@ import calls
 import server/backend { Staff, User }
 import server/private_rows { Private }
 import ./roles { Role }
+import ./saved_conversation { Conversation, ConversationKey, PrivateMessage }
 import ./saved_post { Message, Post, Reply }
 import ./state { Home, State }
 import ./walks { Walks }
@@ -99,11 +100,13 @@ fn no_such_post() -> calls.CallError {
   calls.not_found("That post has been taken down, has expired, or hasn't reached your home.")
 }
 
-pub type Action = read | pass_on | settle | take_down
+pub type Action = read | answer | pass_on | settle | take_down
 
 // Why someone who can read a post may not do this to it, or none if they may.
 table refusal(action: Action, is_writer: Bool, is_housemate: Bool, is_steward: Bool) -> Str? {
   :read      | _     | _     | _     => none
+  :answer    | false | _     | _     => none
+  :answer    | true  | _     | _     => "You wrote this, so it's up to its readers to start a conversation."
   :pass_on   | false | false | _     => none
   :pass_on   | _     | _     | _     => "It's up to other households to pass this on."
   :settle    | true  | _     | _     => none
@@ -186,3 +189,59 @@ pub fn reply_text(viewer: Viewer, post: Post, reply: Reply) -> Text {
 }
 
 pub fn Viewer.may_remove(self, reply: Reply) -> Bool { @is_steward or reply.text.owner == @id }
+
+// ## Conversations
+// Each belongs to a post's writer and one reader, and each has it only while they can open the
+// post.
+
+pub type Party = writer | reader
+
+// One person's place in a conversation. `other_id` may be an unnamed writer's, so no page gets it.
+pub check Seat {
+  pub readonly post_id: Text,
+  pub readonly reader_id: Text,
+  pub readonly conversation: Conversation,
+  pub readonly party: Party,
+  pub readonly user_id: Text,
+  pub readonly other_id: Text,
+}
+
+pub fn Seat.key(self) -> ConversationKey { (@post_id, @reader_id) }
+
+// This is the same whether or not the conversation exists.
+fn no_such_conversation() -> calls.CallError {
+  calls.not_found("That conversation isn't yours, or you no longer have its post.")
+}
+
+pub fn seat(db: State, viewer: Viewer, id: Str) -> Seat {
+  (key, conversation) = db.conversations.find(it => it.id, id) else fail no_such_conversation()
+  seat_at(viewer, db.posts.get(key.0) else fail no_such_conversation(), key, conversation)
+}
+
+// For a caller who has the rows already.
+pub fn seat_at(
+  viewer: Viewer,
+  post: Post,
+  key: ConversationKey,
+  conversation: Conversation,
+) -> Seat {
+  is_writer = post.is_by(viewer.id)
+  if not (is_writer or key.1 == viewer.id) or not viewer.may_read(post) {
+    fail no_such_conversation()
+  }
+
+  Seat {
+    post_id: key.0,
+    reader_id: key.1,
+    conversation,
+    party: if is_writer { :writer } else { :reader },
+    user_id: viewer.id,
+    other_id: if is_writer { key.1 } else { post.message.owner },
+  }
+}
+
+// This is the only way to a message's words. Each comes with its number and its row, oldest first.
+pub fn private_messages(db: State, viewer: Viewer, id: Str) -> List<(Int, PrivateMessage, Text)> {
+  rows = db.messages.all().under(seat(db, viewer, id).key()).to_list()
+  rows.map(((key, message)) => (key.2, message, Text(open(message.text))))
+}

@@ -4,6 +4,7 @@ import server/scenarios { TestClient, anonymous, wait }
 import server/two_worlds
 import ./account { joined, signed_in }
 import ./alerts
+import ./conversations { answer_post }
 import ./homes { add_street, Approach }
 import ./main { play }
 import ./neighborhood { ElmRow, write_post }
@@ -208,7 +209,10 @@ fn set_up_users(name: Str) -> Customer {
     (invited("clerk-{name}", :steward, street[1]), invited("left-{name}", :steward, street[1]))
   post_id = write_post(user, "News from {name}")
   user.send(Server.replies.add(post_id, "More from {name}"))
-  user.send(Server.posts.pass_on(write_post(clerk, "Notice for {name}")))
+  notice_id = write_post(clerk, "Notice for {name}")
+  user.send(Server.posts.pass_on(notice_id))
+  conversation_id = answer_post(user, notice_id, "Just between us")
+  user.send(Server.conversations.add(conversation_id, "And another thing"))
   _ = user.send(Server.account.rename(calls.Edit.of(Text(name), "{name} Smith")))
   (_, mover_id) = invited("mover-{name}")
   admin.send(Server.people.set_role(mover_id, :steward))

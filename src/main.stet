@@ -28,6 +28,7 @@ claim never uses private_rows.read_as except [
   access.own_claim,
   access.message,
   access.reply_text,
+  access.private_messages,
 ]
 
 fn main() {

@@ -86,17 +86,19 @@ export mutation set_settled(user: User, edit db: State, edit tx: Tx, id: Text, i
 // This needs no Seen, since a post's words never change.
 export mutation take_down(user: User, edit db: State, edit tx: Tx, id: Text) {
   _ = access.post(db, access.viewer(db, user, tx.now), id, :take_down)
-  remove_with_replies(edit db, id)
+  remove_with_answers(edit db, id)
 }
 
 // A job calls this when a post's time is up. Nobody can see the post by then, even if it runs late.
 pub fn expire(edit db: State, edit tx: Tx, id: Str) {
   if db.posts.get(id) is some(post) and tx.now >= post.expires_at() {
-    remove_with_replies(edit db, id)
+    remove_with_answers(edit db, id)
   }
 }
 
-fn remove_with_replies(edit db: State, id: Str) {
+fn remove_with_answers(edit db: State, id: Str) {
   db.posts.remove(id)
   _ = db.replies.remove_range(:under(id))
+  _ = db.conversations.remove_range(:under(id))
+  _ = db.messages.remove_range(:under(id))
 }

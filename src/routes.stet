@@ -6,6 +6,7 @@ import ./account
 import ./account_mail
 import ./alerts
 import ./board
+import ./conversations
 import ./homes
 import ./paths
 import ./people
@@ -28,6 +29,7 @@ pub fn add(edit router: backend.Router) {
   account.add_routes(edit router)
   alerts.add_routes(edit router)
   board.add_routes(edit router)
+  conversations.add_routes(edit router)
   homes.add_routes(edit router)
   paths.add_routes(edit router)
   people.add_routes(edit router)

@@ -6,9 +6,14 @@ import server/private_rows { Private }
 import server/saved_state
 import server/store
 import ./clues
+import ./conversation_rules
 import ./post_rules
 import ./rings { Pace }
 import ./roles { Role }
+import ./saved_conversation {
+  Conversation, ConversationIndexes, ConversationKey, MessageIndexes, MessageKey, PrivateMessage,
+  most_messages_each,
+}
 import ./saved_post { Post, PostIndexes, Reply, ReplyIndexes, most_posts_each, most_replies_each }
 import ./spots { Spot }
 import ./walks { Footpath, Walks }
@@ -55,6 +60,10 @@ pub type State {
   pub posts: store.Table<Text, Post, store.InMemory, PostIndexes> = store.Table(),  // by id
   // By the post's id, and a number that's higher than those of its earlier replies.
   pub replies: store.Table<(Text, Int), Reply, store.InMemory, ReplyIndexes> = store.Table(),
+  pub conversations: store.Table<ConversationKey, Conversation, store.InMemory, ConversationIndexes> =
+    store.Table(),
+  pub messages: store.Table<MessageKey, PrivateMessage, store.InMemory, MessageIndexes> =
+    store.Table(),
   // When each person who wants emails asked for them, by user id.
   pub alerts_since: store.Table<Text, Moment> = store.Table(),
   // A post keeps the pace that was set when it was written.
@@ -99,6 +108,8 @@ pub State is saved_state.Stored {
       claims,
       posts,
       replies,
+      conversations,
+      messages,
       alerts_since,
       pace,
       map_version: _,
@@ -234,10 +245,35 @@ pub State is saved_state.Stored {
     kept_limits =
       tx.keeps_rule("nobody fills the board or a thread", has_few_posts and has_few_replies)
     proved require kept_limits
+
+    is_own_conversation = conversations.all_changes(before.conversations, (key, was, row) => {
+      if row is none { return not posts.has(key.0) }
+      conversation_rules.is_by_one_of_its_two(before, tx, key)
+        and conversation_rules.is_started_by_its_reader(before, tx, key, was)
+    })
+
+    kept_own_conversation = tx.keeps_rule(
+      "a reader starts a conversation, only its two people change it, and it lasts as its post does",
+      is_own_conversation,
+    )
+    proved require kept_own_conversation
+
+    is_own_message = messages.all_changes(before.messages, (key, was, row) => {
+      message = row else return not posts.has(key.0)
+      conversation_rules.is_by_one_of_its_two(before, tx, (key.0, key.1))
+        and conversation_rules.is_sent_now(tx, was, message)
+        and after.count_messages_by(tx.user_id, (key.0, key.1)) <= most_messages_each
+    })
+
+    kept_own_message = tx.keeps_rule(
+      "its two people each send up to 100 messages, as themselves, and none is changed or removed",
+      is_own_message,
+    )
+    proved require kept_own_message
   }
 
   fn invariants(before: State, after: State, edit checks: saved_state.Checks) {
-    State { homes, paths, residents, invitees, posts, replies, .. } = after
+    State { homes, paths, residents, invitees, posts, replies, conversations, messages, .. } = after
 
     joins_homes = paths.all_changes(before.paths, (ends, _, meters) => {
       meters is none or (ends.0 < ends.1 and homes.has(ends.0) and homes.has(ends.1))
@@ -266,6 +302,18 @@ pub State is saved_state.Stored {
 
     kept_threads = checks.keeps_rule("a reply doesn't outlive its post", has_post and leaves_none)
     proved require kept_threads
+
+    are_on_posts = conversations.all_changes(
+      before.conversations,
+      (key, _, row) => row is none or posts.has(key.0),
+    ) and messages.all_changes(before.messages, (key, _, row) => row is none or posts.has(key.0))
+    leaves_no_talk = posts.all_changes(before.posts, (id, _, post) => {
+      post is not none or (conversations.count_under(id) == 0 and messages.count_under(id) == 0)
+    })
+
+    kept_conversations =
+      checks.keeps_rule("a conversation doesn't outlive its post", are_on_posts and leaves_no_talk)
+    proved require kept_conversations
   }
 }
 
@@ -477,4 +525,10 @@ pub fn State.after_press(self, post: Post, user_id: Str, now: Moment) -> Post {
   pressed.presses[user_id] = home
   pressed.spread = post.spread.widened(@passed_by(pressed), neighbors, now)
   pressed
+}
+
+// ## Conversations
+
+pub fn State.count_messages_by(self, user_id: Str, key: ConversationKey) -> Int {
+  @messages.count_by(it => it.conversation_and_sender, (key.0, key.1, user_id))
 }

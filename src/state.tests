@@ -247,3 +247,60 @@ test "nobody fills the board or a thread" {
     for number in 2..=total { db.replies.put(("ice", number), reply_from("bo")) }
   }) == (total == 100)
 }
+
+// Bo has answered Ann's post in private.
+fn with_conversation() -> State {
+  var db = elm_row()
+  db.conversations.insert(("ice", "bo"), Conversation { id: "talk" })
+  db.messages.insert(("ice", "bo", 1), message_from("bo"))
+  db
+}
+
+fn message_from(user_id: Str, sent_at: Moment = Moment.epoch()) -> PrivateMessage {
+  text: saved_conversation.MessageText = "Hello"
+  PrivateMessage { text: Private(user_id, text), sent_at }
+}
+
+test "only a reader who has the post starts a conversation, and only their own" {
+  (user_id, reader_id) = (each("ann", "al", "cy", "gus", "sam"), each("ann", "al", "cy", "gus"))
+  expect is_allowed(user_id, db => db.conversations.put(("ice", reader_id), Conversation {
+    id: "a",
+  })) == (user_id == reader_id and user_id is "al" | "cy")
+}
+
+test "only its two people add to a conversation, as themselves, while they have the post" {
+  (user_id, has_moved) = (each("ann", "al", "bo", "cy", "sam", ""), each(false, true))
+  var before = with_conversation()
+  if has_moved { before.move_in("bo", "8") }
+  expect is_allowed_from(
+    before,
+    user_id,
+    db => db.messages.put(("ice", "bo", 2), message_from(user_id)),
+  ) == (user_id == "ann" or (user_id == "bo" and not has_moved))
+
+  forged = each(message_from("bo"), message_from("ann", Moment.epoch() + 1s))
+  expect not is_allowed_from(before, "ann", db => db.messages.put(("ice", "bo", 2), forged))
+}
+
+test "a message isn't changed, and a conversation goes exactly when its post does" {
+  before = with_conversation()
+  expect not is_allowed_from(
+    before,
+    "ann",
+    db => db.messages.put(("ice", "bo", 1), message_from("ann")),
+  )
+  (user_id, post_goes) = (each("ann", "sam"), each(false, true))
+  (row_goes, message_goes) = (each(false, true), each(false, true))
+  expect is_allowed_from(before, user_id, db => {
+    if post_goes { take_down(edit db) }
+    if row_goes { db.conversations.remove(("ice", "bo")) }
+    if message_goes { db.messages.remove(("ice", "bo", 1)) }
+  }) == (row_goes == post_goes and message_goes == post_goes)
+}
+
+test "nobody fills a conversation" {
+  total = each(100, 101)
+  expect is_allowed_from(with_conversation(), "bo", db => {
+    for number in 2..=total { db.messages.put(("ice", "bo", number), message_from("bo")) }
+  }) == (total == 100)
+}

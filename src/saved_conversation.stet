@@ -1,0 +1,37 @@
+// Private conversations as they're saved. What a page is shown is in conversations.stet.
+import server/private_rows { Private }
+import server/store
+
+// For each person, in each conversation.
+pub const most_messages_each = 100
+
+pub type MessageText = Text
+  where not it.is_blank() and it.char_count() <= 1_000, "Write a message of up to 1,000 characters."
+
+// The post's id and the reader's, so nobody has two on a post. The other person is its writer.
+pub type ConversationKey = (Text, Text)
+
+// Pages and links use `id`, since a steward could look up the address of the reader in the key.
+pub data Conversation { id: Text }
+
+pub data ConversationIndexes { id: store.Index<Text> }
+
+pub ConversationIndexes is store.Indexes<ConversationKey, Conversation> {
+  fn add_keys(edit self, _key: ConversationKey, conversation: Conversation) {
+    @id.add_unique(conversation.id)
+  }
+}
+
+// Its conversation's key, and then its number there, from 1.
+pub type MessageKey = (Text, Text, Int)
+
+// Whoever sent it is the text's owner.
+pub data PrivateMessage { text: Private<MessageText>, sent_at: Moment }
+
+pub data MessageIndexes { conversation_and_sender: store.Index<(Text, Text, Text)> }
+
+pub MessageIndexes is store.Indexes<MessageKey, PrivateMessage> {
+  fn add_keys(edit self, key: MessageKey, message: PrivateMessage) {
+    @conversation_and_sender.add((key.0, key.1, message.text.owner))
+  }
+}
