@@ -4,7 +4,7 @@ import calls
 import server/backend { Staff, User }
 import server/private_rows { Private }
 import ./roles { Role }
-import ./saved_conversation { Conversation, ConversationKey, PrivateMessage }
+import ./saved_conversation { Conversation, ConversationKey, Party, PrivateMessage, Side }
 import ./saved_post { Message, Post, Reply }
 import ./state { Home, State }
 import ./walks { Walks }
@@ -46,6 +46,8 @@ pub fn own_address(db: State, user: User) -> Text? {
 pub fn own_claim(db: State, user: User) -> Text? { Text(open(try db.claims.get(user.id))) }
 
 // ## Posts
+
+pub fn has_home(db: State, user: User) -> Bool { db.residents.has(user.id) }
 
 // The id of the user's home. A newcomer is refused.
 pub fn home_id(db: State, user: User) -> Text {
@@ -194,8 +196,6 @@ pub fn Viewer.may_remove(self, reply: Reply) -> Bool { @is_steward or reply.text
 // Each belongs to a post's writer and one reader, and each has it only while they can open the
 // post.
 
-pub type Party = writer | reader
-
 // One person's place in a conversation. `other_id` may be an unnamed writer's, so no page gets it.
 pub check Seat {
   pub readonly post_id: Text,
@@ -207,6 +207,8 @@ pub check Seat {
 }
 
 pub fn Seat.key(self) -> ConversationKey { (@post_id, @reader_id) }
+
+pub fn Seat.side(self) -> Side { @conversation.side(@party) }
 
 // This is the same whether or not the conversation exists.
 fn no_such_conversation() -> calls.CallError {
@@ -238,6 +240,25 @@ pub fn seat_at(
     user_id: viewer.id,
     other_id: if is_writer { key.1 } else { post.message.owner },
   }
+}
+
+// The viewer's conversations on one post: all of them for its writer, and one at most for a reader.
+pub fn seats_on(db: State, viewer: Viewer, post_id: Str, post: Post) -> List<Seat> {
+  if post.is_by(viewer.id) {
+    rows = db.conversations.all().under(post_id).to_list()
+    return rows.map(((key, conversation)) => seat_at(viewer, post, key, conversation))
+  }
+
+  conversation = db.conversations.get((post_id, viewer.id)) else return []
+  [seat_at(viewer, post, (post_id, viewer.id), conversation)]
+}
+
+// The posts that the viewer may have conversations on, with their ids. Every open page asks for
+// these, so this doesn't go through the whole board.
+pub fn posts_written_or_answered(db: State, viewer: Viewer) -> List<(Text, Post)> {
+  written = db.posts.all_with_key(it => it.writer, viewer.id).keys()
+  answered = db.conversations.all_with_key(it => it.reader, viewer.id).keys().map(key => key.0)
+  db.posts.get_all(written + answered).filter(((_, post)) => viewer.may_read(post))
 }
 
 // This is the only way to a message's words. Each comes with its number and its row, oldest first.

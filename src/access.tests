@@ -4,7 +4,7 @@ import server/scenarios { TestClient, anonymous, wait }
 import server/two_worlds
 import ./account { joined, signed_in }
 import ./alerts
-import ./conversations { answer_post }
+import ./conversations { answer_post, read_all }
 import ./homes { add_street, Approach }
 import ./main { play }
 import ./neighborhood { ElmRow, write_post }
@@ -213,6 +213,9 @@ fn set_up_users(name: Str) -> Customer {
   user.send(Server.posts.pass_on(notice_id))
   conversation_id = answer_post(user, notice_id, "Just between us")
   user.send(Server.conversations.add(conversation_id, "And another thing"))
+  clerk.send(Server.conversations.add(conversation_id, "Quite so"))
+  read_all(user, conversation_id)
+  _ = answer_post(clerk, post_id, "For {name} alone")
   _ = user.send(Server.account.rename(calls.Edit.of(Text(name), "{name} Smith")))
   (_, mover_id) = invited("mover-{name}")
   admin.send(Server.people.set_role(mover_id, :steward))

@@ -3,21 +3,58 @@ import calls
 import server/backend { Now, Tx, User }
 import server/private_rows { Private }
 import ./access
-import ./access { Seat }
+import ./access { Seat, Viewer }
 import ./account
-import ./saved_conversation { Conversation, PrivateMessage, most_messages_each }
-import ./saved_post
+import ./saved_conversation { Conversation, PrivateMessage, Side, most_messages_each }
+import ./saved_post { Post }
 import ./state { State }
 
 pub type MessageText = saved_conversation.MessageText
 
 // `name` is the other person's, or none for the writer of a post that isn't signed.
-pub data Summary { key id: Text, headline: Text, name: Text? }
+pub data Summary {
+  key id: Text,
+  headline: Text,
+  name: Text?,
+  last_sent_at: Moment,
+  is_unread: Bool,
+}
 
 pub data ShownMessage { key number: Int, text: Text, sent_at: Moment, is_mine: Bool }
 
 // `is_named` says whether the other person is shown this one's name.
 pub data Thread { summary: Summary, post_id: Text, is_named: Bool, messages: List<ShownMessage> }
+
+// The top bar shows this to everyone, so someone who has no home isn't refused.
+export query unread_count(user: User, now: Now, db: State) -> Int {
+  if not access.has_home(db, user) { return 0 }
+  viewer = access.viewer(db, user, now)
+  access.posts_written_or_answered(db, viewer)
+    .sum(((id, post)) => access.seats_on(db, viewer, id, post).count(seat => is_unread(db, seat)))
+}
+
+export query list(user: User, now: Now, db: State) -> List<Summary> {
+  if not access.has_home(db, user) { return [] }
+  viewer = access.viewer(db, user, now)
+  found = access.posts_written_or_answered(db, viewer)
+  latest_first(found.flat_map(((id, post)) => summaries_on(db, viewer, id, post)))
+}
+
+export query on_post(user: User, now: Now, db: State, post_id: Text) -> List<Summary> {
+  viewer = access.viewer(db, user, now)
+  latest_first(summaries_on(db, viewer, post_id, access.post(db, viewer, post_id, :read)))
+}
+
+fn summaries_on(db: State, viewer: Viewer, post_id: Str, post: Post) -> List<Summary> {
+  words = access.message(viewer, post)
+  access.seats_on(db, viewer, post_id, post).map(seat => summary(db, words, seat))
+}
+
+fn latest_first(take summaries: List<Summary>) -> List<Summary> {
+  summaries.sort_by(it => (it.last_sent_at, it.id[..]))
+  summaries.reverse()
+  summaries
+}
 
 export query one(user: User, now: Now, db: State, id: Text) -> Thread {
   viewer = access.viewer(db, user, now)
@@ -40,11 +77,31 @@ export query one(user: User, now: Now, db: State, id: Text) -> Thread {
 // `words` are the post's.
 fn summary(db: State, words: saved_post.Message, seat: Seat) -> Summary {
   is_other_named = seat.party is :writer or words.is_signed
+  latest = db.messages.all().under(seat.key()).reversed().limit(1).values()
   Summary {
     id: seat.conversation.id,
     headline: words.headline,
     name: if is_other_named { account.name_of(db, seat.other_id) } else { none },
+    last_sent_at: latest.first()?.sent_at else panic("a message starts each conversation"),
+    is_unread: is_unread(db, seat),
   }
+}
+
+fn is_unread(db: State, seat: Seat) -> Bool {
+  db.count_messages_by(seat.other_id, seat.key()) > seat.side().read_count
+}
+
+// `shown` is how many of the other's messages the screen has shown, since more may have come.
+export mutation mark_read(user: User, edit db: State, edit tx: Tx, id: Text, shown: Int) {
+  seat = access.seat(db, access.viewer(db, user, tx.now), id)
+  read_count = min(shown, db.count_messages_by(seat.other_id, seat.key()))
+  if read_count > seat.side().read_count {
+    set_side(edit db, seat, Side { ..seat.side(), read_count })
+  }
+}
+
+fn set_side(edit db: State, seat: Seat, side: Side) {
+  db.conversations.put(seat.key(), seat.conversation.with_side(seat.party, side))
 }
 
 // Sends a reader's message to a post's writer, and returns the id of their conversation, which this

@@ -1,11 +1,12 @@
-import calls { CallError }
+import calls { Edit }
 import tasks
 import server/scenarios { TestClient, kill, start, stored_rows, wait }
 import ./account { signed_in }
 import ./main { play }
-import ./neighborhood { ElmRow, write_post }
+import ./neighborhood { ElmRow, has_post, write_post }
 import ./people { invited }
-import ./posts { Lag, status_after }
+import ./posts { Lag, Message, status_after }
+import ./paths
 
 pub fn answer_post(
   reader: TestClient,
@@ -19,17 +20,36 @@ pub fn texts_in(person: TestClient, id: Str) -> List<Text> {
   person.send(Server.conversations.one(id)).messages.map(message => message.text)
 }
 
+pub fn unread_count_of(person: TestClient) -> Int {
+  person.send(Server.conversations.unread_count())
+}
+
+// Does what a conversation's screen does.
+pub fn read_all(person: TestClient, id: Str) {
+  shown = person.send(Server.conversations.one(id)).messages.count(it => not it.is_mine)
+  person.send(Server.conversations.mark_read(id, shown))
+}
+
+// Each conversation's headline and name, with a * if it's unread.
+fn inbox(person: TestClient) -> List<Text> {
+  listed = person.send(Server.conversations.list())
+  expect unread_count_of(person) == listed.count(it => it.is_unread)
+  listed.map(it => "{it.headline}, {it.name else "nobody"}{if it.is_unread { "*" } else { "" }}")
+}
+
 // How each route that takes a conversation's id turns someone away.
 fn refusals(person: TestClient, id: Str) -> List<(Int, Text)> {
   replies = [
     person.post_call(Server.conversations.one(id)),
     person.post_call(Server.conversations.add(id, "Hello")),
+    person.post_call(Server.conversations.mark_read(id, 1)),
   ]
 
   replies.map(reply => (Int(reply.status()), Text(reply.body)))
 }
 
 fn is_hidden_from(person: TestClient, id: Str) -> Bool {
+  if person.send(Server.conversations.list()).any(it => it.id == id) { return false }
   found = refusals(person, id)
   found == refusals(person, "missing") and found.all(((status, _)) => status is 403 | 404)
 }
@@ -149,6 +169,102 @@ test "conversations are deleted with their post, and no others are" with scenari
       expect is_hidden_from(person, id) and texts_in(person, other_id) == ["Yes please"]
     }
 
+    expect inbox(elm.owner(1)) == ["Spare sofa, Owner 2*"]
     expect stored_rows("conversations").size == 1 and stored_rows("messages").size == 1
+  })
+}
+
+test "conversations are listed with the latest message first" with scenarios {
+  play(() => {
+    elm = ElmRow()
+    (ann, bo) = (elm.owner(1), elm.owner(2))
+    cat = write_post(ann, "Lost cat")
+    sofa = ann.send(Server.posts.write(Message {
+      topic: :giving_away,
+      headline: "Spare sofa",
+      is_signed: true,
+    }))
+
+    (his_cat, _, hers) =
+      (answer_post(bo, cat), answer_post(bo, sofa), answer_post(elm.owner(3), cat))
+    bo.send(Server.conversations.add(his_cat, "He's still there"))
+    expect inbox(ann) == ["Lost cat, Owner 2*", "Lost cat, Owner 3*", "Spare sofa, Owner 2*"]
+    expect inbox(bo) == ["Lost cat, nobody", "Spare sofa, Owner 1"]
+    expect ann.send(Server.conversations.on_post(cat)).map(it => it.id) == [his_cat, hers]
+    expect bo.send(Server.conversations.on_post(cat)).map(it => it.id) == [his_cat]
+    expect elm.owner(4).send(Server.conversations.on_post(cat)).is_empty()
+  })
+}
+
+test "only the messages that were shown are read, and a late call unreads none" with scenarios {
+  play(() => {
+    elm = ElmRow()
+    (ann, bo) = (elm.owner(1), elm.owner(2))
+    id = answer_post(bo, write_post(ann, "Lost cat"))
+    bo.send(Server.conversations.add(id, "Or he was"))
+    ann.send(Server.conversations.mark_read(id, 1))
+    ann.send(Server.conversations.add(id, "I'm on my way"))
+    expect unread_count_of(ann) == 1 and unread_count_of(bo) == 1
+
+    for shown in [99, 1, -1] { ann.send(Server.conversations.mark_read(id, shown)) }
+    expect unread_count_of(ann) == 0 and unread_count_of(bo) == 1
+    bo.send(Server.conversations.add(id, "Hurry"))
+    expect unread_count_of(ann) == 1
+  })
+}
+
+type Loss = moves_far | has_no_home | path_is_corrected
+
+test "a reader who loses a post loses its conversation, which comes back whole" with scenarios {
+  loss = each(Loss.all)
+  play(() => {
+    elm = ElmRow()
+    (ann, bo, bo_id) = (elm.owner(1), elm.owner(2), elm.owner_id(2))
+    post_id = write_post(ann, "Lost cat")
+    id = answer_post(bo, post_id)
+    before = ann.send(Server.conversations.one(id))
+    match loss {
+      :moves_far => elm.move(bo_id, from: 2, to: 12)
+      :has_no_home => elm.move(bo_id, from: 2, to: none)
+      :path_is_corrected => {
+        _ = elm.steward.send(Server.paths.set_length(elm.home(1), elm.home(2), Edit.of(30, 160)))
+      }
+    }
+
+    newcomer = elm.resident("nell", 2)
+    expect has_post(newcomer, post_id) == (loss is not :path_is_corrected)
+    expect ann.send(Server.conversations.one(id)) == before
+    ann.send(Server.conversations.add(id, "I'm at number 1"))
+    for person in [bo, newcomer] {
+      expect inbox(person).is_empty() and is_hidden_from(person, id)
+    }
+
+    match loss {
+      :moves_far => for number in [3, 4] { elm.owner(number).send(Server.posts.pass_on(post_id)) }
+      :has_no_home => elm.move(bo_id, from: none, to: 6)
+      :path_is_corrected => {
+        _ = elm.steward.send(Server.paths.set_length(elm.home(1), elm.home(2), Edit.of(160, 30)))
+      }
+    }
+
+    expect texts_in(bo, id) == ["He's in my shed", "I'm at number 1"]
+    expect inbox(bo) == ["Lost cat, nobody*"]
+  })
+}
+
+test "a writer who has no home has no conversations, and their reader can't tell" with scenarios {
+  play(() => {
+    elm = ElmRow()
+    (ann, bo) = (elm.owner(1), elm.owner(2))
+    id = answer_post(bo, write_post(ann, "Lost cat"))
+    before = bo.send(Server.conversations.one(id))
+    elm.move(elm.owner_id(1), from: 1, to: none)
+    expect inbox(ann).is_empty() and is_hidden_from(ann, id)
+    expect bo.send(Server.conversations.one(id)) == before
+    bo.send(Server.conversations.add(id, "Are you there?"))
+
+    elm.move(elm.owner_id(1), from: none, to: 1)
+    expect texts_in(ann, id) == ["He's in my shed", "Are you there?"]
+    expect inbox(ann) == ["Lost cat, Owner 2*"]
   })
 }

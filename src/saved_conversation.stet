@@ -11,14 +11,26 @@ pub type MessageText = Text
 // The post's id and the reader's, so nobody has two on a post. The other person is its writer.
 pub type ConversationKey = (Text, Text)
 
-// Pages and links use `id`, since a steward could look up the address of the reader in the key.
-pub data Conversation { id: Text }
+pub type Party = writer | reader
 
-pub data ConversationIndexes { id: store.Index<Text> }
+// What one of the two has done. `read_count` is how many of the other's messages they've been shown.
+pub data Side { read_count: Int = 0 }
+
+// Pages and links use `id`, since a steward could look up the address of the reader in the key.
+pub data Conversation { id: Text, writer: Side = Side {}, reader: Side = Side {} }
+
+pub fn Conversation.side(self, party: Party) -> Side { if party is :writer { @writer } else { @reader } }
+
+pub fn Conversation.with_side(self, party: Party, side: Side) -> Conversation {
+  if party is :writer { Conversation { ..self, writer: side } } else { Conversation { ..self, reader: side } }
+}
+
+pub data ConversationIndexes { id: store.Index<Text>, reader: store.Index<Text> }
 
 pub ConversationIndexes is store.Indexes<ConversationKey, Conversation> {
-  fn add_keys(edit self, _key: ConversationKey, conversation: Conversation) {
+  fn add_keys(edit self, key: ConversationKey, conversation: Conversation) {
     @id.add_unique(conversation.id)
+    @reader.add(key.1)
   }
 }
 

@@ -247,13 +247,14 @@ pub State is saved_state.Stored {
     proved require kept_limits
 
     is_own_conversation = conversations.all_changes(before.conversations, (key, was, row) => {
-      if row is none { return not posts.has(key.0) }
+      conversation = row else return not posts.has(key.0)
       conversation_rules.is_by_one_of_its_two(before, tx, key)
         and conversation_rules.is_started_by_its_reader(before, tx, key, was)
+        and conversation_rules.changes_only_own_side(tx, key, was, conversation)
     })
 
     kept_own_conversation = tx.keeps_rule(
-      "a reader starts a conversation, only its two people change it, and it lasts as its post does",
+      "a reader starts a conversation, its two people change only their own sides, and none is removed",
       is_own_conversation,
     )
     proved require kept_own_conversation

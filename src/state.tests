@@ -304,3 +304,18 @@ test "nobody fills a conversation" {
     for number in 2..=total { db.messages.put(("ice", "bo", number), message_from("bo")) }
   }) == (total == 100)
 }
+
+test "each of a conversation's two people changes only their own side of it" {
+  (user_id, party) = (each("ann", "al", "bo", "sam"), each(saved_conversation.Party.all))
+  changed = Conversation { id: "talk" }.with_side(party, saved_conversation.Side { read_count: 1 })
+  expect is_allowed_from(
+    with_conversation(),
+    user_id,
+    db => db.conversations.put(("ice", "bo"), changed),
+  ) == (user_id == if party is :writer { "ann" } else { "bo" })
+  expect not is_allowed_from(
+    with_conversation(),
+    user_id,
+    db => db.conversations.put(("ice", "bo"), Conversation { id: "other" }),
+  )
+}
