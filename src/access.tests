@@ -215,6 +215,10 @@ fn set_up_users(name: Str) -> Customer {
   user.send(Server.conversations.add(conversation_id, "And another thing"))
   clerk.send(Server.conversations.add(conversation_id, "Quite so"))
   read_all(user, conversation_id)
+  for is_closed in [true, false] {
+    user.send(Server.conversations.set_closed(conversation_id, is_closed))
+  }
+
   _ = answer_post(clerk, post_id, "For {name} alone")
   _ = user.send(Server.account.rename(calls.Edit.of(Text(name), "{name} Smith")))
   (_, mover_id) = invited("mover-{name}")

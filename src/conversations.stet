@@ -23,7 +23,14 @@ pub data Summary {
 pub data ShownMessage { key number: Int, text: Text, sent_at: Moment, is_mine: Bool }
 
 // `is_named` says whether the other person is shown this one's name.
-pub data Thread { summary: Summary, post_id: Text, is_named: Bool, messages: List<ShownMessage> }
+pub data Thread {
+  summary: Summary,
+  post_id: Text,
+  is_named: Bool,
+  is_closed: Bool,
+  is_closed_by_me: Bool,
+  messages: List<ShownMessage>,
+}
 
 // The top bar shows this to everyone, so someone who has no home isn't refused.
 export query unread_count(user: User, now: Now, db: State) -> Int {
@@ -64,6 +71,8 @@ export query one(user: User, now: Now, db: State, id: Text) -> Thread {
     summary: summary(db, words, seat),
     post_id: seat.post_id,
     is_named: seat.party is :reader or words.is_signed,
+    is_closed: seat.conversation.is_closed(),
+    is_closed_by_me: seat.side().has_closed,
     messages: access.private_messages(db, viewer, id)
       .map(((number, message, text)) => ShownMessage {
         number,
@@ -100,6 +109,15 @@ export mutation mark_read(user: User, edit db: State, edit tx: Tx, id: Text, sho
   }
 }
 
+export mutation set_closed(user: User, edit db: State, edit tx: Tx, id: Text, is_closed: Bool) {
+  seat = access.seat(db, access.viewer(db, user, tx.now), id)
+  if not is_closed and not seat.side().has_closed and seat.conversation.is_closed() {
+    fail calls.forbidden("Only the person who closed this conversation can undo that.")
+  }
+
+  set_side(edit db, seat, Side { ..seat.side(), has_closed: is_closed })
+}
+
 fn set_side(edit db: State, seat: Seat, side: Side) {
   db.conversations.put(seat.key(), seat.conversation.with_side(seat.party, side))
 }
@@ -128,6 +146,7 @@ export mutation add(user: User, edit db: State, edit tx: Tx, id: Text, text: Mes
 }
 
 fn send(edit db: State, edit tx: Tx, seat: Seat, text: MessageText) {
+  if seat.conversation.is_closed() { fail calls.invalid("This conversation is closed.") }
   if db.count_messages_by(seat.user_id, seat.key()) >= most_messages_each {
     fail calls.invalid("You can send {most_messages_each} messages in a conversation.")
   }

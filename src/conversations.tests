@@ -7,6 +7,7 @@ import ./neighborhood { ElmRow, has_post, write_post }
 import ./people { invited }
 import ./posts { Lag, Message, status_after }
 import ./paths
+import ./replies
 
 pub fn answer_post(
   reader: TestClient,
@@ -43,6 +44,8 @@ fn refusals(person: TestClient, id: Str) -> List<(Int, Text)> {
     person.post_call(Server.conversations.one(id)),
     person.post_call(Server.conversations.add(id, "Hello")),
     person.post_call(Server.conversations.mark_read(id, 1)),
+    person.post_call(Server.conversations.set_closed(id, true)),
+    person.post_call(Server.conversations.set_closed(id, false)),
   ]
 
   replies.map(reply => (Int(reply.status()), Text(reply.body)))
@@ -266,5 +269,62 @@ test "a writer who has no home has no conversations, and their reader can't tell
     elm.move(elm.owner_id(1), from: none, to: 1)
     expect texts_in(ann, id) == ["He's in my shed", "Are you there?"]
     expect inbox(ann) == ["Lost cat, Owner 2*"]
+  })
+}
+
+fn expect_closed(id: Str, people: [TestClient]) {
+  for person in people {
+    expect person.send(Server.conversations.one(id)).is_closed
+    expect texts_in(person, id) == ["He's in my shed"]
+    expect person.send(Server.conversations.add(id, "Hello")) fails e
+      and e.message.contains("closed")
+  }
+}
+
+test "a conversation is closed until each who closed it has undone that" with scenarios {
+  play(() => {
+    elm = ElmRow()
+    (ann, bo, cy) = (elm.owner(1), elm.owner(2), elm.owner(3))
+    post_id = write_post(ann, "Lost cat")
+    (id, other_id) = (answer_post(bo, post_id), answer_post(cy, post_id))
+    bo.send(Server.conversations.set_closed(id, true))
+    expect ann.send(Server.conversations.set_closed(id, false)) fails e and e.kind is :forbidden
+    expect answer_post(bo, post_id) fails e and e.message.contains("closed")
+    expect_closed(id, [ann, bo])
+
+    cy.send(Server.conversations.add(other_id, "Any luck?"))
+    bo.send(Server.replies.add(post_id, "Good luck"))
+    bo.send(Server.posts.pass_on(post_id))
+    expect inbox(ann) == ["Lost cat, Owner 3*", "Lost cat, Owner 2*"]
+    read_all(ann, id)
+    expect unread_count_of(ann) == 1
+
+    ann.send(Server.conversations.set_closed(id, true))
+    bo.send(Server.conversations.set_closed(id, false))
+    expect_closed(id, [ann, bo])
+    ann.send(Server.conversations.set_closed(id, false))
+    for person in [ann, bo] { person.send(Server.conversations.add(id, "Hello")) }
+  })
+}
+
+test "a message, a closing and a reading at once undo none of one another" (lags: [Lag; 3])
+    with scenarios {
+  play(() => {
+    elm = ElmRow()
+    (ann, bo) = (elm.owner(1), elm.owner(2))
+    id = answer_post(bo, write_post(ann, "Lost cat"))
+    racers = [
+      bo.new_call(Server.conversations.add(id, "Or he was")),
+      bo.new_call(Server.conversations.set_closed(id, true)),
+      ann.new_call(Server.conversations.mark_read(id, 1)),
+    ]
+
+    simulate(only: [], () => {
+      statuses = tasks.map_index(3, i => status_after(lags[i], racers[i]))
+      expect statuses == [200, 200, 200] or statuses == [400, 200, 200]
+      (was_sent, thread) = (statuses[0] == 200, ann.send(Server.conversations.one(id)))
+      expect thread.is_closed and thread.messages.size == 1 + Int(was_sent)
+      expect thread.summary.is_unread == was_sent
+    })
   })
 }

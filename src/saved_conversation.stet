@@ -14,7 +14,7 @@ pub type ConversationKey = (Text, Text)
 pub type Party = writer | reader
 
 // What one of the two has done. `read_count` is how many of the other's messages they've been shown.
-pub data Side { read_count: Int = 0 }
+pub data Side { read_count: Int = 0, has_closed: Bool = false }
 
 // Pages and links use `id`, since a steward could look up the address of the reader in the key.
 pub data Conversation { id: Text, writer: Side = Side {}, reader: Side = Side {} }
@@ -24,6 +24,8 @@ pub fn Conversation.side(self, party: Party) -> Side { if party is :writer { @wr
 pub fn Conversation.with_side(self, party: Party, side: Side) -> Conversation {
   if party is :writer { Conversation { ..self, writer: side } } else { Conversation { ..self, reader: side } }
 }
+
+pub fn Conversation.is_closed(self) -> Bool { @writer.has_closed or @reader.has_closed }
 
 pub data ConversationIndexes { id: store.Index<Text>, reader: store.Index<Text> }
 

@@ -271,6 +271,13 @@ pub State is saved_state.Stored {
       is_own_message,
     )
     proved require kept_own_message
+
+    is_open = messages.all_changes(before.messages, (key, _, row) => {
+      row is none or (conversations.get((key.0, key.1)) is some(found) and not found.is_closed())
+    })
+
+    kept_open = tx.keeps_rule("a message is only added to a conversation that's open", is_open)
+    proved require kept_open
   }
 
   fn invariants(before: State, after: State, edit checks: saved_state.Checks) {

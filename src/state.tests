@@ -319,3 +319,18 @@ test "each of a conversation's two people changes only their own side of it" {
     db => db.conversations.put(("ice", "bo"), Conversation { id: "other" }),
   )
 }
+
+test "a message is only added to a conversation that's open" {
+  var before = with_conversation()
+  closed = saved_conversation.Side { has_closed: true }
+  before.conversations.put(
+    ("ice", "bo"),
+    Conversation { id: "talk" }.with_side(each(:writer, :reader), closed),
+  )
+  reader_id = each("bo", "cy")
+  expect not is_allowed_from(
+    before,
+    "ann",
+    db => db.messages.put(("ice", reader_id, 2), message_from("ann")),
+  )
+}
