@@ -242,6 +242,13 @@ pub fn seat_at(
   }
 }
 
+// For a mail, which has no User.
+pub fn has_conversation(db: State, user_id: Str, now: Moment, id: Str) -> Bool {
+  home = db.residents.get(user_id) else return false
+  _ = seat(db, viewer_at(db, home, user_id, is_steward: false, now), id) catch _ { return false }
+  true
+}
+
 // The viewer's conversations on one post: all of them for its writer, and one at most for a reader.
 pub fn seats_on(db: State, viewer: Viewer, post_id: Str, post: Post) -> List<Seat> {
   if post.is_by(viewer.id) {

@@ -1,5 +1,5 @@
-// An email for those who ask for one, when a post's new ring takes in their home. It has a link and
-// none of the post's words, since a mail can't be taken down.
+// An email for those who ask for one, when a post's new ring takes in their home, or a conversation
+// has something new. It has a link and none of anyone's words, since a mail can't be taken down.
 import error
 import json { Json }
 import smtp
@@ -17,7 +17,10 @@ export mutation switch(user: User, edit db: State, edit tx: Tx, is_on: Bool) {
   if is_on { return db.alerts_since.put(user.id, tx.now) }
   db.alerts_since.remove(user.id)
   Alerts {}.remove_for(edit tx, user.id)
+  MessageAlerts {}.remove_for(edit tx, user.id)
 }
+
+// ## Posts
 
 data Alert { email: Text, post_id: Text, topic: Text }
 
@@ -55,18 +58,58 @@ fn Alert.is_still_true(self) -> Bool {
 
 fn send(mailer: Mailer, site_url: Href, job: jobs.Job<Alert>) {
   if not job.value.is_still_true() { return }
-  address = smtp.Address.parse_international(job.value.email)
-    else fail jobs.give_up(error.other("bad address"))
-  post_link: Href = "{site_url}/posts/{job.value.post_id}"
+  subject = "{job.value.topic}: word has reached your home"
+  link: Href = "{site_url}/posts/{job.value.post_id}"
+  send_link(mailer, site_url, job.idempotency_key, job.value.email, subject, link)
+}
+
+// ## Private messages
+
+data MessageAlert { user_id: Text, conversation_id: Text }
+
+MessageAlert is Json { is_saved = true }
+
+data MessageAlerts {}
+
+MessageAlerts is jobs.Queue {
+  name = "message_alerts"
+  Value = MessageAlert
+}
+
+// Queues a mail if they want one, and have the conversation now. Waiting for `send_message_alert`
+// to drop it would let it through if they got the post back first.
+pub fn announce_message(db: State, edit tx: Tx, user_id: Str, conversation_id: Str) {
+  if db.alerts_since.has(user_id)
+      and access.has_conversation(db, user_id, tx.now, conversation_id) {
+    MessageAlerts {}.add(edit tx, user_id, MessageAlert { user_id, conversation_id })
+  }
+}
+
+pub fn send_queued_for_messages() {
+  (mailer, site_url) = (mail_settings.mailer(), mail_settings.site_url()) catch _ { return }
+  MessageAlerts {}.run_calls(database, :one_peer, job => send_message_alert(mailer, site_url, job))
+}
+
+fn send_message_alert(mailer: Mailer, site_url: Href, job: jobs.Job<MessageAlert>) {
+  MessageAlert { user_id, conversation_id } = job.value
+  if not access.has_conversation(database.state(), user_id, Clock.now(), conversation_id) { return }
+  member = database.members().get(user_id) else panic("a resident has an account")
+  link: Href = "{site_url}/messages/{conversation_id}"
+  send_link(mailer, site_url, job.idempotency_key, member.name, "You have a private message", link)
+}
+
+// ## The mail
+
+fn send_link(mailer: Mailer, site_url: Href, key: Str, email: Str, subject: Str, link: Href) {
+  address =
+    smtp.Address.parse_international(email) else fail jobs.give_up(error.other("bad address"))
   account_link: Href = "{site_url}/account"
   message = smtp.Mail {
     sender: smtp.Mailbox { name: "Word Down the Street", address: mailer.sender },
     to: [smtp.Mailbox { name: "", address }],
-    subject: "{job.value.topic}: word has reached your home",
-    text: "{post_link}\n\nOpen that link to read it. To stop these emails, go to {account_link}\n",
+    subject,
+    text: "{link}\n\nOpen that link to read it. To stop these emails, go to {account_link}\n",
   }
 
-  with mail.Transport = mailer.relay {
-    jobs.require_sent(mail.try_send(job.idempotency_key, message))
-  }
+  with mail.Transport = mailer.relay { jobs.require_sent(mail.try_send(key, message)) }
 }

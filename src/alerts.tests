@@ -1,6 +1,7 @@
 import calls { Edit }
 import test_tabs
-import server/scenarios { Checkpoint, checkpoint, last_as_reply, set_peer, wait }
+import server/scenarios { Checkpoint, TestClient, checkpoint, last_as_reply, set_peer, wait }
+import ./conversations { answer_post, read_all, unread_count_of }
 import ./main { play }
 import ./neighborhood { ElmRow, write_post }
 import ./people { invited }
@@ -23,7 +24,8 @@ test "those who ask are mailed once, and only when a post reaches them" with sce
       elm.resident("cy", 3),
       elm.resident("lou", 12),
     )
-    bo.open_tab("/account").click("Email me when a post reaches my home")
+    bo.open_tab("/account")
+      .click("Email me when a post reaches my home, or I get a private message")
     lou.send(Server.alerts.switch(true))
     for is_on in [true, false] { cy.send(Server.alerts.switch(is_on)) }
 
@@ -75,6 +77,18 @@ type Meanwhile =
   | is_cut_off
   | post_is_taken_down
 
+// Ann wrote the post at number 1, and Bo lives at number 2.
+fn happen(meanwhile: Meanwhile, elm: ElmRow, ann: TestClient, bo_id: Str, post_id: Str) {
+  match meanwhile {
+    :nothing_changes => {}
+    :moves_nearby => elm.move(bo_id, from: 2, to: 6)
+    :moves_far => elm.move(bo_id, from: 2, to: 7)
+    :is_disabled => elm.steward.send(Server.people.set_disabled(bo_id, true))
+    :is_cut_off => elm.steward.send(Server.paths.remove(elm.home(1), elm.home(2)))
+    :post_is_taken_down => ann.send(Server.posts.take_down(post_id))
+  }
+}
+
 test "a mail that has been held up is sent only if its link still works" with scenarios {
   meanwhile = each(Meanwhile.all)
   play(() => {
@@ -85,14 +99,7 @@ test "a mail that has been held up is sent only if its link still works" with sc
     set_peer("smtp", :down)
     id = write_post(ann, "Lost cat")
     wait(10s)
-    match meanwhile {
-      :nothing_changes => {}
-      :moves_nearby => elm.move(bo_id, from: 2, to: 6)
-      :moves_far => elm.move(bo_id, from: 2, to: 7)
-      :is_disabled => elm.steward.send(Server.people.set_disabled(bo_id, true))
-      :is_cut_off => elm.steward.send(Server.paths.remove(elm.home(1), elm.home(2)))
-      :post_is_taken_down => ann.send(Server.posts.take_down(id))
-    }
+    happen(meanwhile, elm, ann, bo_id, id)
 
     set_peer("smtp", :ok, optional: true)
     wait(2m)
@@ -130,5 +137,79 @@ test "taking each post down again doesn't let someone mail a neighbor without en
     expect write_post(ann, "One more") fails e and e.message.contains("in a day")
     _ = write_post(elm.resident("al", 1), "Lost cat")
     expect mail_counts(since) == [101, 0, 0]
+  })
+}
+
+// The mails about private messages that the owner of this number has been sent.
+fn message_mails(number: Int, since: Checkpoint) -> List<Text> {
+  wait(30s)
+  sent =
+    since.outgoing_calls("MAIL owner{number}@example.com").map(it => it.text.replace("=\r\n", ""))
+  sent.filter(text => not text.contains("word has reached your home"))
+}
+
+test "a mail is sent when a conversation goes from nothing unread to something unread"
+    with scenarios {
+  play(() => {
+    elm = ElmRow()
+    (ann, bo, since) = (elm.owner(1), elm.owner(2), checkpoint())
+    ann.send(Server.alerts.switch(true))
+    id = answer_post(bo, write_post(ann, "Lost cat"), "He's in my shed")
+    for _ in 0..2 { bo.send(Server.conversations.add(id, "Still in my shed")) }
+    expect message_mails(1, since).size == 1
+
+    read_all(ann, id)
+    ann.send(Server.conversations.add(id, "I'm at number 1"))
+    bo.send(Server.conversations.add(id, "Out of my shed"))
+    expect message_mails(2, since).is_empty() and message_mails(1, since).size == 2
+    for sent in message_mails(1, since) {
+      expect sent.contains("https://app.example/messages/{id}")
+      for secret in ["Owner", "owner2", "Lost", "shed", "number 1"] {
+        expect not sent.contains(secret)
+      }
+    }
+  })
+}
+
+test "a message that came while someone had lost the post is never mailed" with scenarios {
+  is_held_up = each(false, true)
+  play(() => {
+    elm = ElmRow()
+    (ann, bo) = (elm.owner(1), elm.owner(2))
+    post_id = write_post(ann, "Lost cat")
+    bo.send(Server.alerts.switch(true))
+    id = answer_post(bo, post_id)
+    elm.move(elm.owner_id(2), from: 2, to: 12)
+    since = checkpoint()
+    if is_held_up { set_peer("smtp", :down, optional: true) }
+    ann.send(Server.conversations.add(id, "I'm at number 1"))
+    for number in [3, 4] { elm.owner(number).send(Server.posts.pass_on(post_id)) }
+    set_peer("smtp", :ok, optional: true)
+    wait(2m)
+    expect unread_count_of(bo) == 1 and message_mails(2, since).is_empty()
+  })
+}
+
+test "a message's mail that has been held up is sent only if its link still works" with scenarios {
+  meanwhile = each(Meanwhile.all)
+  is_switched_off = meanwhile is :nothing_changes and each(false, true)
+  play(() => {
+    elm = ElmRow()
+    (ann, bo, bo_id) = (elm.owner(1), elm.owner(2), elm.owner_id(2))
+    post_id = write_post(ann, "Lost cat")
+    id = answer_post(bo, post_id)
+    bo.send(Server.alerts.switch(true))
+    since = checkpoint()
+    set_peer("smtp", :down)
+    ann.send(Server.conversations.add(id, "I'm at number 1"))
+    wait(10s)
+    happen(meanwhile, elm, ann, bo_id, post_id)
+    if is_switched_off { bo.send(Server.alerts.switch(false)) }
+
+    set_peer("smtp", :ok, optional: true)
+    wait(2m)
+    can_open = bo.post_call(Server.conversations.one(id)).status() == 200
+    expect can_open == (meanwhile is :nothing_changes | :moves_nearby)
+    expect message_mails(2, since).size == Int(can_open and not is_switched_off)
   })
 }

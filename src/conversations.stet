@@ -5,6 +5,7 @@ import server/private_rows { Private }
 import ./access
 import ./access { Seat, Viewer }
 import ./account
+import ./alerts
 import ./saved_conversation { Conversation, PrivateMessage, Side, most_messages_each }
 import ./saved_post { Post }
 import ./state { State }
@@ -147,7 +148,8 @@ export mutation add(user: User, edit db: State, edit tx: Tx, id: Text, text: Mes
 
 fn send(edit db: State, edit tx: Tx, seat: Seat, text: MessageText) {
   if seat.conversation.is_closed() { fail calls.invalid("This conversation is closed.") }
-  if db.count_messages_by(seat.user_id, seat.key()) >= most_messages_each {
+  sent = db.count_messages_by(seat.user_id, seat.key())
+  if sent >= most_messages_each {
     fail calls.invalid("You can send {most_messages_each} messages in a conversation.")
   }
 
@@ -156,4 +158,7 @@ fn send(edit db: State, edit tx: Tx, seat: Seat, text: MessageText) {
     text: Private(seat.user_id, text),
     sent_at: tx.now,
   })
+
+  had_read_all = seat.conversation.side(seat.party.other()).read_count == sent
+  if had_read_all { alerts.announce_message(db, edit tx, seat.other_id, seat.conversation.id) }
 }

@@ -13,6 +13,8 @@ pub type ConversationKey = (Text, Text)
 
 pub type Party = writer | reader
 
+pub fn Party.other(self) -> Party { if self is :writer { :reader } else { :writer } }
+
 // What one of the two has done. `read_count` is how many of the other's messages they've been shown.
 pub data Side { read_count: Int = 0, has_closed: Bool = false }
 

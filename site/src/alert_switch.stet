@@ -12,6 +12,6 @@ pub view AlertSwitch() {
       checked={@is_on}
       on.change={Server.alerts.switch(checked)}
     />
-    "Email me when a post reaches my home"
+    "Email me when a post reaches my home, or I get a private message"
   </label>
 }
