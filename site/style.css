@@ -25,6 +25,17 @@ fieldset[name=code] { display: contents }
 .topic-giving_away { --topic: light-dark(#2b7040, #8fd6a3) }
 .topic-get_together { --topic: light-dark(#7a3fa0, #d3aef0) }
 
+/* Whatever is private has this color, and nothing that's public does. */
+:root {
+  --private: light-dark(#0f6b6b, #7fd6d0);
+  --private-tint: color-mix(in srgb, var(--private) 12%, var(--card));
+}
+.card.private { border: 1px dashed var(--private) }
+form.private { background: var(--private-tint) }
+form.private button.primary { background: var(--private); border-color: var(--private); color: var(--card) }
+.badge.private { background: var(--private-tint); color: var(--private) }
+.conversation { overflow-wrap: anywhere }
+
 main.narrow { max-width: 36rem }
 .board { max-width: 68rem }
 .with-aside { display: grid; grid-template-columns: minmax(0, 1fr); gap: 1.5rem; align-items: start }

@@ -21,7 +21,12 @@ pub fn is_started_by_its_reader(
   key.1 == tx.user_id and db.posts.get(key.0) is some(post) and not post.is_by(tx.user_id)
 }
 
-pub fn changes_only_own_side(tx: Tx, key: ConversationKey, before: Conversation?, after: Conversation) -> Bool {
+pub fn changes_only_own_side(
+  tx: Tx,
+  key: ConversationKey,
+  before: Conversation?,
+  after: Conversation,
+) -> Bool {
   was = before else Conversation { id: after.id }
   after.id == was.id
     and if key.1 == tx.user_id { after.writer == was.writer } else { after.reader == was.reader }

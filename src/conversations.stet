@@ -11,6 +11,7 @@ import ./saved_post { Post }
 import ./state { State }
 
 pub type MessageText = saved_conversation.MessageText
+pub type Party = saved_conversation.Party
 
 // `name` is the other person's, or none for the writer of a post that isn't signed.
 pub data Summary {
@@ -23,11 +24,12 @@ pub data Summary {
 
 pub data ShownMessage { key number: Int, text: Text, sent_at: Moment, is_mine: Bool }
 
-// `is_named` says whether the other person is shown this one's name.
+// `party` is whoever is looking, and `is_signed` is the post's.
 pub data Thread {
   summary: Summary,
   post_id: Text,
-  is_named: Bool,
+  party: Party,
+  is_signed: Bool,
   is_closed: Bool,
   is_closed_by_me: Bool,
   messages: List<ShownMessage>,
@@ -71,7 +73,8 @@ export query one(user: User, now: Now, db: State, id: Text) -> Thread {
   Thread {
     summary: summary(db, words, seat),
     post_id: seat.post_id,
-    is_named: seat.party is :reader or words.is_signed,
+    party: seat.party,
+    is_signed: words.is_signed,
     is_closed: seat.conversation.is_closed(),
     is_closed_by_me: seat.side().has_closed,
     messages: access.private_messages(db, viewer, id)
@@ -160,5 +163,7 @@ fn send(edit db: State, edit tx: Tx, seat: Seat, text: MessageText) {
   })
 
   had_read_all = seat.conversation.side(seat.party.other()).read_count == sent
-  if had_read_all { alerts.announce_message(db, edit tx, seat.other_id, seat.conversation.id) }
+  if had_read_all {
+    alerts.announce_message(db, edit tx, seat.other_id, seat.conversation.id)
+  }
 }

@@ -1,7 +1,6 @@
 import calls { Edit }
 import tasks
 import server/scenarios { TestClient, kill, start, stored_rows, wait }
-import ./account { signed_in }
 import ./main { play }
 import ./neighborhood { ElmRow, has_post, write_post }
 import ./people { invited }

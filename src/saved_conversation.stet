@@ -13,18 +13,27 @@ pub type ConversationKey = (Text, Text)
 
 pub type Party = writer | reader
 
-pub fn Party.other(self) -> Party { if self is :writer { :reader } else { :writer } }
+pub fn Party.other(self) -> Party {
+  if self is :writer { :reader } else { :writer }
+}
 
-// What one of the two has done. `read_count` is how many of the other's messages they've been shown.
+// What one of the two has done. `read_count` is how many of the other's messages they've been
+// shown.
 pub data Side { read_count: Int = 0, has_closed: Bool = false }
 
 // Pages and links use `id`, since a steward could look up the address of the reader in the key.
 pub data Conversation { id: Text, writer: Side = Side {}, reader: Side = Side {} }
 
-pub fn Conversation.side(self, party: Party) -> Side { if party is :writer { @writer } else { @reader } }
+pub fn Conversation.side(self, party: Party) -> Side {
+  if party is :writer { @writer } else { @reader }
+}
 
 pub fn Conversation.with_side(self, party: Party, side: Side) -> Conversation {
-  if party is :writer { Conversation { ..self, writer: side } } else { Conversation { ..self, reader: side } }
+  if party is :writer {
+    Conversation { ..self, writer: side }
+  } else {
+    Conversation { ..self, reader: side }
+  }
 }
 
 pub fn Conversation.is_closed(self) -> Bool { @writer.has_closed or @reader.has_closed }

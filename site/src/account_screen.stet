@@ -68,7 +68,7 @@ view NameForm(name: Text) {
   >
     <Field
       label="Your name"
-      hint="It's on your replies, and on the posts that you sign."
+      hint="It's on your replies and private answers, and on the posts that you sign."
       value={edit @draft}
       required
     />

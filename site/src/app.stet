@@ -4,7 +4,9 @@ import calls { CallError }
 import site
 import ./layout { Layout }
 import ./account_screen
+import ./answer_screen
 import ./board_screen
+import ./conversation_screen
 import ./map_screen
 import ./people_screen
 import ./post_screen

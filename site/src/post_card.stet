@@ -20,7 +20,7 @@ pub view PostCard(card: Card, is_open: Bool = false) {
       <h2><a href="/posts/{card.id}">{card.headline}</a></h2>
     }
     <p class="byline">
-      <span class="writer">{card.writer else "A neighbor"}</span>
+      <span class="writer">{wording.name(card.writer)}</span>
       " · "
       <RelativeTime at={card.posted_at} is_past={true}/>
     </p>

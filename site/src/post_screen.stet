@@ -4,17 +4,20 @@ import router
 import widgets/dialog
 import widgets/toasts
 import ../../src/board { Card, Reach }
+import ./conversation_list { PostConversations }
 import ./layout { Shell }
 import ./post_card { PostCard }
 import ./reply_thread { ReplyThread }
 import ./ring_drawing { RingDrawing }
 import ./wording
+import ../../src/conversations
 import ../../src/replies
 import ../../src/posts
 
 view PostScreen(id: Text) at "/posts/{id}" in Shell {
   live card = await Server.board.one(id)
   live thread = await Server.replies.list(id)
+  live summaries = await Server.conversations.on_post(id)
 
   <title>{@card.headline}</title>
   <main class="flow board">
@@ -24,6 +27,7 @@ view PostScreen(id: Text) at "/posts/{id}" in Shell {
     <div class="with-aside">
       <div class="stack">
         <PostCard card={@card} is_open={true}/>
+        <PostConversations card={@card} summaries={@summaries}/>
         <ReplyThread card={@card} thread={@thread}/>
       </div>
       <aside class="card stack">
@@ -73,7 +77,7 @@ view WriterPanel(card: Card, reach: Reach) {
 action take_down(id: Text) {
   skip if running
 
-  detail = "It will leave every board, along with its replies."
+  detail = "It will leave every board, along with its replies. Any private conversations about it will be deleted too."
   if await dialog.confirm(
     "Take this post down?",
     detail,

@@ -6,6 +6,7 @@ import widgets/dialog
 import widgets/relative_time { RelativeTime }
 import ../../src/board { Card }
 import ../../src/replies { ListedReply }
+import ./wording
 
 pub view ReplyThread(card: Card, thread: List<ListedReply>) {
   live is_writer = card.standing is :writer(_)
@@ -44,7 +45,7 @@ pub view ReplyThread(card: Card, thread: List<ListedReply>) {
 
 view ReplyRow(post_id: Text, listed: ListedReply) {
   live reply = listed.reply
-  live name = @reply.name else "A neighbor"
+  live name = wording.name(@reply.name)
   live decision = calls.deciding_on(@reply)
 
   <li>

@@ -3,6 +3,9 @@ import ../../src/board { Band }
 
 pub const no_readers = "No home has this now, because the neighborhood has changed. Write it again to reach your neighbors."
 
+// The writer of a post that isn't signed has no name.
+pub fn name(given: Text?) -> Text { given else "A neighbor" }
+
 pub fn households(count: Int) -> Text { count.with_noun("household", "households") }
 
 pub fn homes(count: Int) -> Text { count.with_noun("home", "homes") }

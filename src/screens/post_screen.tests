@@ -29,6 +29,7 @@ test "a writer watches a post spread, settles it and takes it down" with scenari
     tab.click("Mark as settled")
     expect tab.is_visible("Settled")
     tab.click("Take down")
+    expect tab.screen().contains("Any private conversations about it will be deleted too.")
     tab.click("Take it down")
     expect tab.address() == "/" and not tab.is_visible("Lost cat")
   })

@@ -1,0 +1,46 @@
+// Lists of one's own conversations.
+import avatar { Avatar }
+import icons { Icon }
+import widgets/relative_time { RelativeTime }
+import ../../src/board { Card }
+import ../../src/conversations { Summary }
+import ./wording
+
+pub view ConversationList(summaries: List<Summary>) {
+  <ul class="conversations">
+    for summary in summaries row_height 64 {
+      name = wording.name(summary.name)
+      <li>
+        <a href="/messages/{summary.id}">
+          <Avatar name={name}/>
+          <span class="about">
+            <strong>{summary.headline}</strong>
+            <small>
+              <span class="name">{name}</span>
+              " · "
+              <RelativeTime at={summary.last_sent_at} is_past={true}/>
+            </small>
+          </span>
+          if summary.is_unread { <span class="badge primary">"Unread"</span> }
+        </a>
+      </li>
+    }
+  </ul>
+}
+
+// What a post's screen has, between the post and its replies.
+pub view PostConversations(card: Card, summaries: List<Summary>) {
+  if not summaries.is_empty() {
+    <div class="card stack private">
+      <h2>"Your private {if summaries.size == 1 { "conversation" } else { "conversations" }}"</h2>
+      <div class="scrolling"><ConversationList summaries={summaries}/></div>
+    </div>
+  } else if card.standing is not :writer(_) {
+    <div class="card row private">
+      <a class="button" href="/posts/{card.id}/answer">
+        <Icon name={icons.lock}/>"Answer in private"
+      </a>
+      <span class="muted">"For an address or a phone number. Only its writer will see it."</span>
+    </div>
+  }
+}

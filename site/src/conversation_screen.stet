@@ -1,0 +1,84 @@
+// One private conversation.
+import icons { Icon }
+import locale
+import tab
+import ../../src/conversations { Thread }
+import ./layout { Shell }
+import ./private_form { PrivateBadge, PrivateForm, hint_for_reader, hint_for_writer }
+import ./wording
+
+view ConversationScreen(id: Text) at "/messages/{id}" in Shell {
+  live thread = await Server.conversations.one(id)
+  live name = wording.name(@thread.summary.name)
+  live shown = @thread.messages.count(message => not message.is_mine)
+
+  // Saving this ends the loop. Nobody pressed anything, so an outage is waited out in silence.
+  task mark_read {
+    run while @thread.summary.is_unread and tab.visible and not Server.session_ended
+    restart on @shown
+
+    loop {
+      _ = await Server.conversations.mark_read(id, @shown) catch _ {}
+      await sleep(10s)
+    }
+  }
+
+  <title>"Private: {@thread.summary.headline}"</title>
+  <main class="flow narrow conversation">
+    <header>
+      <hgroup>
+        <h1>{@name}</h1>
+        <p>"About " <a href="/posts/{@thread.post_id}">{@thread.summary.headline}</a></p>
+      </hgroup>
+      <PrivateBadge/>
+    </header>
+    <ol
+      aria-label="Messages so far"
+      aria-live="polite"
+      tabindex="0"
+      follow={@thread.messages.size - @shown}
+    >
+      for message in @thread.messages {
+        <li class.mine={message.is_mine}>
+          <small>
+            <strong>
+              {if message.is_mine { "You" } else { @name }}
+            </strong>
+            " · "
+            <time datetime="{message.sent_at}">{locale.date_time(message.sent_at)}</time>
+          </small>
+          <p>{message.text}</p>
+        </li>
+      }
+    </ol>
+    if @thread.is_closed {
+      <p class="alert" role="status">{describe_closing(@thread)}</p>
+    } else {
+      <PrivateForm hint={hint(@thread)} on.send={await Server.conversations.add(id, value)}/>
+    }
+    <div class="row">
+      <button
+        class="ghost"
+        on.click={await Server.conversations.set_closed(id, not @thread.is_closed_by_me)}
+      >
+        if @thread.is_closed_by_me {
+          <Icon name={icons.undo_2}/>"Undo my closing"
+        } else if @thread.is_closed {
+          <Icon name={icons.ban}/>"Close it too"
+        } else {
+          <Icon name={icons.ban}/>"Close this conversation"
+        }
+      </button>
+    </div>
+  </main>
+}
+
+fn hint(thread: Thread) -> Text {
+  if thread.party is :reader { return hint_for_reader }
+  hint_for_writer(wording.name(thread.summary.name), is_signed: thread.is_signed)
+}
+
+fn describe_closing(thread: Thread) -> Text {
+  who = if thread.is_closed_by_me { "You" } else { wording.name(thread.summary.name) }
+  "{who} closed this conversation. You can both read it, and neither can add to it."
+}
