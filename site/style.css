@@ -9,6 +9,9 @@
 }
 
 .account-link { color: inherit; text-decoration: none; flex-wrap: nowrap }
+.counted-icon { position: relative; display: inline-flex }
+.counted-icon > svg { width: 1.25rem; height: 1.25rem }
+.unread-count { position: absolute; top: -.4rem; inset-inline-end: -.5rem; min-width: 1.5em; padding-inline: .4em; border-radius: 1em; background: var(--primary); color: var(--primary-foreground); font-size: .68rem; font-weight: 600; line-height: 1.5; text-align: center }
 .hint { display: block; margin-top: .25rem; color: var(--muted-foreground) }
 
 .sign-in { width: 100%; max-width: 24rem; margin-inline: auto }
@@ -31,7 +34,7 @@ fieldset[name=code] { display: contents }
   --private-tint: color-mix(in srgb, var(--private) 12%, var(--card));
 }
 .card.private { border: 1px dashed var(--private) }
-form.private { background: var(--private-tint) }
+form.private { max-width: none; background: var(--private-tint) }
 form.private button.primary { background: var(--private); border-color: var(--private); color: var(--card) }
 .badge.private { background: var(--private-tint); color: var(--private) }
 .conversation { overflow-wrap: anywhere }

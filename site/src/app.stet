@@ -8,6 +8,7 @@ import ./answer_screen
 import ./board_screen
 import ./conversation_screen
 import ./map_screen
+import ./messages_screen
 import ./people_screen
 import ./post_screen
 import ./reset_screens

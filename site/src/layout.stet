@@ -6,6 +6,7 @@ import widgets/dialog
 import widgets/toasts
 import widgets/tooltips
 import ../../src/account
+import ../../src/conversations
 import ./sign_in { SignInAgain }
 
 // Goes around every screen, including the sign-in form.
@@ -29,6 +30,7 @@ pub view Layout(children: view()) {
 pub view Shell(children: view()) in Layout {
   live name = await Server.account.my_name()
   live is_steward = await Server.account.is_steward()
+  live unread = await Server.conversations.unread_count()
 
   task live { await Server.follow_changes() }
 
@@ -38,6 +40,17 @@ pub view Shell(children: view()) in Layout {
       <nav>
         <NavLink href="/" section=""><Icon name={icons.newspaper}/>"Board"</NavLink>
         <NavLink href="/mine" section="mine"><Icon name={icons.radio}/>"Your posts"</NavLink>
+        <NavLink
+          href="/messages"
+          section="messages"
+          aria-label={if @unread > 0 { "Messages, {@unread} unread" }}
+        >
+          <span class="counted-icon">
+            <Icon name={icons.mail}/>
+            if @unread > 0 { <span class="unread-count">{@unread}</span> }
+          </span>
+          "Messages"
+        </NavLink>
         if @is_steward {
           <NavLink href="/map" section="map"><Icon name={icons.map}/>"Map"</NavLink>
           <NavLink href="/people" section="people"><Icon name={icons.users}/>"People"</NavLink>

@@ -1,0 +1,101 @@
+import test_tabs { BrowserTab, css }
+import server/scenarios { becomes_true, kill, start, wait }
+import ../account { joined }
+import ../conversations { answer_post }
+import ../main { play }
+import ../neighborhood { ElmRow, write_post }
+import ../people { invited }
+import ../posts { Message }
+
+fn count_in_bar(tab: BrowserTab) -> List<Text> { tab.texts(css("nav .unread-count")) }
+
+test "Messages counts what's unread for each person, and the board doesn't change"
+    with scenarios, test_tabs {
+  play(() => {
+    elm = ElmRow()
+    (ann, bo) = (elm.owner(1), elm.owner(2))
+    post_id = write_post(ann, "Lost cat")
+    writer = ann.open_tab("/")
+    expect count_in_bar(writer).is_empty()
+    id = answer_post(bo, post_id)
+    expect becomes_true(3s, () => count_in_bar(writer) == ["1"])
+
+    reader = bo.open_tab("/messages/{id}")
+    wait(1s)
+    at_first = reader.screen()
+    writer.click("Messages, 1 unread")
+    expect writer.texts(css(".conversations strong, .conversations .name"))
+      == ["Lost cat", "Owner 2"]
+    writer.click(css(".conversations a"))
+    wait(4s)
+    expect count_in_bar(writer).is_empty() and reader.screen() == at_first
+
+    reader.click("Messages")
+    writer.type("Your private message", "I'm at number 1")
+    writer.click("Send in private")
+    for is_restarted in [false, true] {
+      if is_restarted {
+        kill()
+        start([])
+      }
+
+      reader.reload()
+      expect count_in_bar(reader) == ["1"] and reader.texts(css(".name")) == ["A neighbor"]
+      writer.visit("/posts/{post_id}")
+      expect count_in_bar(writer).is_empty() and writer.is_visible("No replies yet")
+      expect writer.is_visible("5 homes reached")
+      expect writer.is_visible("Passed on by 0 of the 2 households needed for the next ring.")
+      writer.click("Board")
+      expect not writer.screen().contains("Update:")
+    }
+  })
+}
+
+test "the list has the latest message first, and marks what's unread" with scenarios, test_tabs {
+  play(() => {
+    elm = ElmRow()
+    (ann, bo) = (elm.owner(1), elm.owner(2))
+    cat = write_post(ann, "Lost cat")
+    sofa = ann.send(Server.posts.write(Message {
+      topic: :giving_away,
+      headline: "Spare sofa",
+      is_signed: true,
+    }))
+
+    for (reader, post_id) in [(bo, cat), (bo, sofa), (elm.owner(3), cat), (bo, cat)] {
+      _ = answer_post(reader, post_id)
+    }
+
+    (hers, his) = (ann.open_tab("/messages"), bo.open_tab("/messages"))
+    expect hers.texts(css(".conversations strong")) == ["Lost cat", "Lost cat", "Spare sofa"]
+    expect hers.texts(css(".name")) == ["Owner 2", "Owner 3", "Owner 2"]
+    expect count_in_bar(hers) == ["3"]
+      and hers.texts(css(".conversations .badge")) == ["Unread", "Unread", "Unread"]
+    expect his.texts(css(".name")) == ["A neighbor", "Owner 1"]
+    expect count_in_bar(his).is_empty() and not his.is_visible("Unread")
+  })
+}
+
+test "a steward's phone has room for Messages and its count" with scenarios, test_tabs {
+  play(() => {
+    elm = ElmRow()
+    sam = invited("sam", :steward, elm.home(1)).0
+    _ = answer_post(elm.owner(2), write_post(sam, "Lost cat"))
+    tab = sam.open_tab("/")
+    tab.resize(320, 640)
+    expect count_in_bar(tab) == ["1"] and not tab.overflows_horizontally(css("nav"))
+    (bar, count) = (tab.bounding_box(css("nav")), tab.bounding_box(css(".unread-count")))
+    expect bar.y <= count.y and count.y + count.height <= bar.y + bar.height
+    tab.click("Messages, 1 unread")
+    expect tab.address() == "/messages"
+  })
+}
+
+test "someone who has no home has no conversations, and keeps their other screens"
+    with scenarios, test_tabs {
+  play(() => {
+    tab = joined("zed").open_tab("/account")
+    tab.click("Messages")
+    expect tab.screen().contains("You have no conversations.") and count_in_bar(tab).is_empty()
+  })
+}
