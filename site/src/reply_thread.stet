@@ -12,9 +12,12 @@ pub view ReplyThread(card: Card, thread: List<ListedReply>) {
   live is_writer = card.standing is :writer(_)
 
   <div class="card stack">
-    <h2>
-      if thread.is_empty() { "No replies yet" } else { {thread.size.with_noun("reply", "replies")} }
-    </h2>
+    <div class="row">
+      <h2>
+        if thread.is_empty() { "No replies yet" } else { {thread.size.with_noun("reply", "replies")} }
+      </h2>
+      <span class="badge warning end"><Icon name={icons.megaphone}/>"Public"</span>
+    </div>
     <ul tabindex="-1" hidden={thread.is_empty()}>
       for listed in thread key listed.reply.number { <ReplyRow post_id={card.id} listed={listed}/> }
     </ul>
@@ -32,7 +35,7 @@ pub view ReplyThread(card: Card, thread: List<ListedReply>) {
         </label>
         <small class="hint">
           if @is_writer {
-            "Your latest update is shown on the board. It has your name only if the post does."
+            "Everyone whom this post reaches will see your update, and the latest is shown on the board. It has your name only if the post does."
           } else {
             "Everyone whom this post reaches will see your reply and your name."
           }

@@ -132,3 +132,13 @@ test "a writer is told to write again exactly if nobody at another home can open
     expect tab.screen().contains("needed for the next ring") == is_read
   })
 }
+
+test "the form for a reply says that it's public, to the writer too" with scenarios, test_tabs {
+  number = each(1, 2)
+  play(() => {
+    elm = ElmRow()
+    tab = elm.owner(number).open_tab("/posts/{write_post(elm.owner(1), "Lost cat")}")
+    expect tab.is_visible("Public") and tab.count(css("form")) == 1
+    expect tab.texts(css("form .hint"))[0].starts_with("Everyone whom this post reaches will see")
+  })
+}
