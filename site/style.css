@@ -11,7 +11,11 @@
 .account-link { color: inherit; text-decoration: none; flex-wrap: nowrap }
 .counted-icon { position: relative; display: inline-flex }
 .counted-icon > svg { width: 1.25rem; height: 1.25rem }
-.unread-count { position: absolute; top: -.4rem; inset-inline-end: -.5rem; min-width: 1.5em; padding-inline: .4em; border-radius: 1em; background: var(--primary); color: var(--primary-foreground); font-size: .68rem; font-weight: 600; line-height: 1.5; text-align: center }
+.unread-count { position: absolute; top: -.3rem; inset-inline-end: -.5rem; min-width: 1.5em; padding-inline: .4em; border-radius: 1em; background: var(--primary); color: var(--primary-foreground); font-size: .68rem; font-weight: 600; line-height: 1.5; text-align: center }
+/* On a tablet, a steward's five links leave no room for the app's name. */
+@media (min-width: 48rem) and (max-width: 62rem) {
+  .shell > header:has(nav a:nth-child(5)) .brand span { position: absolute; clip-path: inset(50%) }
+}
 .hint { display: block; margin-top: .25rem; color: var(--muted-foreground) }
 
 .sign-in { width: 100%; max-width: 24rem; margin-inline: auto }

@@ -81,7 +81,7 @@ pub view Doorstep(children: view()) in Layout {
 }
 
 pub view Brand() {
-  <a class="brand" href="/"><Icon name={icons.radio}/>"Word Down the Street"</a>
+  <a class="brand" href="/"><Icon name={icons.radio}/><span>"Word Down the Street"</span></a>
 }
 
 // `section` is the first part of the addresses that the link stands for.

@@ -76,14 +76,16 @@ test "the list has the latest message first, and marks what's unread" with scena
   })
 }
 
-test "a steward's phone has room for Messages and its count" with scenarios, test_tabs {
+test "a steward's phone or tablet has room for Messages and its count" with scenarios, test_tabs {
+  width = each(320, 775)
   play(() => {
     elm = ElmRow()
     sam = invited("sam", :steward, elm.home(1)).0
     _ = answer_post(elm.owner(2), write_post(sam, "Lost cat"))
     tab = sam.open_tab("/")
-    tab.resize(320, 640)
+    tab.resize(width, 640)
     expect count_in_bar(tab) == ["1"] and not tab.overflows_horizontally(css("nav"))
+    expect not tab.bounding_box("People").overlaps(tab.bounding_box("Your account"))
     (bar, count) = (tab.bounding_box(css("nav")), tab.bounding_box(css(".unread-count")))
     expect bar.y <= count.y and count.y + count.height <= bar.y + bar.height
     tab.click("Messages, 1 unread")
