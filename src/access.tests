@@ -180,6 +180,62 @@ test "neither the writer, a housemate nor a steward can tell who gets emails" wi
   })
 }
 
+// A reader answers, and the writer reads that and answers back.
+fn talk(writer: TestClient, reader: TestClient, post_id: Str) -> scenarios.Reply {
+  started = reader.post_call(Server.conversations.answer(post_id, "He's in my shed"))
+  read_all(writer, started.text_at(""))
+  writer.send(Server.conversations.add(started.text_at(""), "I'm on my way"))
+  started
+}
+
+test "neither housemates, an admin nor a farther home can tell that two people have talked"
+    with scenarios {
+  set_time_limit(10m)
+  two_worlds.run(play, worlds => {
+    elm = ElmRow(only_invited: [12])
+    (ann, bo) = (elm.owner(1), elm.owner(2))
+    housemates = [elm.resident("al", 1), elm.resident("bea", 2)]
+    others = [invited("di", :admin, elm.home(3)).0, elm.owner(7), passerby()]
+    post_id = write_post(ann, "Lost cat")
+    _ = worlds.secretly(owner: bo, outsiders: housemates[..] + others, () => talk(ann, bo, post_id))
+    others[0].send(Server.people.withdraw(elm.owner_id(12)))  // The test can't find this id itself.
+  })
+}
+
+// Ed lives 90 m from Ann, and 60 m from Bo.
+test "a conversation doesn't tell its reader who wrote the post, or where they live"
+    with scenarios {
+  set_time_limit(10m)
+  two_worlds.run(play, worlds => {
+    elm = ElmRow()
+    (ann, bo, ed) = (elm.resident("ann", 2), elm.resident("bo", 3), elm.resident("ed", 5))
+    _ = worlds.secretly_either(
+      owner: ann,
+      outsiders: [copy ed, passerby()],
+      () => talk(ann, ed, write_post(ann, "Lost cat")),
+      () => talk(bo, ed, write_post(bo, "Lost cat")),
+    )
+  })
+}
+
+type Unseen = reads_it | moves_away
+
+test "a writer can't tell that their reader has read a message, or has lost the post"
+    with scenarios {
+  set_time_limit(10m)
+  unseen = each(Unseen.all)
+  two_worlds.run(play, worlds => {
+    elm = ElmRow()
+    (ann, (bo, bo_id)) = (elm.owner(1), invited("bo", home_id: elm.home(2)))
+    id = talk(ann, bo, write_post(ann, "Lost cat")).text_at("")
+    moving = calls.Edit.of(some(elm.home(2)), some(elm.home(12)))
+    _ = worlds.secretly(owner: bo, outsiders: [ann, passerby()], () => match unseen {
+      :reads_it => bo.post_call(Server.conversations.mark_read(id, 1))
+      :moves_away => elm.steward.post_call(Server.residents.set_home(bo_id, moving))
+    })
+  })
+}
+
 // List what a lower role may use after `except`, so that a route that's added later is refused too.
 const only_for_admins = """
   /_calls/people/* except /_calls/people/list /_calls/people/invite /_calls/people/withdraw

@@ -213,3 +213,6 @@ test "a message's mail that has been held up is sent only if its link still work
     expect message_mails(2, since).size == Int(can_open and not is_switched_off)
   })
 }
+
+// How many mails about messages a change with no server has queued for someone.
+pub fn queued_for(tx: Tx, user_id: Str) -> Int { MessageAlerts {}.count_for(tx, user_id) }
