@@ -1,6 +1,7 @@
 #!/usr/bin/env python3
-"""Checks the size that the board is meant for. With 1,000 households, 300 open boards are served,
-and a post or a press takes under a second. README.md says how to run it."""
+"""Checks the size that the board is meant for. With 1,000 households and 5,000 conversations, 300
+open boards are served, and a post, a press or a message takes under a second. README.md says how to
+run it."""
 import functools
 import os
 import sys
@@ -58,6 +59,24 @@ def tell_everyone(slowest, homes, writer):
         for number in members[: (len(members) + 99) // 100]:
             timed(slowest, "posts/pass_on", number, id=post)
     assert sum(call("board/one", resident(writer), id=post)["standing"]["writer"]["rings"]) == 999
+    return post
+
+
+def answer_each(slowest, posts):
+    """Has every third household answer each post, and returns the conversations with their writers."""
+    return [
+        (writer, timed(slowest, "conversations/answer", reader, post_id=post, text="é" * 1000))
+        for writer, post in posts.items()
+        for reader in range(0, 1000, 3)
+        if reader != writer
+    ]
+
+
+def answer_back(slowest, conversations):
+    for writer, conversation in conversations:
+        timed(slowest, "conversations/list", writer)
+        timed(slowest, "conversations/mark_read", writer, id=conversation, shown=1)
+        timed(slowest, "conversations/add", writer, id=conversation, text="é" * 1000)
 
 
 def keep_board_open(slowest, closing, number):
@@ -66,6 +85,7 @@ def keep_board_open(slowest, closing, number):
         start = time.monotonic()
         assert len(timed(slowest, "board/list", number)["cards"]) == 15
         timed(slowest, "board/forecast", number)
+        timed(slowest, "conversations/unread_count", number)
         closing.wait(start + 2 - time.monotonic())
 
 
@@ -81,8 +101,9 @@ def check(draw_map):
         add_households(homes)
         for number in readers:
             timed(slowest, "posts/write", number, message=MESSAGE)
-        for writer in range(5, 1000, 67):
-            tell_everyone(slowest, homes, writer)
+        posts = {writer: tell_everyone(slowest, homes, writer) for writer in range(5, 1000, 67)}
+        conversations = answer_each(slowest, posts)
+        assert len(conversations) >= 5000
 
         start, cpu_at_start = time.monotonic(), cpu_seconds(server)
         boards = [pool.submit(keep_board_open, slowest, closing, number) for number in readers]
@@ -90,6 +111,7 @@ def check(draw_map):
             while time.monotonic() < start + 20:
                 time.sleep(4)
                 tell_everyone(slowest, homes, 0)
+                answer_back(slowest, conversations[::250])
         finally:
             closing.set()
         cores = (cpu_seconds(server) - cpu_at_start) / (time.monotonic() - start)

@@ -77,3 +77,14 @@ with running_server():
     reader.move_to(homes[-1])
     [card] = timed("board/list", browser=reader.browser)["cards"]
     assert card["standing"]["reader"]["distance"]["over"] == 5000
+
+    # The longest conversation that there can be.
+    text = "🐈" * 1000
+    conversation = timed("conversations/answer", browser=reader.browser, post_id=posts[0], text=text)
+    for person in [writer, reader] * 99 + [writer]:
+        call("conversations/add", person.browser, id=conversation, text=text)
+    thread = timed("conversations/one", browser=reader.browser, id=conversation)
+    assert [message["text"] for message in thread["messages"]] == [text] * 200
+    assert timed("conversations/unread_count", browser=writer.browser) == 1
+    timed("posts/take_down", browser=writer.browser, id=posts[0])
+    assert timed("conversations/list", browser=reader.browser) == []
