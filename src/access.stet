@@ -175,6 +175,8 @@ pub fn message(viewer: Viewer, post: Post) -> Message {
   open(post.message)
 }
 
+pub spec fn is_signed(post: Post) -> Bool { open(post.message).is_signed }
+
 // When the post gained the ring that the viewer lives in.
 pub fn Viewer.arrival_of(self, post: Post) -> Moment {
   meters = @walks.get(post.origin) else return post.posted_at
@@ -210,12 +212,23 @@ pub fn Seat.key(self) -> ConversationKey { (@post_id, @reader_id) }
 
 pub fn Seat.side(self) -> Side { @conversation.side(@party) }
 
+// Rules 14 and 16, for the claims here and in conversations.stet.
+pub spec fn is_own_and_shown(db: State, viewer: Viewer, key: ConversationKey) -> Bool {
+  db.posts.row(key.0) is some(post)
+    and is_shown(viewer, post)
+    and (viewer.id == key.1 or viewer.id == post.message.owner)
+}
+
 // This is the same whether or not the conversation exists.
 fn no_such_conversation() -> calls.CallError {
   calls.not_found("That conversation isn't yours, or you no longer have its post.")
 }
 
 pub fn seat(db: State, viewer: Viewer, id: Str) -> Seat {
+  claim if succeeds {
+    result.conversation.id == id and is_own_and_shown(db, viewer, result.key())
+  }
+
   (key, conversation) = db.conversations.find(it => it.id, id) else fail no_such_conversation()
   seat_at(viewer, db.posts.get(key.0) else fail no_such_conversation(), key, conversation)
 }
@@ -251,6 +264,13 @@ pub fn has_conversation(db: State, user_id: Str, now: Moment, id: Str) -> Bool {
 
 // The viewer's conversations on one post: all of them for its writer, and one at most for a reader.
 pub fn seats_on(db: State, viewer: Viewer, post_id: Str, post: Post) -> List<Seat> {
+  claim if succeeds {
+    every found in result {
+      db.conversations.row((post_id, found.reader_id)) is some(saved)
+        and identical(found, seat_at(viewer, post, (post_id, found.reader_id), saved))
+    }
+  }
+
   if post.is_by(viewer.id) {
     rows = db.conversations.all().under(post_id).to_list()
     return rows.map(((key, conversation)) => seat_at(viewer, post, key, conversation))
@@ -263,6 +283,10 @@ pub fn seats_on(db: State, viewer: Viewer, post_id: Str, post: Post) -> List<Sea
 // The posts that the viewer may have conversations on, with their ids. Every open page asks for
 // these, so this doesn't go through the whole board.
 pub fn posts_written_or_answered(db: State, viewer: Viewer) -> List<(Text, Post)> {
+  claim every entry in result {
+    db.posts.row(entry.0) is some(saved) and identical(entry.1, saved)
+  }
+
   written = db.posts.all_with_key(it => it.writer, viewer.id).keys()
   answered = db.conversations.all_with_key(it => it.reader, viewer.id).keys().map(key => key.0)
   db.posts.get_all(written + answered).filter(((_, post)) => viewer.may_read(post))
@@ -270,6 +294,13 @@ pub fn posts_written_or_answered(db: State, viewer: Viewer) -> List<(Text, Post)
 
 // This is the only way to a message's words. Each comes with its number and its row, oldest first.
 pub fn private_messages(db: State, viewer: Viewer, id: Str) -> List<(Int, PrivateMessage, Text)> {
+  claim if succeeds {
+    key = seat(db, viewer, id).key()
+    is_own_and_shown(db, viewer, key) and every entry in result {
+      db.messages.row((key.0, key.1, entry.0)) is some(saved) and entry.2 == open(saved.text)
+    }
+  }
+
   rows = db.messages.all().under(seat(db, viewer, id).key()).to_list()
   rows.map(((key, message)) => (key.2, message, Text(open(message.text))))
 }

@@ -22,14 +22,16 @@ pub fn is_started_by_its_reader(
 }
 
 pub fn changes_only_own_side(
+  db: State,
   tx: Tx,
   key: ConversationKey,
   before: Conversation?,
   after: Conversation,
 ) -> Bool {
   was = before else Conversation { id: after.id }
+  is_writer = db.posts.get(key.0) is some(post) and post.is_by(tx.user_id)
   after.id == was.id
-    and if key.1 == tx.user_id { after.writer == was.writer } else { after.reader == was.reader }
+    and if is_writer { after.reader == was.reader } else { after.writer == was.writer }
 }
 
 pub fn is_sent_now(tx: Tx, before: PrivateMessage?, message: PrivateMessage) -> Bool {

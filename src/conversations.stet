@@ -6,7 +6,9 @@ import ./access
 import ./access { Seat, Viewer }
 import ./account
 import ./alerts
-import ./saved_conversation { Conversation, PrivateMessage, Side, most_messages_each }
+import ./saved_conversation {
+  Conversation, ConversationKey, PrivateMessage, Side, most_messages_each,
+}
 import ./saved_post { Post }
 import ./state { State }
 
@@ -35,6 +37,28 @@ pub data Thread {
   messages: List<ShownMessage>,
 }
 
+// Whether this is of one of the viewer's conversations, on a post that they can open, and has the
+// right name: the reader's for the writer, and the writer's only if they signed the post.
+spec fn may_be_shown(db: State, viewer: Viewer, shown: Summary) -> Bool {
+  any post_id: Text {
+    any reader_id: Text { is_summary_of(db, viewer, (post_id, reader_id), shown) }
+  }
+}
+
+spec fn is_summary_of(db: State, viewer: Viewer, key: ConversationKey, shown: Summary) -> Bool {
+  access.is_own_and_shown(db, viewer, key)
+    and db.conversations.row(key)?.id == shown.id
+    and db.posts.row(key.0) is some(post)
+    and shown.name
+      == if post.message.owner == viewer.id {
+        some(account.name_of(db, key.1))
+      } else if access.is_signed(post) {
+        some(account.name_of(db, post.message.owner))
+      } else {
+        none
+      }
+}
+
 // The top bar shows this to everyone, so someone who has no home isn't refused.
 export query unread_count(user: User, now: Now, db: State) -> Int {
   if not access.has_home(db, user) { return 0 }
@@ -44,29 +68,54 @@ export query unread_count(user: User, now: Now, db: State) -> Int {
 }
 
 export query list(user: User, now: Now, db: State) -> List<Summary> {
+  claim if succeeds {
+    every listed in result { may_be_shown(db, access.viewer(db, user, now), listed) }
+  }
+
   if not access.has_home(db, user) { return [] }
   viewer = access.viewer(db, user, now)
-  found = access.posts_written_or_answered(db, viewer)
-  latest_first(found.flat_map(((id, post)) => summaries_on(db, viewer, id, post)))
+  var found = List<Summary>()
+  for (id, post) in access.posts_written_or_answered(db, viewer) {
+    invariant every listed in found { may_be_shown(db, viewer, listed) }
+
+    found.append(summaries_on(db, viewer, id, post))
+  }
+
+  latest_first(found)
 }
 
 export query on_post(user: User, now: Now, db: State, post_id: Text) -> List<Summary> {
+  claim if succeeds {
+    every listed in result { may_be_shown(db, access.viewer(db, user, now), listed) }
+  }
+
   viewer = access.viewer(db, user, now)
   latest_first(summaries_on(db, viewer, post_id, access.post(db, viewer, post_id, :read)))
 }
 
 fn summaries_on(db: State, viewer: Viewer, post_id: Str, post: Post) -> List<Summary> {
+  proved require db.posts.row(post_id) is some(saved) and identical(saved, post)
+  claim if succeeds {
+    every listed in result { may_be_shown(db, viewer, listed) }
+  }
+
   words = access.message(viewer, post)
   access.seats_on(db, viewer, post_id, post).map(seat => summary(db, words, seat))
 }
 
 fn latest_first(take summaries: List<Summary>) -> List<Summary> {
+  claim is_permutation(result, old summaries)
+
   summaries.sort_by(it => (it.last_sent_at, it.id[..]))
   summaries.reverse()
   summaries
 }
 
 export query one(user: User, now: Now, db: State, id: Text) -> Thread {
+  claim if succeeds {
+    result.summary.id == id and may_be_shown(db, access.viewer(db, user, now), result.summary)
+  }
+
   viewer = access.viewer(db, user, now)
   seat = access.seat(db, viewer, id)
   words = access.message(viewer, access.post(db, viewer, seat.post_id, :read))

@@ -1,7 +1,8 @@
-// Proves that a refusal doesn't give a hidden post away. Nothing calls this code.
+// Proves that a refusal doesn't give a hidden post or conversation away. Nothing calls this code.
 import calls { CallError, Seen }
 import server/backend { Tx, User }
 import ./board
+import ./conversations { MessageText }
 import ./posts
 import ./reach
 import ./replies
@@ -16,6 +17,8 @@ pub type Request =
   | list_replies
   | add_reply(replies.ReplyText)
   | remove_reply(Seen<replies.Reply>)
+  | list_conversations
+  | answer_in_private(MessageText)
 
 fn send(edit db: State, edit tx: Tx, user: User, request: Request, id: Text) {
   match request {
@@ -26,6 +29,8 @@ fn send(edit db: State, edit tx: Tx, user: User, request: Request, id: Text) {
     :list_replies => { _ = replies.list(user, tx.now, db, id) }
     :add_reply(text) => replies.add(user, edit db, edit tx, id, text)
     :remove_reply(seen) => replies.remove(user, edit db, edit tx, id, seen)
+    :list_conversations => { _ = conversations.on_post(user, tx.now, db, id) }
+    :answer_in_private(text) => { _ = conversations.answer(user, edit db, edit tx, id, text) }
   }
 }
 
@@ -54,4 +59,76 @@ pub fn a_hidden_post_is_refused_like_a_missing_one(
   for_hidden = refusal_of(edit db, edit tx, user, request, hidden)
   for_missing = refusal_of(edit db, edit tx, user, request, missing)
   proof_only(for_hidden is not none and identical(for_hidden, for_missing))
+}
+
+// ## Conversations
+
+// Every export that takes a conversation's id. Add a case for each new one.
+pub type PrivateRequest = open | add(MessageText) | mark_read(Int) | set_closed(Bool)
+
+fn send_private(edit db: State, edit tx: Tx, user: User, request: PrivateRequest, id: Text) {
+  match request {
+    :open => { _ = conversations.one(user, tx.now, db, id) }
+    :add(text) => conversations.add(user, edit db, edit tx, id, text)
+    :mark_read(shown) => conversations.mark_read(user, edit db, edit tx, id, shown)
+    :set_closed(is_closed) => conversations.set_closed(user, edit db, edit tx, id, is_closed)
+  }
+}
+
+fn private_refusal_of(
+  edit db: State,
+  edit tx: Tx,
+  user: User,
+  request: PrivateRequest,
+  id: Text,
+) -> CallError? {
+  send_private(edit db, edit tx, user, request, id) catch failure {
+    return match failure {
+      CallError(refusal) => refusal
+      else => none
+    }
+  }
+
+  none
+}
+
+// Whether the user is one of the conversation's two people, and can open its post.
+fn is_theirs(db: State, user: User, now: Moment, id: Text) -> Bool {
+  ((post_id, reader_id), _) = db.conversations.find(it => it.id, id) else return false
+  (reader_id == user.id or db.posts.get(post_id)?.message.owner == user.id)
+    and reach.can_open(db, user, now, post_id)
+}
+
+pub fn a_hidden_conversation_is_refused_like_a_missing_one(
+  edit db: State,
+  edit tx: Tx,
+  user: User,
+  request: PrivateRequest,
+  hidden: Text,
+  missing: Text,
+) -> ProofOnly<Bool> fails nothing {
+  claim result
+
+  if is_theirs(db, user, tx.now, hidden)
+      or db.conversations.find(it => it.id, missing) is not none {
+    return proof_only(true)
+  }
+
+  spec at_first = db
+  for_hidden = private_refusal_of(edit db, edit tx, user, request, hidden)
+  prove for_hidden is not none
+  prove identical(db, at_first)
+  prove db.conversations.find(it => it.id, missing) is none
+  for_missing = private_refusal_of(edit db, edit tx, user, request, missing)
+  proof_only(for_hidden is not none and identical(for_hidden, for_missing))
+}
+
+// A server that refused everyone would pass the proof above.
+pub fn its_two_people_can_open_a_conversation(db: State, user: User, now: Moment, id: Text) -> Bool
+    fails nothing {
+  claim result
+
+  if not is_theirs(db, user, now, id) { return true }
+  _ = conversations.one(user, now, db, id) catch _ { return false }
+  true
 }

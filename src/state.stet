@@ -250,7 +250,7 @@ pub State is saved_state.Stored {
       conversation = row else return not posts.has(key.0)
       conversation_rules.is_by_one_of_its_two(before, tx, key)
         and conversation_rules.is_started_by_its_reader(before, tx, key, was)
-        and conversation_rules.changes_only_own_side(tx, key, was, conversation)
+        and conversation_rules.changes_only_own_side(before, tx, key, was, conversation)
     })
 
     kept_own_conversation = tx.keeps_rule(

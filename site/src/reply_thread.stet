@@ -14,7 +14,11 @@ pub view ReplyThread(card: Card, thread: List<ListedReply>) {
   <div class="card stack">
     <div class="row">
       <h2>
-        if thread.is_empty() { "No replies yet" } else { {thread.size.with_noun("reply", "replies")} }
+        if thread.is_empty() {
+          "No replies yet"
+        } else {
+          {thread.size.with_noun("reply", "replies")}
+        }
       </h2>
       <span class="badge warning end"><Icon name={icons.megaphone}/>"Public"</span>
     </div>
