@@ -1,7 +1,7 @@
 # Notes
 
 ## Open questions
-None.
+- **Should a mute carry over where the other person is "A neighbor"?** The ticket says that it carries to all of one's conversations with that person. But if Elm 2 muted Elm 1 on the signed sofa, and the unsigned cat went quiet too, Elm 2 would know who wrote the cat. That breaks rule 15, so for now the rule wins: when you've answered an unsigned post, that conversation is muted by itself. The cost is that someone you've muted can still bring you an email, if you answer an unsigned post of theirs. They can't start such a conversation.
 
 ## Rules that always hold
 Who may see and do what:
@@ -34,6 +34,9 @@ Of private conversations:
 14. Only its two people can read a conversation, add to it, or learn that it exists. Housemates, stewards and admins are refused it exactly as one that doesn't exist.
 15. Apart from what its writer types, no conversation tells who wrote an unsigned post, or where they live.
 16. Nobody sees a conversation while they can't open its post.
+17. A muted conversation never adds to the count of whoever muted it, or sends them an email.
+18. Nobody else can tell whom someone has muted, or mute or unmute for them.
+19. Muting loses no message, and marks none as read.
 
 ## Other rules that people will notice
 - A household is a home with at least one resident. A home that's empty, or whose people are only invited, is in no ring and no count, and isn't among the homes that a card must fit. Walks still lead past it.
@@ -74,10 +77,20 @@ Private conversations:
 - A message isn't blank, has up to 1,000 characters, and can't be changed or removed. Each person can send 100 in a conversation. Messages are shown oldest first with their times, and an open screen gets a new one within about two seconds.
 - The writer sees the reader's name, and no address or distance. The reader sees "A neighbor" unless the post is signed. The form tells each what the other will see, and is never on the same screen as the form for a reply.
 - A conversation changes no count of replies, update, press or order on any board.
-- "Messages" counts one's conversations that have something unread, and lists them all, latest message first. Someone who has no home has none.
+- "Messages" counts one's conversations that have something unread and aren't muted, and lists them all, latest message first. Someone who has no home has none.
+- In Messages, a conversation has its post's headline and the other's name. On its post's screen, it's headed with just the name.
 - A message is read once its conversation's screen has shown it, in a tab that isn't hidden. Answering doesn't make it read, and one's own are never unread. Nobody is told what the other has read.
-- An email is sent when a message takes a conversation from nothing unread to something unread, even if its screen is open. It has a link, and no name, topic, headline or message. One that's been held up is dropped if they can no longer open the conversation.
+- An email is sent when a message takes a conversation from nothing unread to something unread, even if its screen is open, unless it's muted. It has a link, and no name, topic, headline or message. One that's been held up is dropped if they can no longer open the conversation.
 - Either person can close a conversation, and undo only their own closing. While either has it closed, both can read it and see that it's closed, and neither can add to it.
 - Someone who loses a post loses its conversations from their list and count, and gets no email for them, then or later. They come back whole if the post does. The other person isn't told, and can still write.
 - Conversations are deleted with their post. The question before taking a post down says so, whether or not it has any.
 - With 1,000 households and 5,000 conversations, 300 open boards are still served, and sending a message takes under a second.
+
+Muting:
+- Either person can mute the other from a conversation's screen, even if it's closed. That mutes all of their conversations that show that person's name, on old posts and new ones, whoever started them. "Unmute" in any of those undoes it in all. Doing either twice is the same as once.
+- A conversation with the writer of an unsigned post is muted and unmuted by itself, for its reader. No mute carries into it or out of it, even between two unsigned posts, and that mute goes when the post does. Its screen says so, whoever the writer is.
+- Any other mute goes with the two people, whatever their names or homes, and outlasts the post. There's no list of mutes, so one can only be undone from a conversation that it covers.
+- A muted conversation keeps its place in the lists, marked "Muted" and never "Unread". It can be read, added to and closed, and a message that its screen shows is read.
+- Muting drops any email that's been held up for those conversations, even if they're unmuted before it could be sent. One that the relay is already taking may still arrive.
+- After unmuting, messages that haven't been shown are unread and counted. They bring no email, and nor does the conversation until they've been read.
+- A muted person can still write, and their posts, the emails about those, their replies and their presses are as before.
