@@ -6,7 +6,8 @@ import ../../src/board { Card }
 import ../../src/conversations { Summary }
 import ./wording
 
-pub view ConversationList(summaries: List<Summary>) {
+// A post's own screen has its headline already.
+pub view ConversationList(summaries: List<Summary>, has_headlines: Bool = true) {
   <ul class="conversations">
     for summary in summaries row_height 64 {
       name = wording.name(summary.name)
@@ -14,10 +15,13 @@ pub view ConversationList(summaries: List<Summary>) {
         <a href="/messages/{summary.id}">
           <Avatar name={name}/>
           <span class="about">
-            <strong>{summary.headline}</strong>
+            if has_headlines {
+              <strong>{summary.headline}</strong>
+            } else {
+              <strong class="name">{name}</strong>
+            }
             <small>
-              <span class="name">{name}</span>
-              " · "
+              if has_headlines { <span class="name">{name}</span> " · " }
               <RelativeTime at={summary.last_sent_at} is_past={true}/>
             </small>
           </span>
@@ -33,7 +37,7 @@ pub view PostConversations(card: Card, summaries: List<Summary>) {
   if not summaries.is_empty() {
     <div class="card stack private">
       <h2>"Your private {if summaries.size == 1 { "conversation" } else { "conversations" }}"</h2>
-      <div class="scrolling"><ConversationList summaries={summaries}/></div>
+      <div class="scrolling"><ConversationList summaries={summaries} has_headlines={false}/></div>
     </div>
   } else if card.standing is not :writer(_) {
     <div class="card row private">

@@ -76,6 +76,25 @@ test "the list has the latest message first, and marks what's unread" with scena
   })
 }
 
+test "a post's screen heads each conversation with a name, and Messages with a headline"
+    with scenarios, test_tabs {
+  play(() => {
+    elm = ElmRow()
+    cat = write_post(elm.owner(1), "Lost cat")
+    for number in [2, 3] { _ = answer_post(elm.owner(number), cat) }
+    for number in [1, 2] {
+      names: List<Text> = if number == 1 { ["Owner 3", "Owner 2"] } else { ["A neighbor"] }
+      tab = elm.owner(number).open_tab("/posts/{cat}")
+      expect tab.texts(css(".conversations strong")) == names
+      expect tab.texts(css(".conversations .name")) == names
+      expect not tab.texts(css(".conversations li")).any(row => row.contains("Lost cat"))
+      tab.visit("/messages")
+      expect tab.texts(css(".conversations strong")) == names.map(_ => Text("Lost cat"))
+      expect tab.texts(css(".conversations .name")) == names
+    }
+  })
+}
+
 test "a steward's phone or tablet has room for Messages and its count" with scenarios, test_tabs {
   width = each(320, 775)
   play(() => {
