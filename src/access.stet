@@ -4,7 +4,7 @@ import calls
 import server/backend { Staff, User }
 import server/private_rows { Private }
 import ./roles { Role }
-import ./saved_conversation { Conversation, ConversationKey, Party, PrivateMessage, Side }
+import ./saved_conversation { Conversation, ConversationKey, Mute, Party, PrivateMessage, Side }
 import ./saved_post { Message, Post, Reply }
 import ./state { Home, State }
 import ./walks { Walks }
@@ -206,11 +206,19 @@ pub check Seat {
   pub readonly party: Party,
   pub readonly user_id: Text,
   pub readonly other_id: Text,
+  pub readonly is_other_named: Bool,
 }
 
 pub fn Seat.key(self) -> ConversationKey { (@post_id, @reader_id) }
 
 pub fn Seat.side(self) -> Side { @conversation.side(@party) }
+
+// A mute only carries between conversations that name the other person. If it carried into or out
+// of one with an unnamed writer, it would tell the reader who that is (rule 15).
+pub fn Seat.mute(self, db: State) -> Mute {
+  if not @is_other_named { return @side().mute }
+  db.mutes.get((@user_id, @other_id)) else Mute {}
+}
 
 // Rules 14 and 16, for the claims here and in conversations.stet.
 pub spec fn is_own_and_shown(db: State, viewer: Viewer, key: ConversationKey) -> Bool {
@@ -252,6 +260,7 @@ pub fn seat_at(
     party: if is_writer { :writer } else { :reader },
     user_id: viewer.id,
     other_id: if is_writer { key.1 } else { post.message.owner },
+    is_other_named: is_writer or message(viewer, post).is_signed,
   }
 }
 

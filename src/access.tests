@@ -271,8 +271,9 @@ fn set_up_users(name: Str) -> Customer {
   user.send(Server.conversations.add(conversation_id, "And another thing"))
   clerk.send(Server.conversations.add(conversation_id, "Quite so"))
   read_all(user, conversation_id)
-  for is_closed in [true, false] {
-    user.send(Server.conversations.set_closed(conversation_id, is_closed))
+  for is_on in [true, false] {
+    user.send(Server.conversations.set_closed(conversation_id, is_on))
+    user.send(Server.conversations.set_muted(conversation_id, is_on))
   }
 
   _ = answer_post(clerk, post_id, "For {name} alone")

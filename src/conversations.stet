@@ -7,7 +7,7 @@ import ./access { Seat, Viewer }
 import ./account
 import ./alerts
 import ./saved_conversation {
-  Conversation, ConversationKey, PrivateMessage, Side, most_messages_each,
+  Conversation, ConversationKey, Mute, PrivateMessage, Side, most_messages_each,
 }
 import ./saved_post { Post }
 import ./state { State }
@@ -15,13 +15,15 @@ import ./state { State }
 pub type MessageText = saved_conversation.MessageText
 pub type Party = saved_conversation.Party
 
-// `name` is the other person's, or none for the writer of a post that isn't signed.
+// `name` is the other person's, or none for the writer of a post that isn't signed. A conversation
+// that's muted is never unread.
 pub data Summary {
   key id: Text,
   headline: Text,
   name: Text?,
   last_sent_at: Moment,
   is_unread: Bool,
+  is_muted: Bool,
 }
 
 pub data ShownMessage { key number: Int, text: Text, sent_at: Moment, is_mine: Bool }
@@ -138,18 +140,20 @@ export query one(user: User, now: Now, db: State, id: Text) -> Thread {
 
 // `words` are the post's.
 fn summary(db: State, words: saved_post.Message, seat: Seat) -> Summary {
-  is_other_named = seat.party is :writer or words.is_signed
   latest = db.messages.all().under(seat.key()).reversed().limit(1).values()
   Summary {
     id: seat.conversation.id,
     headline: words.headline,
-    name: if is_other_named { account.name_of(db, seat.other_id) } else { none },
+    name: if seat.is_other_named { account.name_of(db, seat.other_id) } else { none },
     last_sent_at: latest.first()?.sent_at else panic("a message starts each conversation"),
     is_unread: is_unread(db, seat),
+    is_muted: seat.mute(db).is_on,
   }
 }
 
-fn is_unread(db: State, seat: Seat) -> Bool {
+fn is_unread(db: State, seat: Seat) -> Bool { has_unseen(db, seat) and not seat.mute(db).is_on }
+
+fn has_unseen(db: State, seat: Seat) -> Bool {
   db.count_messages_by(seat.other_id, seat.key()) > seat.side().read_count
 }
 
@@ -169,6 +173,17 @@ export mutation set_closed(user: User, edit db: State, edit tx: Tx, id: Text, is
   }
 
   set_side(edit db, seat, Side { ..seat.side(), has_closed: is_closed })
+}
+
+export mutation set_muted(user: User, edit db: State, edit tx: Tx, id: Text, is_muted: Bool) {
+  seat = access.seat(db, access.viewer(db, user, tx.now), id)
+  if seat.mute(db).is_on == is_muted { return }
+  mute = Mute { is_on: is_muted }
+  if seat.is_other_named {
+    db.mutes.put((seat.user_id, seat.other_id), mute)
+  } else {
+    set_side(edit db, seat, Side { ..seat.side(), mute })
+  }
 }
 
 fn set_side(edit db: State, seat: Seat, side: Side) {

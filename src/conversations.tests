@@ -30,11 +30,20 @@ pub fn read_all(person: TestClient, id: Str) {
   person.send(Server.conversations.mark_read(id, shown))
 }
 
-// Each conversation's headline and name, with a * if it's unread.
-fn inbox(person: TestClient) -> List<Text> {
+pub fn mute(person: TestClient, id: Str) { person.send(Server.conversations.set_muted(id, true)) }
+
+pub fn unmute(person: TestClient, id: Str) {
+  person.send(Server.conversations.set_muted(id, false))
+}
+
+// Each conversation's headline and name, with a * if it's unread, and a note if it's muted.
+pub fn inbox(person: TestClient) -> List<Text> {
   listed = person.send(Server.conversations.list())
   expect unread_count_of(person) == listed.count(it => it.is_unread)
-  listed.map(it => "{it.headline}, {it.name else "nobody"}{if it.is_unread { "*" } else { "" }}")
+  listed.map(it => {
+    marks = "{if it.is_unread { "*" } else { "" }}{if it.is_muted { " (muted)" } else { "" }}"
+    "{it.headline}, {it.name else "nobody"}{marks}"
+  })
 }
 
 // How each route that takes a conversation's id turns someone away.
@@ -45,12 +54,14 @@ fn refusals(person: TestClient, id: Str) -> List<(Int, Text)> {
     person.post_call(Server.conversations.mark_read(id, 1)),
     person.post_call(Server.conversations.set_closed(id, true)),
     person.post_call(Server.conversations.set_closed(id, false)),
+    person.post_call(Server.conversations.set_muted(id, true)),
+    person.post_call(Server.conversations.set_muted(id, false)),
   ]
 
   replies.map(reply => (Int(reply.status()), Text(reply.body)))
 }
 
-fn is_hidden_from(person: TestClient, id: Str) -> Bool {
+pub fn is_hidden_from(person: TestClient, id: Str) -> Bool {
   if person.send(Server.conversations.list()).any(it => it.id == id) { return false }
   found = refusals(person, id)
   found == refusals(person, "missing") and found.all(((status, _)) => status is 403 | 404)

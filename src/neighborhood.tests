@@ -66,6 +66,10 @@ pub fn write_post(writer: TestClient, headline: Headline) -> Text {
   writer.send(Server.posts.write(Message { topic: :lost_and_found, headline }))
 }
 
+pub fn write_signed_post(writer: TestClient, headline: Headline) -> Text {
+  writer.send(Server.posts.write(Message { topic: :giving_away, headline, is_signed: true }))
+}
+
 pub fn headlines(reader: TestClient) -> List<Text> {
   reader.send(Server.board.list()).cards.map(card => card.headline)
 }

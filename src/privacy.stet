@@ -64,7 +64,7 @@ pub fn a_hidden_post_is_refused_like_a_missing_one(
 // ## Conversations
 
 // Every export that takes a conversation's id. Add a case for each new one.
-pub type PrivateRequest = open | add(MessageText) | mark_read(Int) | set_closed(Bool)
+pub type PrivateRequest = open | add(MessageText) | mark_read(Int) | set_closed(Bool) | set_muted(Bool)
 
 fn send_private(edit db: State, edit tx: Tx, user: User, request: PrivateRequest, id: Text) {
   match request {
@@ -72,6 +72,7 @@ fn send_private(edit db: State, edit tx: Tx, user: User, request: PrivateRequest
     :add(text) => conversations.add(user, edit db, edit tx, id, text)
     :mark_read(shown) => conversations.mark_read(user, edit db, edit tx, id, shown)
     :set_closed(is_closed) => conversations.set_closed(user, edit db, edit tx, id, is_closed)
+    :set_muted(is_muted) => conversations.set_muted(user, edit db, edit tx, id, is_muted)
   }
 }
 

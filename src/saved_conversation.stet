@@ -17,9 +17,11 @@ pub fn Party.other(self) -> Party {
   if self is :writer { :reader } else { :writer }
 }
 
+pub data Mute { is_on: Bool = false }
+
 // What one of the two has done. `read_count` is how many of the other's messages they've been
-// shown.
-pub data Side { read_count: Int = 0, has_closed: Bool = false }
+// shown. `mute` is only for the reader of an unsigned post, and `State.mutes` has all the others.
+pub data Side { read_count: Int = 0, has_closed: Bool = false, mute: Mute = Mute {} }
 
 // Pages and links use `id`, since a steward could look up the address of the reader in the key.
 pub data Conversation { id: Text, writer: Side = Side {}, reader: Side = Side {} }

@@ -11,8 +11,8 @@ import ./post_rules
 import ./rings { Pace }
 import ./roles { Role }
 import ./saved_conversation {
-  Conversation, ConversationIndexes, ConversationKey, MessageIndexes, MessageKey, PrivateMessage,
-  most_messages_each,
+  Conversation, ConversationIndexes, ConversationKey, MessageIndexes, MessageKey, Mute,
+  PrivateMessage, most_messages_each,
 }
 import ./saved_post { Post, PostIndexes, Reply, ReplyIndexes, most_posts_each, most_replies_each }
 import ./spots { Spot }
@@ -64,6 +64,8 @@ pub type State {
     store.Table(),
   pub messages: store.Table<MessageKey, PrivateMessage, store.InMemory, MessageIndexes> =
     store.Table(),
+  // By the id of whoever muted, and then the other person's.
+  pub mutes: store.Table<(Text, Text), Mute> = store.Table(),
   // When each person who wants emails asked for them, by user id.
   pub alerts_since: store.Table<Text, Moment> = store.Table(),
   // A post keeps the pace that was set when it was written.
@@ -110,6 +112,7 @@ pub State is saved_state.Stored {
       replies,
       conversations,
       messages,
+      mutes,
       alerts_since,
       pace,
       map_version: _,
@@ -278,6 +281,10 @@ pub State is saved_state.Stored {
 
     kept_open = tx.keeps_rule("a message is only added to a conversation that's open", is_open)
     proved require kept_open
+
+    only_own_mutes = mutes.all_changes(before.mutes, (key, _, _) => key.0 == tx.user_id)
+    kept_own_mutes = tx.keeps_rule("nobody mutes or unmutes for someone else", only_own_mutes)
+    proved require kept_own_mutes
   }
 
   fn invariants(before: State, after: State, edit checks: saved_state.Checks) {

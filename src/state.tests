@@ -334,3 +334,22 @@ test "a message is only added to a conversation that's open" {
     db => db.messages.put(("ice", reader_id, 2), message_from("ann")),
   )
 }
+
+test "nobody mutes or unmutes for someone else" {
+  user_id = each("ann", "al", "bo", "sam", "")
+  var before = with_conversation()
+  expect is_allowed_from(before, user_id, db => db.mutes.put(("ann", "bo"), Mute { is_on: true }))
+    == (user_id == "ann")
+
+  muted = Conversation {
+    id: "talk",
+    reader: saved_conversation.Side { mute: Mute { is_on: true } },
+  }
+
+  expect is_allowed_from(before, user_id, db => db.conversations.put(("ice", "bo"), muted))
+    == (user_id == "bo")
+
+  before.mutes.put(("ann", "bo"), Mute { is_on: true })
+  expect is_allowed_from(before, user_id, db => db.mutes.remove(("ann", "bo")))
+    == (user_id == "ann")
+}
