@@ -264,11 +264,10 @@ pub fn seat_at(
   }
 }
 
-// For a mail, which has no User.
-pub fn has_conversation(db: State, user_id: Str, now: Moment, id: Str) -> Bool {
-  home = db.residents.get(user_id) else return false
-  _ = seat(db, viewer_at(db, home, user_id, is_steward: false, now), id) catch _ { return false }
-  true
+// For a mail, which has no User. It's none if they can't open the conversation.
+pub fn seat_of(db: State, user_id: Str, now: Moment, id: Str) -> Seat? {
+  home = try db.residents.get(user_id)
+  seat(db, viewer_at(db, home, user_id, is_steward: false, now), id) catch _ { return none }
 }
 
 // The viewer's conversations on one post: all of them for its writer, and one at most for a reader.

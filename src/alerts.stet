@@ -65,7 +65,8 @@ fn send(mailer: Mailer, site_url: Href, job: jobs.Job<Alert>) {
 
 // ## Private messages
 
-data MessageAlert { user_id: Text, conversation_id: Text }
+// `times_muted` is the conversation's `Mute.times` when the message came.
+data MessageAlert { user_id: Text, conversation_id: Text, times_muted: Int = 0 }
 
 MessageAlert is Json { is_saved = true }
 
@@ -76,13 +77,15 @@ MessageAlerts is jobs.Queue {
   Value = MessageAlert
 }
 
-// Queues a mail if they want one, and have the conversation now. Waiting for `send_message_alert`
-// to drop it would let it through if they got the post back first.
+// Queues a mail if they want one, have the conversation now and haven't muted it. Waiting for
+// `send_message_alert` to drop it would let it through if they got the post back or unmuted first.
 pub fn announce_message(db: State, edit tx: Tx, user_id: Str, conversation_id: Str) {
-  if db.alerts_since.has(user_id)
-      and access.has_conversation(db, user_id, tx.now, conversation_id) {
-    MessageAlerts {}.add(edit tx, user_id, MessageAlert { user_id, conversation_id })
-  }
+  if not db.alerts_since.has(user_id) { return }
+  seat = access.seat_of(db, user_id, tx.now, conversation_id) else return
+  mute = seat.mute(db)
+  if mute.is_on { return }
+  alert = MessageAlert { user_id, conversation_id, times_muted: mute.times }
+  MessageAlerts {}.add(edit tx, user_id, alert)
 }
 
 pub fn send_queued_for_messages() {
@@ -90,9 +93,16 @@ pub fn send_queued_for_messages() {
   MessageAlerts {}.run_calls(database, :one_peer, job => send_message_alert(mailer, site_url, job))
 }
 
+// While a mail was held up, they may have lost the conversation or muted it.
+fn MessageAlert.is_still_wanted(self, db: State, now: Moment) -> Bool {
+  seat = access.seat_of(db, @user_id, now, @conversation_id) else return false
+  mute = seat.mute(db)
+  not mute.is_on and mute.times == @times_muted
+}
+
 fn send_message_alert(mailer: Mailer, site_url: Href, job: jobs.Job<MessageAlert>) {
-  MessageAlert { user_id, conversation_id } = job.value
-  if not access.has_conversation(database.state(), user_id, Clock.now(), conversation_id) { return }
+  if not job.value.is_still_wanted(database.state(), Clock.now()) { return }
+  MessageAlert { user_id, conversation_id, .. } = job.value
   member = database.members().get(user_id) else panic("a resident has an account")
   link: Href = "{site_url}/messages/{conversation_id}"
   send_link(mailer, site_url, job.idempotency_key, member.name, "You have a private message", link)

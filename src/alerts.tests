@@ -141,7 +141,7 @@ test "taking each post down again doesn't let someone mail a neighbor without en
 }
 
 // The mails about private messages that the owner of this number has been sent.
-fn message_mails(number: Int, since: Checkpoint) -> List<Text> {
+pub fn message_mails(number: Int, since: Checkpoint) -> List<Text> {
   wait(30s)
   sent =
     since.outgoing_calls("MAIL owner{number}@example.com").map(it => it.text.replace("=\r\n", ""))

@@ -177,8 +177,9 @@ export mutation set_closed(user: User, edit db: State, edit tx: Tx, id: Text, is
 
 export mutation set_muted(user: User, edit db: State, edit tx: Tx, id: Text, is_muted: Bool) {
   seat = access.seat(db, access.viewer(db, user, tx.now), id)
-  if seat.mute(db).is_on == is_muted { return }
-  mute = Mute { is_on: is_muted }
+  was = seat.mute(db)
+  if was.is_on == is_muted { return }
+  mute = Mute { is_on: is_muted, times: was.times + Int(is_muted) }
   if seat.is_other_named {
     db.mutes.put((seat.user_id, seat.other_id), mute)
   } else {

@@ -1,16 +1,18 @@
 // Muting someone's private messages. Ann, Bo, Cy and Di are the owners of numbers 1 to 4.
 import calls { Edit }
-import server/scenarios { TestClient, kill, start }
+import tasks
+import server/scenarios { TestClient, checkpoint, kill, set_peer, start, wait }
 import ./account
+import ./alerts { message_mails }
 import ./conversations { answer_post, inbox, is_hidden_from, mute, read_all, texts_in, unmute }
 import ./main { play }
 import ./neighborhood { ElmRow, has_post, reach_of, write_post, write_signed_post }
 import ./people { invited }
-import ./posts
+import ./posts { Lag, status_after }
 import ./replies
 
 // Ann has posted the cat, unsigned, and the sofa, signed. Bo has answered both, and then Cy has
-// answered the cat. Ann has read none of those three conversations.
+// answered the cat. Ann has read none of those three conversations, and has had a mail for each.
 pub data Answered {
   elm: ElmRow,
   cat: Text,
@@ -21,10 +23,12 @@ pub data Answered {
 }
 
 pub fn Answered.new() -> Answered {
-  elm = ElmRow()
+  (elm, since) = (ElmRow(), checkpoint())
+  for number in 1..=4 { elm.owner(number).send(Server.alerts.switch(true)) }
   (ann, bo, cy) = (elm.owner(1), elm.owner(2), elm.owner(3))
   (cat, sofa) = (write_post(ann, "Lost cat"), write_signed_post(ann, "Spare sofa"))
   (bos_cat, bos_sofa, cys_cat) = (answer_post(bo, cat), answer_post(bo, sofa), answer_post(cy, cat))
+  expect message_mails(1, since).size == 3
   Answered { elm, cat, sofa, bos_cat, bos_sofa, cys_cat }
 }
 
@@ -34,7 +38,7 @@ test "a mute covers both of someone's conversations, lasts, and is undone from e
     with scenarios {
   play(() => {
     Answered { elm, bos_cat, bos_sofa, .. } = Answered()
-    (ann, bo) = (elm.owner(1), elm.owner(2))
+    (ann, bo, since) = (elm.owner(1), elm.owner(2), checkpoint())
     read_all(ann, bos_cat)
     mute(ann, bos_cat)
     expect inbox(ann)
@@ -49,15 +53,18 @@ test "a mute covers both of someone's conversations, lasts, and is undone from e
 
       expect inbox(ann)
         == ["Lost cat, Owner 2 (muted)", "Lost cat, Owner 3*", "Spare sofa, Owner 2 (muted)"]
+      expect message_mails(1, since).is_empty()
     }
 
     read_all(ann, bos_sofa)
     unmute(ann, bos_sofa)
     expect inbox(ann) == ["Lost cat, Owner 2*", "Lost cat, Owner 3*", "Spare sofa, Owner 2"]
     expect texts_in(ann, bos_cat) == ["He's in my shed", "Hello?"]
+    expect message_mails(1, since).is_empty()
 
     write_again(bo, bos_sofa)
     expect inbox(ann) == ["Spare sofa, Owner 2*", "Lost cat, Owner 2*", "Lost cat, Owner 3*"]
+    expect message_mails(1, since).size == 1
   })
 }
 
@@ -65,18 +72,19 @@ test "a mute outlasts its post, and goes with the two people and not a name or a
     with scenarios {
   play(() => {
     Answered { elm, cat, sofa, bos_cat, .. } = Answered()
-    (ann, bo, cy) = (elm.owner(1), elm.owner(2), elm.owner(3))
+    (ann, bo, cy, since) = (elm.owner(1), elm.owner(2), elm.owner(3), checkpoint())
     mute(ann, bos_cat)
     for id in [cat, sofa] { ann.send(Server.posts.take_down(id)) }
     party = write_post(ann, "Street party")
     _ = bo.send(Server.account.rename(Edit.of("Owner 2", "Pat")))
     elm.move(elm.owner_id(2), from: 2, to: 5)
     _ = answer_post(bo, party)
-    expect inbox(ann) == ["Street party, Pat (muted)"]
+    expect inbox(ann) == ["Street party, Pat (muted)"] and message_mails(1, since).is_empty()
 
     _ = cy.send(Server.account.rename(Edit.of("Owner 3", "Pat")))
     _ = answer_post(cy, party)
     expect inbox(ann) == ["Street party, Pat*", "Street party, Pat (muted)"]
+    expect message_mails(1, since).size == 1
 
     elm.move(elm.owner_id(1), from: 1, to: none)
     elm.move(elm.owner_id(1), from: none, to: 9)
@@ -88,7 +96,7 @@ test "a muted person's posts, replies and presses are as before, and both can st
     with scenarios {
   play(() => {
     Answered { elm, cat, bos_cat, .. } = Answered()
-    (ann, bo) = (elm.owner(1), elm.owner(2))
+    (ann, bo, since) = (elm.owner(1), elm.owner(2), checkpoint())
     mute(ann, bos_cat)
     ladder = write_signed_post(bo, "Ladder to lend")
     expect has_post(ann, ladder)
@@ -104,6 +112,9 @@ test "a muted person's posts, replies and presses are as before, and both can st
       "Lost cat, Owner 2 (muted)",
     ]
 
+    expect message_mails(2, since).size == 1 and message_mails(1, since).is_empty()
+    expect since.outgoing_calls("MAIL owner1@example.com").size == 1  // for the ladder itself
+
     bo.send(Server.replies.add(cat, "Good luck"))
     bo.send(Server.posts.pass_on(cat))
     expect ann.send(Server.replies.list(cat)).map(it => it.reply.text) == ["Good luck"]
@@ -114,13 +125,14 @@ test "a muted person's posts, replies and presses are as before, and both can st
 test "a reader's mute carries from one signed post to the next" with scenarios {
   play(() => {
     elm = Answered().elm
-    (cy, di) = (elm.owner(3), elm.owner(4))
+    (cy, di, since) = (elm.owner(3), elm.owner(4), checkpoint())
     paint = answer_post(cy, write_signed_post(di, "Free paint"))
     mute(cy, paint)
     tiles = answer_post(cy, write_signed_post(di, "Free tiles"))
     for id in [paint, tiles] { write_again(di, id) }
     expect inbox(cy)
       == ["Free tiles, Owner 4 (muted)", "Free paint, Owner 4 (muted)", "Lost cat, nobody"]
+    expect message_mails(3, since).is_empty()
   })
 }
 
@@ -137,8 +149,12 @@ test "a mute isn't the home's, and neither a housemate nor an admin can change i
     expect inbox(bo) == ["Spare sofa, Owner 1", "Lost cat, nobody"]
     expect ann.send(Server.conversations.one(bos_cat)).summary.is_muted
 
+    al.send(Server.alerts.switch(true))
+    since = checkpoint()
     _ = answer_post(bo, write_post(al, "Lost keys"))
+    wait(30s)
     expect inbox(al) == ["Lost keys, Owner 2*"]
+    expect since.outgoing_calls("MAIL al@example.com").size == 1
   })
 }
 
@@ -146,11 +162,12 @@ test "a mute isn't the home's, and neither a housemate nor an admin can change i
 test "no mute carries into or out of a conversation with an unnamed writer" with scenarios {
   play(() => {
     Answered { elm, bos_cat, bos_sofa, .. } = Answered()
-    (ann, bo) = (elm.owner(1), elm.owner(2))
+    (ann, bo, since) = (elm.owner(1), elm.owner(2), checkpoint())
     bos_keys = answer_post(bo, write_post(ann, "Lost keys"))
     mute(bo, bos_sofa)
     for id in [bos_keys, bos_sofa, bos_cat] { write_again(ann, id) }
     expect inbox(bo) == ["Lost cat, nobody*", "Spare sofa, Owner 1 (muted)", "Lost keys, nobody*"]
+    expect message_mails(2, since).size == 2
 
     mute(bo, bos_cat)
     unmute(bo, bos_sofa)
@@ -159,5 +176,76 @@ test "no mute carries into or out of a conversation with an unnamed writer" with
     mute(bo, bos_sofa)
     unmute(bo, bos_cat)
     expect inbox(bo) == ["Lost cat, nobody*", "Spare sofa, Owner 1 (muted)", "Lost keys, nobody*"]
+  })
+}
+
+test "muting from two tabs at once drops a mail that was held up, and is undone once" (
+  lags: [Lag; 2],
+) with scenarios {
+  play(() => {
+    Answered { elm, bos_cat, bos_sofa, cys_cat, .. } = Answered()
+    (ann, since) = (elm.owner(1), checkpoint())
+    for id in [bos_cat, bos_sofa, cys_cat] { read_all(ann, id) }
+    set_peer("smtp", :down)
+    write_again(elm.owner(2), bos_cat)
+    write_again(elm.owner(3), cys_cat)
+    wait(10s)
+    ann.send(Server.conversations.set_closed(bos_sofa, true))
+    racers = [0, 1].map(_ => ann.new_call(Server.conversations.set_muted(bos_sofa, true)))
+    simulate(only: [], () => {
+      expect tasks.map_index(2, i => status_after(lags[i], racers[i])) == [200, 200]
+      set_peer("smtp", :ok)
+      wait(2m)
+      expect message_mails(1, since).map(sent => sent.contains(cys_cat)) == [true]
+
+      unmute(ann, bos_sofa)
+      expect inbox(ann) == ["Lost cat, Owner 3*", "Lost cat, Owner 2*", "Spare sofa, Owner 2"]
+      expect ann.send(Server.conversations.one(bos_sofa)).is_closed_by_me
+    })
+  })
+}
+
+// Bo's mute is of the one conversation, and Ann's is of him.
+test "a mail that was held up is dropped by a later mute, even if that's undone, and by no other"
+    with scenarios {
+  (number, is_muted_after) = (each(1, 2), each(false, true))
+  play(() => {
+    Answered { elm, bos_cat, .. } = Answered()
+    (person, other, since) = (elm.owner(number), elm.owner(3 - number), checkpoint())
+    read_all(person, bos_cat)
+    mute(person, bos_cat)
+    unmute(person, bos_cat)
+    set_peer("smtp", :down)
+    write_again(other, bos_cat)
+    wait(10s)
+    if is_muted_after { mute(person, bos_cat) }
+    unmute(person, bos_cat)
+    mute(other, bos_cat)
+    kill()
+    start([])
+
+    set_peer("smtp", :ok)
+    wait(2m)
+    expect person.send(Server.conversations.one(bos_cat)).summary.is_unread
+    expect message_mails(number, since).size == Int(not is_muted_after)
+  })
+}
+
+// Which mails come would tell Bo as much as a mark would.
+test "muting a signed post's writer drops no mail that was held up for their unsigned one"
+    with scenarios {
+  is_sofa_muted = each(false, true)
+  play(() => {
+    Answered { elm, bos_cat, bos_sofa, .. } = Answered()
+    (muted, other) = if is_sofa_muted { (bos_sofa, bos_cat) } else { (bos_cat, bos_sofa) }
+    since = checkpoint()
+    set_peer("smtp", :down)
+    for id in [muted, other] { write_again(elm.owner(1), id) }
+    wait(10s)
+    mute(elm.owner(2), muted)
+
+    set_peer("smtp", :ok)
+    wait(2m)
+    expect message_mails(2, since).map(sent => sent.contains(other)) == [true]
   })
 }
