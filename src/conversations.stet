@@ -28,7 +28,8 @@ pub data Summary {
 
 pub data ShownMessage { key number: Int, text: Text, sent_at: Moment, is_mine: Bool }
 
-// `party` is whoever is looking, and `is_signed` is the post's.
+// `party` is whoever is looking, and `is_signed` is the post's. `has_unseen` is whether it would be
+// unread if it weren't muted.
 pub data Thread {
   summary: Summary,
   post_id: Text,
@@ -36,6 +37,7 @@ pub data Thread {
   is_signed: Bool,
   is_closed: Bool,
   is_closed_by_me: Bool,
+  has_unseen: Bool,
   messages: List<ShownMessage>,
 }
 
@@ -128,6 +130,7 @@ export query one(user: User, now: Now, db: State, id: Text) -> Thread {
     is_signed: words.is_signed,
     is_closed: seat.conversation.is_closed(),
     is_closed_by_me: seat.side().has_closed,
+    has_unseen: has_unseen(db, seat),
     messages: access.private_messages(db, viewer, id)
       .map(((number, message, text)) => ShownMessage {
         number,

@@ -26,6 +26,7 @@ pub view ConversationList(summaries: List<Summary>, has_headlines: Bool = true) 
             </small>
           </span>
           if summary.is_unread { <span class="badge primary">"Unread"</span> }
+          if summary.is_muted { <span class="badge">"Muted"</span> }
         </a>
       </li>
     }

@@ -14,7 +14,7 @@ view ConversationScreen(id: Text) at "/messages/{id}" in Shell {
 
   // Saving this ends the loop. Nobody pressed anything, so an outage is waited out in silence.
   task mark_read {
-    run while @thread.summary.is_unread and tab.visible and not Server.session_ended
+    run while @thread.has_unseen and tab.visible and not Server.session_ended
     restart on @shown
 
     loop {
@@ -56,6 +56,7 @@ view ConversationScreen(id: Text) at "/messages/{id}" in Shell {
     } else {
       <PrivateForm hint={hint(@thread)} on.send={await Server.conversations.add(id, value)}/>
     }
+    if @thread.summary.is_muted { <p class="alert" role="status">{describe_mute(@thread)}</p> }
     <div class="row">
       <button
         class="ghost"
@@ -67,6 +68,16 @@ view ConversationScreen(id: Text) at "/messages/{id}" in Shell {
           <Icon name={icons.ban}/>"Close it too"
         } else {
           <Icon name={icons.ban}/>"Close this conversation"
+        }
+      </button>
+      <button
+        class="ghost"
+        on.click={await Server.conversations.set_muted(id, not @thread.summary.is_muted)}
+      >
+        if @thread.summary.is_muted {
+          <Icon name={icons.bell}/>"Unmute"
+        } else {
+          <Icon name={icons.bell_off}/>"Mute this person"
         }
       </button>
     </div>
@@ -81,4 +92,14 @@ fn hint(thread: Thread) -> Text {
 fn describe_closing(thread: Thread) -> Text {
   who = if thread.is_closed_by_me { "You" } else { wording.name(thread.summary.name) }
   "{who} closed this conversation. You can both read it, and neither can add to it."
+}
+
+fn describe_mute(thread: Thread) -> Text {
+  extent = if thread.summary.name is some(name) {
+    "So are your others with {name}, except on any post that they haven't signed."
+  } else {
+    "The post isn't signed, so this covers no other conversation with its writer."
+  }
+
+  "This conversation is muted, and brings you no unread count or email. {extent} They aren't told."
 }

@@ -1,7 +1,7 @@
 import test_server
 import test_tabs { css }
 import server/scenarios { becomes_true, wait }
-import ../conversations { answer_post, texts_in, unread_count_of }
+import ../conversations { answer_post, mute, texts_in, unmute, unread_count_of }
 import ../main { play }
 import ../neighborhood { ElmRow, write_post }
 import ../posts { Message }
@@ -125,6 +125,51 @@ test "both see that a conversation is closed, and each undoes only their own clo
     writer.click("Undo my closing")
     wait(4s)
     for tab in [writer, reader] { expect tab.is_visible("Send in private") }
+  })
+}
+
+test "either person mutes a closed conversation, and only their own screen says so"
+    with scenarios, test_tabs {
+  play(() => {
+    elm = ElmRow()
+    address = "/messages/{answer_post(elm.owner(2), write_post(elm.owner(1), "Lost cat"))}"
+    (writer, reader) = (elm.owner(1).open_tab(address), elm.owner(2).open_tab(address))
+    reader.click("Close this conversation")
+    wait(4s)
+    at_first = reader.screen()
+    writer.click("Mute this person")
+    wait(4s)
+    expect reader.screen() == at_first and not writer.is_visible("Mute this person")
+    expect writer.is_visible(
+      "This conversation is muted, and brings you no unread count or email. So are your others with Owner 2, except on any post that they haven't signed. They aren't told."
+    )
+
+    reader.click("Mute this person")
+    expect reader.is_visible(
+      "This conversation is muted, and brings you no unread count or email. The post isn't signed, so this covers no other conversation with its writer. They aren't told."
+    )
+    for tab in [writer, reader] {
+      tab.click("Unmute")
+      expect tab.is_visible("Mute this person") and not tab.screen().contains("muted")
+      expect tab.screen().contains("closed this")
+    }
+  })
+}
+
+test "a muted conversation can be read and added to, and a message that it showed stays read"
+    with scenarios, test_tabs {
+  play(() => {
+    elm = ElmRow()
+    ann = elm.owner(1)
+    id = answer_post(elm.owner(2), write_post(ann, "Lost cat"))
+    mute(ann, id)
+    tab = ann.open_tab("/messages/{id}")
+    tab.type("Your private message", "Please stop")
+    tab.click("Send in private")
+    expect tab.texts(css("li p")) == ["He's in my shed", "Please stop"]
+    tab.close()
+    unmute(ann, id)
+    expect unread_count_of(ann) == 0
   })
 }
 

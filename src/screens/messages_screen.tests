@@ -3,6 +3,7 @@ import server/scenarios { becomes_true, kill, start, wait }
 import ../account { joined }
 import ../conversations { answer_post }
 import ../main { play }
+import ../muting { Answered }
 import ../neighborhood { ElmRow, write_post }
 import ../people { invited }
 import ../posts { Message }
@@ -92,6 +93,30 @@ test "a post's screen heads each conversation with a name, and Messages with a h
       expect tab.texts(css(".conversations strong")) == names.map(_ => Text("Lost cat"))
       expect tab.texts(css(".conversations .name")) == names
     }
+  })
+}
+
+test "a muted conversation is marked and not counted, and what its screen shows is read"
+    with scenarios, test_tabs {
+  play(() => {
+    Answered { elm, cat, bos_cat, bos_sofa, .. } = Answered()
+    (tab, badges) = (elm.owner(1).open_tab("/messages/{bos_cat}"), css(".conversations .badge"))
+    tab.click("Mute this person")
+    tab.click("Messages, 1 unread")
+    expect tab.texts(css(".conversations strong")) == ["Lost cat", "Spare sofa", "Lost cat"]
+    expect tab.texts(css(".name")) == ["Owner 3", "Owner 2", "Owner 2"]
+    expect tab.texts(badges) == ["Unread", "Muted", "Muted"]
+
+    elm.owner(2).send(Server.conversations.add(bos_cat, "Hello?"))
+    expect becomes_true(3s, () => tab.texts(badges) == ["Muted", "Unread", "Muted"])
+    tab.visit("/posts/{cat}")
+    expect tab.texts(badges) == ["Muted", "Unread"] and count_in_bar(tab) == ["1"]
+
+    tab.visit("/messages/{bos_sofa}")
+    tab.click("Unmute")
+    tab.click("Messages, 2 unread")
+    expect tab.texts(css(".conversations strong")) == ["Lost cat", "Lost cat", "Spare sofa"]
+    expect tab.texts(badges) == ["Unread", "Unread"]
   })
 }
 
