@@ -4,10 +4,10 @@ import server/scenarios { TestClient, anonymous, wait }
 import server/two_worlds
 import ./account { joined, signed_in }
 import ./alerts
-import ./conversations { answer_post, read_all }
+import ./conversations { answer_post, mute, read_all }
 import ./homes { add_street, Approach }
 import ./main { play }
-import ./neighborhood { ElmRow, write_post }
+import ./neighborhood { ElmRow, write_post, write_signed_post }
 import ./people { accept, invite_only, invited }
 import ./posts
 import ./replies
@@ -233,6 +233,42 @@ test "a writer can't tell that their reader has read a message, or has lost the 
       :reads_it => bo.post_call(Server.conversations.mark_read(id, 1))
       :moves_away => elm.steward.post_call(Server.residents.set_home(bo_id, moving))
     })
+  })
+}
+
+test "neither whoever is muted, a housemate nor an admin can tell of a mute" with scenarios {
+  set_time_limit(10m)
+  is_by_writer = each(true, false)
+  two_worlds.run(play, worlds => {
+    elm = ElmRow(only_invited: [12])
+    (ann, bo) = (elm.owner(1), elm.owner(2))
+    (muter, muted) = if is_by_writer { (ann, bo) } else { (bo, ann) }
+    others = [elm.resident("al", 1), invited("di", :admin, elm.home(3)).0, passerby()]
+    for person in [ann, bo] { person.send(Server.alerts.switch(true)) }
+    id = talk(ann, bo, write_post(ann, "Lost cat")).text_at("")
+    _ = worlds.secretly(
+      owner: muter,
+      outsiders: others[..] + [copy muted],
+      () => muter.post_call(Server.conversations.set_muted(id, true)),
+    )
+    muted.send(Server.conversations.add(id, "Hello?"))
+    others[1].send(Server.people.withdraw(elm.owner_id(12)))  // The test can't find this id itself.
+  })
+}
+
+// Ed mutes Ann by her signed post, and then answers an unsigned one that's either hers or Bo's.
+test "muting someone doesn't tell a reader whether they wrote an unsigned post" with scenarios {
+  set_time_limit(10m)
+  two_worlds.run(play, worlds => {
+    elm = ElmRow()
+    (ann, bo, ed) = (elm.resident("ann", 2), elm.resident("bo", 3), elm.resident("ed", 5))
+    mute(ed, answer_post(ed, write_signed_post(ann, "Spare sofa")))
+    _ = worlds.secretly_either(
+      owner: ann,
+      outsiders: [copy ed, passerby()],
+      () => talk(ann, ed, write_post(ann, "Lost cat")),
+      () => talk(bo, ed, write_post(bo, "Lost cat")),
+    )
   })
 }
 

@@ -11,9 +11,9 @@ import ./residents
 import ./replies
 
 // Writes a post with no server, at the start of 1970.
-pub fn write_directly(edit db: State, writer_id: Str, id: Str) {
+pub fn write_directly(edit db: State, writer_id: Str, id: Str, is_signed: Bool = false) {
   var tx = saved_state.fake_tx(writer_id, Moment.epoch())
-  new_post = NewPost { id, message: Message { topic: :heads_up, headline: "Ice" } }
+  new_post = NewPost { id, message: Message { topic: :heads_up, headline: "Ice", is_signed } }
   _ = new_post.save(backend.fake_user(writer_id), edit db, edit tx)
 }
 
