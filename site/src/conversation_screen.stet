@@ -96,9 +96,9 @@ fn describe_closing(thread: Thread) -> Text {
 
 fn describe_mute(thread: Thread) -> Text {
   extent = if thread.summary.name is some(name) {
-    "So are your others with {name}, except on any post that they haven't signed."
+    "The mute covers your others with {name}, except any that show them as “A neighbor”."
   } else {
-    "The post isn't signed, so this covers no other conversation with its writer."
+    "The post isn't signed, so the mute covers no other conversation with its writer."
   }
 
   "This conversation is muted, and brings you no unread count or email. {extent} They aren't told."

@@ -141,12 +141,12 @@ test "either person mutes a closed conversation, and only their own screen says 
     wait(4s)
     expect reader.screen() == at_first and not writer.is_visible("Mute this person")
     expect writer.is_visible(
-      "This conversation is muted, and brings you no unread count or email. So are your others with Owner 2, except on any post that they haven't signed. They aren't told."
+      "This conversation is muted, and brings you no unread count or email. The mute covers your others with Owner 2, except any that show them as “A neighbor”. They aren't told."
     )
 
     reader.click("Mute this person")
     expect reader.is_visible(
-      "This conversation is muted, and brings you no unread count or email. The post isn't signed, so this covers no other conversation with its writer. They aren't told."
+      "This conversation is muted, and brings you no unread count or email. The post isn't signed, so the mute covers no other conversation with its writer. They aren't told."
     )
     for tab in [writer, reader] {
       tab.click("Unmute")
