@@ -227,6 +227,22 @@ pub spec fn is_own_and_shown(db: State, viewer: Viewer, key: ConversationKey) ->
     and (viewer.id == key.1 or viewer.id == post.message.owner)
 }
 
+// The id of the other person, if the user is in this conversation and it shows them that name.
+pub spec fn named_to(db: State, user_id: Text, key: ConversationKey) -> Text? {
+  post = db.posts.row(key.0) else return none
+  if user_id == post.message.owner { return key.1 }
+  if user_id == key.1 and is_signed(post) { post.message.owner } else { none }
+}
+
+// Where nobody is named, this doesn't depend on who the other person is.
+pub spec fn has_muted(db: State, user_id: Text, key: ConversationKey) -> Bool {
+  if named_to(db, user_id, key) is some(other_id) {
+    db.mutes.row((user_id, other_id))?.is_on == true
+  } else {
+    user_id == key.1 and db.conversations.row(key)?.reader.mute.is_on == true
+  }
+}
+
 // This is the same whether or not the conversation exists.
 fn no_such_conversation() -> calls.CallError {
   calls.not_found("That conversation isn't yours, or you no longer have its post.")

@@ -95,12 +95,19 @@ pub fn send_queued_for_messages() {
 
 // While a mail was held up, they may have lost the conversation or muted it.
 fn MessageAlert.is_still_wanted(self, db: State, now: Moment) -> Bool {
+  claim if result {
+    db.conversations.find(it => it.id, @conversation_id) is some((key, _))
+      and not access.has_muted(db, @user_id, key)
+  }
+
   seat = access.seat_of(db, @user_id, now, @conversation_id) else return false
   mute = seat.mute(db)
   not mute.is_on and mute.times == @times_muted
 }
 
 fn send_message_alert(mailer: Mailer, site_url: Href, job: jobs.Job<MessageAlert>) {
+  claim before send_link(_, _, _, _, _, _) { last MessageAlert.is_still_wanted returned true }
+
   if not job.value.is_still_wanted(database.state(), Clock.now()) { return }
   MessageAlert { user_id, conversation_id, .. } = job.value
   member = database.members().get(user_id) else panic("a resident has an account")

@@ -42,7 +42,8 @@ pub data Thread {
 }
 
 // Whether this is of one of the viewer's conversations, on a post that they can open, and has the
-// right name: the reader's for the writer, and the writer's only if they signed the post.
+// right name: the reader's for the writer, and the writer's only if they signed the post. It's
+// also marked as muted exactly if they've muted it, and is then not marked as unread.
 spec fn may_be_shown(db: State, viewer: Viewer, shown: Summary) -> Bool {
   any post_id: Text {
     any reader_id: Text { is_summary_of(db, viewer, (post_id, reader_id), shown) }
@@ -52,6 +53,8 @@ spec fn may_be_shown(db: State, viewer: Viewer, shown: Summary) -> Bool {
 spec fn is_summary_of(db: State, viewer: Viewer, key: ConversationKey, shown: Summary) -> Bool {
   access.is_own_and_shown(db, viewer, key)
     and db.conversations.row(key)?.id == shown.id
+    and shown.is_muted == access.has_muted(db, viewer.id, key)
+    and not (shown.is_muted and shown.is_unread)
     and db.posts.row(key.0) is some(post)
     and shown.name
       == if post.message.owner == viewer.id {
@@ -68,7 +71,17 @@ export query unread_count(user: User, now: Now, db: State) -> Int {
   if not access.has_home(db, user) { return 0 }
   viewer = access.viewer(db, user, now)
   access.posts_written_or_answered(db, viewer)
-    .sum(((id, post)) => access.seats_on(db, viewer, id, post).count(seat => is_unread(db, seat)))
+    .sum(((id, post)) => unread_count_on(db, viewer, id, post))
+}
+
+fn unread_count_on(db: State, viewer: Viewer, post_id: Str, post: Post) -> Int {
+  proved require db.posts.row(post_id) is some(saved) and identical(saved, post)
+  claim if succeeds {
+    result == access.seats_on(db, viewer, post_id, post)
+      .count(seat => has_unseen(db, seat) and not access.has_muted(db, viewer.id, seat.key()))
+  }
+
+  access.seats_on(db, viewer, post_id, post).count(seat => is_unread(db, seat))
 }
 
 export query list(user: User, now: Now, db: State) -> List<Summary> {
@@ -179,6 +192,34 @@ export mutation set_closed(user: User, edit db: State, edit tx: Tx, id: Text, is
 }
 
 export mutation set_muted(user: User, edit db: State, edit tx: Tx, id: Text, is_muted: Bool) {
+  // It changes nothing for anyone else, and only carries over to where the same person is named.
+  claim if succeeds {
+    here = access.seat(old db, access.viewer(old db, user, old tx.now), id).key()
+    named = access.named_to(old db, user.id, here)
+    every person: Text {
+      every key: ConversationKey {
+        is_covered =
+          key == here or (named is not none and access.named_to(old db, person, key) == named)
+        access.has_muted(db, person, key)
+          == if person == user.id and is_covered {
+            is_muted
+          } else {
+            access.has_muted(old db, person, key)
+          }
+      }
+    }
+  }
+
+  // It loses no message, and reads, closes or reopens nothing.
+  claim identical(db.messages, old db.messages)
+  claim every key: ConversationKey {
+    every party: Party {
+      (was, side) =
+        ((old db).conversations.row(key)?.side(party), db.conversations.row(key)?.side(party))
+      side?.read_count == was?.read_count and side?.has_closed == was?.has_closed
+    }
+  }
+
   seat = access.seat(db, access.viewer(db, user, tx.now), id)
   was = seat.mute(db)
   if was.is_on == is_muted { return }

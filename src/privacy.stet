@@ -64,7 +64,12 @@ pub fn a_hidden_post_is_refused_like_a_missing_one(
 // ## Conversations
 
 // Every export that takes a conversation's id. Add a case for each new one.
-pub type PrivateRequest = open | add(MessageText) | mark_read(Int) | set_closed(Bool) | set_muted(Bool)
+pub type PrivateRequest =
+  | open
+  | add(MessageText)
+  | mark_read(Int)
+  | set_closed(Bool)
+  | set_muted(Bool)
 
 fn send_private(edit db: State, edit tx: Tx, user: User, request: PrivateRequest, id: Text) {
   match request {

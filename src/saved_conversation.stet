@@ -17,8 +17,8 @@ pub fn Party.other(self) -> Party {
   if self is :writer { :reader } else { :writer }
 }
 
-// `times` is how often it has been turned on. That tells a mail which was held up that there has been
-// a mute since, even one that's been undone.
+// `times` is how often it has been turned on. That tells a mail which was held up that there has
+// been a mute since, even one that's been undone.
 pub data Mute { is_on: Bool = false, times: Int = 0 }
 
 // What one of the two has done. `read_count` is how many of the other's messages they've been

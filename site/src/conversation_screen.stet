@@ -56,7 +56,9 @@ view ConversationScreen(id: Text) at "/messages/{id}" in Shell {
     } else {
       <PrivateForm hint={hint(@thread)} on.send={await Server.conversations.add(id, value)}/>
     }
-    if @thread.summary.is_muted { <p class="alert" role="status">{describe_mute(@thread)}</p> }
+    if @thread.summary.is_muted {
+      <p class="alert" role="status">{describe_mute(@thread)}</p>
+    }
     <div class="row">
       <button
         class="ghost"
