@@ -72,8 +72,14 @@ def answer_each(slowest, posts):
     ]
 
 
+def mute_each(slowest, conversations):
+    for writer, conversation in conversations:
+        timed(slowest, "conversations/set_muted", writer, id=conversation, is_muted=True)
+
+
 def answer_back(slowest, conversations):
     for writer, conversation in conversations:
+        timed(slowest, "conversations/set_muted", writer, id=conversation, is_muted=False)
         timed(slowest, "conversations/list", writer)
         timed(slowest, "conversations/mark_read", writer, id=conversation, shown=1)
         timed(slowest, "conversations/add", writer, id=conversation, text="é" * 1000)
@@ -104,6 +110,7 @@ def check(draw_map):
         posts = {writer: tell_everyone(slowest, homes, writer) for writer in range(5, 1000, 67)}
         conversations = answer_each(slowest, posts)
         assert len(conversations) >= 5000
+        mute_each(slowest, conversations[::2])
 
         start, cpu_at_start = time.monotonic(), cpu_seconds(server)
         boards = [pool.submit(keep_board_open, slowest, closing, number) for number in readers]

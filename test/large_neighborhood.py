@@ -86,5 +86,8 @@ with running_server():
     thread = timed("conversations/one", browser=reader.browser, id=conversation)
     assert [message["text"] for message in thread["messages"]] == [text] * 200
     assert timed("conversations/unread_count", browser=writer.browser) == 1
+    for is_muted, count in (True, 0), (False, 1):
+        timed("conversations/set_muted", browser=writer.browser, id=conversation, is_muted=is_muted)
+        assert timed("conversations/unread_count", browser=writer.browser) == count
     timed("posts/take_down", browser=writer.browser, id=posts[0])
     assert timed("conversations/list", browser=reader.browser) == []
