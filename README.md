@@ -1,6 +1,6 @@
 # Word Down the Street
 
-A neighborhood board where a post starts with the nearest homes on foot, and travels farther only when its readers pass it on. Residents write posts, answer them in public or in private, and can ask for an email when a post or a private message arrives. Stewards keep the map of homes and paths, and say who lives where.
+A neighborhood board where a post starts with the nearest homes on foot, and travels farther only when its readers pass it on. Residents write posts, answer them in public or in private, mute a neighbor's messages, and can ask for an email when a post or a private message arrives. Stewards keep the map of homes and paths, and say who lives where.
 
 ## Starting it
 It needs Stet, and Node 22.15 or later.
@@ -26,24 +26,26 @@ To check a change, run `stet prove --thorough` and `stet test --thorough --scrip
 - An unsigned post's card has no name on it, and nor do its writer's replies.
 - No mutation lets anyone but a steward change the map, the ring sizes, who lives where or someone else's name. None lets someone post, reply, claim an address or switch emails as someone else, post from another home, misdate or reword a post, or settle another's. Only its writer or a steward can remove a post early, or a reply while its post is there.
 - No mutation saves a path, a resident or an invitee at a home that isn't listed, removes a home that one of them still needs, leaves a reply without its post, or takes someone past their limit of posts or replies. Counting those, and the limit on posts in a day, are only tested.
-- Someone can open a conversation exactly if they're one of its two people and can open its post. Each of the four routes that take a conversation's id refuses anyone else exactly as it does for a missing one. A new route has to be added to src/privacy.stet.
-- Messages and a post's screen list only such conversations. The name on one is the reader's for its writer, and for its reader it's the writer's if the post is signed, and otherwise none. That the lists leave none out, their order and the unread count are only tested.
+- Someone can open a conversation exactly if they're one of its two people and can open its post. Each of the five routes that take a conversation's id refuses anyone else exactly as it does for a missing one. A new route has to be added to src/privacy.stet.
+- Messages and a post's screen list only such conversations. The name on one is the reader's for its writer, and for its reader it's the writer's if the post is signed, and otherwise none. That the lists leave none out, their order and which have something unread are only tested.
 - No mutation lets anyone but a reader start a conversation, or anyone but its two people change or add to it, and they have to be able to open its post. None sends a message as someone else, misdates, changes or removes one while its post is there, adds one to a closed conversation, or takes someone past 100. None changes what the other person has read or closed, or leaves a conversation or a message without its post. Counting the messages, telling that a conversation is closed, and accepting a good message are only tested.
+- A mute or an unmute that's accepted applies to that conversation, and to the user's others that name the same person, and to no more. So none carries into or out of a conversation with an unsigned post's writer. It removes no message, and changes nothing that's been read or closed. No mutation changes someone else's mutes. That one is accepted, and that nothing else undoes it, are only tested.
+- A conversation is marked as muted exactly if whoever is looking has muted it, and is then neither marked as unread nor among its post's unread conversations. Adding those up for the top bar is only tested. A message's mail is sent only after a check that its conversation isn't muted. That the check is given today's data, and that a mail stays dropped after unmuting, are only tested.
 
 The compiler checks that only the functions listed in src/main.stet can read a saved address, post, reply or private message. The only one that gives a resident a home's address is proved to give their own, and the only one that gives messages is proved to give them to one of their two people, who can open the post.
 
 These are only tested:
 
 - That a whole card, as it first appears, fits three of the homes that could have sent it, and that its distance and count still do after households come and go. That's tried from every home of generated maps. NOTES.md says what can still give a home away.
-- That no other route or count tells of a hidden post, who wrote an unsigned one, who pressed, who gets emails, that two people have talked, or that the other has read a message or lost the post. Each is played on one street with two different secrets, and every route's replies are compared. The tests leave out a steward's edits to the paths or to who lives where, if those would tell, and never compare how long a reply takes.
+- That no other route or count tells of a hidden post, who wrote an unsigned one, who pressed, who gets emails, that two people have talked, whom someone has muted, or that the other has read a message or lost the post. Each is played on one street with two different secrets, and every route's replies are compared. The tests leave out a steward's edits to the paths or to who lives where, if those would tell, and never compare how long a reply takes.
 - That every board agrees with a plain model while people post, press and move, and paths change.
-- That everyone's conversations, unread counts and mail agree with a plain model while people write, read, close and move. Also that first messages sent at once make one conversation, and that a message is sent once if its reply is lost.
+- That everyone's conversations, unread counts and mail agree with a plain model while people write, read, close, mute and move. Also that first messages sent at once make one conversation, and that a message is sent once if its reply is lost.
 - That the rings have just the homes where someone can sign in, and that a writer is told when their post has no readers left.
 - That a press lasts and counts once, including when several come at once, a reply is lost or the server crashes, and that an expired post is deleted.
 - That a rough distance is narrow where it safely can be, what the screens show, who is mailed and what a mail says, and the accounts.
 
 ## Reading the code
-Start with src/rings.stet, which is how a post spreads. src/state.stet has what's saved and the rules for changing it, and src/access.stet says who may see what. src/clues.stet keeps a card from giving a home away, src/conversations.stet has the private answers, and src/reach.stet and src/privacy.stet have the proofs about whole requests. The page is in site/src/, and the scenes that drive it are in src/screens/.
+Start with src/rings.stet, which is how a post spreads. src/state.stet has what's saved and the rules for changing it, and src/access.stet says who may see what. src/clues.stet keeps a card from giving a home away, src/conversations.stet has the private answers and their mutes, and src/reach.stet and src/privacy.stet have the proofs about whole requests. The page is in site/src/, and the scenes that drive it are in src/screens/.
 
 The page uses Stet's look, data tables, zoomable frame, dialogs, menus, comboboxes, toasts and tooltips. It leaves out four parts that might have fitted:
 
@@ -57,7 +59,7 @@ Stet's pages are experimental, and `stet doc KNOWN.pages` lists their known bugs
 
 An open board is worked out again every two seconds, and costs most when it's full of posts that have crossed the neighborhood. The board is meant for up to 1,000 households. At that size, with 5,000 conversations, 300 such boards took two to three cores, so give it four. The slowest message took 0.05 s, the slowest press 0.25 s, and the slowest post, which reached every home at once, 0.4 s. Taking down a post that had 999 conversations of 200 messages each took 3 s.
 
-Private messages are saved unencrypted, so whoever can read the server's data or a backup can read them.
+Private messages are saved unencrypted, so whoever can read the server's data or a backup can read them, and see who has ever muted whom.
 
 Back up before upgrading, since an earlier release can't read this one's data. In data from before distances were saved, readers see "In the neighborhood", and homes that are only invited stop counting.
 
