@@ -12,33 +12,61 @@ Sign in at http://127.0.0.1:8081, add a street on the Map screen, and give peopl
 To check a change, run `stet prove --thorough` and `stet test --thorough --scripts`. If it could slow the server, also run `stet build` and `slow/open_boards.py tmp/main`, which takes a few minutes.
 
 ## What's proved, and what's only tested
-[NOTES.md](NOTES.md) has the rules. The proofs cover calls that don't panic, and trust Stet's store, its graph library and its sign-in. These are proved:
+[NOTES.md](NOTES.md) has the rules. The proofs are about the server, and cover calls that don't panic. They trust Stet's store, its graph library and its sign-in. These are proved, apart from the parts that say otherwise.
+
+How a post spreads:
 
 - A walk is the shortest along the listed paths, and a household is a home with a resident. That nobody is made a resident before accepting their invitation is checked on every save.
 - A post starts with one ring of the nearest households. After that, it gains a ring only by a press. A press counts for the presser's own household, and only while they live there. Pressing again adds nothing to the count.
-- While there's someone left to reach, a press from the outermost ring is accepted, and adds one ring exactly when enough of that ring have pressed. A settled or expired post gains none, and neither its writer nor the home that it came from can press.
-- For 30 days, a resident can open a post exactly if they wrote it or it has reached their home. If it has reached a home, everyone who lives nearer can open it too. A board has no other posts on it. That filtering, sorting and paging lose none of them is only tested.
-- Only the writer's card says how many homes a post has reached, and that's the number of households that it has reached and that can open it, apart from the one that it came from. How they're split among the rings is only tested.
-- Each of the nine routes that take a post's id refuses a hidden post exactly as it does a missing one. A new route has to be added to src/privacy.stet.
-- When it's worked out, a rough distance includes the true one, and fits at least three of the reader's neighbors, if they have that many. Finding the walks to those neighbors is only tested.
-- Of the homes that a post could have come from, at least three would give a reader the same rough distance and the same number of presses needed, or all of them if there are fewer. Finding those homes, and saving the answer for the right reader, is only tested.
-- A reader's card has the distance that was saved for their home, or none if none was, and a saved one never changes. Any change to the paths or the households raises the map's version. A post from an earlier version gains no distances, and tells no reader how many presses it needs. That nothing else raises the version is only tested.
-- An unsigned post's card has no name on it, and nor do its writer's replies.
-- No mutation lets anyone but a steward change the map, the ring sizes, who lives where or someone else's name. None lets someone post, reply, claim an address or switch emails as someone else, post from another home, misdate or reword a post, or settle another's. Only its writer or a steward can remove a post early, or a reply while its post is there.
-- No mutation saves a path, a resident or an invitee at a home that isn't listed, removes a home that one of them still needs, leaves a reply without its post, or takes someone past their limit of posts or replies. Counting those, and the limit on posts in a day, are only tested.
-- Someone can open a conversation exactly if they're one of its two people and can open its post. Each of the five routes that take a conversation's id refuses anyone else exactly as it does for a missing one. A new route has to be added to src/privacy.stet.
-- Messages and a post's screen list only such conversations. The name on one is the reader's for its writer, and for its reader it's the writer's if the post is signed, and otherwise none. That the lists leave none out, their order and which have something unread are only tested.
-- No mutation lets anyone but a reader start a conversation, or anyone but its two people change or add to it, and they have to be able to open its post. None sends a message as someone else, misdates, changes or removes one while its post is there, adds one to a closed conversation, or takes someone past 100. None changes what the other person has read or closed, or leaves a conversation or a message without its post. Counting the messages, telling that a conversation is closed, and accepting a good message are only tested.
-- A mute or an unmute that's accepted applies to that conversation, and to the user's others that name the same person, and to no more. So none carries into or out of a conversation with an unsigned post's writer. It removes no message, and changes nothing that's been read or closed. No mutation changes someone else's mutes. That one is accepted, and that nothing else undoes it, are only tested.
-- A conversation is marked as muted exactly if whoever is looking has muted it, and is then neither marked as unread nor among its post's unread conversations. Adding those up for the top bar is only tested. A message's mail is sent only after a check that its conversation isn't muted. That the check is given today's data, and that a mail stays dropped after unmuting, are only tested.
+- While there's someone left to reach, a household's first press from the outermost ring is counted, and adds one ring exactly when enough of that ring have pressed. That pressing again sends a post on, once its ring has shrunk, is only tested.
+- A settled or expired post gains no ring, and neither its writer nor the home that it came from can press.
 
-The compiler checks that only the functions listed in src/main.stet can read a saved address, post, reply or private message. The only one that gives a resident a home's address is proved to give their own, and the only one that gives messages is proved to give them to one of their two people, who can open the post.
+Who sees a post:
+
+- For 30 days, a resident can open a post exactly if they wrote it or it has reached their home. If it has reached a home, everyone who lives nearer to where it was written can open it too.
+- A board has only posts that its reader can open. That it leaves none out is only tested. Its order isn't proved, and is wrong after some changes to the paths ([REVIEWS.md](REVIEWS.md)).
+- Only the writer's card says how many homes a post has reached. That's the number of households within its reach, apart from the one that it came from. How they're split among the rings is only tested.
+- An unsigned post's card has no name on it, and nor do its writer's replies.
+- Asking for a post that you can't open is refused exactly as if it didn't exist, whatever you try to do with it. So is asking for a conversation that you can't open. That covers today's nine routes for a post and five for a conversation, and a new one has to be added to src/privacy.stet.
+
+How a card hides a post's home:
+
+- A rough distance includes the true one, and fits at least three of the reader's neighbors, if they have that many.
+- Take the homes whose post would have come to a reader in the same way (rule 6). At least three of them give the same rough distance and the same number of presses needed, or all of them if there are fewer. There may be just one, and then the post's arrival gives its home away.
+- A reader's card has the distance that was saved for their home, or none if none was. A saved distance never changes.
+- Once the server has recorded a change to the paths or the households, an earlier post gains no more distances, and tells no reader how many presses it needs. That it records every such change, and nothing else, is only tested.
+
+The first two are proved of the calculation alone. It's only tested that it's given the right homes and walks, that its answer is saved for the right reader, and that a card's count of presses comes from that answer.
+
+Who can change what:
+
+- Only a steward can change the map, the ring sizes, who lives where or someone else's name.
+- Nobody can post, reply, claim an address or switch emails as someone else. Nobody can post from another home, misdate or reword a post, or settle someone else's.
+- Only its writer or a steward can remove a post early, or a reply while its post is there. No reply, conversation or message outlasts its post.
+- Paths, residents and invited people are only ever at listed homes, and a home can't be removed from under them.
+- Nobody gets past their limit of posts that are up, replies to a post, or messages in a conversation. Counting those, and the limit on posts in a day, are only tested.
+
+Private conversations:
+
+- Someone can open a conversation exactly if they're one of its two people and can open its post. Messages and a post's screen list no others. That those lists leave none out, their order and which have something unread are only tested.
+- A post's writer is shown the reader's name. The reader is shown the writer's only if the post is signed.
+- Only a reader can start a conversation, and only its two people can add to it or change it, while they can open its post. Neither can change what the other has read or closed.
+- Nobody can send a message as someone else, misdate or change one, remove one while its post is there, or add one to a closed conversation. Telling that a conversation is closed, and accepting a good message, are only tested.
+
+Muting:
+
+- Muting or unmuting applies to that conversation, to your others that show the same person's name, and to no more. So where you've answered an unsigned post, no mute carries in or out.
+- It removes no message, and changes nothing that's been read or closed. Nobody can mute or unmute for someone else. That a mute is accepted, and lasts until it's undone, are only tested.
+- A conversation is marked as muted exactly if you've muted it, and is then never marked as unread. The total in the top bar is only tested.
+- An email about a message is sent only after a check that its conversation isn't muted. That the check is given today's data, and that an email stays dropped after unmuting, are only tested.
+
+The compiler checks that only the functions listed in src/main.stet can read a saved address, or the words of a post, a reply or a private message. The only one that gives a resident a home's address is proved to give their own. The only one that gives messages is proved to give them to one of their two people, who can open the post.
 
 These are only tested:
 
 - That a whole card, as it first appears, fits three of the homes that could have sent it, and that its distance and count still do after households come and go. That's tried from every home of generated maps. NOTES.md says what can still give a home away.
 - That no other route or count tells of a hidden post, who wrote an unsigned one, who pressed, who gets emails, that two people have talked, whom someone has muted, or that the other has read a message or lost the post. Each is played on one street with two different secrets, and every route's replies are compared. The tests leave out a steward's edits to the paths or to who lives where, if those would tell, and never compare how long a reply takes.
-- That every board agrees with a plain model while people post, press and move, and paths change.
+- That every board has the same cards as a plain model's, in whatever order, while people post, press and move, and paths change.
 - That everyone's conversations, unread counts and mail agree with a plain model while people write, read, close, mute and move. Also that first messages sent at once make one conversation, and that a message is sent once if its reply is lost.
 - That the rings have just the homes where someone can sign in, and that a writer is told when their post has no readers left.
 - That a press lasts and counts once, including when several come at once, a reply is lost or the server crashes, and that an expired post is deleted.
