@@ -27,3 +27,39 @@ NOTES.md or README.md allows each of these, but each could hurt someone. All wer
 - **Damaged data:** an emptied or overwritten file stops the server. One that's cut in half loses its later changes, and the log says that it was cut.
 - **The page in Chromium:** double clicks, half-typed messages through Back and Forward and a closing, and 301 conversations on a phone's screen.
 - **Size:** 1,000 households, over 1,000 posts and 5,005 conversations, with 300 boards following changes as the real page does, which slow/open_boards.py doesn't. It took about one core, the slowest press took 0.1 s, and a message reached an open conversation within 0.7 s.
+
+## 2027-01-08, second review, of commit d1a419e
+The code is as it was for the review above, whose bug is still there. This one looked at the stewards' screens, accounts, upgrades and maps with many empty homes. It found two small bugs, both in the page. The examples are in the same Elm 1 to 12.
+
+### Bug: a message is marked as read without having been shown
+NOTES.md says: "A message is read once its conversation's screen has shown it."
+
+Elm 2 sends Elm 1 ten short messages. Elm 1 opens the conversation in a window of 1280 by 900, and scrolls up to the first one. Elm 2 then sends "Found him, come now", and Elm 1 goes to Messages without scrolling down.
+
+That message was never in view, so the conversation should be marked "Unread", and the count should be 1. There was no mark and no count. The message had been added out of sight, below the edge of the list, and nothing on the screen said that it had come. Emails are off by default, so nothing tells Elm 1 of it.
+
+### Bug: a steward is shown a home's id in place of its address
+On People, a steward opens "Where does Elm 10 live?" and picks 11 Elm. Another steward moves that person to 9 Elm, and the first then presses Save.
+
+The save is rightly stopped, and asks "Keep mine" or "Use theirs". To choose, the steward has to be told that it changed to 9 Elm. It said: "This changed to “06648fe6670cb89c355e56b16c667af8” while you were editing." Nothing wrong was saved.
+
+### For the owner to decide
+All of these were seen in the built server, and none is in the list above.
+
+1. **A reader can pass as another neighbor in private.** Elm 1 asks for a cat sitter, and Elm 2 answers. Elm 6 takes Elm 2's name, and asks "Where is the key?" Elm 1's Messages has two conversations with the same name and headline, and nothing says which is the real one. NOTES.md allows equal names, but this is where people give out their address.
+2. **Two cards compared can give the exact home.** Add Oak 1 to 8, leading off Elm 6, with paths of 30 m. Elm 3 and Elm 6 are both in the first ring of Elm 1, 2, 4 and 5. Only Elm 4's post says "Within 100 m" with no count at Elm 3, and "Within 250 m" with 3 presses needed at Elm 6. NOTES.md accepts this for someone who moves, but two neighbors only have to show each other their phones.
+3. **Someone who loses a post can't remove their reply.** Elm 5 replies to Elm 1's post with a phone number, and is moved to Elm 12. Removing the reply is refused, and the post's readers still have it. The post's writer can't remove it either, so it takes a steward whom the post has reached.
+4. **The limit of 1,000 households doesn't count empty homes, but they slow the server too.** These runs had 1,000 households, four cores, and 300 full boards that asked as slow/open_boards.py does. With 5,000 homes listed, it took 3.1 cores and answered every request. With 10,000, it refused 40% of them with a 503. Posts and presses took under 0.6 s on both maps.
+5. **Inviting an address that's already invited replaces the first invitation, with no warning.** A steward invites Ann to Elm 3, and then by mistake gives her email address for Bo at Elm 9. Ann leaves the list, and the account for her address is now Bo's, at Elm 9.
+6. **Upgrading from the first version drops the presses toward a post's next ring.** Data saved by commit bba272b went from 1 of 2 presses to 0 of 2. Commit 172f67a means it to, but README.md's paragraph on upgrading doesn't say so.
+7. **"5A Ash" and "5 A Ash" can both be listed,** though NOTES.md says that no address is listed twice, "whatever its capitals and spaces". Ignoring every space would also make "1 23rd St" the same as "12 3rd St", so it may be the sentence that should change.
+
+### What was tried, and found to work
+- **The stewards' screens in Chromium:** half-typed and removed homes in the pickers, rows that move under an open menu, Back while a removal is being confirmed, and being demoted or disabled with a dialog open. Map and People opened within 3 s with 10,000 homes.
+- **Residents' screens:** a shared computer with drafts and a second tab, losing a post and getting it back while typing, bad addresses, and 600 of the longest replies. A click or a tap on a "Pass it on" that a new post had just moved was refused at up to 0.6 s, and taken for the new post at 1 s.
+- **Accounts and mail:** accented, international and mixed-case addresses through a relay on the same machine, an address that it refuses, and SITE_URL with and without a slash. An invitation that has expired and is sent again, and ADMIN_EMAIL set to a resident, an invitee and a disabled admin.
+- **Upgrades:** data from commits bba272b, 1d08d31 and da53bdb, each left by a kill, with a press, a reply, an open invitation and, in the last, a conversation. Only the presses in item 6 were lost.
+- **Repeats:** a reply and a row of homes were each saved once, when the request or its answer was lost or repeated and the server was killed.
+- **Deleting:** a message's words stayed in the data folder when its post was taken down, and were gone after a restart. Stet's store says that it erases them within a day.
+
+A release, the Dockerfile and out/backup weren't tried.
