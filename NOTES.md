@@ -1,7 +1,7 @@
 # Notes
 
 ## Open questions
-- **Should a mute carry over where the other person is "A neighbor"?** The ticket says that it carries to all of one's conversations with that person. But if Elm 2 muted Elm 1 on the signed sofa, and the unsigned cat went quiet too, Elm 2 would know who wrote the cat. That breaks rule 15, so for now the rule wins: when you've answered an unsigned post, that conversation is muted by itself. The cost is that someone you've muted can still bring you an email, if you answer an unsigned post of theirs. They can't start such a conversation.
+None.
 
 ## Rules that always hold
 Who may see and do what:
@@ -48,7 +48,7 @@ Of private conversations:
 - Someone who moves sees their new home's distance on an earlier post. Each card hides the post's home, but two cards compared may tell more than one.
 - Stewards are trusted. By listing themselves at a home, moving people or redrawing paths, they could find where a post came from or who pressed, and nobody is told.
 - The form for a post always says: "Close neighbors may still guess who wrote it, and a steward could find out."
-- The board is meant for up to 1,000 households. At that size it serves 300 open boards, and a post or a press takes under a second. Nothing refuses more.
+- The board is meant for up to 1,000 households, among at most 3,000 listed homes. At that size it serves 300 open boards, and a post or a press takes under a second. Nothing refuses more.
 - A post's reach is a walking distance, so who has it and who can press go by today's map. A new household inside that distance gets it at once, and a home that a corrected path puts outside it loses it.
 - A path can be walked both ways. A home that no path leads to gets no posts.
 - A post stays centered on the home that it was written from, even if its writer moves. Whoever lives there sees it as "From your home", and they're the household that can't pass it on. If that home is removed, only the writer still sees it.
@@ -69,7 +69,7 @@ Of private conversations:
 - Emails are off until someone asks for them, and one switch covers posts and private messages. One is sent when a new ring takes in their home, but not when a change to the map does. It has the topic and a link, and none of the post's words. One that's been held up is dropped if they can no longer open the post.
 - Someone who has no home can't open or take down even their own posts.
 - Disabling someone moves them out. A home can't be removed while anyone lives there or is invited there, and takes its paths with it.
-- No address is listed twice, whatever its capitals and spaces. A steward adds up to 200 homes at a time, and a path is from 1 m to 50 km long.
+- No address is listed twice. Addresses are compared ignoring capitals and extra spaces, so "5A Ash" and "5 A Ash" are different. A steward adds up to 200 homes at a time, and a path is from 1 m to 50 km long.
 - Where a home is drawn on the stewards' map makes no difference to any walk.
 
 Private conversations:
@@ -88,7 +88,7 @@ Private conversations:
 
 Muting:
 - Either person can mute the other from a conversation's screen, even if it's closed. That mutes all of their conversations that show that person's name, on old posts and new ones, whoever started them. "Unmute" in any of those undoes it in all. Doing either twice is the same as once.
-- A conversation with the writer of an unsigned post is muted and unmuted by itself, for its reader. No mute carries into it or out of it, even between two unsigned posts, and that mute goes when the post does. Its screen says so, whoever the writer is.
+- A conversation with the writer of an unsigned post is muted and unmuted by itself, for its reader. No mute carries into it or out of it, even between two unsigned posts, and that mute goes when the post does. Its screen says so, whoever the writer is. So someone you've muted can still bring you an email, if you answer an unsigned post of theirs.
 - Any other mute goes with the two people, whatever their names or homes, and outlasts the post. There's no list of mutes, so one can only be undone from a conversation that it covers.
 - A muted conversation keeps its place in the lists, marked "Muted" and never "Unread". It can be read, added to and closed, and a message that its screen shows is read.
 - Muting drops any email that's been held up for those conversations, even if they're unmuted before it could be sent. One that the relay is already taking may still arrive.
