@@ -1,8 +1,9 @@
-import test_tabs { css }
-import server/scenarios
-import ../account { joined, signed_in }
+import test_tabs { BrowserTab, css }
+import server/scenarios { checkpoint, wait }
+import ../account { joined, mailed_code, signed_in }
 import ../homes { add_street }
 import ../main { play }
+import ../people { accept }
 import ../residents
 
 test "a steward lists a newcomer, invites a housemate, and moves someone out"
@@ -43,5 +44,59 @@ test "a steward lists a newcomer, invites a housemate, and moves someone out"
     tab.click("Map")
     expect tab.is_visible("3 homes · 0 lived in · 2 paths")
     expect tab.texts(css("tbody tr:nth-child(2) > *")) == ["2 Elm Row", "", "Empty"]
+  })
+}
+
+fn invite_by_form(tab: BrowserTab, name: Str, email: Str, address: Str) {
+  tab.click("Invite someone")
+  tab.type("Their home", address)
+  tab.type("Their name", name)
+  tab.type("Their email", email)
+  tab.click("Invite")
+}
+
+fn names_and_homes(tab: BrowserTab) -> List<Text> {
+  tab.texts(css("tbody tr > :first-child, tbody .link"))
+}
+
+type Sequel = accepts | is_invited_again | is_withdrawn
+
+test "an address that's already invited is refused, and its invitation stands"
+    with scenarios, test_tabs {
+  sequel = each(Sequel.all)
+  play(() => {
+    _ = add_street(signed_in("admin"), "Elm Row", "1-9")
+    (tab, at_first) = (signed_in("admin").open_tab("/people"), checkpoint())
+    invite_by_form(tab, "Ann", "ann@example.com", "3 Elm Row")
+    code = mailed_code("ann", at_first)
+    invite_by_form(tab, "Bo", "Ann@Example.com", "9 Elm Row")
+    expect tab.is_visible("That address is already invited, as Ann.")
+    expect ["Their name", "Their email", "Their home"].map(field => tab.value(field))
+      == ["Bo", "Ann@Example.com", "9 Elm Row"]
+    tab.click("Cancel")
+    wait(1m)
+    expect names_and_homes(tab) == ["Admin", "Choose a home", "Ann", "3 Elm Row"]
+    expect at_first.outgoing_calls("MAIL").size == 1
+
+    since = checkpoint()
+    tab.click("Change ann@example.com")
+    match sequel {
+      :accepts => accept(code)
+      :is_invited_again => {
+        tab.click("Invite again")
+        accept(mailed_code("ann", since))
+      }
+      :is_withdrawn => {
+        tab.click("Withdraw the invitation")
+        invite_by_form(tab, "Bo", "ann@example.com", "9 Elm Row")
+        accept(mailed_code("ann", since))
+      }
+    }
+
+    account = signed_in("ann")
+    expect (
+      account.send(Server.account.my_name()),
+      account.send(Server.residents.my_home()).address,
+    ) == if sequel is :is_withdrawn { ("Bo", "9 Elm Row") } else { ("Ann", "3 Elm Row") }
   })
 }
