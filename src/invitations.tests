@@ -162,3 +162,60 @@ test "the rings have just the homes where someone can sign in, whatever happens 
     }
   })
 }
+
+table Spelling | email: Str {
+  plain        | "ann@example.com"
+  capitals     | "Ann@EXAMPLE.com"
+  shouted      | "ANN@EXAMPLE.COM"
+}
+
+test "an invitation adds one person or does nothing, whatever has happened to that address" (
+  events: Events,
+  spelling: Spelling,
+  has_expired: Bool,
+) with scenarios {
+  set_time_limit(5m)
+  play(() => {
+    var yard = Yard { steward: signed_in("admin"), home_ids: [] }
+    yard.home_ids = add_street(yard.steward, "Elm Row", "1-3")
+    for (name, event) in [(Name.ann, Event.is_invited(1))] + events {
+      yard.live_through(name.name, event) catch refusal {
+        expect refusal.kind is :invalid | :forbidden
+      }
+    }
+
+    wait(if has_expired { 24h * 31 } else { 1m })
+    yard.steward = signed_in("admin")
+    (before, owner, since) =
+      (yard.steward.send(Server.people.list()), yard.person("ann"), checkpoint())
+    inviting = Server.people.invite("Cy", spelling.email, :steward, yard.home_ids[0])
+    reply = yard.steward.post_call(inviting)
+    wait(1m)
+
+    after = yard.steward.send(Server.people.list())
+    is_added = reply.status() == 200
+    expect after.filter(it => it.name != "Cy") == before
+    expect after.size == before.size + Int(is_added)
+    expect since.outgoing_calls("MAIL").size == Int(is_added)
+    expect is_added == (owner is none)
+    expect reply.contains("already invited, as ann.") == (owner?.is_invited == true)
+  })
+}
+
+test "of two stewards who invite one address at once, just one succeeds" (lags: [Lag; 2])
+    with scenarios {
+  play(() => {
+    stewards = [signed_in("admin"), people.invited("sam", :steward).0]
+    racers = [
+      stewards[0].new_call(Server.people.invite("Ann", "ann@example.com", :member)),
+      stewards[1].new_call(Server.people.invite("Bo", "Ann@example.com", :member)),
+    ]
+
+    simulate(only: [], () => {
+      statuses = tasks.map_index(2, i => status_after(lags[i], racers[i]))
+      expect statuses.sorted() == [200, 400]
+      expect stewards[0].send(Server.people.list()).filter(it => it.is_invited).map(it => it.name)
+        == [if statuses[0] == 200 { "Ann" } else { "Bo" }]
+    })
+  })
+}
