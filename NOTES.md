@@ -41,6 +41,7 @@ Of private conversations:
 ## Other rules that people will notice
 - A household is a home with at least one resident. A home that's empty, or whose people are only invited, is in no ring and no count, and isn't among the homes that a card must fit. Walks still lead past it.
 - Someone who accepts gets each post whose reach covers their home, as someone who moves in does. Until then, stewards see them at that home, which is marked "Invited" and isn't counted as lived in.
+- An email address that's already invited can't be invited for anyone else, whatever its capitals, and even if its link has expired. The form says whose it is, nothing changes and no mail goes. "Invite again" sends that person a new link, and withdrawing frees the address.
 - A post is refused until a path leads to a neighbor who has joined.
 - The first ring is 5 households, the second 10, the third 15 and so on, and 30% of a ring, rounded up, is enough. Stewards can change both numbers.
 - A post is from "A neighbor" unless its writer chooses to sign it.

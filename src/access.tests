@@ -8,7 +8,7 @@ import ./conversations { answer_post, mute, read_all }
 import ./homes { add_street, Approach }
 import ./main { play }
 import ./neighborhood { ElmRow, write_post, write_signed_post }
-import ./people { accept, invite_only, invited }
+import ./people { accept, id_of, invite_only, invited }
 import ./posts
 import ./replies
 import ./residents
@@ -42,7 +42,15 @@ test "only stewards can tell what a member's email address is" with scenarios {
       () => admin.post_call(Server.people.invite("Ann", "ann@example.com", :member)),
       () => admin.post_call(Server.people.invite("Ann", "amy@example.com", :member)),
     )
+    chase_an_invitation(admin)
   })
+}
+
+// These tests can't find an invitee's id by themselves.
+fn chase_an_invitation(steward: TestClient) {
+  _ = invite_only(steward, "pat", :member, none)
+  steward.send(Server.people.invite_again(id_of(steward, "pat")))
+  steward.send(Server.people.withdraw(id_of(steward, "pat")))
 }
 
 const lost_cat = Message { topic: :lost_and_found, headline: "Lost cat" }
@@ -86,12 +94,14 @@ test "a reader can't tell which of two homes a post came from" with scenarios {
     worlds => {
       elm = ElmRow()
       (ann, bo) = (elm.resident("ann", 2), elm.resident("bo", 3))
+      ed = invited("ed", role, elm.home(5)).0
       _ = worlds.secretly_either(
         owner: ann,
-        outsiders: [invited("ed", role, elm.home(5)).0, passerby()],
+        outsiders: [copy ed, passerby()],
         () => ann.post_call(Server.posts.write(lost_cat)),
         () => bo.post_call(Server.posts.write(lost_cat)),
       )
+      if role is :steward { chase_an_invitation(ed) }
     },
     except: if role is :steward { redrawing_the_map } else { [] },
   )
@@ -130,12 +140,14 @@ test "neither the writer, a neighbor nor a steward can tell who pressed" with sc
       elm = ElmRow()
       (ann, bo, cy) = (elm.resident("ann", 1), elm.resident("bo", 2), elm.resident("cy", 3))
       pressing = Server.posts.pass_on(write_post(ann, "Lost cat"))
+      ed = invited("ed", :steward, elm.home(5)).0
       _ = worlds.secretly_either(
         owner: bo,
-        outsiders: [ann, elm.resident("di", 4), invited("ed", :steward, elm.home(5)).0, passerby()],
+        outsiders: [ann, elm.resident("di", 4), copy ed, passerby()],
         () => bo.post_call(pressing),
         () => cy.post_call(pressing),
       )
+      chase_an_invitation(ed)
     },
     except: ["POST /_calls/residents/set_home"],  // A steward could move in with whoever pressed.
   )
@@ -170,11 +182,13 @@ test "neither the writer, a housemate nor a steward can tell who gets emails" wi
   two_worlds.run(play, worlds => {
     elm = ElmRow()
     (ann, bo) = (elm.resident("ann", 1), elm.resident("bo", 2))
+    bea = invited("bea", :steward, elm.home(2)).0
     _ = worlds.secretly(
       owner: bo,
-      outsiders: [ann, invited("bea", :steward, elm.home(2)).0, passerby()],
+      outsiders: [ann, copy bea, passerby()],
       () => bo.post_call(Server.alerts.switch(true)),
     )
+    chase_an_invitation(bea)
     _ = write_post(ann, "Lost cat")
     wait(30s)
   })
@@ -192,13 +206,13 @@ test "neither housemates, an admin nor a farther home can tell that two people h
     with scenarios {
   set_time_limit(10m)
   two_worlds.run(play, worlds => {
-    elm = ElmRow(only_invited: [12])
+    elm = ElmRow()
     (ann, bo) = (elm.owner(1), elm.owner(2))
     housemates = [elm.resident("al", 1), elm.resident("bea", 2)]
     others = [invited("di", :admin, elm.home(3)).0, elm.owner(7), passerby()]
     post_id = write_post(ann, "Lost cat")
     _ = worlds.secretly(owner: bo, outsiders: housemates[..] + others, () => talk(ann, bo, post_id))
-    others[0].send(Server.people.withdraw(elm.owner_id(12)))  // The test can't find this id itself.
+    chase_an_invitation(others[0])
   })
 }
 
@@ -240,7 +254,7 @@ test "neither whoever is muted, a housemate nor an admin can tell of a mute" wit
   set_time_limit(10m)
   is_by_writer = each(true, false)
   two_worlds.run(play, worlds => {
-    elm = ElmRow(only_invited: [12])
+    elm = ElmRow()
     (ann, bo) = (elm.owner(1), elm.owner(2))
     (muter, muted) = if is_by_writer { (ann, bo) } else { (bo, ann) }
     others = [elm.resident("al", 1), invited("di", :admin, elm.home(3)).0, passerby()]
@@ -252,7 +266,7 @@ test "neither whoever is muted, a housemate nor an admin can tell of a mute" wit
       () => muter.post_call(Server.conversations.set_muted(id, true)),
     )
     muted.send(Server.conversations.add(id, "Hello?"))
-    others[1].send(Server.people.withdraw(elm.owner_id(12)))  // The test can't find this id itself.
+    chase_an_invitation(others[1])
   })
 }
 
@@ -275,7 +289,7 @@ test "muting someone doesn't tell a reader whether they wrote an unsigned post" 
 // List what a lower role may use after `except`, so that a route that's added later is refused too.
 const only_for_admins = """
   /_calls/people/* except /_calls/people/list /_calls/people/invite /_calls/people/withdraw
-  /_calls/people/set_disabled
+  /_calls/people/invite_again /_calls/people/set_disabled
   """
 
 // This is called for each of two users, on one server. If the test can't make an export work, it
@@ -316,6 +330,7 @@ fn set_up_users(name: Str) -> Customer {
   _ = user.send(Server.account.rename(calls.Edit.of(Text(name), "{name} Smith")))
   (_, mover_id) = invited("mover-{name}")
   admin.send(Server.people.set_role(mover_id, :steward))
+  admin.send(Server.people.invite_again(id_of(admin, "slow-{name}2")))
   change_who_is_reached(admin, street)
   _ = admin.send(
     Server.homes.rename(street[6], calls.Edit.of("7 {name} Street", "9 {name} Street"))

@@ -82,6 +82,7 @@ type House = Int where 1 <= it <= 2
 
 type Event =
   | is_invited(House?)
+  | is_invited_again
   | accepts
   | resets_password
   | joins
@@ -103,6 +104,11 @@ fn Yard.live_through(edit self, name: Str, event: Event) {
   match (event, @person(name)) {
     (:is_invited(house), _) =>
       @codes[name] = invite_only(@steward, name, :member, house.map(it => @home_ids[it]))
+    (:is_invited_again, some(person)) => {
+      since = checkpoint()
+      @steward.send(Server.people.invite_again(person.id))
+      @codes[name] = mailed_code(name, since)
+    }
     (:accepts, _) => accept(@codes.get(name) else return)
     (:joins, none) => { _ = joined(name) }
     (:resets_password, some(person)) if not person.is_disabled => {
@@ -217,5 +223,27 @@ test "of two stewards who invite one address at once, just one succeeds" (lags: 
       expect stewards[0].send(Server.people.list()).filter(it => it.is_invited).map(it => it.name)
         == [if statuses[0] == 200 { "Ann" } else { "Bo" }]
     })
+  })
+}
+
+test "inviting again ends the old link, and does nothing once it's accepted or withdrawn"
+    with scenarios {
+  play(() => {
+    steward = signed_in("admin")
+    (old_code, _) =
+      (invite_only(steward, "ann", :member, none), invite_only(steward, "bo", :member, none))
+    (ids, since) = (["ann", "bo"].map(name => people.id_of(steward, name)), checkpoint())
+    steward.send(Server.people.invite_again(ids[0]))
+    expect accept(old_code) fails e and e.kind is :invalid
+    accept(mailed_code("ann", since))
+
+    steward.send(Server.people.withdraw(ids[1]))
+    steward.send(Server.people.invite("Cy", "bo@example.com", :member))
+    wait(1m)
+    (before, afterward) = (steward.send(Server.people.list()), checkpoint())
+    for id in ids { expect steward.send(Server.people.invite_again(id)) fails _ }
+    wait(1m)
+    expect steward.send(Server.people.list()) == before
+    expect afterward.outgoing_calls("MAIL").is_empty()
   })
 }

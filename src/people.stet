@@ -4,6 +4,7 @@
 //
 // Nothing here sets a password or an address, since whoever can do that can sign in as anyone, and
 // read what's private to them. People choose their own passwords, by a link that's mailed to them.
+import calls
 import server/backend { After, Staff, Tx }
 import server/members
 import server/password_reset
@@ -76,9 +77,8 @@ fn address_of(db: State, staff: Staff, user_id: Str) -> Text {
   access.home(db, staff, db.listed_home(user_id) else return "").address
 }
 
-// Adds a member, and mails them a link. Until they've used it, inviting them again sends a new one.
-// Checking the mail settings needs a port, which a transaction can't use. So this returns `After`,
-// and Invitation's `save` is the transaction.
+// Adds a member, and mails them a link. Checking the mail settings needs a port, which a
+// transaction can't use. So this returns `After`, and Invitation's `save` is the transaction.
 export mutation invite(
   _: Staff,
   name: UserName,
@@ -95,10 +95,32 @@ data Invitation { name: UserName, email: Text, role: Role, home_id: Text? }
 Invitation is backend.Change {
   fn save(self, staff: Staff, edit db: State, edit tx: Tx) {
     if @role is not :member { roles.check_at_least(staff.role, :admin) }
+
+    // The library refuses the address of someone who has accepted, but would take an invitee's.
+    if tx.members.by_name(@email) is some(listed) and listed.invited {
+      name = account.name_of(db, listed.id)
+      fail calls.invalid("That address is already invited, as {name}.", field: "email")
+    }
+
     member = password_reset.invite(edit tx, @email, members.as_staff(staff), database)
     members.set_role(edit tx, member.id, @role.rank(), members.as_staff(staff), database)
-    db.names.put(member.id, @name)
+    db.names.insert(member.id, @name)
     if @home_id is some(home_id) { db.move_in(member.id, home_id, has_accepted: false) }
+  }
+}
+
+// Mails a new link to someone who hasn't accepted, which ends their old one.
+export mutation invite_again(_: Staff, id: Text) -> After<NewLink, ()> {
+  account_mail.check_can_send()
+  After(NewLink { id })
+}
+
+data NewLink { id: Text }
+
+NewLink is backend.Change {
+  fn save(self, staff: Staff, edit _db: State, edit tx: Tx) {
+    member = tx.members.get(@id) else fail calls.not_found("That invitation has been withdrawn.")
+    _ = password_reset.invite(edit tx, member.name, members.as_staff(staff), database)
   }
 }
 

@@ -10,7 +10,7 @@ pub view PersonMenu(person: Person, is_admin: Bool) {
   action invite_again() {
     skip if running
 
-    await Server.people.invite(person.name, person.email, person.role)
+    await Server.people.invite_again(person.id)
     toasts.show("A new invitation is on its way.")
   }
 
