@@ -3,6 +3,7 @@ import server/scenarios { checkpoint, wait }
 import ../account { joined, mailed_code, signed_in }
 import ../homes { add_street }
 import ../main { play }
+import ../neighborhood { ElmRow }
 import ../people { accept }
 import ../residents
 
@@ -98,5 +99,43 @@ test "an address that's already invited is refused, and its invitation stands"
       account.send(Server.account.my_name()),
       account.send(Server.residents.my_home()).address,
     ) == if sequel is :is_withdrawn { ("Bo", "9 Elm Row") } else { ("Ann", "3 Elm Row") }
+  })
+}
+
+fn pick_for_number_10(elm: ElmRow, address: Str) -> BrowserTab {
+  tab = elm.steward.open_tab("/people")
+  tab.click("Change the home of owner10@example.com")
+  tab.type("Their home", address.first_bytes(2))
+  tab.click(test_tabs.role(:option, address))
+  tab
+}
+
+fn address_of_number_10(elm: ElmRow) -> Text? {
+  elm.owner(10).send(Server.residents.my_home()).address
+}
+
+test "a steward is told where another has moved someone, and chooses which to keep"
+    with scenarios, test_tabs {
+  (theirs, news) = each(
+    (some(9), "This changed to “9 Elm Row” while you were editing."),
+    (none, "This changed while you were editing. They now have no home."),
+  )
+  (pause, keeps_mine) = (each(0s, 5s), each(false, true))
+  play(() => {
+    elm = ElmRow()
+    tab = pick_for_number_10(elm, "11 Elm Row")
+    elm.move(elm.owner_id(10), from: 10, to: theirs)
+    wait(pause)  // For the screen to hear of it first, or not.
+    tab.click("Save")
+    their_address = theirs.map(number => Text("{number} Elm Row"))
+    expect address_of_number_10(elm) == their_address
+    expect tab.has_text(css("dialog"), news)
+
+    tab.click(if keeps_mine { "Keep mine" } else { "Use theirs" })
+    expect tab.value("Their home") == if keeps_mine { "11 Elm Row" } else { their_address else "" }
+    expect not tab.has_text(css("dialog"), news)
+    tab.click("Save")
+    expect tab.count(css("dialog[open]")) == 0
+    expect address_of_number_10(elm) == if keeps_mine { some("11 Elm Row") } else { their_address }
   })
 }
