@@ -75,11 +75,12 @@ These are only tested:
 ## Reading the code
 Start with src/rings.stet, which is how a post spreads. src/state.stet has what's saved and the rules for changing it, and src/access.stet says who may see what. src/clues.stet keeps a card from giving a home away, src/conversations.stet has the private answers and their mutes, and src/reach.stet and src/privacy.stet have the proofs about whole requests. The page is in site/src/, and the scenes that drive it are in src/screens/.
 
-The page uses Stet's look, data tables, zoomable frame, dialogs, menus, comboboxes, toasts and tooltips. It leaves out four parts that might have fitted:
+The page uses Stet's look, data tables, zoomable frame, dialogs, menus, comboboxes, toasts and tooltips. It leaves out five parts that might have fitted:
 
 - **uploads**, because a photo can record where it was taken, and this copy of Stet has nothing to remove that.
 - **a data table** for Messages, because each row is one link in a fixed order, with no columns to sort or filter.
 - **tabs**, because the topics filter one list, and don't each have a panel.
+- **a Draft** in the form that moves someone, because its question about another steward's change quotes the home's id.
 - **MultiSelect** for house numbers, because a run such as "2-40 even" is quicker to type than twenty chips.
 
 ## Putting it online

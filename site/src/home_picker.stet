@@ -9,6 +9,8 @@ pub view HomePicker(
   name: HtmlName,
   homes: List<MappedHome>,
   is_required: Bool = false,
+  initial: Option? = none,
+  hint: Str = "",
 ) {
   var search = ""
 
@@ -18,15 +20,17 @@ pub view HomePicker(
       <combobox.SearchableSelect
         name={name}
         options={matching(homes, @search)}
+        initial={initial}
         on.search={@search = value}
         required={is_required}
         placeholder="Type an address"
       />
     </label>
+    if not hint.is_empty() { <small class="hint">{hint}</small> }
   </div>
 }
 
-pub fn matching(homes: [MappedHome], search: Str) -> List<Option> {
+fn matching(homes: [MappedHome], search: Str) -> List<Option> {
   var found = homes.filter(home => text_search.contains(home.address, search))
   found.truncate(100)
   found.map(home => Option { value: home.id, label: home.address })

@@ -1,5 +1,6 @@
 // The forms that invite someone, and say where they live.
-import editing { Draft }
+import calls { Edit }
+import form_state
 import widgets/combobox
 import ../../src/people { Person }
 import ../../src/residents
@@ -37,34 +38,58 @@ pub view InviteDialog(homes: List<MappedHome>, is_admin: Bool, on.close) {
   </FormDialog>
 }
 
+// This has no Draft, which would quote a home's id when it asks about someone else's change.
 pub view HomeDialog(person: Person, homes: List<MappedHome>, on.close) {
-  var draft = Draft.of(person.home_id)
-  var search = ""
+  // The server refuses a save unless this is still their home.
+  var known_home_id = person.home_id
+
+  task follow_until_edited {
+    run while not form_state.is_dirty("their-home")
+    restart on person.home_id
+
+    @known_home_id = person.home_id
+  }
+
+  fn save(home_id: Text?) {
+    _ = await Server.residents.set_home(person.id, Edit.of(@known_home_id, home_id))
+  }
 
   <FormDialog title="Where does {person.name} live?" on.close={on.close()}>
     if person.claimed is some(address) { <p>"They say: {address}"</p> }
     <form
-      edits={edit @draft}
+      id="their-home"
       key={person.id}
       on.submit={
-        await Server.residents.set_home(person.id, form)
+        // allow(unchecked-edit): `save` sends the home that this replaces, for the server to check.
+        await save(form)
         await on.close()
       }
     >
-      <div>
-        <label>
-          "Their home"
-          <combobox.SelectField
-            value={edit @draft}
-            options={home_picker.matching(homes, @search)}
-            saved={person.home_id.map(id => combobox.Option { value: id, label: person.address })}
-            on.search={@search = value}
-            placeholder="Type an address"
-          />
-        </label>
-        <small class="hint">"Leave this blank if they've moved away."</small>
-      </div>
+      <HomePicker
+        label="Their home"
+        name="home_id"
+        homes={homes}
+        initial={person.home_id.map(id => combobox.Option { value: id, label: person.address })}
+        hint="Leave this blank if they've moved away."
+      />
+      if form_state.is_dirty("their-home") and person.home_id != @known_home_id {
+        <div class="stack">
+          <p class="alert" role="alert">{describe_move(person)}</p>
+          <div class="row">
+            <button type="button" on.click={@known_home_id = person.home_id}>"Keep mine"</button>
+            <button type="button" on.click={form.reset()}>"Use theirs"</button>
+          </div>
+        </div>
+      }
       <FormButtons label="Save" on.cancel={on.close()}/>
     </form>
   </FormDialog>
+}
+
+fn describe_move(person: Person) -> Text {
+  if person.home_id is none {
+    return "This changed while you were editing. They now have no home."
+  }
+
+  "This changed to “{person.address}” while you were editing."
 }

@@ -34,7 +34,7 @@ view PeopleScreen() at "/people" in Shell {
       <InviteDialog homes={@map.homes} is_admin={@is_admin} on.close={@is_inviting = false}/>
     }
     if @everyone.first_where(it => it.id == @moving_id) is some(person) {
-      <HomeDialog person={person} homes={@map.homes} on.close={@moving_id = ""}/>
+      <HomeDialog key={person.id} person={person} homes={@map.homes} on.close={@moving_id = ""}/>
     }
   </main>
 }

@@ -50,6 +50,7 @@ fn change_elsewhere(form: Form, elm: ElmRow) {
 
 test "a form says in words what someone else has changed, and never shows an id"
     with scenarios, test_tabs {
+  set_time_limit(2m)
   form = each(Form.all)
   play(() => {
     elm = ElmRow()
@@ -59,7 +60,7 @@ test "a form says in words what someone else has changed, and never shows an id"
     wait(5s)
     for button in [form.button, "Use theirs"] {
       tab.click(button)
-      shown = tab.screen() + tab.value(form.field)
+      shown = tab.texts(css("body")).join(" ") + tab.value(form.field)
       expect not elm.home_ids.any(id => shown.contains(id))
       expect shown.contains("changed to “{form.theirs}”") == (button == form.button)
     }

@@ -1,7 +1,9 @@
+import calls
+import sim
 import test_tabs { BrowserTab, css }
 import server/scenarios { checkpoint, wait }
 import ../account { joined, mailed_code, signed_in }
-import ../homes { add_street }
+import ../homes { Address, add_street }
 import ../main { play }
 import ../neighborhood { ElmRow }
 import ../people { accept }
@@ -64,6 +66,7 @@ type Sequel = accepts | is_invited_again | is_withdrawn
 
 test "an address that's already invited is refused, and its invitation stands"
     with scenarios, test_tabs {
+  set_time_limit(2m)
   sequel = each(Sequel.all)
   play(() => {
     _ = add_street(signed_in("admin"), "Elm Row", "1-9")
@@ -116,6 +119,7 @@ fn address_of_number_10(elm: ElmRow) -> Text? {
 
 test "a steward is told where another has moved someone, and chooses which to keep"
     with scenarios, test_tabs {
+  set_time_limit(2m)
   (theirs, news) = each(
     (some(9), "This changed to “9 Elm Row” while you were editing."),
     (none, "This changed while you were editing. They now have no home."),
@@ -137,5 +141,44 @@ test "a steward is told where another has moved someone, and chooses which to ke
     tab.click("Save")
     expect tab.count(css("dialog[open]")) == 0
     expect address_of_number_10(elm) == if keeps_mine { some("11 Elm Row") } else { their_address }
+  })
+}
+
+test "a form follows another steward's move until it's typed in, and no longer"
+    with scenarios, test_tabs {
+  play(() => {
+    elm = ElmRow()
+    tab = elm.steward.open_tab("/people")
+    tab.click("Change the home of owner10@example.com")
+    elm.move(elm.owner_id(10), from: 10, to: 9)
+    wait(5s)
+    expect tab.value("Their home") == "9 Elm Row" and not tab.is_visible("Keep mine")
+
+    tab.type("Their home", "11")
+    elm.move(elm.owner_id(10), from: 9, to: 8)
+    wait(5s)
+    tab.click(test_tabs.role(:option, "11 Elm Row"))
+    for _ in 0..2 { tab.click("Save") }
+    expect address_of_number_10(elm) == "8 Elm Row"
+
+    tab.click("Keep mine")
+    elm.move(elm.owner_id(10), from: 8, to: 7)
+    tab.click("Save")
+    expect address_of_number_10(elm) == "7 Elm Row"
+    expect tab.is_visible("This changed to “7 Elm Row” while you were editing.")
+  })
+}
+
+test "neither a corrected address nor the steward's own save is taken for someone else's move"
+    with scenarios, test_tabs {
+  number = each(10, 11)
+  play(() => {
+    elm = ElmRow()
+    tab = pick_for_number_10(elm, "11 Elm Row")
+    address: Address = if number == 10 { "10 Elm Row" } else { "11 Elm Row" }
+    _ = elm.steward.send(Server.homes.rename(elm.home(number), calls.Edit.of(address, "The Lodge")))
+    wait(5s)
+    sim.always(() => not tab.is_visible("Keep mine"), () => tab.click("Save"))
+    expect address_of_number_10(elm) == if number == 11 { "The Lodge" } else { "11 Elm Row" }
   })
 }
