@@ -51,3 +51,5 @@ main.narrow { max-width: 36rem }
 }
 .pair { display: grid; grid-template-columns: 1fr 1fr; gap: 1rem; align-items: end }
 label [role=combobox] { width: 100% }
+/* The look cuts a list's small print to one line, and a path's dialog is drawn inside its row. */
+.list dialog small { white-space: normal; overflow: visible }
