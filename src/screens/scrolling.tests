@@ -1,0 +1,72 @@
+// Messages that arrive while their reader has scrolled up.
+import test_tabs { BrowserTab, css }
+import server/scenarios { TestClient, wait }
+import ../conversations { answer_post, unread_count_of }
+import ../main { play }
+import ../neighborhood { ElmRow, write_post }
+
+const list = "Messages so far"
+
+// Bo has sent Ann ten messages, and she has just opened them.
+data Chat { ann: TestClient, bo: TestClient, id: Text, tab: BrowserTab }
+
+fn Chat.new(width: Int, height: Int) -> Chat {
+  elm = ElmRow()
+  (ann, bo) = (elm.owner(1), elm.owner(2))
+  id = answer_post(bo, write_post(ann, "Lost cat"), "Hello")
+  for _ in 2..=10 { bo.send(Server.conversations.add(id, "Still looking")) }
+  tab = ann.open_tab("/messages")
+  tab.resize(width, height)
+  tab.click(css(".conversations a"))
+  wait(3s)
+  Chat { ann, bo, id, tab }
+}
+
+fn Chat.scroll(self, down: F64) {
+  @tab.scroll_by(list, 0.0, down)
+  wait(3s)
+}
+
+fn Chat.receive(self) {
+  @bo.send(Server.conversations.add(@id, "Found him, come now"))
+  wait(3s)
+}
+
+fn Chat.is_at_end(self) -> Bool {
+  (box, last) = (@tab.bounding_box(list), @tab.bounding_box(css("ol li:last-child")))
+  last.y + last.height <= box.y + box.height + 1.0
+}
+
+fn Chat.count_in_bar(self) -> List<Text> { @tab.texts(css("nav .unread-count")) }
+
+type Sequel = goes_to_messages | chooses_new_message | scrolls_to_the_end
+
+test "a message that arrives out of sight is unread until its list is at its end"
+    with scenarios, test_tabs {
+  set_time_limit(3m)
+  ((width, height), sequel) = (each((1280, 900), (390, 800)), each(Sequel.all))
+  play(() => {
+    chat = Chat(width, height)
+    expect chat.is_at_end() and unread_count_of(chat.ann) == 0
+    chat.scroll(-5_000.0)
+    at_first = chat.tab.bounding_box(css("ol li:first-child"))
+    expect not chat.tab.is_visible("New message")
+    chat.receive()
+    expect chat.count_in_bar() == ["1"] and chat.tab.is_visible("New message")
+    expect chat.tab.bounding_box(css("ol li:first-child")) == at_first and not chat.is_at_end()
+
+    match sequel {
+      :goes_to_messages => {
+        chat.tab.click("Messages, 1 unread")
+        expect chat.tab.is_visible("Unread") and chat.count_in_bar() == ["1"]
+        return
+      }
+      :chooses_new_message => chat.tab.click("New message")
+      :scrolls_to_the_end => chat.scroll(5_000.0)
+    }
+
+    wait(1s)
+    expect chat.is_at_end() and chat.count_in_bar().is_empty()
+    expect not chat.tab.is_visible("New message")
+  })
+}
