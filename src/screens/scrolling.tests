@@ -70,3 +70,80 @@ test "a message that arrives out of sight is unread until its list is at its end
     expect not chat.tab.is_visible("New message")
   })
 }
+
+table Wheel  | down: F64 {
+  to_the_top | -50_000.0
+  up         | -120.0
+  back_down  | 50.0
+  to_the_end | 50_000.0
+}
+
+type Step =
+  | scroll(Wheel)
+  | receive
+  | receive_while_hidden
+  | answer
+  | choose_new_message
+  | reload
+  | leave_and_go_back
+  | resize(is_tall: Bool)
+
+type Steps = List<Step> where it.size <= 8
+
+fn Chat.take_step(self, step: Step) {
+  match step {
+    :scroll(wheel) => @scroll(wheel.down)
+    :receive => @receive()
+    :receive_while_hidden => {
+      @tab.hide()
+      @receive()
+      @tab.show()
+    }
+    :answer => {
+      @tab.type("Your private message", "On my way")
+      @tab.click("Send in private")
+    }
+    :choose_new_message => if @tab.is_visible("New message") { @tab.click("New message") }
+    :reload => @tab.reload()
+    :leave_and_go_back => {
+      @tab.click("Board")
+      @tab.back()
+    }
+    :resize(is_tall) => @tab.resize(1280, if is_tall { 4_000 } else { 700 })
+  }
+
+  wait(3s)
+}
+
+// What has been seen is judged by where things are drawn, and not by what the page believes.
+fn check_reading(steps: [Step]) {
+  chat = Chat(1280, 900)
+  var is_unseen = false
+  for step in steps {
+    was_at_end = chat.is_at_end()
+    chat.take_step(step)
+    if step is :receive | :receive_while_hidden {
+      expect chat.is_at_end() == was_at_end
+      is_unseen = true
+    }
+
+    if chat.is_at_end() { is_unseen = false }
+    expect unread_count_of(chat.ann) == Int(is_unseen)
+    expect chat.tab.is_visible("New message") == is_unseen
+  }
+}
+
+test "a message is read exactly once its list has been at its end, whatever its reader does" (
+  steps: Steps,
+) with scenarios, test_tabs {
+  set_time_limit(5m)
+  play(() => check_reading([Step.scroll(:up), :receive] + steps))
+}
+
+// Drawn steps seldom do the same thing twice running.
+test "each way of coming to the end works a second time" with scenarios, test_tabs {
+  set_time_limit(5m)
+  way: Step = each(:choose_new_message, :answer, :reload, :leave_and_go_back, :resize(true))
+  round: List<Step> = [:resize(false), :scroll(:to_the_top), :receive, way, :receive]
+  play(() => check_reading(round + round))
+}
