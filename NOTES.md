@@ -37,6 +37,7 @@ Of private conversations:
 17. A muted conversation never adds to the count of whoever muted it, or sends them an email.
 18. Nobody else can tell whom someone has muted, or mute or unmute for them.
 19. Muting loses no message, and marks none as read.
+20. A message that arrives out of sight stays unread until its reader has come to the end of its list.
 
 ## Other rules that people will notice
 - A household is a home with at least one resident. A home that's empty, or whose people are only invited, is in no ring and no count, and isn't among the homes that a card must fit. Walks still lead past it.
@@ -81,7 +82,7 @@ Private conversations:
 - A conversation changes no count of replies, update, press or order on any board.
 - "Messages" counts one's conversations that have something unread and aren't muted, and lists them all, latest message first. Someone who has no home has none.
 - In Messages, a conversation has its post's headline and the other's name. On its post's screen, it's headed with just the name.
-- A message is read once its conversation's screen has shown it, in a tab that isn't hidden. Answering doesn't make it read, and one's own are never unread. Nobody is told what the other has read.
+- Messages become read only while their list is at its end, which is where it opens, with the last one in the window of a tab that isn't hidden. One that arrives out of sight moves nothing, and the screen offers "New message", which goes to the end. So does sending a message, though sending doesn't itself make anything read. One's own are never unread. Nobody is told what the other has read.
 - An email is sent when a message takes a conversation from nothing unread to something unread, even if its screen is open, unless it's muted. It has a link, and no name, topic, headline or message. One that's been held up is dropped if they can no longer open the conversation.
 - Either person can close a conversation, and undo only their own closing. While either has it closed, both can read it and see that it's closed, and neither can add to it.
 - Someone who loses a post loses its conversations from their list and count, and gets no email for them, then or later. They come back whole if the post does. The other person isn't told, and can still write.
@@ -92,7 +93,7 @@ Muting:
 - Either person can mute the other from a conversation's screen, even if it's closed. That mutes all of their conversations that show that person's name, on old posts and new ones, whoever started them. "Unmute" in any of those undoes it in all. Doing either twice is the same as once.
 - A conversation with the writer of an unsigned post is muted and unmuted by itself, for its reader. No mute carries into it or out of it, even between two unsigned posts, and that mute goes when the post does. Its screen says so, whoever the writer is. So someone you've muted can still bring you an email, if you answer an unsigned post of theirs.
 - Any other mute goes with the two people, whatever their names or homes, and outlasts the post. There's no list of mutes, so one can only be undone from a conversation that it covers.
-- A muted conversation keeps its place in the lists, marked "Muted" and never "Unread". It can be read, added to and closed, and a message that its screen shows is read.
+- A muted conversation keeps its place in the lists, marked "Muted" and never "Unread". It can be read, added to and closed, and its messages become read as any others do.
 - Muting drops any email that's been held up for those conversations, even if they're unmuted before it could be sent. One that the relay is already taking may still arrive.
 - After unmuting, messages that haven't been shown are unread and counted. They bring no email, and nor does the conversation until they've been read.
 - A muted person can still write, and their posts, the emails about those, their replies and their presses are as before.

@@ -1,6 +1,7 @@
 // One private conversation.
 import icons { Icon }
 import locale
+import page
 import tab
 import ../../src/conversations { Thread }
 import ./layout { Shell }
@@ -11,15 +12,27 @@ view ConversationScreen(id: Text) at "/messages/{id}" in Shell {
   live thread = await Server.conversations.one(id)
   live name = wording.name(@thread.summary.name)
   live shown = @thread.messages.count(message => not message.is_mine)
+  var is_out_of_sight = false
+  var jumps = 0  // The list goes to its end when this changes, or when one's own message is added.
 
   // Saving this ends the loop. Nobody pressed anything, so an outage is waited out in silence.
   task mark_read {
     run while @thread.has_unseen and tab.visible and not Server.session_ended
     restart on @shown
 
+    // A list that's at its end takes a frame to follow a new message.
+    await next_draw()
+    if not is_end_in_view() {
+      for _ in 0..2 { _ = await Window.next_frame() }
+    }
+
     loop {
-      _ = await Server.conversations.mark_read(id, @shown) catch _ {}
-      await sleep(10s)
+      @is_out_of_sight = not is_end_in_view()
+      if not @is_out_of_sight {
+        _ = await Server.conversations.mark_read(id, @shown) catch _ {}
+      }
+
+      await sleep(if @is_out_of_sight { 250ms } else { 10s })
     }
   }
 
@@ -33,10 +46,11 @@ view ConversationScreen(id: Text) at "/messages/{id}" in Shell {
       <PrivateBadge/>
     </header>
     <ol
+      id="messages"
       aria-label="Messages so far"
       aria-live="polite"
       tabindex="0"
-      follow={@thread.messages.size - @shown}
+      follow={@thread.messages.size - @shown + @jumps}
     >
       for message in @thread.messages {
         <li class.mine={message.is_mine}>
@@ -51,6 +65,20 @@ view ConversationScreen(id: Text) at "/messages/{id}" in Shell {
         </li>
       }
     </ol>
+    <div class="offer">
+      if @thread.has_unseen and @is_out_of_sight {
+        <button
+          class="primary"
+          on.click={
+            @jumps += 1
+            Window.scroll_into_view("messages")
+            Window.focus("messages")
+          }
+        >
+          <Icon name={icons.arrow_down}/>"New message"
+        </button>
+      }
+    </div>
     if @thread.is_closed {
       <p class="alert" role="status">{describe_closing(@thread)}</p>
     } else {
@@ -84,6 +112,19 @@ view ConversationScreen(id: Text) at "/messages/{id}" in Shell {
       </button>
     </div>
   </main>
+}
+
+// The bars at the window's top and foot cover about this many pixels.
+const bar_height = 64.0
+
+// Whether the list is at its end, and the page hasn't been scrolled away from its last message.
+fn is_end_in_view() -> Bool {
+  (some(list), some(last)) =
+    (page.rect("#messages"), page.rect("#messages > :last-child")) else return false
+  end = last.y + last.height
+  end < list.y + list.height + 4.0
+    and end > bar_height
+    and last.y < F64(Window.size().1) - bar_height
 }
 
 fn hint(thread: Thread) -> Text {

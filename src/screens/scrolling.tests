@@ -1,4 +1,5 @@
 // Messages that arrive while their reader has scrolled up.
+import sim
 import test_tabs { BrowserTab, css }
 import server/scenarios { TestClient, wait }
 import ../conversations { answer_post, unread_count_of }
@@ -18,13 +19,13 @@ fn Chat.new(width: Int, height: Int) -> Chat {
   tab = ann.open_tab("/messages")
   tab.resize(width, height)
   tab.click(css(".conversations a"))
-  wait(3s)
+  wait(1s)
   Chat { ann, bo, id, tab }
 }
 
 fn Chat.scroll(self, down: F64) {
   @tab.scroll_by(list, 0.0, down)
-  wait(3s)
+  wait(500ms)
 }
 
 fn Chat.receive(self) {
@@ -112,7 +113,7 @@ fn Chat.take_step(self, step: Step) {
     :resize(is_tall) => @tab.resize(1280, if is_tall { 4_000 } else { 700 })
   }
 
-  wait(3s)
+  wait(500ms)
 }
 
 // What has been seen is judged by where things are drawn, and not by what the page believes.
@@ -146,4 +147,28 @@ test "each way of coming to the end works a second time" with scenarios, test_ta
   way: Step = each(:choose_new_message, :answer, :reload, :leave_and_go_back, :resize(true))
   round: List<Step> = [:resize(false), :scroll(:to_the_top), :receive, way, :receive]
   play(() => check_reading(round + round))
+}
+
+test "a message is unread while the page is scrolled past the end of its list"
+    with scenarios, test_tabs {
+  play(() => {
+    chat = Chat(800, 360)
+    chat.tab.type("Your private message", "I'll\nbe\nthere\nas\nsoon\nas\nI\ncan")
+    chat.tab.scroll_by("Send in private", 0.0, 5_000.0)
+    chat.receive()
+    expect chat.tab.bounding_box(css("ol li:last-child")).y < 0.0
+    expect unread_count_of(chat.ann) == 1
+    chat.tab.click("New message")
+    wait(1s)
+    expect 0.0 < chat.tab.bounding_box(css("ol li:last-child")).y < 300.0
+    expect unread_count_of(chat.ann) == 0 and not chat.tab.is_visible("New message")
+  })
+}
+
+test "a message that arrives in view is never offered as new" with scenarios, test_tabs {
+  play(() => {
+    chat = Chat(1280, 900)
+    sim.always(() => not chat.tab.is_visible("New message"), () => chat.receive())
+    expect chat.is_at_end() and unread_count_of(chat.ann) == 0
+  })
 }
