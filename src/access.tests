@@ -286,6 +286,39 @@ test "muting someone doesn't tell a reader whether they wrote an unsigned post" 
   })
 }
 
+// Ann has a namesake and Bo has none, and Ed answers an unsigned post that's either hers or his.
+test "a shared name doesn't tell a reader who wrote an unsigned post" with scenarios {
+  set_time_limit(10m)
+  two_worlds.run(play, worlds => {
+    elm = ElmRow()
+    (ann, bo, ed) = (elm.resident("ann", 2), elm.resident("bo", 3), elm.resident("ed", 5))
+    _ = elm.owner(9).send(Server.account.rename(calls.Edit.of("Owner 9", "Ann")))
+    _ = answer_post(ed, write_signed_post(ann, "Spare sofa"))
+    _ = worlds.secretly_either(
+      owner: ann,
+      outsiders: [copy ed, passerby()],
+      () => talk(ann, ed, write_post(ann, "Lost cat")),
+      () => talk(bo, ed, write_post(bo, "Lost cat")),
+    )
+  })
+}
+
+// Number 3 has the post, and number 12 doesn't.
+test "a shared name doesn't tell a writer where its other owner lives" with scenarios {
+  set_time_limit(10m)
+  two_worlds.run(play, worlds => {
+    elm = ElmRow()
+    (ann, near, far) = (elm.owner(1), elm.owner(3), elm.owner(12))
+    _ = talk(ann, elm.owner(2), write_post(ann, "Lost cat"))
+    _ = worlds.secretly_either(
+      owner: near,
+      outsiders: [copy ann, passerby()],
+      () => near.post_call(Server.account.rename(calls.Edit.of("Owner 3", "Owner 2"))),
+      () => far.post_call(Server.account.rename(calls.Edit.of("Owner 12", "Owner 2"))),
+    )
+  })
+}
+
 // List what a lower role may use after `except`, so that a route that's added later is refused too.
 const only_for_admins = """
   /_calls/people/* except /_calls/people/list /_calls/people/invite /_calls/people/withdraw

@@ -4,11 +4,23 @@ import server/backend { Password, Session, User }
 import ../share/joining { anyone_may_join }
 import ./account_mail
 import ./roles { Role }
+import ./spelling
 import ./state { database, State }
 
 pub type UserName = state.UserName
 
 pub fn name_of(db: State, user_id: Str) -> Text { db.names.get(user_id) else "" }
+
+// Whether a resident other than this person has their name. It doesn't depend on which home anyone
+// has, or on whether this person has one.
+pub spec fn is_name_shared(db: State, user_id: Str) -> Bool {
+  any other_id: Text {
+    other_id != user_id
+      and db.residents.row(other_id) is not none
+      and db.names.row(other_id) is some(name)
+      and spelling.key(name) == spelling.key(name_of(db, user_id))
+  }
+}
 
 export query my_name(user: User, db: State) -> Text { name_of(db, user.id) }
 

@@ -1,6 +1,6 @@
 // Compares everyone's conversations and mail with a plain model, while people write, read, close,
-// mute and move. Person 0's posts reach homes 0 to 3, person 2's reaches homes 0 to 4, and person
-// 4's reaches homes 2 to 5.
+// mute, move and change their names. Person 0's posts reach homes 0 to 3, person 2's reaches homes
+// 0 to 4, and person 4's reaches homes 2 to 5.
 import server/backend
 import server/saved_state { Tx }
 import ./alerts
@@ -26,6 +26,18 @@ table Notice | writer: Int | is_signed: Bool {
   ice        | 4           | false
 }
 
+// The names that look alike have the same `look`.
+table Name     | typed: state.UserName | look: Int {
+  ann          | "Ann Lee"             | 1
+  ann_in_haste | " ann  LEE"           | 1
+  annlee       | "AnnLee"              | 2
+  unnamed      | "A neighbor"          | 3
+}
+
+fn look_of(db: State, person: Int) -> Int? {
+  Name.all.first_where(name => db.names.get("{person}") == name.typed)?.look
+}
+
 // `talk` picks one of the conversations so far.
 type Step =
   | answer(person: Number, post: Notice)
@@ -35,6 +47,7 @@ type Step =
   | set_closed(talk: u8, party: Party, is_closed: Bool)
   | set_muted(talk: u8, party: Party, is_muted: Bool)
   | move(person: Number, to: Number?)
+  | rename(person: Number, name: Name)
 
 type Steps = List<Step> where it.size <= 40
 
@@ -185,7 +198,13 @@ fn take_step(
     }
     :move(person, some(home)) => db.move_in("{person}", "{home}")
     :move(person, none) => db.move_out("{person}")
+    :rename(person, name) => db.names.put("{person}", name.typed)
   }
+}
+
+fn has_lookalike(db: State, person: Int) -> Bool {
+  residents = db.residents.all().keys().filter_map(id => id.to_int())
+  residents.any(other => other != person and look_of(db, other) == look_of(db, person))
 }
 
 fn check_screens(db: State, talks: [Talk], presses: [Press], person: Int) {
@@ -206,6 +225,8 @@ fn check_screens(db: State, talks: [Talk], presses: [Press], person: Int) {
       == talk.lines.map(line => (line.sender == person, now + 1s * line.step))
     expect thread.is_closed == (talk.closers.size > 0)
     expect thread.is_closed_by_me == talk.closers.has(person)
+    expect thread.summary.is_name_shared
+      == (talk.named_to(person) is some(named) and has_lookalike(db, named))
     expect thread.has_unseen == talk.is_unread_by(person)
   }
 }
@@ -216,6 +237,7 @@ test "everyone's conversations and mail agree with a plain model" (steps: Steps)
   var presses = List<Press>()
   for number in 0..home_count {
     add_home(edit db, number)
+    db.names.put("{number}", Name.all[number % Name.all.size].typed)
     if number > 0 { db.set_path("{number - 1}", "{number}", 30) }
   }
 

@@ -15,12 +15,14 @@ import ./state { State }
 pub type MessageText = saved_conversation.MessageText
 pub type Party = saved_conversation.Party
 
-// `name` is the other person's, or none for the writer of a post that isn't signed. A conversation
-// that's muted is never unread.
+// `name` is the other person's, or none for the writer of a post that isn't signed.
+// `is_name_shared` is whether another resident has that name. A conversation that's muted is never
+// unread.
 pub data Summary {
   key id: Text,
   headline: Text,
   name: Text?,
+  is_name_shared: Bool,
   last_sent_at: Moment,
   is_unread: Bool,
   is_muted: Bool,
@@ -42,8 +44,9 @@ pub data Thread {
 }
 
 // Whether this is of one of the viewer's conversations, on a post that they can open, and has the
-// right name: the reader's for the writer, and the writer's only if they signed the post. It's
-// also marked as muted exactly if they've muted it, and is then not marked as unread.
+// right name: the reader's for the writer, and the writer's only if they signed the post. It
+// has a warning exactly if it shows a name that another resident has. It's also marked as muted
+// exactly if they've muted it, and is then not marked as unread.
 spec fn may_be_shown(db: State, viewer: Viewer, shown: Summary) -> Bool {
   any post_id: Text {
     any reader_id: Text { is_summary_of(db, viewer, (post_id, reader_id), shown) }
@@ -55,6 +58,8 @@ spec fn is_summary_of(db: State, viewer: Viewer, key: ConversationKey, shown: Su
     and db.conversations.row(key)?.id == shown.id
     and shown.is_muted == access.has_muted(db, viewer.id, key)
     and not (shown.is_muted and shown.is_unread)
+    and shown.is_name_shared
+      == (access.named_to(db, viewer.id, key) is some(named) and account.is_name_shared(db, named))
     and db.posts.row(key.0) is some(post)
     and shown.name
       == if post.message.owner == viewer.id {
@@ -161,6 +166,7 @@ fn summary(db: State, words: saved_post.Message, seat: Seat) -> Summary {
     id: seat.conversation.id,
     headline: words.headline,
     name: if seat.is_other_named { account.name_of(db, seat.other_id) } else { none },
+    is_name_shared: false,
     last_sent_at: latest.first()?.sent_at else panic("a message starts each conversation"),
     is_unread: is_unread(db, seat),
     is_muted: seat.mute(db).is_on,

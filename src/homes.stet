@@ -1,10 +1,10 @@
 // How stewards list homes, correct them and take them off the map.
 import calls { Edit }
-import unicode
 import server/backend { Staff, Tx }
 import server/private_rows { Private }
 import ../share/house_numbers
 import ./access
+import ./spelling
 import ./spots { Spot }
 import ./state { Home, State }
 
@@ -58,11 +58,11 @@ fn new_addresses(row: NewRow, listed: [Home]) -> List<Address> {
     "Enter from 1 to {house_numbers.most_at_once} house numbers.",
     field: "numbers",
   )
-  var keys = Set.of(listed.map(home => address_key(home.address))), addresses = List<Address>()
+  var keys = Set.of(listed.map(home => spelling.key(home.address))), addresses = List<Address>()
   for number in numbers {
     address = Address.of("{number} {row.street.trim()}")
       else fail calls.invalid("Put a comma between the numbers.", field: "numbers")
-    if not keys.add(address_key(address)) {
+    if not keys.add(spelling.key(address)) {
       fail calls.invalid("{address} would be listed twice.", field: "numbers")
     }
 
@@ -72,15 +72,12 @@ fn new_addresses(row: NewRow, listed: [Home]) -> List<Address> {
   addresses
 }
 
-// Two addresses are the same if they differ only in capitals or spaces.
-fn address_key(address: Str) -> Text { unicode.name_key(unicode.words(address).join(" ")) }
-
 export mutation rename(steward: Staff, edit db: State, id: Text, change: Edit<Address>) -> Address {
   home = access.home(db, steward, id)
   address = change.over(home.address)
-  key = address_key(address)
+  key = spelling.key(address)
   if access.homes(db, steward)
-      .any((other_id, other) => other_id != id and address_key(other.address) == key) {
+      .any((other_id, other) => other_id != id and spelling.key(other.address) == key) {
     fail calls.invalid("{address} would be listed twice.")
   }
 
