@@ -38,6 +38,7 @@ Of private conversations:
 18. Nobody else can tell whom someone has muted, or mute or unmute for them.
 19. Muting loses no message, and marks none as read.
 20. A message that arrives out of sight stays unread until its reader has come to the end of its list.
+21. No warning about a name tells who wrote an unsigned post, or where anyone lives.
 
 ## Other rules that people will notice
 - A household is a home with at least one resident. A home that's empty, or whose people are only invited, is in no ring and no count, and isn't among the homes that a card must fit. Walks still lead past it.
@@ -81,6 +82,7 @@ Private conversations:
 - The writer sees the reader's name, and no address or distance. The reader sees "A neighbor" unless the post is signed. The form tells each what the other will see, and is never on the same screen as the form for a reply.
 - A conversation changes no count of replies, update, press or order on any board.
 - "Messages" counts one's conversations that have something unread and aren't muted, and lists them all, latest message first. Someone who has no home has none.
+- While another resident has the name that a conversation shows, ignoring capitals and extra spaces, it says "Someone else has this name", in both lists and on its screen. That resident may live anywhere, and may be whoever is looking. Newcomers and people who are only invited don't count. "A neighbor" on an unsigned post never has the mark.
 - In Messages, a conversation has its post's headline and the other's name. On its post's screen, it's headed with just the name.
 - Messages become read only while their list is at its end, which is where it opens, with the last one in the window of a tab that isn't hidden. One that arrives out of sight moves nothing, and the screen offers "New message", which goes to the end. So does sending a message, though sending doesn't itself make anything read. One's own are never unread. Nobody is told what the other has read.
 - An email is sent when a message takes a conversation from nothing unread to something unread, even if its screen is open, unless it's muted. It has a link, and no name, topic, headline or message. One that's been held up is dropped if they can no longer open the conversation.

@@ -2,6 +2,8 @@
 
 A neighborhood board where a post starts with the nearest homes on foot, and travels farther only when its readers pass it on. Residents write posts, answer them in public or in private, mute a neighbor's messages, and can ask for an email when a post or a private message arrives. Stewards keep the map of homes and paths, and say who lives where.
 
+Nobody checks names. A conversation warns when another resident has the same one, ignoring capitals and extra spaces, but a near likeness such as "Ann Lea" for "Ann Lee" isn't caught.
+
 ## Starting it
 It needs Stet, and Node 22.15 or later.
 

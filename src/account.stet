@@ -22,6 +22,16 @@ pub spec fn is_name_shared(db: State, user_id: Str) -> Bool {
   }
 }
 
+pub fn has_namesake(db: State, user_id: Str) -> Bool {
+  claim result == is_name_shared(db, user_id)
+
+  for row in db.names.all_with_key(it => it.spelling, spelling.key(name_of(db, user_id))) {
+    if row.key() != user_id and db.residents.has(row.key()) { return true }
+  }
+
+  false
+}
+
 export query my_name(user: User, db: State) -> Text { name_of(db, user.id) }
 
 export mutation rename(user: User, edit db: State, change: Edit<Text>) -> Text {

@@ -166,7 +166,7 @@ fn summary(db: State, words: saved_post.Message, seat: Seat) -> Summary {
     id: seat.conversation.id,
     headline: words.headline,
     name: if seat.is_other_named { account.name_of(db, seat.other_id) } else { none },
-    is_name_shared: false,
+    is_name_shared: seat.is_other_named and account.has_namesake(db, seat.other_id),
     last_sent_at: latest.first()?.sent_at else panic("a message starts each conversation"),
     is_unread: is_unread(db, seat),
     is_muted: seat.mute(db).is_on,

@@ -15,6 +15,7 @@ import ./saved_conversation {
   PrivateMessage, most_messages_each,
 }
 import ./saved_post { Post, PostIndexes, Reply, ReplyIndexes, most_posts_each, most_replies_each }
+import ./spelling
 import ./spots { Spot }
 import ./walks { Footpath, Walks }
 
@@ -28,6 +29,12 @@ pub type Address = Text
 pub type Meters = walks.Meters
 
 pub data Home { address: Address, spot: Spot = Spot {} }
+
+pub data NameIndexes { spelling: store.Index<Text> }
+
+pub NameIndexes is store.Indexes<Text, UserName> {
+  fn add_keys(edit self, _user_id: Text, name: UserName) { @spelling.add(spelling.key(name)) }
+}
 
 pub data PathIndexes { end: store.Index<Text> }
 
@@ -46,7 +53,7 @@ pub ResidentIndexes is store.Indexes<Text, Text> {
 
 pub type State {
   // By user id. Show these to others, and not email addresses.
-  pub names: store.Table<Text, UserName> = store.Table(),
+  pub names: store.Table<Text, UserName, store.InMemory, NameIndexes> = store.Table(),
   // By id, which is also the row's owner.
   pub homes: store.Table<Text, Private<Home>> = store.Table(),
   // By `path_key`.

@@ -5,3 +5,4 @@ li a:hover { background: var(--muted) }
 .about { display: grid; overflow-wrap: anywhere }
 .about small { color: var(--muted-foreground) }
 @media screen { .scrolling { max-height: 18rem; overflow-y: auto } }
+.name-warning { display: flex; gap: .35rem; align-items: center; color: var(--destructive); font-size: .9em; font-weight: 600 }

@@ -24,6 +24,7 @@ pub view ConversationList(summaries: List<Summary>, has_headlines: Bool = true) 
               if has_headlines { <span class="name">{name}</span> " · " }
               <RelativeTime at={summary.last_sent_at} is_past={true}/>
             </small>
+            if summary.is_name_shared { <NameWarning/> }
           </span>
           if summary.is_unread { <span class="badge primary">"Unread"</span> }
           if summary.is_muted { <span class="badge">"Muted"</span> }
@@ -31,6 +32,10 @@ pub view ConversationList(summaries: List<Summary>, has_headlines: Bool = true) 
       </li>
     }
   </ul>
+}
+
+pub view NameWarning() {
+  <span class="name-warning"><Icon name={icons.triangle_alert}/>"Someone else has this name"</span>
 }
 
 // What a post's screen has, between the post and its replies.

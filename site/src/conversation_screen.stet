@@ -4,6 +4,7 @@ import locale
 import page
 import tab
 import ../../src/conversations { Thread }
+import ./conversation_list { NameWarning }
 import ./layout { Shell }
 import ./private_form { PrivateBadge, PrivateForm, hint_for_reader, hint_for_writer }
 import ./wording
@@ -41,6 +42,7 @@ view ConversationScreen(id: Text) at "/messages/{id}" in Shell {
     <header>
       <hgroup>
         <h1>{@name}</h1>
+        if @thread.summary.is_name_shared { <p><NameWarning/></p> }
         <p>"About " <a href="/posts/{@thread.post_id}">{@thread.summary.headline}</a></p>
       </hgroup>
       <PrivateBadge/>

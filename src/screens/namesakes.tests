@@ -2,10 +2,11 @@
 import calls { Edit }
 import test_tabs { BrowserTab, css }
 import server/scenarios { TestClient, becomes_true }
-import ../account
+import ../account { joined }
 import ../conversations { answer_post }
 import ../main { play }
 import ../neighborhood { ElmRow, write_post, write_signed_post }
+import ../people { accept, invite_only }
 
 const warning = "Someone else has this name"
 
@@ -74,5 +75,25 @@ test "a signed post's writer is marked while they have a namesake, and “A neig
 
     elm.move(elm.owner_id(9), from: 9, to: none)
     expect marks(tab, "/messages") == [false, false] and not is_marked(tab, sofa)
+  })
+}
+
+test "a name is only shared with a resident, who may be the one who's looking"
+    with scenarios, test_tabs {
+  play(() => {
+    elm = ElmRow()
+    (writer, reader) = (elm.owner(1), elm.owner(2))
+    _ = answer_post(reader, write_post(writer, "Lost cat"))
+    tab = writer.open_tab("/")
+    code = invite_only(elm.steward, "Pat", :member, elm.home(3))
+    take_name(joined("newcomer"), "Pat")
+    take_name(reader, "Pat")
+    expect marks(tab, "/messages") == [false]
+    accept(code)
+    expect marks(tab, "/messages") == [true]
+
+    // The longest name, in a letter that grows when capitals are ignored.
+    for person in [writer, reader] { take_name(person, "ΐ".repeat(100)) }
+    expect marks(tab, "/messages") == [true]
   })
 }
