@@ -10,15 +10,21 @@ import ./rings { Tally }
 import ./residents
 import ./replies
 
-// Writes a post with no server, at the start of 1970.
-pub fn write_directly(edit db: State, writer_id: Str, id: Str, is_signed: Bool = false) {
-  var tx = saved_state.fake_tx(writer_id, Moment.epoch())
+// Writes a post with no server.
+pub fn write_directly(
+  edit db: State,
+  writer_id: Str,
+  id: Str,
+  is_signed: Bool = false,
+  now: Moment = Moment.epoch(),
+) {
+  var tx = saved_state.fake_tx(writer_id, now)
   new_post = NewPost { id, message: Message { topic: :heads_up, headline: "Ice", is_signed } }
   _ = new_post.save(backend.fake_user(writer_id), edit db, edit tx)
 }
 
-pub fn press_directly(edit db: State, user_id: Str, id: Str) {
-  var tx = saved_state.fake_tx(user_id, Moment.epoch())
+pub fn press_directly(edit db: State, user_id: Str, id: Str, now: Moment = Moment.epoch()) {
+  var tx = saved_state.fake_tx(user_id, now)
   pass_on(backend.fake_user(user_id), edit db, edit tx, id)
 }
 

@@ -29,7 +29,14 @@ data ModelPost {
   first_seen: Map<Int, Band> = Map(),
 }
 
-data Model { homes: Map<Int, Int>, paths: Map<(Int, Int), Int>, posts: List<ModelPost> = [] }
+// `history` has a post with no home when it's written, and with each home when it first comes
+// there.
+data Model {
+  homes: Map<Int, Int>,
+  paths: Map<(Int, Int), Int>,
+  posts: List<ModelPost> = [],
+  history: List<(Int, Int?)> = [],
+}
 
 fn Model.walks(self, origin: Int) -> Map<Int, Int> {
   var found = Map.of_pairs([(origin, 0)])
@@ -80,7 +87,24 @@ fn Model.pressed_by(self, person: Int, take post: ModelPost) -> ModelPost {
   if @are_enough(ring, post) { @widened(post) } else { post }
 }
 
+fn Model.note_arrivals(edit self) {
+  for id, post in copy @posts {
+    if not @history.has((id, none)) { @history.push((id, none)) }
+    for home, walk in @walks(post.origin) {
+      is_new = not @history.has((id, some(home)))
+      if is_new and post.edges.any(edge => walk <= edge) { @history.push((id, some(home))) }
+    }
+  }
+}
+
+// A writer also sees their post at a home that it has never come to.
+fn Model.place_of(self, id: Int, home: Int) -> Int {
+  @history.find((id, some(home))) else @history.find((id, none)) else panic("it was written")
+}
+
 const noon = Moment.epoch()
+
+fn Model.now(self) -> Moment { noon + 1s * @history.size }
 
 fn take_step(edit db: State, edit model: Model, step: Step) {
   (paths, households) = (copy model.paths, Set.of(model.homes.values()))
@@ -88,6 +112,7 @@ fn take_step(edit db: State, edit model: Model, step: Step) {
   carry_out(edit db, edit model, step)
   if step is :swap_homes(_, _) { return }  // That's two transactions, which have been counted.
   db.map_version = db.map_version_after(before)
+  model.note_arrivals()
   if model.paths != paths or Set.of(model.homes.values()) != households {
     for edit post in model.posts { post.is_before_a_change = true }
   }
@@ -98,7 +123,7 @@ fn carry_out(edit db: State, edit model: Model, step: Step) {
     :write(person) => {
       origin = model.homes.get(person) else return
       written = model.widened(ModelPost { writer: person, origin })
-      posts.write_directly(edit db, "{person}", "{model.posts.size}") catch _ {
+      posts.write_directly(edit db, "{person}", "{model.posts.size}", now: model.now()) catch _ {
         expect written.edges.is_empty()
         return
       }
@@ -106,11 +131,10 @@ fn carry_out(edit db: State, edit model: Model, step: Step) {
       expect not written.edges.is_empty()
       model.posts.push(written)
     }
-    :press(person) => {
-      model.posts = model.posts.map(post => model.pressed_by(person, post))
-      for id in db.posts.all().keys() {
-        posts.press_directly(edit db, "{person}", id) catch _ { continue }
-      }
+    :press(person) => for id in 0..model.posts.size {
+      posts.press_directly(edit db, "{person}", "{id}", model.now()) catch _ {}
+      model.posts[id] = model.pressed_by(person, model.posts[id])
+      model.note_arrivals()
     }
     :press_in_turn(people) => for person in people {
       take_step(edit db, edit model, :press(person))
@@ -141,6 +165,8 @@ fn carry_out(edit db: State, edit model: Model, step: Step) {
 
 fn check_board(db: State, edit model: Model, person: Int, home: Int) {
   cards = board.list(backend.fake_user("{person}"), noon, db).cards
+  ids = cards.filter_map(card => card.id.to_int())
+  expect ids == ids.sorted_by(id => -model.place_of(id, home))
   for id, post in copy model.posts {
     has_reached =
       model.walks(post.origin).get(home) is some(walk) and post.edges.any(edge => walk <= edge)
@@ -209,4 +235,15 @@ test "every board agrees with the model, however people move between two presses
     [:move(person, other), :move(person, person)],
   )
   check_every_board([Step.write(0), :press(1)] + moves + [Step.press_in_turn([1, other, 3])])
+}
+
+// Drawn steps seldom leave several posts up while the paths change again and again.
+test "every board keeps the model's order, however its posts come and go" (
+  writers: [Number; 4],
+  pressers: [Number; 3],
+  changes: [(Number, Number, Stretch?); 8],
+) {
+  redrawing = changes.map(((from, to, stretch)) => Step.set_path(from, to, stretch))
+  writing = writers.map(person => Step.write(person))
+  check_every_board(writing + redrawing[..4] + [Step.press_in_turn(pressers)] + redrawing[4..])
 }
