@@ -40,6 +40,10 @@ Of private conversations:
 20. A message that arrives out of sight stays unread until its reader has come to the end of its list.
 21. No warning about a name tells who wrote an unsigned post, or where anyone lives.
 
+Of the board's order:
+
+22. No change to the map reorders two posts that a home already had.
+
 ## Other rules that people will notice
 - A household is a home with at least one resident. A home that's empty, or whose people are only invited, is in no ring and no count, and isn't among the homes that a card must fit. Walks still lead past it.
 - Someone who accepts gets each post whose reach covers their home, as someone who moves in does. Until then, stewards see them at that home, which is marked "Invited" and isn't counted as lived in.
@@ -51,7 +55,7 @@ Of private conversations:
 - Someone who moves sees their new home's distance on an earlier post. Each card hides the post's home, but two cards compared may tell more than one.
 - Stewards are trusted. By listing themselves at a home, moving people or redrawing paths, they could find where a post came from or who pressed, and nobody is told.
 - The form for a post always says: "Close neighbors may still guess who wrote it, and a steward could find out."
-- The board is meant for up to 1,000 households, among at most 3,000 listed homes. At that size it serves 300 open boards, and a post or a press takes under a second. Nothing refuses more.
+- The board is meant for up to 1,000 households, among at most 3,000 listed homes. At that size it serves 300 open boards, a post or a press takes under a second, and a change to a path under two. Nothing refuses more.
 - A post's reach is a walking distance, so who has it and who can press go by today's map. A new household inside that distance gets it at once, and a home that a corrected path puts outside it loses it.
 - A path can be walked both ways. A home that no path leads to gets no posts.
 - A post stays centered on the home that it was written from, even if its writer moves. Whoever lives there sees it as "From your home", and they're the household that can't pass it on. If that home is removed, only the writer still sees it.
@@ -64,7 +68,10 @@ Of private conversations:
 - Only a press widens a post. If a ring shrinks until those who have pressed are enough, any household in it can press, even again, to send the post on. If it empties, the ring before it takes over.
 - A ring counts a writer who has moved into it alone, though they can't press. So a ring that needs every household, as at 100%, then waits until someone else lives there.
 - While an unsettled post reaches no other household, its writer's card and screen say so in place of its counts, and tell them to write it again. That includes a post whose only reached home is one that the writer has since moved into alone. It doesn't widen by itself.
-- The board is in the order that posts arrived at the reader's home, newest first. A post, its replies and its conversations are deleted 30 days after it was written.
+- The board is in the order that posts first reached the reader's home, newest first, whether or not anyone lived there or looked. A post keeps its place if the home loses it and gets it back. Of posts that arrive together, the last written is first.
+- A writer who has moved to a home that their post has never reached has it in the place of when it was written, until it does reach that home.
+- Data from before places were saved opens in the order that it had. It doesn't say when a home had a post that it had lost by then, so one that comes back arrives as new.
+- A post, its replies and its conversations are deleted 30 days after it was written.
 - Replies travel with their post and have their writer's name, except that the writer of an unsigned post stays unnamed. Their newest reply is shown on the board as an update.
 - One person can have 100 posts up at a time, and 100 replies on each post. They can try to post 100 times a day, and that count starts again if the server does.
 - People choose their own names, and two may have the same one.

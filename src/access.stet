@@ -177,12 +177,6 @@ pub fn message(viewer: Viewer, post: Post) -> Message {
 
 pub spec fn is_signed(post: Post) -> Bool { open(post.message).is_signed }
 
-// When the post gained the ring that the viewer lives in.
-pub fn Viewer.arrival_of(self, post: Post) -> Moment {
-  meters = @walks.get(post.origin) else return post.posted_at
-  post.spread.rings.get(post.spread.ring_of(meters))?.reached_at else post.posted_at
-}
-
 // ## Replies
 
 pub fn reply_text(viewer: Viewer, post: Post, reply: Reply) -> Text {

@@ -65,7 +65,7 @@ export query list(
   found.retain(((_, post)) => not only_mine or post.is_by(viewer.id))
   found.retain(((_, post)) => topic is none or topic == access.message(viewer, post).topic)
   spec chosen = found
-  found.sort_by(((_, post)) => viewer.arrival_of(post))
+  found.sort_by(((id, _)) => db.deliveries.place_of(id, viewer.home_id))
   found.reverse()
   prove every entry in chosen {
     db.posts.row(entry.0) is some(saved) and access.is_shown(viewer, saved)

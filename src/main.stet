@@ -14,6 +14,7 @@ import server/private_rows
 import server/saved_state
 import ./access
 import ./people
+import ./posts
 import ./privacy
 import ./reach
 import ./routes
@@ -42,6 +43,7 @@ fn main() {
     earlier_pages.remember(edit page, database.upload_folder().path)
     people.add_first_admin()
     people.upgrade_invitees()
+    posts.upgrade_deliveries()
 
     // Up to four cores serve requests. They share what's provided above, and each has its own
     // copy of anything that's created inside this call (stet doc SERVICE.cores).

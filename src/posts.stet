@@ -4,11 +4,12 @@ import codec
 import server/backend { After, Tx, User }
 import server/private_rows { Private }
 import server/rate
+import server/rules
 import ./access
 import ./alerts
 import ./rings
 import ./saved_post { Post, most_posts_each }
-import ./state { State }
+import ./state { database, State }
 
 pub type Message = saved_post.Message
 
@@ -47,6 +48,7 @@ NewPost is backend.Change {
     }
 
     db.add_clues(edit post)
+    db.deliveries.record([(@id, post)], db.footpaths())
     db.posts.insert(@id, post)
     @id
   }
@@ -70,7 +72,11 @@ export mutation pass_on(user: User, edit db: State, edit tx: Tx, id: Text) {
   }
 
   var pressed = db.after_press(post, user.id, tx.now)
-  if pressed.spread != post.spread { db.add_clues(edit pressed) }
+  if pressed.spread != post.spread {
+    db.add_clues(edit pressed)
+    db.deliveries.record([(id, pressed)], db.footpaths())
+  }
+
   new_ring =
     pressed.spread.reached(neighbors).filter((_, meters) => not post.spread.reaches(meters))
   alerts.announce(db, edit tx, id, access.message(viewer, post).topic.label, new_ring.keys())
@@ -98,7 +104,15 @@ pub fn expire(edit db: State, edit tx: Tx, id: Str) {
 
 fn remove_with_answers(edit db: State, id: Str) {
   db.posts.remove(id)
+  db.deliveries.by_post.remove(id)
   _ = db.replies.remove_range(:under(id))
   _ = db.conversations.remove_range(:under(id))
   _ = db.messages.remove_range(:under(id))
+}
+
+// Data from before deliveries were saved has none for its posts.
+pub fn upgrade_deliveries() {
+  database.change(rules.no_caller(), (db, _) => {
+    db.deliveries.record_older(db.posts.all().to_list(), db.footpaths())
+  })
 }

@@ -112,6 +112,7 @@ fn take_step(edit db: State, edit model: Model, step: Step) {
   carry_out(edit db, edit model, step)
   if step is :swap_homes(_, _) { return }  // That's two transactions, which have been counted.
   db.map_version = db.map_version_after(before)
+  db.deliver_by_new_paths(before)
   model.note_arrivals()
   if model.paths != paths or Set.of(model.homes.values()) != households {
     for edit post in model.posts { post.is_before_a_change = true }

@@ -7,6 +7,7 @@ import server/saved_state
 import server/store
 import ./clues
 import ./conversation_rules
+import ./deliveries { Deliveries }
 import ./post_rules
 import ./rings { Pace }
 import ./roles { Role }
@@ -65,6 +66,7 @@ pub type State {
   // Where newcomers say that they live, by user id.
   pub claims: store.Table<Text, Private<Address>> = store.Table(),
   pub posts: store.Table<Text, Post, store.InMemory, PostIndexes> = store.Table(),  // by id
+  pub deliveries: Deliveries = Deliveries {},
   // By the post's id, and a number that's higher than those of its earlier replies.
   pub replies: store.Table<(Text, Int), Reply, store.InMemory, ReplyIndexes> = store.Table(),
   pub conversations: store.Table<ConversationKey, Conversation, store.InMemory, ConversationIndexes> =
@@ -103,6 +105,7 @@ pub State is saved_state.Stored {
 
   fn add_to_change(before: State, edit after: State, edit _tx: saved_state.Tx) {
     after.map_version = after.map_version_after(before)
+    after.deliver_by_new_paths(before)
   }
 
   // This runs after every change, whichever mutation, job or sign-up made it. If a rule is broken,
@@ -116,6 +119,7 @@ pub State is saved_state.Stored {
       invitees,
       claims,
       posts,
+      deliveries,
       replies,
       conversations,
       messages,
@@ -220,6 +224,13 @@ pub State is saved_state.Stored {
       has_same_clues,
     )
     proved require kept_clues
+
+    has_same_places = deliveries.by_post.all_changes(before.deliveries.by_post, (id, was, row) => {
+      now = row else return not posts.has(id)
+      was is none or (was is some(earlier) and now.value.starts_with(earlier.value))
+    }) and deliveries.home_numbers.all_old_rows(before.deliveries.home_numbers, _ => false)
+
+    tx.guard_rule("a post keeps its place at each home that it has come to", has_same_places)
 
     writer_decides = posts.all_changes(
       before.posts,
@@ -480,6 +491,12 @@ pub fn State.count_posts_by(self, user_id: Str) -> Int { @posts.count_by(it => i
 
 pub fn State.count_replies_by(self, user_id: Str, post_id: Str) -> Int {
   @replies.count_by(it => it.post_and_writer, (post_id, user_id))
+}
+
+// `before` is the State as the transaction found it.
+pub fn State.deliver_by_new_paths(edit self, before: State) {
+  if @paths.all_changes(before.paths, (_, _, _) => false) { return }
+  @deliveries.record(@posts.all().to_list(), @footpaths())
 }
 
 pub fn State.has_changed_since(self, post: Post) -> Bool { post.map_version != @map_version }

@@ -206,6 +206,22 @@ test "a home's clues never change, and none are added once the map has" {
   }))
 }
 
+test "a post keeps its place at each home that it has come to" {
+  var before = elm_row()
+  before.deliveries.record(before.posts.all().to_list(), before.footpaths())
+  expect is_allowed_from(before, "sam", db => {
+    db.set_path("1", "8", 10)
+    db.deliver_by_new_paths(before)
+  })
+
+  expect not is_allowed_from(before, "sam", db => db.deliveries.by_post.remove("ice"))
+  expect not is_allowed_from(before, "sam", db => db.deliveries.home_numbers.put("2", 99))
+  expect not is_allowed_from(before, "sam", db => {
+    db.deliveries.by_post.remove("ice")
+    db.deliveries.record(db.posts.all().to_list(), db.footpaths())
+  })
+}
+
 test "only its writer settles a post, and only they or a steward take it down early" {
   user_id = each("ann", "al", "sam", "")
   expect is_allowed(user_id, db => edit_post(edit db, post => { post.is_settled = true }))

@@ -1,0 +1,101 @@
+// When each post first came to each home, lived in or not, which is the order of that home's board.
+// Today's map can't tell that, so it's saved whenever a post gains a ring or the paths change.
+import graph
+import server/store
+import ./saved_post { Post }
+import ./walks { Footpath, Streets }
+
+// The numbers of the homes that a post first came to in one change. Later changes have higher
+// `turn`s, even within one tick of the clock.
+pub data Delivery { turn: Int, homes: List<Int> }
+
+pub data Deliveries {
+  // By the post's id, beginning with the one that it got when it was written.
+  by_post: store.Table<Text, Frozen<List<Delivery>>> = store.Table(),
+  // By the home's id. One path may bring a thousand posts to a thousand homes, and their ids would
+  // be too much for one change to save. A removed home stays here, so no number is used twice.
+  home_numbers: store.Table<Text, Int> = store.Table(),
+  last_turn: Int = 0,
+}
+
+pub Deliveries is store.Tables
+
+// A board has the highest place first. That goes by when the post came, and then by when it was
+// written. A writer who has moved also sees their posts at a home that they've never come to.
+pub fn Deliveries.place_of(self, post_id: Str, home_id: Str) -> (Int, Int) {
+  so_far = @by_post.get(post_id) else panic("every post has been delivered")
+  (written, home) = (so_far.value[0].turn, @home_numbers.get(home_id))
+  came = so_far.value.first_where(it => home is some(number) and it.homes.has(number))
+  (came?.turn else written, written)
+}
+
+// Delivers these posts, all at once, to the homes that they now reach for the first time.
+pub fn Deliveries.record(edit self, posts: [(Text, Post)], paths: [Footpath]) {
+  if posts.is_empty() { return }
+  var round = @round_for(posts, paths)
+  @last_turn += 1
+  for (id, post) in posts {
+    so_far = @by_post.get(id) else Frozen.of(List<Delivery>())
+    had_it = Set.of(so_far.value.flat_map(it => it.homes))
+    homes = round.reached_by(post)
+      .filter_map(((home, _)) => if had_it.has(home) { none } else { some(home) })
+    if not homes.is_empty() {
+      @by_post.put(id, Frozen.of(so_far.value + [Delivery { turn: @last_turn, homes }]))
+    }
+  }
+}
+
+// Posts that were saved before deliveries were keep the order that they had. That goes by when each
+// gained the ring that a home is in on today's map, and then by id.
+pub fn Deliveries.record_older(edit self, saved: [(Text, Post)], paths: [Footpath]) {
+  posts = saved.filter(((id, _)) => not @by_post.has(id))
+  if posts.is_empty() { return }
+  var round = @round_for(posts, paths)
+  order =
+    posts.flat_map(((id, post)) => post.spread.rings.map(ring => (ring.reached_at, id))).sorted()
+  for (id, post) in posts {
+    var by_ring = post.spread.rings.map(ring => Delivery {
+      turn: @last_turn + 1 + order.partition_point(it => it < (ring.reached_at, id)),
+      homes: [],
+    })
+
+    for (home, walk) in round.reached_by(post) {
+      by_ring[post.spread.ring_of(walk)].homes.push(home)
+    }
+
+    @by_post.insert(id, Frozen.of(by_ring))
+  }
+
+  @last_turn += order.size
+}
+
+// The streets, for a search from each post's home. `numbers` has each home's, in the streets'
+// order.
+type Round { streets: Streets, numbers: List<Int>, search: graph.Search }
+
+fn Deliveries.round_for(edit self, posts: [(Text, Post)], paths: [Footpath]) -> Round {
+  // A post's home may have lost all of its paths, so each gets one that leads back to itself.
+  loops = posts.map(((_, post)) => Footpath { from: post.origin, to: post.origin, meters: 1 })
+  streets = Streets.around(posts[0].1.origin, paths + loops)
+  var numbers = List<Int>()
+  for id in streets.homes.keys() {
+    number = @home_numbers.get(id) else @home_numbers.size()
+    if not @home_numbers.has(id) { @home_numbers.insert(id, number) }
+    numbers.push(number)
+  }
+
+  Round { numbers, search: graph.Search.new(streets.network.graph.node_count), streets }
+}
+
+// The number of each home that's within a post's reach, and the walk to it.
+fn Round.reached_by(edit self, post: Post) -> List<(Int, Int)> {
+  var found = List<(Int, Int)>()
+  origin = @streets.homes.position(post.origin) else panic("it's one of this round's posts")
+  @search.start([graph.Step { to: origin, cost: 0 }])
+  while @search.next() is some((home, walk)) and post.spread.reaches(walk) {
+    found.push((@numbers[home], walk))
+    @search.relax_out_edges(@streets.network, @streets.lengths, _ => 0)
+  }
+
+  found
+}
