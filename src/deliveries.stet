@@ -29,8 +29,36 @@ pub fn Deliveries.place_of(self, post_id: Str, home_id: Str) -> (Int, Int) {
   (came?.turn else written, written)
 }
 
+// Whether no delivery or number has changed or gone, and any new delivery comes after the old ones.
+pub spec fn Deliveries.only_adds_to(self, before: Deliveries) -> Bool {
+  (every id: Text {
+    if before.by_post.row(id) is some(earlier) {
+      @by_post.row(id) is some(now) and now.value.starts_with(earlier.value)
+    }
+  })
+    and every id: Text {
+      if before.home_numbers.row(id) is some(number) { @home_numbers.row(id) == number }
+    }
+}
+
+// So no change reorders two posts that a home already had.
+pub proof fn a_place_never_changes(
+  before: Deliveries,
+  after: Deliveries,
+  post_id: Text,
+  home_id: Text,
+) {
+  require after.only_adds_to(before)
+  require before.by_post.row(post_id) is some(so_far)
+    and before.home_numbers.row(home_id) is some(number)
+    and any it in so_far.value { it.homes.has(number) }
+  claim after.place_of(post_id, home_id) == before.place_of(post_id, home_id)
+}
+
 // Delivers these posts, all at once, to the homes that they now reach for the first time.
 pub fn Deliveries.record(edit self, posts: [(Text, Post)], paths: [Footpath]) {
+  claim @only_adds_to(old self)
+
   if posts.is_empty() { return }
   var round = @round_for(posts, paths)
   @last_turn += 1
@@ -91,6 +119,8 @@ fn Deliveries.round_for(edit self, posts: [(Text, Post)], paths: [Footpath]) -> 
 fn Round.reached_by(edit self, post: Post) -> List<(Int, Int)> {
   var found = List<(Int, Int)>()
   origin = @streets.homes.position(post.origin) else panic("it's one of this round's posts")
+
+  // allow(slow-guard): The list that it checks has one item.
   @search.start([graph.Step { to: origin, cost: 0 }])
   while @search.next() is some((home, walk)) and post.spread.reaches(walk) {
     found.push((@numbers[home], walk))

@@ -38,6 +38,10 @@ export mutation add_row(steward: Staff, edit db: State, edit tx: Tx, row: NewRow
   }
 
   for address in new_addresses(row, listed) {
+    invariant every home: Text {
+      if (old db).homes.row(home) is not none { db.homes.row(home) is not none }
+    }
+
     id = tx.new_id()
     db.homes.insert(id, Private(id, Home { address, spot }))
     if ids.last() is some(previous) {

@@ -230,7 +230,9 @@ pub State is saved_state.Stored {
       was is none or (was is some(earlier) and now.value.starts_with(earlier.value))
     }) and deliveries.home_numbers.all_old_rows(before.deliveries.home_numbers, _ => false)
 
-    tx.guard_rule("a post keeps its place at each home that it has come to", has_same_places)
+    kept_places =
+      tx.keeps_rule("a post keeps its place at each home that it has come to", has_same_places)
+    proved require kept_places
 
     writer_decides = posts.all_changes(
       before.posts,
