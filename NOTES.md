@@ -52,7 +52,7 @@ Of the board's order:
 - The first ring is 5 households, the second 10, the third 15 and so on, and 30% of a ring, rounded up, is enough. Stewards can change both numbers.
 - A post is from "A neighbor" unless its writer chooses to sign it.
 - A post's arrival alone may point to a home, as with two farms past the end of a street. So may its leaving after a change, whose turn it is to press, who replies, and "This has reached every home that it can".
-- Someone who moves sees their new home's distance on an earlier post. Each card hides the post's home, but two cards compared may tell more than one.
+- Someone who moves sees their new home's distance on an earlier post. Each card hides the post's home, but two cards compared may tell more than one, or even the exact home. That's so for two neighbors' cards too.
 - Stewards are trusted. By listing themselves at a home, moving people or redrawing paths, they could find where a post came from or who pressed, and nobody is told.
 - The form for a post always says: "Close neighbors may still guess who wrote it, and a steward could find out."
 - The board is meant for up to 1,000 households, among at most 3,000 listed homes. At that size it serves 300 open boards, a post or a press takes under a second, and a change to a path under two. Nothing refuses more.
@@ -77,7 +77,7 @@ Of the board's order:
 - People choose their own names, and two may have the same one.
 - A writer can reopen a settled post, and people can still reply to one.
 - Emails are off until someone asks for them, and one switch covers posts and private messages. One is sent when a new ring takes in their home, but not when a change to the map does. It has the topic and a link, and none of the post's words. One that's been held up is dropped if they can no longer open the post.
-- Someone who has no home can't open or take down even their own posts.
+- Someone who has no home can't open or take down even their own posts, and someone who has lost a post can't remove their reply to it.
 - If another steward moves someone while the form for their home is being filled in, it says where to, or that they now have no home. Nothing is saved until "Keep mine" or "Use theirs" is chosen.
 - Disabling someone moves them out. A home can't be removed while anyone lives there or is invited there, and takes its paths with it.
 - No address is listed twice. Addresses are compared ignoring capitals and extra spaces, so "5A Ash" and "5 A Ash" are different. A steward adds up to 200 homes at a time, and a path is from 1 m to 50 km long.

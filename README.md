@@ -26,7 +26,8 @@ How a post spreads:
 Who sees a post:
 
 - For 30 days, a resident can open a post exactly if they wrote it or it has reached their home. If it has reached a home, everyone who lives nearer to where it was written can open it too.
-- A board has only posts that its reader can open. That it leaves none out is only tested. Its order isn't proved, and is wrong after some changes to the paths ([REVIEWS.md](REVIEWS.md)).
+- A board has only posts that its reader can open. That it leaves none out is only tested.
+- Once a post has been given its place at a home, nothing changes that place while the post is there. That it's given one when it first reaches the home, and that a board is sorted by those places, are only tested.
 - Only the writer's card says how many homes a post has reached. That's the number of households within its reach, apart from the one that it came from. How they're split among the rings is only tested.
 - An unsigned post's card has no name on it, and nor do its writer's replies.
 - Asking for a post that you can't open is refused exactly as if it didn't exist, whatever you try to do with it. So is asking for a conversation that you can't open. That covers today's nine routes for a post and five for a conversation, and a new one has to be added to src/privacy.stet.
@@ -52,6 +53,7 @@ Private conversations:
 
 - Someone can open a conversation exactly if they're one of its two people and can open its post. Messages and a post's screen list no others. That those lists leave none out, their order and which have something unread are only tested.
 - A post's writer is shown the reader's name. The reader is shown the writer's only if the post is signed.
+- A conversation is marked as having a shared name exactly if it shows a name that another resident has, wherever they live. So "A neighbor" on an unsigned post never is. Which names count as the same, and that the screens draw the mark, are only tested.
 - Only a reader can start a conversation, and only its two people can add to it or change it, while they can open its post. Neither can change what the other has read or closed.
 - Nobody can send a message as someone else, misdate or change one, remove one while its post is there, or add one to a closed conversation. Telling that a conversation is closed, and accepting a good message, are only tested.
 
@@ -67,15 +69,17 @@ The compiler checks that only the functions listed in src/main.stet can read a s
 These are only tested:
 
 - That a whole card, as it first appears, fits three of the homes that could have sent it, and that its distance and count still do after households come and go. That's tried from every home of generated maps. NOTES.md says what can still give a home away.
-- That no other route or count tells of a hidden post, who wrote an unsigned one, who pressed, who gets emails, that two people have talked, whom someone has muted, or that the other has read a message or lost the post. Each is played on one street with two different secrets, and every route's replies are compared. The tests leave out a steward's edits to the paths or to who lives where, if those would tell, and never compare how long a reply takes.
-- That every board has the same cards as a plain model's, in whatever order, while people post, press and move, and paths change.
-- That everyone's conversations, unread counts and mail agree with a plain model while people write, read, close, mute and move. Also that first messages sent at once make one conversation, and that a message is sent once if its reply is lost.
+- That no other route or count tells of a hidden post, who wrote an unsigned one, who pressed, who gets emails, that two people have talked, whom someone has muted, where a namesake lives, or that the other has read a message or lost the post. Each is played on one street with two different secrets, and every route's replies are compared. The tests leave out a steward's edits to the paths or to who lives where, if those would tell, and never compare how long a reply takes.
+- That every board has the same cards as a plain model's, in the same order, while people post, press and move, and paths change. Also that older data opens in the order that it had.
+- That everyone's conversations, unread counts and mail agree with a plain model while people write, read, close, mute, move and change their names. Also that first messages sent at once make one conversation, and that a message is sent once if its reply is lost.
+- That a message which arrives out of sight stays unread until the end of its list is in view. That's tried in Chromium.
+- That an invitation changes nobody who is already listed, and that a form says in words what someone else has changed.
 - That the rings have just the homes where someone can sign in, and that a writer is told when their post has no readers left.
 - That a press lasts and counts once, including when several come at once, a reply is lost or the server crashes, and that an expired post is deleted.
 - That a rough distance is narrow where it safely can be, what the screens show, who is mailed and what a mail says, and the accounts.
 
 ## Reading the code
-Start with src/rings.stet, which is how a post spreads. src/state.stet has what's saved and the rules for changing it, and src/access.stet says who may see what. src/clues.stet keeps a card from giving a home away, src/conversations.stet has the private answers and their mutes, and src/reach.stet and src/privacy.stet have the proofs about whole requests. The page is in site/src/, and the scenes that drive it are in src/screens/.
+Start with src/rings.stet, which is how a post spreads. src/state.stet has what's saved and the rules for changing it, and src/access.stet says who may see what. src/clues.stet keeps a card from giving a home away, src/deliveries.stet keeps each board's order, src/conversations.stet has the private answers and their mutes, and src/reach.stet and src/privacy.stet have the proofs about whole requests. The page is in site/src/, and the scenes that drive it are in src/screens/.
 
 The page uses Stet's look, data tables, zoomable frame, dialogs, menus, comboboxes, toasts and tooltips. It leaves out five parts that might have fitted:
 
@@ -88,7 +92,7 @@ The page uses Stet's look, data tables, zoomable frame, dialogs, menus, combobox
 ## Putting it online
 Stet's pages are experimental, and `stet doc KNOWN.pages` lists their known bugs.
 
-An open board is worked out again every two seconds, and costs most when it's full of posts that have crossed the neighborhood. The board is meant for up to 1,000 households, among at most 3,000 listed homes. At that size, with 5,000 conversations, 300 such boards took two to three cores, so give it four. The slowest message took 0.05 s, the slowest press 0.25 s, and the slowest post, which reached every home at once, 0.4 s. Taking down a post that had 999 conversations of 200 messages each took 3 s.
+An open board is worked out again every two seconds, and costs most when it's full of posts that have crossed the neighborhood. The board is meant for up to 1,000 households, among at most 3,000 listed homes. At that size, with 5,000 conversations, 300 such boards took two to three cores, so give it four. The slowest message took 0.05 s, the slowest press 0.25 s, and the slowest post, which reached every home at once, 0.4 s. Among 3,000 homes, a new path that brought 3,000 posts to 2,000 of them took 0.5 s. Taking down a post that had 999 conversations of 200 messages each took 3 s.
 
 Private messages are saved unencrypted, so whoever can read the server's data or a backup can read them, and see who has ever muted whom.
 
