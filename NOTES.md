@@ -79,7 +79,7 @@ Of the board's order:
 - Emails are off until someone asks for them, and one switch covers posts and private messages. One is sent when a new ring takes in their home, but not when a change to the map does. It has the topic and a link, and none of the post's words. One that's been held up is dropped if they can no longer open the post.
 - Someone who has no home can't open or take down even their own posts, and someone who has lost a post can't remove their reply to it.
 - If another steward moves someone while the form for their home is being filled in, it says where to, or that they now have no home. Nothing is saved until "Keep mine" or "Use theirs" is chosen.
-- Disabling someone moves them out. A home can't be removed while anyone lives there or is invited there, and takes its paths with it.
+- Disabling someone moves them out, and ends an invitation that they haven't used. A home can't be removed while anyone lives there or is invited there, and takes its paths with it.
 - No address is listed twice. Addresses are compared ignoring capitals and extra spaces, so "5A Ash" and "5 A Ash" are different. A steward adds up to 200 homes at a time, and a path is from 1 m to 50 km long.
 - Where a home is drawn on the stewards' map makes no difference to any walk.
 

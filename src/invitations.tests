@@ -93,8 +93,13 @@ type Event =
 
 type Events = List<(Name, Event)> where it.size <= 12
 
-// `codes` has each person's newest invitation.
-data Yard { steward: TestClient, home_ids: List<Text>, codes: Map<Text, Text> = Map() }
+// `codes` has each person's newest invitation, and `ended` has those that disabling has ended.
+data Yard {
+  steward: TestClient,
+  home_ids: List<Text>,
+  codes: Map<Text, Text> = Map(),
+  ended: Set<Text> = Set(),
+}
 
 fn Yard.person(self, name: Str) -> Person? {
   @steward.send(Server.people.list()).first_where(it => it.email == "{name}@example.com")
@@ -115,15 +120,22 @@ fn Yard.live_through(edit self, name: Str, event: Event) {
       wait(11m)  // Links aren't sent more often than that.
       since = checkpoint()
       anonymous().send(Server.reset.send_link(person.email))
-      accept(mailed_code(name, since))
+      if person.is_invited and @ended.has(@codes[name]) {
+        wait(1m)
+        expect since.outgoing_calls("MAIL").is_empty()
+      } else {
+        accept(mailed_code(name, since))
+      }
     }
     (:is_listed(house), some(person)) => {
       change = Edit.of(person.home_id, house.map(it => @home_ids[it]))
       _ = @steward.send(Server.residents.set_home(person.id, change))
     }
     (:is_withdrawn, some(person)) => @steward.send(Server.people.withdraw(person.id))
-    (:is_disabled(is_disabled), some(person)) =>
+    (:is_disabled(is_disabled), some(person)) => {
       @steward.send(Server.people.set_disabled(person.id, is_disabled))
+      if is_disabled and person.is_invited { @ended.add(@codes[name]) }
+    }
     (:server_restarts, _) => {
       kill()
       start([])
@@ -245,5 +257,20 @@ test "inviting again ends the old link, and does nothing once it's accepted or w
     wait(1m)
     expect steward.send(Server.people.list()) == before
     expect afterward.outgoing_calls("MAIL").is_empty()
+  })
+}
+
+test "an invitee who has been disabled and enabled gets in only by being invited again"
+    with scenarios {
+  play(() => {
+    var yard = Yard { steward: signed_in("admin"), home_ids: [] }
+    yard.home_ids = add_street(yard.steward, "Elm Row", "1-3")
+    for event in [Event.is_invited(1), :is_disabled(true), :is_disabled(false), :resets_password] {
+      yard.live_through("ann", event)
+    }
+
+    expect yard.live_through("ann", :accepts) fails e and e.kind is :invalid
+    for event in [Event.is_invited_again, :accepts] { yard.live_through("ann", event) }
+    expect signed_in("ann").send(Server.account.my_name()) == "ann"
   })
 }
