@@ -1,7 +1,7 @@
 #!/usr/bin/env python3
-"""Checks the size that the board is meant for. With 1,000 households and 5,000 conversations, 300
-open boards are served, and a post, a press or a message takes under a second. README.md says how to
-run it."""
+"""Checks the size that the board is meant for. With 1,000 households among 3,000 homes, and 5,000
+conversations, 300 open boards are served. A post, a press or a message takes under a second, and a
+change to a path under two. README.md says how to run it."""
 import functools
 import os
 import sys
@@ -31,10 +31,29 @@ def a_grid():
 
 def a_tower():
     """Every flat is as far as every other, so a post's first ring has them all."""
-    [lobby] = call("homes/add_row", row={"street": "Lobby", "numbers": "1", "spacing": 20})
-    approach = {"from": lobby, "meters": 20, "direction": "south"}
-    flats = ({"street": "Tower", "numbers": str(number), "spacing": 20, "approach": approach} for number in range(1000))
-    return [call("homes/add_row", row=flat)[0] for flat in flats]
+    return add_flats("Tower", 1000, meters=20)[1:]
+
+
+def add_flats(street, count, meters):
+    """Returns a lobby, and then the flats that lead off it."""
+    [lobby] = call("homes/add_row", row={"street": street, "numbers": "Lobby", "spacing": 20})
+    approach = {"from": lobby, "meters": meters, "direction": "south"}
+    flats = ({"street": street, "numbers": str(number), "spacing": 20, "approach": approach} for number in range(count))
+    return [lobby] + [call("homes/add_row", row=flat)[0] for flat in flats]
+
+
+def add_empty_block():
+    """Lists homes up to 3,000, and returns the ends of a path that would bring posts to them all."""
+    listed = call("street_map/overview")["homes"]
+    return {"from": listed[0]["id"], "to": add_flats("Block", 2999 - len(listed), meters=1)[0]}
+
+
+def redraw(slowest, ends):
+    changes = {"add": {"meters": 1}, "set_length": {"change": {"was": 1, "now": 2}}, "remove": {}}
+    for export, arguments in changes.items():
+        start = time.monotonic()
+        call(f"paths/{export}", **ends, **arguments)
+        slowest["paths"] = max(slowest.get("paths", 0), time.monotonic() - start)
 
 
 @functools.cache
@@ -105,6 +124,7 @@ def check(draw_map):
     with running_server() as server, ThreadPoolExecutor(300) as pool:
         homes, readers, slowest, closing = draw_map(), range(0, 900, 3), {}, threading.Event()
         add_households(homes)
+        shortcut = add_empty_block()
         for number in readers:
             timed(slowest, "posts/write", number, message=MESSAGE)
         posts = {writer: tell_everyone(slowest, homes, writer) for writer in range(5, 1000, 67)}
@@ -119,13 +139,14 @@ def check(draw_map):
                 time.sleep(4)
                 tell_everyone(slowest, homes, 0)
                 answer_back(slowest, conversations[::250])
+                redraw(slowest, shortcut)
         finally:
             closing.set()
         cores = (cpu_seconds(server) - cpu_at_start) / (time.monotonic() - start)
         print(f"{draw_map.__name__}: {cores:.1f} cores,", {name: f"{it * 1000:.0f} ms" for name, it in slowest.items()})
         for board in boards:
             board.result()
-        assert max(slowest.values()) < 1
+        assert slowest.pop("paths") < 2 and max(slowest.values()) < 1
 
 
 for draw_map in one_long_street, a_grid, a_tower:

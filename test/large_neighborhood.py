@@ -78,6 +78,12 @@ with running_server():
     [card] = timed("board/list", browser=reader.browser)["cards"]
     assert card["standing"]["reader"]["distance"]["over"] == 5000
 
+    # A new path brings the fifteen posts at once, and they keep their places when it's corrected.
+    ends = {"from": homes[1010], "to": homes[-1]}
+    timed("paths/add", **ends, meters=1)
+    timed("paths/set_length", **ends, change={"was": 1, "now": 2})
+    assert [card["id"] for card in timed("board/list", browser=reader.browser)["cards"]] == posts[:0:-1]
+
     # The longest conversation that there can be.
     text = "🐈" * 1000
     conversation = timed("conversations/answer", browser=reader.browser, post_id=posts[0], text=text)
