@@ -2,14 +2,16 @@
 
 A neighborhood board where a post starts with the nearest homes on foot, and travels farther only when its readers pass it on. Residents write posts, answer them in public or in private, mute a neighbor's messages, and can ask for an email when a post or a private message arrives. Stewards keep the map of homes and paths, and say who lives where.
 
-Nobody checks names. A conversation warns when another resident has the same one, ignoring capitals and extra spaces, but a near likeness such as "Ann Lea" for "Ann Lee" isn't caught.
+The first ring is 5 households, the second 10, the third 15 and so on, and 30% of a ring, rounded up, is enough to add the next. Stewards can change both numbers.
+
+People choose their own names, and nobody checks them. A conversation warns when another resident has the same one, ignoring capitals and extra spaces, but a near likeness such as "Ann Lea" for "Ann Lee" isn't caught.
 
 ## Starting it
 It needs Stet, and Node 22.15 or later.
 
     ADMIN_EMAIL=you@example.com ADMIN_PASSWORD=a-long-password stet run --watch
 
-Sign in at http://127.0.0.1:8081, add a street on the Map screen, and give people their homes on the People screen. They can be invited, or join and wait to be listed. A home counts once someone there has accepted or joined. `stet run` prints each mail instead of sending it. Any admin can demote or disable the others. No address can be listed twice, and addresses are compared ignoring capitals and extra spaces.
+Sign in at http://127.0.0.1:8081, add a street on the Map screen, and give people their homes on the People screen. They can be invited, or join and wait to be listed. A home counts once someone there has accepted or joined. `stet run` prints each mail instead of sending it. Any admin can demote or disable the others.
 
 To check a change, run `stet prove --thorough` and `stet test --thorough --scripts`. If it could slow the server, also run `stet build` and `slow/open_boards.py tmp/main`, which takes a few minutes.
 
@@ -92,11 +94,11 @@ The page uses Stet's look, data tables, zoomable frame, dialogs, menus, combobox
 ## Putting it online
 Stet's pages are experimental, and `stet doc KNOWN.pages` lists their known bugs.
 
-An open board is worked out again every two seconds, and costs most when it's full of posts that have crossed the neighborhood. The board is meant for up to 1,000 households, among at most 3,000 listed homes. At that size, with 5,000 conversations, 300 such boards took two to three cores, so give it four. The slowest message took 0.05 s, the slowest press 0.25 s, and the slowest post, which reached every home at once, 0.4 s. Among 3,000 homes, a new path that brought 3,000 posts to 2,000 of them took 0.5 s. Taking down a post that had 999 conversations of 200 messages each took 3 s.
+An open board is worked out again every two seconds, and costs most when it's full of posts that have crossed the neighborhood. The board is meant for up to 1,000 households, among at most 3,000 listed homes, though nothing refuses more. At that size, with 5,000 conversations, it has to serve 300 open boards, take under a second for a post, a press or a message, and take under two for a change to a path. Those boards took two to three cores, so give it four. The slowest message took 0.05 s, the slowest press 0.25 s, and the slowest post, which reached every home at once, 0.4 s. Among 3,000 homes, a new path that brought 3,000 posts to 2,000 of them took 0.5 s. Taking down a post that had 999 conversations of 200 messages each took 3 s.
 
 Private messages are saved unencrypted, so whoever can read the server's data or a backup can read them, and see who has ever muted whom.
 
-Back up before upgrading, since an earlier release can't read this one's data. In data from before distances were saved, readers see "In the neighborhood", and homes that are only invited stop counting. Upgrading the oldest data, which didn't save who pressed, drops its presses. Its posts keep their rings, and those households can press again.
+Back up before upgrading, since an earlier release can't read this one's data. In data from before distances were saved, readers see "In the neighborhood", and homes that are only invited stop counting. Data from before the boards' order was saved opens in the order that it had, but a post that a home had lost by then arrives as new if it comes back. Upgrading the oldest data, which didn't save who pressed, drops its presses. Its posts keep their rings, and those households can press again.
 
 For a hosting service, run `stet release --verify --target x86_64-linux-gnu` and then `stet deploy docker`, which adds a Dockerfile and out/backup. Ship everything in out/, and give it these settings. `stet doc DEPLOY BACKUPS` has the rest.
 - HOST=0.0.0.0 serves other machines, and PORT is 8080 by default. HOSTS lists the names that people call it by, separated by commas, such as notes.example.com or a router's nas.lan or nas.fritz.box. The server refuses any other, apart from an address or a local name such as localhost.
