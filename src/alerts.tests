@@ -1,9 +1,11 @@
 import calls { Edit }
 import test_tabs
-import server/scenarios { Checkpoint, TestClient, checkpoint, last_as_reply, set_peer, wait }
+import server/scenarios {
+  Checkpoint, TestClient, checkpoint, kill, last_as_reply, set_peer, start, wait,
+}
 import ./conversations { answer_post, read_all, unread_count_of }
 import ./main { play }
-import ./neighborhood { ElmRow, write_post }
+import ./neighborhood { ElmRow, has_post, reach_of, write_post }
 import ./people { invited }
 import ./posts
 import ./paths
@@ -38,6 +40,29 @@ test "those who ask are mailed once, and only when a post reaches them" with sce
 
     sent = last_as_reply(since.outgoing_calls("MAIL lou@example.com"))
     expect sent.contains("https://app.example/posts/{id}") and not sent.contains("Lost cat")
+  })
+}
+
+// Every mail that the owner of this number has been sent.
+fn mails_to(number: Int, since: Checkpoint) -> List<Text> {
+  wait(30s)
+  since.outgoing_calls("MAIL owner{number}@example.com").map(it => it.text.replace("=\r\n", ""))
+}
+
+test "a home that a new path takes in isn't mailed, then or with the next ring" with scenarios {
+  play(() => {
+    elm = ElmRow()
+    for number in [7, 12] { elm.owner(number).send(Server.alerts.switch(true)) }
+    since = checkpoint()
+    id = write_post(elm.owner(1), "Lost cat")
+    elm.steward.send(Server.paths.add(elm.home(1), elm.home(12), 30))
+    expect has_post(elm.owner(12), id) and reach_of(elm.owner(1), id).rings == [10]
+    for number in [2, 3] { elm.owner(number).send(Server.posts.pass_on(id)) }
+    wait(30s)
+    expect not has_post(elm.owner(7), id) and since.outgoing_calls("MAIL").is_empty()
+
+    elm.owner(4).send(Server.posts.pass_on(id))
+    expect mails_to(7, since).size == 1 and mails_to(12, since).is_empty()
   })
 }
 
@@ -142,10 +167,7 @@ test "taking each post down again doesn't let someone mail a neighbor without en
 
 // The mails about private messages that the owner of this number has been sent.
 pub fn message_mails(number: Int, since: Checkpoint) -> List<Text> {
-  wait(30s)
-  sent =
-    since.outgoing_calls("MAIL owner{number}@example.com").map(it => it.text.replace("=\r\n", ""))
-  sent.filter(text => not text.contains("word has reached your home"))
+  mails_to(number, since).filter(text => not text.contains("word has reached your home"))
 }
 
 test "a mail is sent when a conversation goes from nothing unread to something unread"
@@ -211,6 +233,30 @@ test "a message's mail that has been held up is sent only if its link still work
     can_open = bo.post_call(Server.conversations.one(id)).status() == 200
     expect can_open == (meanwhile is :nothing_changes | :moves_nearby)
     expect message_mails(2, since).size == Int(can_open and not is_switched_off)
+  })
+}
+
+test "both kinds of mail outlast a restart, unless emails were switched off meanwhile"
+    with scenarios {
+  play(() => {
+    elm = ElmRow()
+    (ann, readers, since) = (elm.owner(1), [elm.owner(2), elm.owner(3)], checkpoint())
+    set_peer("smtp", :down)
+    for reader in readers { reader.send(Server.alerts.switch(true)) }
+    post_id = write_post(ann, "Lost cat")
+    ids = readers.map(reader => answer_post(reader, post_id))
+    for id in ids { ann.send(Server.conversations.add(id, "I'm at number 1")) }
+    for is_on in [false, true] { readers[1].send(Server.alerts.switch(is_on)) }
+    kill()
+    set_peer("smtp", :ok)
+    start([])
+    wait(2m)
+
+    sent = mails_to(2, since)
+    expect sent.size == 2 and mails_to(3, since).is_empty()
+    for link in ["/posts/{post_id}", "/messages/{ids[0]}"] {
+      expect sent.count(text => text.contains(link)) == 1
+    }
   })
 }
 

@@ -1,12 +1,15 @@
 import calls { Edit }
+import test_tabs { css }
 import server/backend
 import server/scenarios { TestClient, kill, start, stored_rows }
 import ./board
 import ./deliveries { Deliveries }
+import ./homes { Approach, add_street }
 import ./main { play }
 import ./neighborhood { ElmRow, headlines, write_post }
 import ./paths
 import ./posts
+import ./residents
 import ./saved_post { Post }
 import ./state { State }
 import ./towns { Stretch, elm_row_and_side_street }
@@ -68,6 +71,37 @@ test "of posts that arrive together the last written is first, whoever lives the
     if not is_empty_meanwhile { expect headlines(elm.owner(12)) == ["Dog", "Cat", "Sofa"] }
     elm.move(elm.owner_id(9), from: 9, to: 12)
     expect headlines(elm.owner(9)) == ["Dog", "Cat", "Sofa"]
+  })
+}
+
+test "posts that come to a new home together aren't in the order that its neighbor has them"
+    with scenarios, test_tabs {
+  play(() => {
+    elm = ElmRow()
+    (cat, _) = (write_post(elm.owner(1), "Cat"), write_post(elm.owner(11), "Sofa"))
+    for number in [2, 3] { elm.owner(number).send(Server.posts.pass_on(cat)) }
+    expect headlines(elm.owner(10)) == ["Cat", "Sofa"]
+
+    approach = Approach { from: elm.home(10), meters: 5, direction: :north }
+    moving = Edit.of(some(elm.home(9)), some(add_street(elm.steward, "Yard", "1", approach)[0]))
+    _ = elm.steward.send(Server.residents.set_home(elm.owner_id(9), moving))
+    tab = elm.owner(9).open_tab("/")
+    expect tab.texts(css(".post h2")) == ["Sofa", "Cat"]
+    expect tab.texts(css(".distance")) == ["In the neighborhood", "In the neighborhood"]
+    expect headlines(elm.owner(10)) == ["Cat", "Sofa"]
+  })
+}
+
+test "a writer who has moved has their post where it was written, until it reaches their new home"
+    with scenarios {
+  play(() => {
+    elm = ElmRow()
+    (ann, lou) = (elm.owner(1), elm.owner(12))
+    (cat, _) = (write_post(ann, "Cat"), write_post(elm.owner(11), "Sofa"))
+    elm.move(elm.owner_id(1), from: 1, to: 12)
+    expect headlines(ann) == ["Sofa", "Cat"] and headlines(lou) == ["Sofa"]
+    for number in [2, 3] { elm.owner(number).send(Server.posts.pass_on(cat)) }
+    expect headlines(ann) == ["Cat", "Sofa"] and headlines(lou) == ["Cat", "Sofa"]
   })
 }
 

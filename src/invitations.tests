@@ -260,6 +260,26 @@ test "inviting again ends the old link, and does nothing once it's accepted or w
   })
 }
 
+test "only an admin can invite an admin again, and that changes nothing about them" with scenarios {
+  play(() => {
+    elm = ElmRow()
+    (admin, steward) = (elm.steward, people.invited("sam", :steward).0)
+    _ = invite_only(admin, "Ann", :admin, elm.home(3))
+    inviting_again = Server.people.invite_again(people.id_of(admin, "ann"))
+    (before, since) = (admin.send(Server.people.list()), checkpoint())
+    expect steward.send(inviting_again) fails e and e.kind is :forbidden
+    wait(1m)
+    expect since.outgoing_calls("MAIL").is_empty()
+
+    admin.send(inviting_again)
+    wait(1m)
+    expect since.outgoing_calls("MAIL").size == 1
+    expect since.outgoing_calls("MAIL ann@example.com").size == 1
+    expect admin.send(Server.people.list()) == before
+    expect before.any(it => it.name == "Ann" and it.role is :admin and it.address == "3 Elm Row")
+  })
+}
+
 test "an invitee who has been disabled and enabled gets in only by being invited again"
     with scenarios {
   play(() => {
