@@ -6,16 +6,20 @@ import server/private_rows { Private }
 import server/saved_state
 import server/store
 import ./clues
-import ./conversation_rules
 import ./deliveries { Deliveries }
-import ./post_rules
 import ./rings { Pace }
 import ./roles { Role }
+import ./rules/conversation_rules
+import ./rules/delivery_rules
+import ./rules/map_rules
+import ./rules/people_rules
+import ./rules/post_rules
+import ./rules/reply_rules
 import ./saved_conversation {
   Conversation, ConversationIndexes, ConversationKey, MessageIndexes, MessageKey, Mute,
-  PrivateMessage, most_messages_each,
+  PrivateMessage,
 }
-import ./saved_post { Post, PostIndexes, Reply, ReplyIndexes, most_posts_each, most_replies_each }
+import ./saved_post { Post, PostIndexes, Reply, ReplyIndexes }
 import ./spelling
 import ./spots { Spot }
 import ./walks { Footpath, Walks }
@@ -109,246 +113,42 @@ pub State is saved_state.Stored {
   }
 
   // This runs after every change, whichever mutation, job or sign-up made it. If a rule is broken,
-  // nothing is saved.
+  // nothing is saved. Each subject's rules are in one file, in rules/.
   fn rules(before: State, after: State, edit tx: saved_state.Tx) {
+    // A new table won't compile until it's listed here, as a reminder to give it rules.
     State {
-      names,
-      homes,
-      paths,
-      residents,
-      invitees,
-      claims,
-      posts,
-      deliveries,
-      replies,
-      conversations,
-      messages,
-      mutes,
-      alerts_since,
-      pace,
+      names: _,
+      homes: _,
+      paths: _,
+      residents: _,
+      invitees: _,
+      claims: _,
+      posts: _,
+      deliveries: _,
+      replies: _,
+      conversations: _,
+      messages: _,
+      mutes: _,
+      alerts_since: _,
+      pace: _,
       map_version: _,
     } = after
 
     is_steward = tx.role >= Role.steward.rank()
-
-    only_own_name = names.all_changes(before.names, (member_id, _, _) => member_id == tx.user_id)
-    kept_names =
-      tx.keeps_rule("only a steward can set someone else's name", only_own_name or is_steward)
-    proved require kept_names
-
-    is_same_map = homes.all_changes(before.homes, (_, _, _) => false)
-      and paths.all_changes(before.paths, (_, _, _) => false)
-      and pace == before.pace
-    kept_map =
-      tx.keeps_rule("only a steward changes the map or the pace", is_steward or is_same_map)
-    proved require kept_map
-
-    nobody_moves = residents.all_changes(
-      before.residents,
-      (id, _, _) => after.listed_home(id) == before.listed_home(id),
-    )
-      and invitees.all_changes(
-        before.invitees,
-        (id, _, _) => after.listed_home(id) == before.listed_home(id),
-      )
-    kept_residents =
-      tx.keeps_rule("only a steward says who lives where", is_steward or nobody_moves)
-    proved require kept_residents
-
-    have_accepted = residents.all_changes(
-      before.residents,
-      (id, _, home) => home is none or not is_invited(tx.members, id),
-    )
-    have_not = invitees.all_changes(
-      before.invitees,
-      (id, _, home) => home is none or is_invited(tx.members, id),
-    )
-    tx.guard_rule("someone is a resident only once they've accepted", have_accepted and have_not)
-
-    only_own_claim = claims.all_changes(
-      before.claims,
-      (id, _, row) => id == tx.user_id or (row is none and is_steward),
-    )
-    kept_only_own_claim = tx.keeps_rule(
-      "nobody claims an address for someone else, and only a steward drops their claim",
-      only_own_claim,
-    )
-    proved require kept_only_own_claim
-
-    only_own_alerts = alerts_since.all_changes(before.alerts_since, (id, _, _) => id == tx.user_id)
-    kept_only_own_alerts = tx.keeps_rule("nobody switches someone else's emails", only_own_alerts)
-    proved require kept_only_own_alerts
-
-    is_own_post = posts.all_changes(
-      before.posts,
-      (_, was, post) => post_rules.is_from_own_home(before, tx, was, post),
-    )
-    kept_own_post =
-      tx.keeps_rule("people post only as themselves, from their own home", is_own_post)
-    proved require kept_own_post
-
-    starts_nearby = posts.all_changes(
-      before.posts,
-      (_, was, post) => post_rules.starts_nearby(before, tx, was, post),
-    )
-    kept_starts_nearby =
-      tx.keeps_rule("a post starts with one ring of the nearest households", starts_nearby)
-    proved require kept_starts_nearby
-
-    is_dated_now =
-      posts.all_changes(before.posts, (_, was, post) => post_rules.is_dated_now(tx, was, post))
-    kept_is_dated_now = tx.keeps_rule("a post's 30 days begin when it's written", is_dated_now)
-    proved require kept_is_dated_now
-
-    moves_by_presses = posts.all_changes(
-      before.posts,
-      (_, was, post) => post_rules.spreads_by_a_press(before, tx, was, post),
-    )
-    kept_presses = tx.keeps_rule(
-      "a post only spreads by a press, which counts for the presser's own household",
-      moves_by_presses,
-    )
-    proved require kept_presses
-
-    is_same_post =
-      posts.all_changes(before.posts, (_, was, post) => post_rules.keeps_its_words(was, post))
-    kept_words = tx.keeps_rule("a post's words, home and date never change", is_same_post)
-    proved require kept_words
-
-    has_same_clues = posts.all_changes(
-      before.posts,
-      (_, was, post) => post_rules.keeps_its_clues(before, was, post),
-    )
-    kept_clues = tx.keeps_rule(
-      "a home's clues never change, and none are added once the map has",
-      has_same_clues,
-    )
-    proved require kept_clues
-
-    has_same_places = deliveries.by_post.all_changes(before.deliveries.by_post, (id, was, row) => {
-      now = row else return not posts.has(id)
-      was is none or (was is some(earlier) and now.value.starts_with(earlier.value))
-    }) and deliveries.home_numbers.all_old_rows(before.deliveries.home_numbers, _ => false)
-
-    kept_places =
-      tx.keeps_rule("a post keeps its place at each home that it has come to", has_same_places)
-    proved require kept_places
-
-    writer_decides = posts.all_changes(
-      before.posts,
-      (_, was, post) => post_rules.ends_rightly(tx, is_steward, was, post),
-    )
-    kept_writer_decides = tx.keeps_rule(
-      "only its writer settles a post, and only they or a steward take it down early",
-      writer_decides,
-    )
-    proved require kept_writer_decides
-
-    is_own_reply = replies.all_changes(before.replies, (key, old_reply, new_reply) => {
-      if new_reply is some(reply) { return old_reply is none and reply.text.owner == tx.user_id }
-      is_steward or old_reply?.text.owner == tx.user_id or not posts.has(key.0)
-    })
-
-    kept_own_reply = tx.keeps_rule(
-      "people reply as themselves, and only they or a steward remove it",
-      is_own_reply,
-    )
-    proved require kept_own_reply
-
-    has_few_posts = posts.all_changes(before.posts, (_, was, post) => {
-      (none, some(added)) = (was, post) else return true
-      after.count_posts_by(added.message.owner) <= most_posts_each
-    })
-
-    has_few_replies = replies.all_changes(before.replies, (key, _, reply) => {
-      added = reply else return true
-      after.count_replies_by(added.text.owner, post_id: key.0) <= most_replies_each
-    })
-
-    kept_limits =
-      tx.keeps_rule("nobody fills the board or a thread", has_few_posts and has_few_replies)
-    proved require kept_limits
-
-    is_own_conversation = conversations.all_changes(before.conversations, (key, was, row) => {
-      conversation = row else return not posts.has(key.0)
-      conversation_rules.is_by_one_of_its_two(before, tx, key)
-        and conversation_rules.is_started_by_its_reader(before, tx, key, was)
-        and conversation_rules.changes_only_own_side(before, tx, key, was, conversation)
-    })
-
-    kept_own_conversation = tx.keeps_rule(
-      "a reader starts a conversation, its two people change only their own sides, and none is removed",
-      is_own_conversation,
-    )
-    proved require kept_own_conversation
-
-    is_own_message = messages.all_changes(before.messages, (key, was, row) => {
-      message = row else return not posts.has(key.0)
-      conversation_rules.is_by_one_of_its_two(before, tx, (key.0, key.1))
-        and conversation_rules.is_sent_now(tx, was, message)
-        and after.count_messages_by(tx.user_id, (key.0, key.1)) <= most_messages_each
-    })
-
-    kept_own_message = tx.keeps_rule(
-      "its two people each send up to 100 messages, as themselves, and none is changed or removed",
-      is_own_message,
-    )
-    proved require kept_own_message
-
-    is_open = messages.all_changes(before.messages, (key, _, row) => {
-      row is none or (conversations.get((key.0, key.1)) is some(found) and not found.is_closed())
-    })
-
-    kept_open = tx.keeps_rule("a message is only added to a conversation that's open", is_open)
-    proved require kept_open
-
-    only_own_mutes = mutes.all_changes(before.mutes, (key, _, _) => key.0 == tx.user_id)
-    kept_own_mutes = tx.keeps_rule("nobody mutes or unmutes for someone else", only_own_mutes)
-    proved require kept_own_mutes
+    map_rules.check_change(before, after, edit tx, is_steward)
+    people_rules.check_change(before, after, edit tx, is_steward)
+    post_rules.check_change(before, after, edit tx, is_steward)
+    delivery_rules.check_change(before, after, edit tx)
+    reply_rules.check_change(before, after, edit tx, is_steward)
+    conversation_rules.check_change(before, after, edit tx)
   }
 
+  // This runs after every change too, and on all of the rows when a new release starts.
   fn invariants(before: State, after: State, edit checks: saved_state.Checks) {
-    State { homes, paths, residents, invitees, posts, replies, conversations, messages, .. } = after
-
-    joins_homes = paths.all_changes(before.paths, (ends, _, meters) => {
-      meters is none or (ends.0 < ends.1 and homes.has(ends.0) and homes.has(ends.1))
-    })
-
-    kept_joins_homes = checks.keeps_rule("a path joins two listed homes", joins_homes)
-    proved require kept_joins_homes
-
-    is_listed = residents.all_new_values(before.residents, id => id, id => homes.has(id))
-      and invitees.all_new_values(before.invitees, id => id, id => homes.has(id))
-    kept_is_listed = checks.keeps_rule("a resident or an invitee has a listed home", is_listed)
-    proved require kept_is_listed
-
-    is_unused = homes.all_changes(before.homes, (id, _, home) => {
-      home is not none
-        or (paths.count_by(it => it.end, id) == 0 and not after.has_anyone_listed(id))
-    })
-
-    kept_is_unused = checks.keeps_rule("a home that's in use isn't removed", is_unused)
-    proved require kept_is_unused
-
-    has_post = replies.all_changes(before.replies, (key, _, row) => row is none or posts.has(key.0))
-    leaves_none = posts.all_changes(before.posts, (id, _, post) => {
-      post is not none or replies.count_under(id) == 0
-    })
-
-    kept_threads = checks.keeps_rule("a reply doesn't outlive its post", has_post and leaves_none)
-    proved require kept_threads
-
-    are_on_posts = conversations.all_changes(
-      before.conversations,
-      (key, _, row) => row is none or posts.has(key.0),
-    ) and messages.all_changes(before.messages, (key, _, row) => row is none or posts.has(key.0))
-    leaves_no_talk = posts.all_changes(before.posts, (id, _, post) => {
-      post is not none or (conversations.count_under(id) == 0 and messages.count_under(id) == 0)
-    })
-
-    kept_conversations =
-      checks.keeps_rule("a conversation doesn't outlive its post", are_on_posts and leaves_no_talk)
-    proved require kept_conversations
+    map_rules.check_rows(before, after, edit checks)
+    people_rules.check_rows(before, after, edit checks)
+    reply_rules.check_rows(before, after, edit checks)
+    conversation_rules.check_rows(before, after, edit checks)
   }
 }
 
