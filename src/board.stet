@@ -4,6 +4,7 @@ import ../share/topics { Topic }
 import ./access
 import ./access { Viewer }
 import ./account
+import ./presses
 import ./replies
 import ./rings
 import ./rough_distance
@@ -141,7 +142,7 @@ fn card(db: State, town: Town, viewer: Viewer, id: Str, post: Post) -> Card {
 }
 
 fn standing(db: State, town: Town, viewer: Viewer, post: Post) -> Standing {
-  (spread, passed_by, neighbors) = (post.spread, db.passed_by(post), town.neighbors_of(post.origin))
+  (spread, passed_by, neighbors) = (post.spread, presses.passed_by(db, post), town.neighbors_of(post.origin))
   tally = if spread.next_edge(neighbors) is none {
     none
   } else {

@@ -7,6 +7,7 @@ import server/rate
 import server/rules
 import ./access
 import ./alerts
+import ./presses
 import ./rings
 import ./saved_post { Post, most_posts_each }
 import ./state { database, State }
@@ -63,7 +64,7 @@ export mutation pass_on(user: User, edit db: State, edit tx: Tx, id: Text) {
   }
 
   neighbors = db.neighbors_of(post.origin)
-  match post.spread.turn_of(viewer.home_id, db.passed_by(post), neighbors) {
+  match post.spread.turn_of(viewer.home_id, presses.passed_by(db, post), neighbors) {
     :may_pass => {}
     :has_passed => return  // Someone at home got there first, which is all that they wanted.
     :not_outermost =>
@@ -71,7 +72,7 @@ export mutation pass_on(user: User, edit db: State, edit tx: Tx, id: Text) {
     :reached_everyone => fail calls.invalid("This has already reached every home that it can.")
   }
 
-  var pressed = db.after_press(post, user.id, tx.now)
+  var pressed = presses.after_press(db, post, user.id, tx.now)
   if pressed.spread != post.spread {
     db.add_clues(edit pressed)
     db.deliveries.record([(id, pressed)], db.footpaths())

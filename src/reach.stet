@@ -6,6 +6,7 @@ import server/backend { Now, Tx, User }
 import ./access
 import ./board
 import ./posts
+import ./presses
 import ./state { State }
 import ./walks
 
@@ -108,5 +109,5 @@ pub fn a_press_from_the_outermost_ring_is_counted(
 
   if not can_open(db, user, tx.now, id) { return false }
   posts.pass_on(user, edit db, edit tx, id) catch _ { return false }
-  db.posts.get(id) is some(pressed) and db.passed_by(pressed).has(home)
+  db.posts.get(id) is some(pressed) and presses.passed_by(db, pressed).has(home)
 }

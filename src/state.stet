@@ -1,5 +1,7 @@
 // What the server saves, and the rules that it follows. Rows are held in memory, and each change is
 // synced to a log on disk before the reply is sent.
+part state/map, state/households
+
 import calls
 import server/members
 import server/private_rows { Private }
@@ -152,147 +154,14 @@ pub State is saved_state.Stored {
   }
 }
 
-// ## The map
-
-// A path has the same key whichever end is named first.
-pub fn path_key(from: Str, to: Str) -> (Text, Text) {
-  if from < to { (from, to) } else { (to, from) }
-}
-
-pub fn home_is_gone() -> calls.CallError { calls.not_found("That home is no longer listed.") }
-
-pub fn State.set_path(edit self, from: Str, to: Str, meters: Meters) {
-  if not (@homes.has(from) and @homes.has(to)) { fail home_is_gone() }
-  if from == to {
-    fail calls.invalid("A path has to join two different homes.")
-  }
-
-  @paths.put(path_key(from, to), meters)
-}
-
-pub fn State.footpaths(self) -> List<Footpath> {
-  claim every path: Footpath {
-    result.has(path) == (@paths.row((path.from, path.to)) == path.meters)
-  }
-
-  @paths.all().to_list().map(((ends, meters)) => Footpath { from: ends.0, to: ends.1, meters })
-}
-
-// The version that a transaction leaves the map at. `before` is the State as it found it.
-pub fn State.map_version_after(self, before: State) -> Int {
-  claim result >= before.map_version
-  claim if result == before.map_version {
-    (every ends: (Text, Text) { @paths.row(ends) == before.paths.row(ends) })
-      and every home: Text { has_resident(self, home) == has_resident(before, home) }
-  }
-
-  before.map_version + if @town() == before.town() { 0 } else { 1 }
-}
-
-// ## Households
-
-spec fn has_resident(db: State, home_id: Str) -> Bool {
-  any user_id: Text { db.residents.row(user_id) == home_id }
-}
-
-pub fn State.is_lived_in(self, home_id: Str) -> Bool {
-  claim result == has_resident(self, home_id)
-
-  @residents.count_by(it => it.home, home_id) > 0
-}
-
-pub fn State.residents_of(self, home_id: Str) -> List<Text> {
-  claim every user_id: Text { result.has(user_id) == (@residents.row(user_id) == home_id) }
-
-  @residents.all_with_key(it => it.home, home_id).keys()
-}
-
-pub fn is_invited(accounts: members.Members, user_id: Str) -> Bool {
-  accounts.get(user_id)?.invited == true
-}
-
-// Where the stewards have put someone, whether or not they've accepted.
-pub fn State.listed_home(self, user_id: Str) -> Text? {
-  @residents.get(user_id) else @invitees.get(user_id)
-}
-
-pub fn State.listed_at(self, home_id: Str) -> List<Text> {
-  @residents_of(home_id) + @invitees.all_with_key(it => it.home, home_id).keys()
-}
-
-pub fn State.has_anyone_listed(self, home_id: Str) -> Bool {
-  claim result == any user_id: Text {
-    @residents.row(user_id) == home_id or @invitees.row(user_id) == home_id
-  }
-
-  @is_lived_in(home_id) or @invitees.count_by(it => it.home, home_id) > 0
-}
-
-pub fn State.move_in(edit self, user_id: Str, home_id: Str, has_accepted: Bool = true) {
-  if not @homes.has(home_id) { fail home_is_gone() }
-  @list_at(user_id, home_id, has_accepted)
-  @claims.remove(user_id)
-}
-
-// Makes someone a resident or an invitee of the home that they're already listed at, if any.
-pub fn State.set_accepted(edit self, user_id: Str, has_accepted: Bool) {
-  @list_at(user_id, @listed_home(user_id) else return, has_accepted)
-}
-
-fn State.list_at(edit self, user_id: Str, home_id: Str, has_accepted: Bool) {
-  if not @homes.has(home_id) { panic("a home that's in use isn't removed") }
-  if has_accepted {
-    @invitees.remove(user_id)
-    @residents.put(user_id, home_id)
-  } else {
-    @residents.remove(user_id)
-    @invitees.put(user_id, home_id)
-  }
-}
-
-pub fn State.move_out(edit self, user_id: Str) {
-  @residents.remove(user_id)
-  @invitees.remove(user_id)
-  @claims.remove(user_id)
-}
-
-// The walk from a home to every home that the paths lead to.
-pub fn State.walks_from(self, home_id: Str) -> Walks {
-  claim walks.are_shortest(result, home_id, @footpaths())
-
-  walks.shortest_from(home_id, @footpaths())
-}
-
-// The walk from a home to each of the other households.
-pub fn State.neighbors_of(self, home_id: Str) -> Walks {
-  claim every id: Text {
-    result.get(id)
-      == if id != home_id and has_resident(self, id) { @walks_from(home_id).get(id) } else { none }
-  }
-
-  @town().neighbors_of(home_id)
-}
-
-// The paths and the households. Reading them costs more than a search, so a board does it once.
-pub type Town { paths: List<Footpath>, households: Set<Text> }
-
-pub fn State.town(self) -> Town {
-  claim identical(result.paths, @footpaths())
-  claim every home: Text { result.households.has(home) == has_resident(self, home) }
-
-  Town { paths: @footpaths(), households: Set.of(@residents.all().values()) }
-}
-
-pub fn Town.neighbors_of(self, home_id: Str) -> Walks {
-  walks.shortest_from(home_id, @paths).filter((id, _) => id != home_id and @households.has(id))
-}
-
-// ## Posts
-
 pub fn State.count_posts_by(self, user_id: Str) -> Int { @posts.count_by(it => it.writer, user_id) }
 
 pub fn State.count_replies_by(self, user_id: Str, post_id: Str) -> Int {
   @replies.count_by(it => it.post_and_writer, (post_id, user_id))
+}
+
+pub fn State.count_messages_by(self, user_id: Str, key: ConversationKey) -> Int {
+  @messages.count_by(it => it.conversation_and_sender, (key.0, key.1, user_id))
 }
 
 // `before` is the State as the transaction found it.
@@ -300,8 +169,6 @@ pub fn State.deliver_by_new_paths(edit self, before: State) {
   if @paths.all_changes(before.paths, (_, _, _) => false) { return }
   @deliveries.record(@posts.all().to_list(), @footpaths())
 }
-
-pub fn State.has_changed_since(self, post: Post) -> Bool { post.map_version != @map_version }
 
 // Gives a post the clues for the ring that it has just gained. After a change it gets none, since
 // no blurring on today's map can hide rings that were drawn on another.
@@ -316,60 +183,3 @@ pub fn State.add_clues(self, edit post: Post) {
   post.clues = Frozen.of(all)
 }
 
-// The homes whose households have passed a post on. A press doesn't stay with the house when
-// someone moves, or it would count for the next household, and they could be counted again.
-pub fn State.passed_by(self, post: Post) -> Set<Text> {
-  claim every home: Text {
-    result.has(home) == any person: Text {
-      @residents.row(person) == home and post.presses.get(person) == home
-    }
-  }
-
-  Set.of(post.presses.filter((person, home) => @residents.get(person) == home).values())
-}
-
-// Counts someone's press if it's their household's turn, and adds a ring if that makes enough.
-pub fn State.after_press(self, post: Post, user_id: Str, now: Moment) -> Post {
-  spec around = @neighbors_of(post.origin)
-  claim identical(result, Post { ..post, spread: result.spread, presses: result.presses })
-
-  // It's never saved as someone else's press.
-  claim every other: Text {
-    other == user_id or result.presses.get(other) == post.presses.get(other)
-  }
-
-  // A press from the outermost ring is always counted while there's anyone left to reach, and
-  // widens the post if it makes enough. No other press does anything.
-  claim if @residents.row(user_id) is some(theirs)
-      and post.spread.outermost(around).has(theirs)
-      and any _, meters in around { meters > post.spread.reach() } {
-    @passed_by(result).has(theirs)
-      and result.spread == post.spread.widened(@passed_by(result), around, now)
-  } else {
-    identical(result, post)
-  }
-
-  // However people have moved, it takes someone who lives in each of enough homes to add a ring.
-  claim result.spread == post.spread or rings.has_enough(post.spread, @passed_by(result), around)
-
-  // While a ring is short of households, one that has been counted can't help by pressing again.
-  claim if @residents.row(user_id) is some(theirs)
-      and @passed_by(post).has(theirs)
-      and not rings.has_enough(post.spread, @passed_by(post), around) {
-    identical(result, post)
-  }
-
-  var pressed = copy post
-  home = @residents.get(user_id) else return pressed
-  neighbors = @neighbors_of(post.origin)
-  if post.spread.turn_of(home, @passed_by(post), neighbors) is not :may_pass { return pressed }
-  pressed.presses[user_id] = home
-  pressed.spread = post.spread.widened(@passed_by(pressed), neighbors, now)
-  pressed
-}
-
-// ## Conversations
-
-pub fn State.count_messages_by(self, user_id: Str, key: ConversationKey) -> Int {
-  @messages.count_by(it => it.conversation_and_sender, (key.0, key.1, user_id))
-}

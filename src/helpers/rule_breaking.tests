@@ -2,6 +2,7 @@
 // would notice if a rule were weakened or removed.
 import server/private_rows { Private }
 import server/saved_state
+import ../presses
 import ../rings
 import ../roles { Role }
 import ../saved_post { Post, Reply }
@@ -46,7 +47,7 @@ pub fn reply_from(user_id: Str) -> Reply {
 
 pub fn press(edit db: State, user_id: Str, now: Moment = Moment.epoch()) {
   post = db.posts.get("ice") else panic("it hasn't been taken down")
-  db.posts.put("ice", db.after_press(post, user_id, now))
+  db.posts.put("ice", presses.after_press(db, post, user_id, now))
 }
 
 pub fn take_down(edit db: State) {

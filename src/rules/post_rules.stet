@@ -1,5 +1,6 @@
 // The rules for posts and their presses.
 import server/saved_state { Tx }
+import ../presses
 import ../rings
 import ../saved_post { Post, most_posts_each }
 import ../state { State }
@@ -78,12 +79,12 @@ fn is_dated_now(tx: Tx, before: Post?, after: Post?) -> Bool {
   post.posted_at == tx.now
 }
 
-// What a press can do is proved of `State.after_press`.
+// What a press can do is proved of `presses.after_press`.
 fn spreads_by_a_press(db: State, tx: Tx, before: Post?, after: Post?) -> Bool {
   (some(was), some(post)) = (before, after) else return true
   if post.spread == was.spread and post.presses == was.presses { return true }
   if was.is_by(tx.user_id) or was.is_settled or tx.now >= was.expires_at() { return false }
-  pressed = db.after_press(was, tx.user_id, tx.now)
+  pressed = presses.after_press(db, was, tx.user_id, tx.now)
   post.spread == pressed.spread and post.presses == pressed.presses
 }
 
