@@ -6,10 +6,10 @@ import server/private_rows { Private }
 import server/rate
 import server/rules
 import ./access
-import ./alerts
 import ./presses
 import ./rings
 import ./saved_post { Post, most_posts_each }
+import ./spreading
 import ./state { database, State }
 
 pub type Message = saved_post.Message
@@ -39,7 +39,6 @@ NewPost is backend.Change {
     spread = rings.start(db.pace, neighbors, tx.now) else fail calls.invalid(
       "No neighbor has joined yet, or no path leads to one who has, so nobody would see this. A steward can invite people and add paths."
     )
-    alerts.announce(db, edit tx, @id, @message.topic.label, spread.reached(neighbors).keys())
     var post = Post {
       origin,
       posted_at: tx.now,
@@ -48,8 +47,7 @@ NewPost is backend.Change {
       map_version: db.map_version,
     }
 
-    db.add_clues(edit post)
-    db.deliveries.record([(@id, post)], db.footpaths())
+    spreading.to_new_ring(edit db, edit tx, @id, edit post, @message.topic, neighbors)
     db.posts.insert(@id, post)
     @id
   }
@@ -74,13 +72,10 @@ export mutation pass_on(user: User, edit db: State, edit tx: Tx, id: Text) {
 
   var pressed = presses.after_press(db, post, user.id, tx.now)
   if pressed.spread != post.spread {
-    db.add_clues(edit pressed)
-    db.deliveries.record([(id, pressed)], db.footpaths())
+    topic = access.message(viewer, post).topic
+    spreading.to_new_ring(edit db, edit tx, id, edit pressed, topic, neighbors)
   }
 
-  new_ring =
-    pressed.spread.reached(neighbors).filter((_, meters) => not post.spread.reaches(meters))
-  alerts.announce(db, edit tx, id, access.message(viewer, post).topic.label, new_ring.keys())
   db.posts.put(id, pressed)
 }
 

@@ -1,6 +1,7 @@
 // Compares every board with a plain model, while people post, press and move, and paths change.
 import ./rings
 import ./rough_distance { Band }
+import ./spreading
 import ./towns { Stretch, add_home }
 
 const home_count = 10
@@ -112,7 +113,7 @@ fn take_step(edit db: State, edit model: Model, step: Step) {
   carry_out(edit db, edit model, step)
   if step is :swap_homes(_, _) { return }  // That's two transactions, which have been counted.
   db.map_version = db.map_version_after(before)
-  db.deliver_by_new_paths(before)
+  spreading.along_new_paths(edit db, before)
   model.note_arrivals()
   if model.paths != paths or Set.of(model.homes.values()) != households {
     for edit post in model.posts { post.is_before_a_change = true }

@@ -7,7 +7,6 @@ import server/members
 import server/private_rows { Private }
 import server/saved_state
 import server/store
-import ./clues
 import ./deliveries { Deliveries }
 import ./rings { Pace }
 import ./roles { Role }
@@ -24,6 +23,7 @@ import ./saved_conversation {
 import ./saved_post { Post, PostIndexes, Reply, ReplyIndexes }
 import ./spelling
 import ./spots { Spot }
+import ./spreading
 import ./walks { Footpath, Walks }
 
 // A form shows the message that follows each `where`.
@@ -111,7 +111,7 @@ pub State is saved_state.Stored {
 
   fn add_to_change(before: State, edit after: State, edit _tx: saved_state.Tx) {
     after.map_version = after.map_version_after(before)
-    after.deliver_by_new_paths(before)
+    spreading.along_new_paths(edit after, before)
   }
 
   // This runs after every change, whichever mutation, job or sign-up made it. If a rule is broken,
@@ -163,23 +163,3 @@ pub fn State.count_replies_by(self, user_id: Str, post_id: Str) -> Int {
 pub fn State.count_messages_by(self, user_id: Str, key: ConversationKey) -> Int {
   @messages.count_by(it => it.conversation_and_sender, (key.0, key.1, user_id))
 }
-
-// `before` is the State as the transaction found it.
-pub fn State.deliver_by_new_paths(edit self, before: State) {
-  if @paths.all_changes(before.paths, (_, _, _) => false) { return }
-  @deliveries.record(@posts.all().to_list(), @footpaths())
-}
-
-// Gives a post the clues for the ring that it has just gained. After a change it gets none, since
-// no blurring on today's map can hide rings that were drawn on another.
-pub fn State.add_clues(self, edit post: Post) {
-  claim identical(post, Post { ..old post, clues: post.clues })
-  claim every home, told in (old post).clues.value { post.clues.get(home) == told }
-  claim if @has_changed_since(post) { identical(post, old post) }
-
-  if @has_changed_since(post) { return }
-  var all = clues.for_last_ring(post.spread, post.origin, @neighbors_of(post.origin), @footpaths())
-  for home, told in post.clues.value { all[home] = told }
-  post.clues = Frozen.of(all)
-}
-

@@ -6,6 +6,7 @@ import ../presses
 import ../rings
 import ../roles { Role }
 import ../saved_post { Post, Reply }
+import ../spreading
 import ../state { Home, State }
 
 // Eight homes in a row, 10 m apart, whose ids are "1" to "8". Al lives with Ann in the first. Her
@@ -27,16 +28,17 @@ pub fn elm_row() -> State {
 }
 
 pub fn new_post(db: State, writer_id: Str, origin: Str) -> Post {
+  neighbors = db.neighbors_of(origin)
   var post = Post {
     origin,
     posted_at: Moment.epoch(),
     message: Private(writer_id, saved_post.Message { topic: :heads_up, headline: "Ice" }),
-    spread: rings.start(db.pace, db.neighbors_of(origin), Moment.epoch())
+    spread: rings.start(db.pace, neighbors, Moment.epoch())
       else panic("no neighbors"),
     map_version: db.map_version,
   }
 
-  db.add_clues(edit post)
+  spreading.add_clues(db, edit post, neighbors)
   post
 }
 
