@@ -1,8 +1,8 @@
 // How a post from each of a reader's neighbors would come to that reader. Nearness isn't mutual: a
 // lone farm's first ring takes in the edge of town, and no first ring from town takes in the farm.
-import graph
 import ./rings { RingSize, Spread }
-import ./walks { Footpath, Streets, Walks }
+import ./walker { Walker }
+import ./walks { Footpath, Walks }
 
 // `ring` counts from 0, `households` is its size, and `is_last` says that nobody lives beyond it.
 pub data Arrival { meters: Int, ring: Int, households: Size, is_last: Bool }
@@ -18,17 +18,16 @@ pub fn Arrival.of(spread: Spread, meters: Int, neighbors: Walks) -> Arrival {
   }
 }
 
-// A post's streets, for a search from each household on them. Building the streets again for each,
-// as `State.neighbors_of` would, takes seconds in a large neighborhood.
-pub type Survey { streets: Streets, is_lived_in: List<Bool>, search: graph.Search }
+// The households around a post, for a walk from each. They go by their positions in the streets.
+pub type Survey { walker: Walker, origin: Size, is_lived_in: List<Bool> }
 
 // `neighbors` has the walks from `origin`, which is the post's home.
 pub fn Survey.new(origin: Str, neighbors: Walks, paths: [Footpath]) -> Survey {
-  streets = Streets.around(origin, paths)
+  walker = Walker([origin], paths)
   Survey {
-    is_lived_in: streets.homes.keys().map(id => id == origin or neighbors.has(id)),
-    search: graph.Search.new(streets.network.graph.node_count),
-    streets,
+    origin: walker.streets.position_of(origin),
+    is_lived_in: walker.streets.homes.keys().map(id => id == origin or neighbors.has(id)),
+    walker,
   }
 }
 
@@ -40,9 +39,9 @@ pub fn Survey.arrivals_at(
   ring: Int,
 ) -> Map<Text, List<Arrival>> {
   var found = List.filled(@is_lived_in.size, List<Arrival>())
-  is_reader = Set.of(readers.map(id => @number_of(id)))
+  is_reader = Set.of(readers.map(id => @walker.streets.position_of(id)))
   for writer in 0..@is_lived_in.size {
-    if writer == @streets.origin or not @is_lived_in[writer] { continue }
+    if writer == @origin or not @is_lived_in[writer] { continue }
     (members, is_last) = @ring_around(writer, first_ring, ring)
     for (home, meters) in members {
       if is_reader.has(home) {
@@ -51,13 +50,13 @@ pub fn Survey.arrivals_at(
     }
   }
 
-  Map.of(readers, id => (id, found[@number_of(id)]))
+  Map.of(readers, id => (id, found[@walker.streets.position_of(id)]))
 }
 
 // The walk from a home to each of the other households.
 pub fn Survey.walks_from(edit self, id: Str) -> List<Int> {
   var found = List<Int>()
-  @start_at(@number_of(id))
+  @walker.start_at(@walker.streets.position_of(id))
   while @next_household() is some((_, walk)) { found.push(walk) }
   found
 }
@@ -71,7 +70,7 @@ fn Survey.ring_around(
   wanted: Int,
 ) -> (List<(Size, Int)>, Bool) {
   var ring = 0, members = List<(Size, Int)>()
-  @start_at(writer)
+  @walker.start_at(writer)
   while @next_household() is some((home, walk)) {
     if members.size >= first_ring * (ring + 1) and members.last()?.1 != walk {
       if ring == wanted { return (members, false) }
@@ -86,16 +85,9 @@ fn Survey.ring_around(
   (members, true)
 }
 
-fn Survey.number_of(self, id: Str) -> Size {
-  @streets.homes.position(id) else panic("a post only reaches homes that paths lead to")
-}
-
-fn Survey.start_at(edit self, home: Size) { @search.start([graph.Step { to: home, cost: 0 }]) }
-
 // The next nearest household to where the search began, and the walk to it.
 fn Survey.next_household(edit self) -> (Size, Int)? {
-  while @search.next() is some((home, walk)) {
-    @search.relax_out_edges(@streets.network, @streets.lengths, _ => 0)
+  while @walker.next_home() is some((home, walk)) {
     if walk > 0 and @is_lived_in[home] { return (home, walk) }
   }
 

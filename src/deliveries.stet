@@ -1,9 +1,9 @@
 // When each post first came to each home, lived in or not, which is the order of that home's board.
 // Today's map can't tell that, so it's saved whenever a post gains a ring or the paths change.
-import graph
 import server/store
 import ./saved_post { Post }
-import ./walks { Footpath, Streets }
+import ./walker { Walker }
+import ./walks { Footpath }
 
 // The numbers of the homes that a post first came to in one change. Later changes have higher
 // `turn`s, even within one tick of the clock.
@@ -97,34 +97,28 @@ pub fn Deliveries.record_older(edit self, saved: [(Text, Post)], paths: [Footpat
   @last_turn += order.size
 }
 
-// The streets, for a search from each post's home. `numbers` has each home's, in the streets'
-// order.
-type Round { streets: Streets, numbers: List<Int>, search: graph.Search }
+// For a walk from each post's home. `numbers` has each home's, by its position in the streets.
+type Round { walker: Walker, numbers: List<Int> }
 
+// Also gives a number to each home that has none yet.
 fn Deliveries.round_for(edit self, posts: [(Text, Post)], paths: [Footpath]) -> Round {
-  // A post's home may have lost all of its paths, so each gets one that leads back to itself.
-  loops = posts.map(((_, post)) => Footpath { from: post.origin, to: post.origin, meters: 1 })
-  streets = Streets.around(posts[0].1.origin, paths + loops)
+  walker = Walker(posts.map(((_, post)) => post.origin), paths)
   var numbers = List<Int>()
-  for id in streets.homes.keys() {
+  for id in walker.streets.homes.keys() {
     number = @home_numbers.get(id) else @home_numbers.size()
     if not @home_numbers.has(id) { @home_numbers.insert(id, number) }
     numbers.push(number)
   }
 
-  Round { numbers, search: graph.Search.new(streets.network.graph.node_count), streets }
+  Round { walker, numbers }
 }
 
 // The number of each home that's within a post's reach, and the walk to it.
 fn Round.reached_by(edit self, post: Post) -> List<(Int, Int)> {
   var found = List<(Int, Int)>()
-  origin = @streets.homes.position(post.origin) else panic("it's one of this round's posts")
-
-  // allow(slow-guard): The list that it checks has one item.
-  @search.start([graph.Step { to: origin, cost: 0 }])
-  while @search.next() is some((home, walk)) and post.spread.reaches(walk) {
+  @walker.start_at(@walker.streets.position_of(post.origin))
+  while @walker.next_home(up_to: post.spread.reach()) is some((home, walk)) {
     found.push((@numbers[home], walk))
-    @search.relax_out_edges(@streets.network, @streets.lengths, _ => 0)
   }
 
   found

@@ -18,22 +18,22 @@ const longest_walk = 50_000 * (1 << 30)
 // position in `homes`.
 pub data Streets {
   homes: Map<Text, ()>,
-  origin: Int,
   ends: List<(Int, Int)>,
   network: graph.Network,
   lengths: List<u32>,
 }
 
-pub fn Streets.around(origin: Str, paths: [Footpath]) -> Streets {
-  claim result.homes.position(origin) == result.origin
-  claim 0 <= result.origin < result.network.graph.node_count
+// `starts` are the homes that searches will begin at, which are included even if they have no
+// paths.
+pub fn Streets.around(starts: [Text], paths: [Footpath]) -> Streets {
+  claim every id in starts { result.homes.has(id) }
   claim result.are_made_of(paths)
 
   var homes = Map<Text, ()>()
-  start = homes.position_or_insert(origin, ())
+  for id in starts { homes[id] = () }
   var ends = List<(Int, Int)>()
   for done, path in paths {
-    invariant ends.size == done and homes.position(origin) == start
+    invariant ends.size == done and every id in starts { homes.has(id) }
     invariant every edge in 0..done {
       homes.position(paths[edge].from) == ends[edge].0
         and homes.position(paths[edge].to) == ends[edge].1
@@ -43,15 +43,19 @@ pub fn Streets.around(origin: Str, paths: [Footpath]) -> Streets {
   }
 
   network = graph.Network.undirected(homes.size, ends) else panic("every end has a number")
-  Streets { homes, origin: start, ends, network, lengths: paths.map(path => u32(path.meters)) }
+  Streets { homes, ends, network, lengths: paths.map(path => u32(path.meters)) }
+}
+
+pub fn Streets.position_of(self, id: Str) -> Size {
+  @homes.position(id) else panic("it's one of the starts, or at the end of a path")
 }
 
 // Returns the walk to every home that the paths lead to from `origin`, including itself.
 pub fn shortest_from(origin: Str, paths: [Footpath]) -> Walks {
   claim are_shortest(result, origin, paths)
 
-  streets = Streets.around(origin, paths)
-  shortest = streets.network.shortest_paths([streets.origin], streets.lengths)
+  streets = Streets.around([origin], paths)
+  shortest = streets.network.shortest_paths([streets.position_of(origin)], streets.lengths)
 
   var walks = Walks()
   for number, home in streets.homes.keys() {

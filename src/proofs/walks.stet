@@ -28,13 +28,13 @@ proof fn follows_from_the_library(
   streets: Streets,
   shortest: graph.ShortestPaths,
 ) {
-  require streets.are_made_of(paths) and streets.homes.position(origin) == streets.origin
+  require streets.are_made_of(paths) and streets.homes.has(origin)
   require every id: Text { walks.get(id) == walk_to(id, streets, shortest) }
   require walks.get(origin) == 0 and every _, meters in walks { meters <= longest_walk }
   require every node in 0..streets.homes.size {
     if shortest.has_path(node) {
       streets.network.out_edges_are_relaxed(shortest, node, streets.lengths)
-        and (node == streets.origin
+        and (streets.homes.position(origin) == node
           or streets.network.has_valid_last_edge(shortest, node, streets.lengths))
     }
   }
