@@ -142,7 +142,8 @@ fn card(db: State, town: Town, viewer: Viewer, id: Str, post: Post) -> Card {
 }
 
 fn standing(db: State, town: Town, viewer: Viewer, post: Post) -> Standing {
-  (spread, passed_by, neighbors) = (post.spread, presses.passed_by(db, post), town.neighbors_of(post.origin))
+  (spread, passed_by, neighbors) =
+    (post.spread, presses.passed_by(db, post), town.neighbors_of(post.origin))
   tally = if spread.next_edge(neighbors) is none {
     none
   } else {

@@ -143,6 +143,10 @@ pub State is saved_state.Stored {
     delivery_rules.check_change(before, after, edit tx)
     reply_rules.check_change(before, after, edit tx, is_steward)
     conversation_rules.check_change(before, after, edit tx)
+
+    // A function passes its helpers' `proved require` lines on to its callers only if it has one of
+    // its own (stet doc SPEC.18.2). So this is what has each rule proved of every mutation and job.
+    proved require true
   }
 
   // This runs after every change too, and on all of the rows when a new release starts.
@@ -151,6 +155,8 @@ pub State is saved_state.Stored {
     people_rules.check_rows(before, after, edit checks)
     reply_rules.check_rows(before, after, edit checks)
     conversation_rules.check_rows(before, after, edit checks)
+
+    proved require true  // as in `rules`
   }
 }
 

@@ -1,5 +1,5 @@
-// For the tests in rules/, which break each rule on purpose. The mutations never do, so nothing else
-// would notice if a rule were weakened or removed.
+// For the tests in rules/, which break each rule on purpose. The mutations never do, so nothing
+// else would notice if a rule were weakened or removed.
 import server/private_rows { Private }
 import server/saved_state
 import ../presses
@@ -33,8 +33,7 @@ pub fn new_post(db: State, writer_id: Str, origin: Str) -> Post {
     origin,
     posted_at: Moment.epoch(),
     message: Private(writer_id, saved_post.Message { topic: :heads_up, headline: "Ice" }),
-    spread: rings.start(db.pace, neighbors, Moment.epoch())
-      else panic("no neighbors"),
+    spread: rings.start(db.pace, neighbors, Moment.epoch()) else panic("no neighbors"),
     map_version: db.map_version,
   }
 
