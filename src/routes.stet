@@ -44,8 +44,7 @@ pub fn add(edit router: backend.Router) {
   )
   router.background(() => account_mail.send_codes(database))
   router.background(() => account_mail.send_links(database))
-  router.background(() => alerts.send_queued())
-  router.background(() => alerts.send_queued_for_messages())
+  alerts.add_senders(edit router)
 }
 
 // Says who sent each request.

@@ -19,7 +19,7 @@ pub fn to_new_ring(
 ) {
   add_clues(db, edit post, neighbors)
   db.deliveries.record([(id, post)], db.footpaths())
-  alerts.announce(db, edit tx, id, topic.label, post.spread.outermost(neighbors).keys())
+  alerts.announce_post(db, edit tx, id, topic.label, post.spread.outermost(neighbors).keys())
 }
 
 // A home that only a path brings a post to gets no clues and no mail. `before` is the State as the
