@@ -5,7 +5,7 @@ import server/backend { Staff, User }
 import server/private_rows { Private }
 import ./roles { Role }
 import ./saved_conversation { Conversation, ConversationKey, Mute, Party, PrivateMessage, Side }
-import ./saved_post { Message, Post, Reply }
+import ./saved_post { Words, Post, Reply }
 import ./state { Home, State }
 import ./walks { Walks }
 
@@ -89,7 +89,7 @@ fn Viewer.may_read(self, post: Post) -> Bool {
 
 // The brief's rule, for the claims below.
 spec fn is_theirs_or_has_reached(viewer: Viewer, post: Post) -> Bool {
-  post.message.owner == viewer.id
+  post.words.owner == viewer.id
     or (viewer.walks.get(post.origin) is some(meters) and meters <= post.spread.reach())
 }
 
@@ -168,14 +168,14 @@ pub fn can_open(db: State, user_id: Str, now: Moment, post_id: Str) -> Bool {
 }
 
 // This is the only way to a post's words.
-pub fn message(viewer: Viewer, post: Post) -> Message {
+pub fn words(viewer: Viewer, post: Post) -> Words {
   claim succeeds == is_shown(viewer, post)
 
   if not viewer.may_read(post) { fail no_such_post() }
-  open(post.message)
+  open(post.words)
 }
 
-pub spec fn is_signed(post: Post) -> Bool { open(post.message).is_signed }
+pub spec fn is_signed(post: Post) -> Bool { open(post.words).is_signed }
 
 // ## Replies
 
@@ -218,14 +218,14 @@ pub fn Seat.mute(self, db: State) -> Mute {
 pub spec fn is_own_and_shown(db: State, viewer: Viewer, key: ConversationKey) -> Bool {
   db.posts.row(key.0) is some(post)
     and is_shown(viewer, post)
-    and (viewer.id == key.1 or viewer.id == post.message.owner)
+    and (viewer.id == key.1 or viewer.id == post.words.owner)
 }
 
 // The id of the other person, if the user is in this conversation and it shows them that name.
 pub spec fn named_to(db: State, user_id: Text, key: ConversationKey) -> Text? {
   post = db.posts.row(key.0) else return none
-  if user_id == post.message.owner { return key.1 }
-  if user_id == key.1 and is_signed(post) { post.message.owner } else { none }
+  if user_id == post.words.owner { return key.1 }
+  if user_id == key.1 and is_signed(post) { post.words.owner } else { none }
 }
 
 // Where nobody is named, this doesn't depend on who the other person is.
@@ -269,8 +269,8 @@ pub fn seat_at(
     conversation,
     party: if is_writer { :writer } else { :reader },
     user_id: viewer.id,
-    other_id: if is_writer { key.1 } else { post.message.owner },
-    is_other_named: is_writer or message(viewer, post).is_signed,
+    other_id: if is_writer { key.1 } else { post.words.owner },
+    is_other_named: is_writer or words(viewer, post).is_signed,
   }
 }
 

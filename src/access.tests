@@ -53,7 +53,7 @@ fn chase_an_invitation(steward: TestClient) {
   steward.send(Server.people.withdraw(id_of(steward, "pat")))
 }
 
-const lost_cat = Message { topic: :lost_and_found, headline: "Lost cat" }
+const lost_cat = Words { topic: :lost_and_found, headline: "Lost cat" }
 
 // An outsider who has no home, since nobody else can try claiming an address.
 fn passerby() -> TestClient {

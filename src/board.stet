@@ -64,7 +64,7 @@ export query list(
   viewer = access.viewer(db, user, now)
   var found = access.posts(db, viewer)
   found.retain(((_, post)) => not only_mine or post.is_by(viewer.id))
-  found.retain(((_, post)) => topic is none or topic == access.message(viewer, post).topic)
+  found.retain(((_, post)) => topic is none or topic == access.words(viewer, post).topic)
   spec chosen = found
   found.sort_by(((id, _)) => db.deliveries.place_of(id, viewer.home_id))
   found.reverse()
@@ -100,7 +100,7 @@ fn card(db: State, town: Town, viewer: Viewer, id: Str, post: Post) -> Card {
 
   // Its writer, and nobody else, is told how many households it has reached.
   claim if succeeds {
-    (result.standing is :writer(_)) == (post.message.owner == viewer.id)
+    (result.standing is :writer(_)) == (post.words.owner == viewer.id)
   }
 
   claim if succeeds and result.standing is :writer(reach) {
@@ -118,20 +118,20 @@ fn card(db: State, town: Town, viewer: Viewer, id: Str, post: Post) -> Card {
   // It has a name on it only if its writer signed it, and then the name is theirs.
   claim if succeeds {
     result.writer
-      == if access.message(viewer, post).is_signed {
-        some(account.name_of(db, post.message.owner))
+      == if access.words(viewer, post).is_signed {
+        some(account.name_of(db, post.words.owner))
       } else {
         none
       }
   }
 
-  message = access.message(viewer, post)
+  words = access.words(viewer, post)
   Card {
     id,
-    topic: message.topic,
-    headline: message.headline,
-    details: message.details,
-    writer: if message.is_signed { account.name_of(db, post.message.owner) } else { none },
+    topic: words.topic,
+    headline: words.headline,
+    details: words.details,
+    writer: if words.is_signed { account.name_of(db, post.words.owner) } else { none },
     posted_at: post.posted_at,
     is_settled: post.is_settled,
     standing: standing(db, town, viewer, post),

@@ -62,10 +62,10 @@ spec fn is_summary_of(db: State, viewer: Viewer, key: ConversationKey, shown: Su
       == (access.named_to(db, viewer.id, key) is some(named) and account.is_name_shared(db, named))
     and db.posts.row(key.0) is some(post)
     and shown.name
-      == if post.message.owner == viewer.id {
+      == if post.words.owner == viewer.id {
         some(account.name_of(db, key.1))
       } else if access.is_signed(post) {
-        some(account.name_of(db, post.message.owner))
+        some(account.name_of(db, post.words.owner))
       } else {
         none
       }
@@ -121,7 +121,7 @@ fn summaries_on(db: State, viewer: Viewer, post_id: Str, post: Post) -> List<Sum
     every listed in result { may_be_shown(db, viewer, listed) }
   }
 
-  words = access.message(viewer, post)
+  words = access.words(viewer, post)
   access.seats_on(db, viewer, post_id, post).map(seat => summary(db, words, seat))
 }
 
@@ -140,7 +140,7 @@ export query one(user: User, now: Now, db: State, id: Text) -> Thread {
 
   viewer = access.viewer(db, user, now)
   seat = access.seat(db, viewer, id)
-  words = access.message(viewer, access.post(db, viewer, seat.post_id, :read))
+  words = access.words(viewer, access.post(db, viewer, seat.post_id, :read))
   Thread {
     summary: summary(db, words, seat),
     post_id: seat.post_id,
@@ -160,7 +160,7 @@ export query one(user: User, now: Now, db: State, id: Text) -> Thread {
 }
 
 // `words` are the post's.
-fn summary(db: State, words: saved_post.Message, seat: Seat) -> Summary {
+fn summary(db: State, words: saved_post.Words, seat: Seat) -> Summary {
   latest = db.messages.all().under(seat.key()).reversed().limit(1).values()
   Summary {
     id: seat.conversation.id,

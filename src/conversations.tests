@@ -4,7 +4,7 @@ import server/scenarios { TestClient, kill, start, stored_rows, wait }
 import ./main { play }
 import ./neighborhood { ElmRow, has_post, write_post }
 import ./people { invited }
-import ./posts { Lag, Message, status_after }
+import ./posts { Lag, Words, status_after }
 import ./paths
 import ./replies
 
@@ -192,7 +192,7 @@ test "conversations are listed with the latest message first" with scenarios {
     elm = ElmRow()
     (ann, bo) = (elm.owner(1), elm.owner(2))
     cat = write_post(ann, "Lost cat")
-    sofa = ann.send(Server.posts.write(Message {
+    sofa = ann.send(Server.posts.write(Words {
       topic: :giving_away,
       headline: "Spare sofa",
       is_signed: true,

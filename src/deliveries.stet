@@ -5,9 +5,12 @@ import ./saved_post { Post }
 import ./walker { Walker }
 import ./walks { Footpath }
 
-// The numbers of the homes that a post first came to in one change. Later changes have higher
-// `turn`s, even within one tick of the clock.
-pub data Delivery { turn: Int, homes: List<Int> }
+// The numbers of the homes that a post first came to in one change. Later changes have a higher
+// `sequence`, even within one tick of the clock.
+pub data Delivery { sequence: Int, homes: List<Int> }
+
+// `sequence` and `last_sequence` are saved under their earlier names.
+pub Delivery is store.Row { sequence as "turn" }
 
 pub data Deliveries {
   // By the post's id, beginning with the one that it got when it was written.
@@ -15,18 +18,18 @@ pub data Deliveries {
   // By the home's id. One path may bring a thousand posts to a thousand homes, and their ids would
   // be too much for one change to save. A removed home stays here, so no number is used twice.
   home_numbers: store.Table<Text, Int> = store.Table(),
-  last_turn: Int = 0,
+  last_sequence: Int = 0,
 }
 
-pub Deliveries is store.Tables
+pub Deliveries is store.Tables { last_sequence as "last_turn" }
 
 // A board has the highest place first. That goes by when the post came, and then by when it was
 // written. A writer who has moved also sees their posts at a home that they've never come to.
 pub fn Deliveries.place_of(self, post_id: Str, home_id: Str) -> (Int, Int) {
   so_far = @by_post.get(post_id) else panic("every post has been delivered")
-  (written, home) = (so_far.value[0].turn, @home_numbers.get(home_id))
+  (written, home) = (so_far.value[0].sequence, @home_numbers.get(home_id))
   came = so_far.value.first_where(it => home is some(number) and it.homes.has(number))
-  (came?.turn else written, written)
+  (came?.sequence else written, written)
 }
 
 // Whether no delivery or number has changed or gone, and any new delivery comes after the old ones.
@@ -61,14 +64,14 @@ pub fn Deliveries.record(edit self, posts: [(Text, Post)], paths: [Footpath]) {
 
   if posts.is_empty() { return }
   var round = @round_for(posts, paths)
-  @last_turn += 1
+  @last_sequence += 1
   for (id, post) in posts {
     so_far = @by_post.get(id) else Frozen.of(List<Delivery>())
     had_it = Set.of(so_far.value.flat_map(it => it.homes))
     homes = round.reached_by(post)
       .filter_map(((home, _)) => if had_it.has(home) { none } else { some(home) })
     if not homes.is_empty() {
-      @by_post.put(id, Frozen.of(so_far.value + [Delivery { turn: @last_turn, homes }]))
+      @by_post.put(id, Frozen.of(so_far.value + [Delivery { sequence: @last_sequence, homes }]))
     }
   }
 }
@@ -83,7 +86,7 @@ pub fn Deliveries.record_older(edit self, saved: [(Text, Post)], paths: [Footpat
     posts.flat_map(((id, post)) => post.spread.rings.map(ring => (ring.reached_at, id))).sorted()
   for (id, post) in posts {
     var by_ring = post.spread.rings.map(ring => Delivery {
-      turn: @last_turn + 1 + order.partition_point(it => it < (ring.reached_at, id)),
+      sequence: @last_sequence + 1 + order.partition_point(it => it < (ring.reached_at, id)),
       homes: [],
     })
 
@@ -94,7 +97,7 @@ pub fn Deliveries.record_older(edit self, saved: [(Text, Post)], paths: [Footpat
     @by_post.insert(id, Frozen.of(by_ring))
   }
 
-  @last_turn += order.size
+  @last_sequence += order.size
 }
 
 // For a walk from each post's home. `numbers` has each home's, by its position in the streets.

@@ -8,7 +8,7 @@ import ./homes { add_street }
 import ./main { play }
 import ./neighborhood { ElmRow, has_post, reach_of, write_post }
 import ./people { Person, accept, invite_only }
-import ./posts { Lag, Message, status_after }
+import ./posts { Lag, Words, status_after }
 import ./reset
 import ./residents
 import ./street_map
@@ -62,7 +62,7 @@ test "someone who accepts while they're moved and a post is written ends up with
     racers = [
       anonymous().new_call(Server.reset.set_password(elm.codes[3], "a-password")),
       elm.steward.new_call(Server.residents.set_home(elm.owner_id(3), moving)),
-      writer.new_call(Server.posts.write(Message { topic: :heads_up, headline: "Ice" })),
+      writer.new_call(Server.posts.write(Words { topic: :heads_up, headline: "Ice" })),
     ]
 
     simulate(only: [], () => {

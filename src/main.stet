@@ -27,7 +27,7 @@ claim never uses private_rows.read_as except [
   access.claim_of,
   access.own_address,
   access.own_claim,
-  access.message,
+  access.words,
   access.reply_text,
   access.private_messages,
 ]

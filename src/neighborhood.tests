@@ -6,10 +6,10 @@ import ./account { signed_in }
 import ./board
 import ./homes { Approach, add_street }
 import ./people { accept, id_of, invite_only, invited }
-import ./posts { Message }
+import ./posts { Words }
 import ./rings { Percent, RingSize }
 import ./saved_post { Headline }
-import ./street_map { Pace }
+import ./street_map { PaceForm }
 import ./residents
 
 // `codes` has the invitations that haven't been accepted, by house number.
@@ -45,7 +45,7 @@ pub fn ElmRow.home(self, number: Int) -> Text { @home_ids[number - 1] }
 
 // Changes the pace from the one that a new server has.
 pub fn ElmRow.set_pace(self, first_ring: RingSize, percent: Percent) {
-  change = Edit.of(Pace { first_ring: 5, percent: 30 }, Pace { first_ring, percent })
+  change = Edit.of(PaceForm { first_ring: 5, percent: 30 }, PaceForm { first_ring, percent })
   _ = @steward.send(Server.street_map.set_pace(change))
 }
 
@@ -63,11 +63,11 @@ pub fn ElmRow.move(self, user_id: Str, from: Int?, to: Int?) {
 pub fn ElmRow.owner_id(self, number: Int) -> Text { id_of(@steward, "owner{number}") }
 
 pub fn write_post(writer: TestClient, headline: Headline) -> Text {
-  writer.send(Server.posts.write(Message { topic: :lost_and_found, headline }))
+  writer.send(Server.posts.write(Words { topic: :lost_and_found, headline }))
 }
 
 pub fn write_signed_post(writer: TestClient, headline: Headline) -> Text {
-  writer.send(Server.posts.write(Message { topic: :giving_away, headline, is_signed: true }))
+  writer.send(Server.posts.write(Words { topic: :giving_away, headline, is_signed: true }))
 }
 
 pub fn headlines(reader: TestClient) -> List<Text> {

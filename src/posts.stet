@@ -12,21 +12,22 @@ import ./saved_post { Post, most_posts_each }
 import ./spreading
 import ./state { database, State }
 
-pub type Message = saved_post.Message
+pub type Words = saved_post.Words
 
 // This counts posts that have been taken down too, since their mails have gone out.
 const daily_posts = rate.Rate { name: "posts", n: 100, per: 24h }
 
 // Returns the post's id. That's random, since gaps in a counter would tell of hidden posts.
-export mutation write(user: User, message: Message) -> After<NewPost, Text> {
+// `message` is the request's name for the words, so renaming it would turn callers away.
+export mutation write(user: User, message: Words) -> After<NewPost, Text> {
   if not rate.spend(daily_posts, user.id, 1) {
     fail calls.invalid("You can write {daily_posts.n} posts in a day. Try again tomorrow.")
   }
 
-  After(NewPost { id: codec.hex(Random.bytes(16)), message })
+  After(NewPost { id: codec.hex(Random.bytes(16)), words: message })
 }
 
-data NewPost { id: Text, message: Message }
+data NewPost { id: Text, words: Words }
 
 NewPost is backend.Change {
   fn save(self, user: User, edit db: State, edit tx: Tx) -> Text {
@@ -42,12 +43,12 @@ NewPost is backend.Change {
     var post = Post {
       origin,
       posted_at: tx.now,
-      message: Private(user.id, @message),
+      words: Private(user.id, @words),
       spread,
       map_version: db.map_version,
     }
 
-    spreading.to_new_ring(edit db, edit tx, @id, edit post, @message.topic, neighbors)
+    spreading.to_new_ring(edit db, edit tx, @id, edit post, @words.topic, neighbors)
     db.posts.insert(@id, post)
     @id
   }
@@ -72,7 +73,7 @@ export mutation pass_on(user: User, edit db: State, edit tx: Tx, id: Text) {
 
   var pressed = presses.after_press(db, post, user.id, tx.now)
   if pressed.spread != post.spread {
-    topic = access.message(viewer, post).topic
+    topic = access.words(viewer, post).topic
     spreading.to_new_ring(edit db, edit tx, id, edit pressed, topic, neighbors)
   }
 

@@ -19,7 +19,7 @@ pub fn write_directly(
   now: Moment = Moment.epoch(),
 ) {
   var tx = saved_state.fake_tx(writer_id, now)
-  new_post = NewPost { id, message: Message { topic: :heads_up, headline: "Ice", is_signed } }
+  new_post = NewPost { id, words: Words { topic: :heads_up, headline: "Ice", is_signed } }
   _ = new_post.save(backend.fake_user(writer_id), edit db, edit tx)
 }
 

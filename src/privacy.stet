@@ -101,7 +101,7 @@ fn private_refusal_of(
 // Whether the user is one of the conversation's two people, and can open its post.
 fn is_theirs(db: State, user: User, now: Moment, id: Text) -> Bool {
   ((post_id, reader_id), _) = db.conversations.find(it => it.id, id) else return false
-  (reader_id == user.id or db.posts.get(post_id)?.message.owner == user.id)
+  (reader_id == user.id or db.posts.get(post_id)?.words.owner == user.id)
     and reach.can_open(db, user, now, post_id)
 }
 

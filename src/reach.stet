@@ -15,7 +15,7 @@ pub fn can_open(db: State, user: User, now: Now, id: Text) -> Bool {
     == (db.posts.row(id) is some(post)
       and db.residents.row(user.id) is some(home)
       and now < post.posted_at + 720h
-      and (post.message.owner == user.id
+      and (post.words.owner == user.id
         or (db.walks_from(post.origin).get(home) is some(meters)
           and meters <= post.spread.reach())))
 
@@ -53,7 +53,7 @@ pub fn a_nearer_home_has_whatever_a_farther_one_has(
   post = db.posts.get(id) else return true
   (some(near_home), some(far_home)) =
     (db.residents.get(near.id), db.residents.get(far.id)) else return true
-  if post.message.owner == far.id or not can_open(db, far, now, id) { return true }
+  if post.words.owner == far.id or not can_open(db, far, now, id) { return true }
 
   from_post = db.walks_from(post.origin)
   to_far = from_post.get(far_home) else return false
@@ -80,7 +80,7 @@ pub fn a_writer_counts_the_households_that_can_open_it(
   if counted.any((home, _) => home == post.origin or not db.is_lived_in(home)) { return false }
 
   home = db.residents.get(reader.id) else return true
-  prove post.message.owner == writer.id and now < post.posted_at + 720h
+  prove post.words.owner == writer.id and now < post.posted_at + 720h
   if not db.is_lived_in(home) { return false }
   prove home == post.origin
     or db.neighbors_of(post.origin).get(home) == db.walks_from(post.origin).get(home)
@@ -99,7 +99,7 @@ pub fn a_press_from_the_outermost_ring_is_counted(
   claim result
 
   (some(post), some(home)) = (db.posts.get(id), db.residents.get(user.id)) else return true
-  if post.message.owner == user.id or post.is_settled or tx.now >= post.posted_at + 720h {
+  if post.words.owner == user.id or post.is_settled or tx.now >= post.posted_at + 720h {
     return true
   }
 

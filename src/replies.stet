@@ -33,11 +33,11 @@ export query list(user: User, now: Now, db: State, post_id: Text) -> List<Listed
 fn shown(db: State, viewer: Viewer, post: Post, number: Int, saved: saved_post.Reply) -> Reply {
   // Replying never gives away who wrote a post that isn't signed.
   claim if succeeds and post.is_by(saved.text.owner) and result.name is not none {
-    access.message(viewer, post).is_signed
+    access.words(viewer, post).is_signed
   }
 
   is_from_writer = post.is_by(saved.text.owner)
-  is_named = not is_from_writer or access.message(viewer, post).is_signed
+  is_named = not is_from_writer or access.words(viewer, post).is_signed
   Reply {
     number,
     text: access.reply_text(viewer, post, saved),

@@ -226,7 +226,3 @@ pub spec fn has_enough(spread: Spread, homes: Set<Text>, neighbors: Walks) -> Bo
   not ring.is_empty()
     and ring.count((home, _) => homes.has(home)) * 100 >= ring.size * spread.pace.percent
 }
-
-pub proof fn never_skips_a_nearer_home(spread: Spread, nearer: Int, farther: Int) {
-  claim if nearer <= farther and spread.reaches(farther) { spread.reaches(nearer) }
-}

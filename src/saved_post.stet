@@ -15,16 +15,11 @@ pub type Headline = Text
 
 pub type Details = Text where it.char_count() <= 2_000, "Keep the details to 2,000 characters."
 
-pub data Message {
-  topic: Topic,
-  headline: Headline,
-  details: Details = "",
-  is_signed: Bool = false,
-}
+pub data Words { topic: Topic, headline: Headline, details: Details = "", is_signed: Bool = false }
 
 // `origin` is the id of the home that it was written from, which stays the same if its writer
-// moves. The writer is the message's owner. `presses` has the home that each person last passed it
-// on from, by user id.
+// moves. The writer is the owner of its `words`. `presses` has the home that each person last
+// passed it on from, by user id.
 //
 // `map_version` is the State's when it was written, or none in older data. `clues` has what each
 // home was told as the post came to it, if the map was still at that version. They're frozen so
@@ -32,7 +27,7 @@ pub data Message {
 pub data Post {
   origin: Text,
   posted_at: Moment,
-  message: Private<Message>,
+  words: Private<Words>,
   spread: Spread,
   presses: Map<Text, Text> = Map(),
   is_settled: Bool = false,
@@ -40,11 +35,14 @@ pub data Post {
   clues: Frozen<Map<Text, Clues>> = Frozen.of(Map()),
 }
 
+// It's saved under its earlier name.
+pub Post is store.Row { words as "message" }
+
 pub fn Post.is_by(self, user_id: Str) -> Bool {
   // The rules and the mutations both call this, so only this claim would notice a mistake in it.
-  claim result == (@message.owner == user_id)
+  claim result == (@words.owner == user_id)
 
-  @message.owner == user_id
+  @words.owner == user_id
 }
 
 pub fn Post.expires_at(self) -> Moment {
@@ -58,7 +56,7 @@ pub data PostIndexes { expiry: store.Due, writer: store.Index<Text> }
 pub PostIndexes is store.Indexes<Text, Post> {
   fn add_keys(edit self, _id: Text, post: Post) {
     @expiry.add(post.expires_at())
-    @writer.add(post.message.owner)
+    @writer.add(post.words.owner)
   }
 }
 

@@ -11,11 +11,12 @@ import ./walks
 pub type Footpath = walks.Footpath
 pub type Spot = spots.Spot
 
-// The parts of the saved pace that stewards see and set.
-pub data Pace { first_ring: rings.RingSize, percent: rings.Percent }
+// The pace as stewards see and set it. Unlike `rings.Pace` it has no defaults, so a request that
+// leaves out a number is refused, and doesn't reset it.
+pub data PaceForm { first_ring: rings.RingSize, percent: rings.Percent }
 
-fn shown_pace(db: State) -> Pace {
-  Pace { first_ring: db.pace.first_ring, percent: db.pace.percent }
+fn shown_pace(db: State) -> PaceForm {
+  PaceForm { first_ring: db.pace.first_ring, percent: db.pace.percent }
 }
 
 // `residents` includes those who are only invited, and `is_lived_in` leaves them out.
@@ -28,7 +29,7 @@ pub data MappedHome {
   is_cut_off: Bool,
 }
 
-pub data Overview { homes: List<MappedHome>, paths: List<Footpath>, pace: Pace }
+pub data Overview { homes: List<MappedHome>, paths: List<Footpath>, pace: PaceForm }
 
 export query overview(steward: Staff, db: State) -> Overview {
   joined = largest_joined_group(db)
@@ -65,8 +66,8 @@ export query rings_around(_: Staff, now: Now, db: State, id: Text) -> Map<Text, 
   Map.of_pairs(neighbors.map((home_id, meters) => (home_id, spread.ring_of(meters) + 1)))
 }
 
-export mutation set_pace(_: Staff, edit db: State, change: Edit<Pace>) -> Pace {
-  Pace { first_ring, percent } = change.over(shown_pace(db))
+export mutation set_pace(_: Staff, edit db: State, change: Edit<PaceForm>) -> PaceForm {
+  PaceForm { first_ring, percent } = change.over(shown_pace(db))
   db.pace = rings.Pace { first_ring, percent }
   shown_pace(db)
 }

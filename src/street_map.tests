@@ -17,6 +17,17 @@ test "a steward sees which ring each household would be in, and which homes are 
   })
 }
 
+test "a request that leaves out part of the pace is refused" with scenarios {
+  play(() => {
+    steward = ElmRow().steward
+    was = `{"first_ring": 5, "percent": 30}`
+    for (now, status) in [(`{"percent": 50}`, 400), (`{"first_ring": 4, "percent": 50}`, 200)] {
+      body = "\{\"change\": \{\"was\": {was}, \"now\": {now}}}"
+      expect steward.post("/_calls/street_map/set_pace", body).status() == status
+    }
+  })
+}
+
 test "a new pace applies only to new posts" with scenarios {
   play(() => {
     elm = ElmRow()
@@ -24,7 +35,7 @@ test "a new pace applies only to new posts" with scenarios {
     earlier = write_post(ann, "Earlier")
     _ = elm.steward.send(
       Server.street_map.set_pace(
-        Edit.of(Pace { first_ring: 5, percent: 30 }, Pace { first_ring: 3, percent: 100 })
+        Edit.of(PaceForm { first_ring: 5, percent: 30 }, PaceForm { first_ring: 3, percent: 100 })
       )
     )
     later = write_post(ann, "Later")

@@ -1,10 +1,10 @@
 // The form for the size of the rings, and how many households widen one.
 import editing { Draft }
-import ../../src/street_map { Pace }
+import ../../src/street_map { PaceForm }
 import ./form_dialog { FormButtons, FormDialog }
 import ./layout { Field }
 
-pub view PaceDialog(pace: Pace, on.close) {
+pub view PaceDialog(pace: PaceForm, on.close) {
   var draft = Draft.of(pace)
 
   <FormDialog title="How new posts spread" on.close={on.close()}>

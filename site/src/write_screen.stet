@@ -2,7 +2,7 @@
 import editing { Draft }
 import router
 import ../../share/topics { Topic }
-import ../../src/posts { Message }
+import ../../src/posts { Words }
 import ./forecast_panel { ForecastPanel }
 import ./layout { Field, Shell }
 import ./post_card { TopicLabel }
@@ -11,7 +11,7 @@ import ../../src/board
 
 view WriteScreen() at "/write" in Shell {
   live forecast = await Server.board.forecast()
-  var draft = Draft<Message>.blank().preset((edit new) => new.topic.set(:heads_up))
+  var draft = Draft<Words>.blank().preset((edit new) => new.topic.set(:heads_up))
   live topic = @draft.topic.value() else Topic.heads_up
 
   <title>"Write a post"</title>

@@ -32,7 +32,7 @@ pub fn new_post(db: State, writer_id: Str, origin: Str) -> Post {
   var post = Post {
     origin,
     posted_at: Moment.epoch(),
-    message: Private(writer_id, saved_post.Message { topic: :heads_up, headline: "Ice" }),
+    words: Private(writer_id, saved_post.Words { topic: :heads_up, headline: "Ice" }),
     spread: rings.start(db.pace, neighbors, Moment.epoch()) else panic("no neighbors"),
     map_version: db.map_version,
   }

@@ -52,7 +52,7 @@ pub fn check_change(before: State, after: State, edit tx: Tx, is_steward: Bool) 
 
   has_few_posts = posts.all_changes(before.posts, (_, was, post) => {
     (none, some(added)) = (was, post) else return true
-    after.count_posts_by(added.message.owner) <= most_posts_each
+    after.count_posts_by(added.words.owner) <= most_posts_each
   })
 
   kept_limit = tx.keeps_rule("nobody fills the board", has_few_posts)
@@ -90,7 +90,7 @@ fn spreads_by_a_press(db: State, tx: Tx, before: Post?, after: Post?) -> Bool {
 
 fn keeps_its_words(before: Post?, after: Post?) -> Bool {
   (some(was), some(post)) = (before, after) else return true
-  post.message == was.message and post.origin == was.origin and post.posted_at == was.posted_at
+  post.words == was.words and post.origin == was.origin and post.posted_at == was.posted_at
 }
 
 fn keeps_its_clues(db: State, before: Post?, after: Post?) -> Bool {

@@ -63,8 +63,8 @@ test "a post only spreads by a press, which counts for the presser's own househo
 }
 
 test "a post's words, home and date never change" {
-  advert = Private("ann", saved_post.Message { topic: :heads_up, headline: "Buy my book" })
-  expect not is_allowed("ann", db => edit_post(edit db, post => { post.message = advert }))
+  advert = Private("ann", saved_post.Words { topic: :heads_up, headline: "Buy my book" })
+  expect not is_allowed("ann", db => edit_post(edit db, post => { post.words = advert }))
   expect not is_allowed("ann", db => edit_post(edit db, post => { post.origin = "8" }))
   expect not is_allowed("ann", db => edit_post(edit db, post => { post.posted_at += 1h }))
 }

@@ -3,7 +3,7 @@ import server/scenarios { becomes_true, wait }
 import ../main { play }
 import ../neighborhood { ElmRow, write_post }
 import ../paths
-import ../posts { Message }
+import ../posts { Words }
 
 test "the board shows what has reached a home, with rough distances, by topic"
     with scenarios, test_tabs {
@@ -16,7 +16,7 @@ test "the board shows what has reached a home, with rough distances, by topic"
     _ = write_post(elm.resident("ann", 1), "Lost cat")
     _ = write_post(elm.resident("lou", 12), "Too far away")
     _ = elm.resident("gus", 7)
-      .send(Server.posts.write(Message { topic: :giving_away, headline: "Plums", is_signed: true }))
+      .send(Server.posts.write(Words { topic: :giving_away, headline: "Plums", is_signed: true }))
     _ = write_post(elm.resident("fay", 6), "Lost keys")
     wait(1s)
     _ = write_post(flo, "Found a glove")

@@ -4,7 +4,7 @@ import server/scenarios { becomes_true, wait }
 import ../conversations { answer_post, mute, texts_in, unmute, unread_count_of }
 import ../main { play }
 import ../neighborhood { ElmRow, write_post }
-import ../posts { Message }
+import ../posts { Words }
 
 test "a reader answers in private, and the two talk without reloading" with scenarios, test_tabs {
   play(() => {
@@ -51,7 +51,7 @@ test "the writer of a signed post is told that they're named" with scenarios, te
   play(() => {
     elm = ElmRow()
     (ann, bo) = (elm.owner(1), elm.owner(2))
-    sofa = Message { topic: :giving_away, headline: "Spare sofa", is_signed: true }
+    sofa = Words { topic: :giving_away, headline: "Spare sofa", is_signed: true }
     address = "/messages/{answer_post(bo, ann.send(Server.posts.write(sofa)))}"
     expect ann.open_tab(address).texts(css(".hint")) == [
       "Only Owner 2 will see this. They'll see your name, since you signed the post, and not your address unless you type it.",

@@ -6,7 +6,7 @@ import ../main { play }
 import ../muting { Answered }
 import ../neighborhood { ElmRow, write_post }
 import ../people { invited }
-import ../posts { Message }
+import ../posts { Words }
 
 fn count_in_bar(tab: BrowserTab) -> List<Text> { tab.texts(css("nav .unread-count")) }
 
@@ -57,7 +57,7 @@ test "the list has the latest message first, and marks what's unread" with scena
     elm = ElmRow()
     (ann, bo) = (elm.owner(1), elm.owner(2))
     cat = write_post(ann, "Lost cat")
-    sofa = ann.send(Server.posts.write(Message {
+    sofa = ann.send(Server.posts.write(Words {
       topic: :giving_away,
       headline: "Spare sofa",
       is_signed: true,
