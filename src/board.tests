@@ -6,7 +6,6 @@ import ./main { play }
 import ./neighborhood { ElmRow, headlines, reach_of, write_post }
 import ./paths
 import ./people { invited }
-import ./towns
 import ./posts
 
 test "a post starts with the five nearest households, and nobody else can open it" with scenarios {
@@ -117,14 +116,4 @@ test "the second page starts where the first one ends" with scenarios {
     last = ann.send(Server.board.list(page: each(2, 99)))
     expect last.page == 2 and last.cards.map(card => card.headline) == ["2", "1"]
   })
-}
-
-test "a post from older data is shown as if it had come after a change" {
-  var db = towns.elm_row_and_side_street()
-  posts.write_directly(edit db, "1", "ice")
-  _ = db.posts.update("ice", post => { (post.map_version, post.clues) = (none, Frozen.of(Map())) })
-  for home in ["2", "3"] { posts.press_directly(edit db, home, "ice") }
-  (reader, turn) = each(("2", Turn.has_passed), ("7", Turn.may_pass))
-  expect one(backend.fake_user(reader), Moment.epoch(), db, "ice").standing
-    == :reader(Reading { distance: Band { over: 0, up_to: none }, turn, still_needed: none })
 }

@@ -1,18 +1,13 @@
 import calls { Edit }
 import test_tabs { css }
-import server/backend
 import server/scenarios { TestClient, kill, start, stored_rows }
 import ./board
-import ./deliveries { Deliveries }
 import ./homes { Approach, add_street }
 import ./main { play }
 import ./neighborhood { ElmRow, headlines, write_post }
 import ./paths
 import ./posts
 import ./residents
-import ./saved_post { Post }
-import ./state { State }
-import ./towns { Stretch, elm_row_and_side_street }
 
 fn add_path(elm: ElmRow, from: Int, to: Int) {
   elm.steward.send(Server.paths.add(elm.home(from), elm.home(to), 30))
@@ -112,56 +107,4 @@ test "a post's deliveries go when it does" with scenarios {
     ann.send(Server.posts.take_down(cat))
     expect stored_rows("deliveries.by_post").size == 1 and headlines(ann) == ["Sofa"]
   })
-}
-
-type House = Int where 1 <= it <= 20
-
-// The minutes are few and in any order, so times tie and the clock goes back.
-type Minute = Int where 0 <= it <= 3
-
-fn ids_on_board(db: State, person: Str) -> List<Text> {
-  board.list(backend.fake_user(person), Moment.epoch(), db).cards.map(card => card.id)
-}
-
-// What the release before deliveries sorted a board by.
-fn older_place(db: State, home: Str, post: Post) -> Moment {
-  meters = db.walks_from(home).get(post.origin) else return post.posted_at
-  post.spread.rings.get(post.spread.ring_of(meters))?.reached_at else post.posted_at
-}
-
-test "older data opens in the order that it had, and a new post goes above it" (
-  stories: [(House, Minute, Minute); 6],
-  removed: (House, House),
-  added: (House, House, Stretch),
-  mover: (House, House),
-) {
-  var db = elm_row_and_side_street()
-  for index, (writer, written, passed) in stories {
-    id = "{index * 5 % 6}"
-    posts.write_directly(edit db, "{writer}", id, now: Moment.epoch() + 1m * written)
-    for person in 1..=6 {
-      posts.press_directly(edit db, "{person}", id, Moment.epoch() + 1m * passed) catch _ {}
-    }
-  }
-
-  for end in [removed.0, removed.1] {
-    for ends in db.paths.all_with_key(it => it.end, "{end}").keys() { db.paths.remove(ends) }
-  }
-
-  if added.0 != added.1 { db.set_path("{added.0}", "{added.1}", added.2.meters) }
-  db.move_in("{mover.0}", "{mover.1}")
-  db.deliveries = Deliveries {}
-  for _ in 0..2 {
-    db.deliveries.record_older(db.posts.all().to_list(), db.footpaths())
-  }
-
-  for (person, home) in db.residents.all().to_list() {
-    ids = ids_on_board(db, person)
-    older = db.posts.get_all(ids).sorted_by(((id, post)) => (older_place(db, home, post), id[..]))
-    expect ids == older.reversed().map(((id, _)) => id)
-
-    var later = copy db
-    posts.write_directly(edit later, person, "-") catch _ { continue }
-    expect ids_on_board(later, person) == [Text("-")] + ids
-  }
 }

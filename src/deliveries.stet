@@ -76,35 +76,11 @@ pub fn Deliveries.record(edit self, posts: [(Text, Post)], paths: [Footpath]) {
   }
 }
 
-// Posts that were saved before deliveries were keep the order that they had. That goes by when each
-// gained the ring that a home is in on today's map, and then by id.
-pub fn Deliveries.record_older(edit self, saved: [(Text, Post)], paths: [Footpath]) {
-  posts = saved.filter(((id, _)) => not @by_post.has(id))
-  if posts.is_empty() { return }
-  var round = @round_for(posts, paths)
-  order =
-    posts.flat_map(((id, post)) => post.spread.rings.map(ring => (ring.reached_at, id))).sorted()
-  for (id, post) in posts {
-    var by_ring = post.spread.rings.map(ring => Delivery {
-      sequence: @last_sequence + 1 + order.partition_point(it => it < (ring.reached_at, id)),
-      homes: [],
-    })
-
-    for (home, walk) in round.reached_by(post) {
-      by_ring[post.spread.ring_of(walk)].homes.push(home)
-    }
-
-    @by_post.insert(id, Frozen.of(by_ring))
-  }
-
-  @last_sequence += order.size
-}
-
 // For a walk from each post's home. `numbers` has each home's, by its position in the streets.
-type Round { walker: Walker, numbers: List<Int> }
+pub type Round { walker: Walker, numbers: List<Int> }
 
 // Also gives a number to each home that has none yet.
-fn Deliveries.round_for(edit self, posts: [(Text, Post)], paths: [Footpath]) -> Round {
+pub fn Deliveries.round_for(edit self, posts: [(Text, Post)], paths: [Footpath]) -> Round {
   walker = Walker(posts.map(((_, post)) => post.origin), paths)
   var numbers = List<Int>()
   for id in walker.streets.homes.keys() {
@@ -117,7 +93,7 @@ fn Deliveries.round_for(edit self, posts: [(Text, Post)], paths: [Footpath]) -> 
 }
 
 // The number of each home that's within a post's reach, and the walk to it.
-fn Round.reached_by(edit self, post: Post) -> List<(Int, Int)> {
+pub fn Round.reached_by(edit self, post: Post) -> List<(Int, Int)> {
   var found = List<(Int, Int)>()
   @walker.start_at(@walker.streets.position_of(post.origin))
   while @walker.next_home(up_to: post.spread.reach()) is some((home, walk)) {

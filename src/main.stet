@@ -13,8 +13,8 @@ import server/http
 import server/private_rows
 import server/saved_state
 import ./access
+import ./older_data
 import ./people
-import ./posts
 import ./privacy
 import ./reach
 import ./routes
@@ -42,8 +42,7 @@ fn main() {
     // After a deploy, a returning visitor then downloads only what has changed in the scripts.
     earlier_pages.remember(edit page, database.upload_folder().path)
     people.add_first_admin()
-    people.upgrade_invitees()
-    posts.upgrade_deliveries()
+    older_data.upgrade()
 
     // Up to four cores serve requests. They share what's provided above, and each has its own
     // copy of anything that's created inside this call (stet doc SERVICE.cores).

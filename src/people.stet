@@ -8,7 +8,6 @@ import calls
 import server/backend { After, Staff, Tx }
 import server/members
 import server/password_reset
-import server/rules
 import ./access
 import ./account
 import ./account { UserName }
@@ -27,20 +26,6 @@ pub fn add_first_admin() {
     Role.admin.rank(),
     (draft, admin) => { draft.state.names.insert(admin.id, "Admin") },
   )
-}
-
-// Data from before there was a table of invitees has them among the residents.
-pub fn upgrade_invitees() {
-  database.change(rules.no_caller(), (db, tx) => set_invitees_apart(edit db, tx.members))
-}
-
-fn set_invitees_apart(edit db: State, accounts: members.Members) {
-  spec at_first = db
-  for id in db.residents.all().keys() {
-    invariant every person: Text { db.listed_home(person) == at_first.listed_home(person) }
-
-    if state.is_invited(accounts, id) { db.set_accepted(id, false) }
-  }
 }
 
 pub data Person {

@@ -1,12 +1,10 @@
 import test_tabs { open_tab }
-import server/saved_state
 import server/scenarios { TestClient, anonymous, checkpoint }
 import ./account { mailed_code, signed_in }
 import ./main { play }
 import ./people
 import ./reset
 import ./roles { Role }
-import ./towns
 
 // Returns someone whom the admin has invited, and their account's id.
 pub fn invited(name: Str, role: Role = :member, home_id: Text? = none) -> (TestClient, Text) {
@@ -73,19 +71,4 @@ test "an admin can disable another, even the first, but not themselves" with sce
     expect first.send(Server.people.list()) fails e and e.kind is :signed_out
     expect ann.send(Server.people.set_disabled(ann_id, true)) fails e and e.kind is :forbidden
   })
-}
-
-test "in older data, those who have accepted still count, and the rest keep their homes" {
-  var tx = saved_state.fake_tx("", Moment.epoch())
-  zed = members.add_account(edit tx, "zed@example.com", members.no_password(), database).id
-  var before = towns.elm_row_and_side_street()
-  before.residents.remove("3")
-  before.residents.put(zed, "3")
-
-  var after = copy before
-  set_invitees_apart(edit after, tx.members)
-  saved_state.run_rules(before, after, edit tx)
-  expect tx.broken_rule is none
-  expect after.neighbors_of("1").size == 18 and not after.is_lived_in("3")
-  expect after.listed_home(zed) == "3"
 }

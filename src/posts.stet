@@ -4,13 +4,12 @@ import codec
 import server/backend { After, Tx, User }
 import server/private_rows { Private }
 import server/rate
-import server/rules
 import ./access
 import ./presses
 import ./rings
 import ./saved_post { Post, most_posts_each }
 import ./spreading
-import ./state { database, State }
+import ./state { State }
 
 pub type Words = saved_post.Words
 
@@ -105,11 +104,4 @@ fn remove_with_answers(edit db: State, id: Str) {
   _ = db.replies.remove_range(:under(id))
   _ = db.conversations.remove_range(:under(id))
   _ = db.messages.remove_range(:under(id))
-}
-
-// Data from before deliveries were saved has none for its posts.
-pub fn upgrade_deliveries() {
-  database.change(rules.no_caller(), (db, _) => {
-    db.deliveries.record_older(db.posts.all().to_list(), db.footpaths())
-  })
 }

@@ -22,11 +22,14 @@ pub fn Pace.passes_needed(self, households: Size) -> Int {
 }
 
 // A ring holds the homes that are past the ring before it, and at most `edge` meters away.
+// Only older_data.stet reads `reached_at`, to order the posts that were saved before deliveries were.
 pub data Ring { edge: Int, reached_at: Moment }
 
 // How far a post has come.
 pub data Spread { pace: Pace, rings: List<Ring> = [] }
 
+// The first release saved the homes that had pressed as `passed_by`. That doesn't say who pressed,
+// as `Post.presses` has to, so the store skips it. Without this line, that data wouldn't open.
 pub Spread is store.Row { removed = ["passed_by"] }
 
 // A new post's spread, or none if there's nobody to reach.
