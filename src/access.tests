@@ -2,18 +2,20 @@ import server/access_test { Customer }
 import server/request_search
 import server/scenarios { TestClient, anonymous, wait }
 import server/two_worlds
-import ./account { joined, signed_in }
+import ./account
 import ./alerts
-import ./conversations { answer_post, mute, read_all }
-import ./homes { add_street, Approach }
+import ./conversations
+import ./helpers/accounts { accept, id_of, invite_only, invited, joined, signed_in }
+import ./helpers/neighborhood { ElmRow, add_street, write_post, write_signed_post }
+import ./helpers/talking { answer_post, mute, read_all }
+import ./homes { Approach }
 import ./main { play }
-import ./neighborhood { ElmRow, write_post, write_signed_post }
-import ./people { accept, id_of, invite_only, invited }
+import ./paths
+import ./people
 import ./posts
 import ./replies
 import ./residents
 import ./roles { Role }
-import ./paths
 
 // Two residents live on streets that no path joins. This finds each export by itself, and fails if
 // either of them can see or change what's the other's, or use what's only for stewards.

@@ -3,13 +3,15 @@ import test_tabs
 import server/scenarios {
   Checkpoint, TestClient, checkpoint, kill, last_as_reply, set_peer, start, wait,
 }
-import ./conversations { answer_post, read_all, unread_count_of }
-import ./main { play }
-import ./neighborhood { ElmRow, has_post, reach_of, write_post }
-import ./people { invited }
-import ./posts
-import ./paths
 import ./board
+import ./conversations
+import ./helpers/accounts { invited }
+import ./helpers/neighborhood { ElmRow, has_post, reach_of, write_post }
+import ./helpers/talking { answer_post, mails_to, message_mails, read_all, unread_count_of }
+import ./main { play }
+import ./paths
+import ./people
+import ./posts
 import ./residents
 
 fn mail_counts(since: Checkpoint) -> List<Int> {
@@ -41,12 +43,6 @@ test "those who ask are mailed once, and only when a post reaches them" with sce
     sent = last_as_reply(since.outgoing_calls("MAIL lou@example.com"))
     expect sent.contains("https://app.example/posts/{id}") and not sent.contains("Lost cat")
   })
-}
-
-// Every mail that the owner of this number has been sent.
-fn mails_to(number: Int, since: Checkpoint) -> List<Text> {
-  wait(30s)
-  since.outgoing_calls("MAIL owner{number}@example.com").map(it => it.text.replace("=\r\n", ""))
 }
 
 test "a home that a new path takes in isn't mailed, then or with the next ring" with scenarios {
@@ -165,11 +161,6 @@ test "taking each post down again doesn't let someone mail a neighbor without en
   })
 }
 
-// The mails about private messages that the owner of this number has been sent.
-pub fn message_mails(number: Int, since: Checkpoint) -> List<Text> {
-  mails_to(number, since).filter(text => not text.contains("word has reached your home"))
-}
-
 test "a mail is sent when a conversation goes from nothing unread to something unread"
     with scenarios {
   play(() => {
@@ -260,5 +251,6 @@ test "both kinds of mail outlast a restart, unless emails were switched off mean
   })
 }
 
-// How many mails about messages a change with no server has queued for someone.
+// How many mails about messages a change with no server has queued for someone. This isn't in
+// helpers/, since only this module can see the queue.
 pub fn queued_for(tx: Tx, user_id: Str) -> Int { MessageAlerts {}.count_for(tx, user_id) }

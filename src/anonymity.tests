@@ -2,10 +2,9 @@
 // are posted from every home, and each reader compares the cards that they get.
 import server/backend
 import ./board { Card }
+import ./helpers/towns { Plots, elm_row_and_side_street, press_directly, town_of, write_directly }
 import ./rings
 import ./state { State }
-import ./towns { Plots, elm_row_and_side_street, town_of }
-import ./posts
 
 const noon = Moment.epoch()
 
@@ -14,12 +13,12 @@ data Sighting { origin: Text, ring: Int, had_reached_everyone: Bool, card: Card 
 
 // Writes a post, whose id is its home's, and has it passed on until it comes to the reader.
 fn send_word(edit db: State, origin: Str, reader: Str) {
-  posts.write_directly(edit db, origin, id: origin)
+  write_directly(edit db, origin, id: origin)
   neighbors = db.neighbors_of(origin)
   for home in neighbors.keys().sorted_by(home => neighbors[home]) {
     spread = copy (db.posts.get(origin) else panic("it was written")).spread
     if spread.reaches(neighbors[reader]) { return }
-    if spread.outermost(neighbors).has(home) { posts.press_directly(edit db, home, origin) }
+    if spread.outermost(neighbors).has(home) { press_directly(edit db, home, origin) }
   }
 }
 

@@ -1,6 +1,6 @@
+import ./helpers/towns { Plots, add_home, town_of }
 import ./rings { Pace }
 import ./state { State }
-import ./towns { Plots, add_home, town_of }
 
 test "a farm's first ring takes in the edge of town, but not the other way around" {
   var db = State {}

@@ -1,12 +1,10 @@
 import calls { Edit }
 import server/scenarios { TestClient, anonymous, wait }
-import ./account { joined }
-import ./homes { add_street, Approach }
+import ./helpers/accounts { invited, joined }
+import ./helpers/neighborhood { ElmRow, add_street, headlines, reach_of, write_post }
+import ./homes { Approach }
 import ./main { play }
-import ./neighborhood { ElmRow, headlines, reach_of, write_post }
 import ./paths
-import ./people { invited }
-import ./posts
 
 test "a post starts with the five nearest households, and nobody else can open it" with scenarios {
   play(() => {

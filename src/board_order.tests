@@ -2,9 +2,9 @@ import calls { Edit }
 import test_tabs { css }
 import server/scenarios { TestClient, kill, start, stored_rows }
 import ./board
-import ./homes { Approach, add_street }
+import ./helpers/neighborhood { ElmRow, add_street, headlines, write_post }
+import ./homes { Approach }
 import ./main { play }
-import ./neighborhood { ElmRow, headlines, write_post }
 import ./paths
 import ./posts
 import ./residents

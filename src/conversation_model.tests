@@ -6,11 +6,10 @@ import server/saved_state { Tx }
 import ./alerts
 import ./board
 import ./conversations
-import ./posts
+import ./helpers/towns { add_home, write_directly }
 import ./rings
 import ./saved_conversation { Party }
 import ./state { State }
-import ./towns { add_home }
 
 const home_count = 6
 
@@ -242,7 +241,7 @@ test "everyone's conversations and mail agree with a plain model" (steps: Steps)
   }
 
   for post in Notice.all {
-    posts.write_directly(edit db, "{post.writer}", id: post.name, is_signed: post.is_signed)
+    write_directly(edit db, "{post.writer}", id: post.name, is_signed: post.is_signed)
   }
 
   for number in 0..home_count { db.alerts_since.put("{number}", Moment.epoch()) }

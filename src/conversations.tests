@@ -1,71 +1,14 @@
 import calls { Edit }
 import tasks
 import server/scenarios { TestClient, kill, start, stored_rows, wait }
+import ./helpers/accounts { invited }
+import ./helpers/neighborhood { ElmRow, has_post, write_post }
+import ./helpers/races { Lag, status_after }
+import ./helpers/talking { answer_post, inbox, is_hidden_from, read_all, texts_in, unread_count_of }
 import ./main { play }
-import ./neighborhood { ElmRow, has_post, write_post }
-import ./people { invited }
-import ./posts { Lag, Words, status_after }
 import ./paths
+import ./posts { Words }
 import ./replies
-
-pub fn answer_post(
-  reader: TestClient,
-  post_id: Str,
-  text: MessageText = "He's in my shed",
-) -> Text {
-  reader.send(Server.conversations.answer(post_id, text))
-}
-
-pub fn texts_in(person: TestClient, id: Str) -> List<Text> {
-  person.send(Server.conversations.one(id)).messages.map(message => message.text)
-}
-
-pub fn unread_count_of(person: TestClient) -> Int {
-  person.send(Server.conversations.unread_count())
-}
-
-// Does what a conversation's screen does.
-pub fn read_all(person: TestClient, id: Str) {
-  shown = person.send(Server.conversations.one(id)).messages.count(it => not it.is_mine)
-  person.send(Server.conversations.mark_read(id, shown))
-}
-
-pub fn mute(person: TestClient, id: Str) { person.send(Server.conversations.set_muted(id, true)) }
-
-pub fn unmute(person: TestClient, id: Str) {
-  person.send(Server.conversations.set_muted(id, false))
-}
-
-// Each conversation's headline and name, with a * if it's unread, and a note if it's muted.
-pub fn inbox(person: TestClient) -> List<Text> {
-  listed = person.send(Server.conversations.list())
-  expect unread_count_of(person) == listed.count(it => it.is_unread)
-  listed.map(it => {
-    marks = "{if it.is_unread { "*" } else { "" }}{if it.is_muted { " (muted)" } else { "" }}"
-    "{it.headline}, {it.name else "nobody"}{marks}"
-  })
-}
-
-// How each route that takes a conversation's id turns someone away.
-fn refusals(person: TestClient, id: Str) -> List<(Int, Text)> {
-  replies = [
-    person.post_call(Server.conversations.one(id)),
-    person.post_call(Server.conversations.add(id, "Hello")),
-    person.post_call(Server.conversations.mark_read(id, 1)),
-    person.post_call(Server.conversations.set_closed(id, true)),
-    person.post_call(Server.conversations.set_closed(id, false)),
-    person.post_call(Server.conversations.set_muted(id, true)),
-    person.post_call(Server.conversations.set_muted(id, false)),
-  ]
-
-  replies.map(reply => (Int(reply.status()), Text(reply.body)))
-}
-
-pub fn is_hidden_from(person: TestClient, id: Str) -> Bool {
-  if person.send(Server.conversations.list()).any(it => it.id == id) { return false }
-  found = refusals(person, id)
-  found == refusals(person, "missing") and found.all(((status, _)) => status is 403 | 404)
-}
 
 test "a reader and a writer talk, and only the reader is named" with scenarios {
   play(() => {

@@ -1,17 +1,9 @@
 import server/scenarios { TestClient }
-import ./account { joined, signed_in }
+import ./helpers/accounts { joined, signed_in }
+import ./helpers/neighborhood { add_street }
 import ./main { play }
 import ./paths
 import ./street_map
-
-pub fn add_street(
-  steward: TestClient,
-  street: StreetName,
-  numbers: Str,
-  approach: Approach? = none,
-) -> List<Text> {
-  steward.send(Server.homes.add_row(NewRow { street, numbers, spacing: 30, approach }))
-}
 
 fn path_lengths(steward: TestClient) -> List<Int> {
   steward.send(Server.street_map.overview()).paths.map(path => Int(path.meters)).sorted()

@@ -2,13 +2,14 @@
 import calls { Edit }
 import tasks
 import server/scenarios { TestClient, anonymous, checkpoint, kill, start, wait }
-import ./account { joined, mailed_code, signed_in }
+import ./account
 import ./board { Reach, Tally }
-import ./homes { add_street }
+import ./helpers/accounts { accept, id_of, invite_only, invited, joined, mailed_code, signed_in }
+import ./helpers/neighborhood { ElmRow, add_street, has_post, reach_of, write_post }
+import ./helpers/races { Lag, status_after }
 import ./main { play }
-import ./neighborhood { ElmRow, has_post, reach_of, write_post }
-import ./people { Person, accept, invite_only }
-import ./posts { Lag, Words, status_after }
+import ./people { Person }
+import ./posts { Words }
 import ./reset
 import ./residents
 import ./street_map
@@ -223,7 +224,7 @@ test "an invitation adds one person or does nothing, whatever has happened to th
 test "of two stewards who invite one address at once, just one succeeds" (lags: [Lag; 2])
     with scenarios {
   play(() => {
-    stewards = [signed_in("admin"), people.invited("sam", :steward).0]
+    stewards = [signed_in("admin"), invited("sam", :steward).0]
     racers = [
       stewards[0].new_call(Server.people.invite("Ann", "ann@example.com", :member)),
       stewards[1].new_call(Server.people.invite("Bo", "Ann@example.com", :member)),
@@ -244,7 +245,7 @@ test "inviting again ends the old link, and does nothing once it's accepted or w
     steward = signed_in("admin")
     (old_code, _) =
       (invite_only(steward, "ann", :member, none), invite_only(steward, "bo", :member, none))
-    (ids, since) = (["ann", "bo"].map(name => people.id_of(steward, name)), checkpoint())
+    (ids, since) = (["ann", "bo"].map(name => id_of(steward, name)), checkpoint())
     steward.send(Server.people.invite_again(ids[0]))
     expect accept(old_code) fails e and e.kind is :invalid
     accept(mailed_code("ann", since))
@@ -263,9 +264,9 @@ test "inviting again ends the old link, and does nothing once it's accepted or w
 test "only an admin can invite an admin again, and that changes nothing about them" with scenarios {
   play(() => {
     elm = ElmRow()
-    (admin, steward) = (elm.steward, people.invited("sam", :steward).0)
+    (admin, steward) = (elm.steward, invited("sam", :steward).0)
     _ = invite_only(admin, "Ann", :admin, elm.home(3))
-    inviting_again = Server.people.invite_again(people.id_of(admin, "ann"))
+    inviting_again = Server.people.invite_again(id_of(admin, "ann"))
     (before, since) = (admin.send(Server.people.list()), checkpoint())
     expect steward.send(inviting_again) fails e and e.kind is :forbidden
     wait(1m)

@@ -4,10 +4,10 @@ import calls { Seen }
 import test_tabs { css }
 import server/scenarios
 import ./board { Reach, Tally }
-import ./conversations { answer_post, is_hidden_from, texts_in }
-import ./homes { Approach, add_street }
+import ./helpers/neighborhood { ElmRow, add_street, has_post, reach_of, write_post }
+import ./helpers/talking { answer_post, is_hidden_from, texts_in }
+import ./homes { Approach }
 import ./main { play }
-import ./neighborhood { ElmRow, has_post, reach_of, write_post }
 import ./posts
 import ./replies
 

@@ -3,34 +3,17 @@ import calls { Edit }
 import tasks
 import server/scenarios { TestClient, checkpoint, kill, set_peer, start, wait }
 import ./account
-import ./alerts { message_mails }
-import ./conversations { answer_post, inbox, is_hidden_from, mute, read_all, texts_in, unmute }
+import ./alerts
+import ./conversations
+import ./helpers/accounts { invited }
+import ./helpers/neighborhood { has_post, reach_of, write_post, write_signed_post }
+import ./helpers/races { Lag, status_after }
+import ./helpers/talking {
+  Answered, answer_post, inbox, is_hidden_from, message_mails, mute, read_all, texts_in, unmute,
+}
 import ./main { play }
-import ./neighborhood { ElmRow, has_post, reach_of, write_post, write_signed_post }
-import ./people { invited }
-import ./posts { Lag, status_after }
+import ./posts
 import ./replies
-
-// Ann has posted the cat, unsigned, and the sofa, signed. Bo has answered both, and then Cy has
-// answered the cat. Ann has read none of those three conversations, and has had a mail for each.
-pub data Answered {
-  elm: ElmRow,
-  cat: Text,
-  sofa: Text,
-  bos_cat: Text,
-  bos_sofa: Text,
-  cys_cat: Text,
-}
-
-pub fn Answered.new() -> Answered {
-  (elm, since) = (ElmRow(), checkpoint())
-  for number in 1..=4 { elm.owner(number).send(Server.alerts.switch(true)) }
-  (ann, bo, cy) = (elm.owner(1), elm.owner(2), elm.owner(3))
-  (cat, sofa) = (write_post(ann, "Lost cat"), write_signed_post(ann, "Spare sofa"))
-  (bos_cat, bos_sofa, cys_cat) = (answer_post(bo, cat), answer_post(bo, sofa), answer_post(cy, cat))
-  expect message_mails(1, since).size == 3
-  Answered { elm, cat, sofa, bos_cat, bos_sofa, cys_cat }
-}
 
 fn write_again(person: TestClient, id: Str) { person.send(Server.conversations.add(id, "Hello?")) }
 

@@ -1,8 +1,7 @@
 import server/backend
 import server/saved_state
 import ./board
-import ./posts
-import ./towns { Stretch, elm_row_and_side_street }
+import ./helpers/towns { Stretch, elm_row_and_side_street, press_directly, write_directly }
 
 test "in older data, those who have accepted still count, and the rest keep their homes" {
   var tx = saved_state.fake_tx("", Moment.epoch())
@@ -21,9 +20,9 @@ test "in older data, those who have accepted still count, and the rest keep thei
 
 test "a post from older data is shown as if it had come after a change" {
   var db = elm_row_and_side_street()
-  posts.write_directly(edit db, "1", "ice")
+  write_directly(edit db, "1", "ice")
   _ = db.posts.update("ice", post => { (post.map_version, post.clues) = (none, Frozen.of(Map())) })
-  for home in ["2", "3"] { posts.press_directly(edit db, home, "ice") }
+  for home in ["2", "3"] { press_directly(edit db, home, "ice") }
   (reader, turn) = each(("2", board.Turn.has_passed), ("7", board.Turn.may_pass))
   expect board.one(backend.fake_user(reader), Moment.epoch(), db, "ice").standing
     == :reader(board.Reading {
@@ -57,9 +56,9 @@ test "older data opens in the order that it had, and a new post goes above it" (
   var db = elm_row_and_side_street()
   for index, (writer, written, passed) in stories {
     id = "{index * 5 % 6}"
-    posts.write_directly(edit db, "{writer}", id, now: Moment.epoch() + 1m * written)
+    write_directly(edit db, "{writer}", id, now: Moment.epoch() + 1m * written)
     for person in 1..=6 {
-      posts.press_directly(edit db, "{person}", id, Moment.epoch() + 1m * passed) catch _ {}
+      press_directly(edit db, "{person}", id, Moment.epoch() + 1m * passed) catch _ {}
     }
   }
 
@@ -80,7 +79,7 @@ test "older data opens in the order that it had, and a new post goes above it" (
     expect ids == older.reversed().map(((id, _)) => id)
 
     var later = copy db
-    posts.write_directly(edit later, person, "-") catch _ { continue }
+    write_directly(edit later, person, "-") catch _ { continue }
     expect ids_on_board(later, person) == [Text("-")] + ids
   }
 }

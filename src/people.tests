@@ -1,33 +1,8 @@
-import test_tabs { open_tab }
-import server/scenarios { TestClient, anonymous, checkpoint }
-import ./account { mailed_code, signed_in }
+import test_tabs
+import server/scenarios { anonymous, checkpoint }
+import ./helpers/accounts { id_of, invited, mailed_code, signed_in }
 import ./main { play }
-import ./people
 import ./reset
-import ./roles { Role }
-
-// Returns someone whom the admin has invited, and their account's id.
-pub fn invited(name: Str, role: Role = :member, home_id: Text? = none) -> (TestClient, Text) {
-  admin = signed_in("admin")
-  accept(invite_only(admin, name, role, home_id))
-  (signed_in(name), id_of(admin, name))
-}
-
-// Returns the code that they're mailed.
-pub fn invite_only(staff: TestClient, name: Str, role: Role = :member, home_id: Text?) -> Text {
-  (login, since) = (name.lower_ascii().replace(" ", ""), checkpoint())
-  staff.send(Server.people.invite(name, "{login}@example.com", role, home_id))
-  mailed_code(login, since)
-}
-
-pub fn accept(code: Str) {
-  anonymous().send(Server.reset.set_password(code, "a-password"))
-}
-
-pub fn id_of(staff: TestClient, name: Str) -> Text {
-  everyone = staff.send(Server.people.list())
-  copy (everyone.first_where(it => it.email == "{name}@example.com") else panic("not listed")).id
-}
 
 test "an admin invites someone as a steward, demotes them, and disables them"
     with scenarios, test_tabs {

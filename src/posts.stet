@@ -26,9 +26,10 @@ export mutation write(user: User, message: Words) -> After<NewPost, Text> {
   After(NewPost { id: codec.hex(Random.bytes(16)), words: message })
 }
 
-data NewPost { id: Text, words: Words }
+// This and its line are `pub` for the tests that have no server. Other code has to go by `write`.
+pub data NewPost { id: Text, words: Words }
 
-NewPost is backend.Change {
+pub NewPost is backend.Change {
   fn save(self, user: User, edit db: State, edit tx: Tx) -> Text {
     origin = access.home_id(db, user)
     if db.count_posts_by(user.id) >= most_posts_each {

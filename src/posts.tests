@@ -1,32 +1,13 @@
 import tasks
-import server/saved_state
 import server/scenarios { kill, start, stored_rows, wait }
-import ./account { signed_in }
 import ./board
+import ./helpers/accounts { invited, signed_in }
+import ./helpers/neighborhood { ElmRow, headlines, reach_of, write_post }
+import ./helpers/races { Lag, status_after }
 import ./main { play }
-import ./neighborhood { ElmRow, headlines, reach_of, write_post }
-import ./people { invited }
-import ./rings { Tally }
-import ./residents
 import ./replies
-
-// Writes a post with no server.
-pub fn write_directly(
-  edit db: State,
-  writer_id: Str,
-  id: Str,
-  is_signed: Bool = false,
-  now: Moment = Moment.epoch(),
-) {
-  var tx = saved_state.fake_tx(writer_id, now)
-  new_post = NewPost { id, words: Words { topic: :heads_up, headline: "Ice", is_signed } }
-  _ = new_post.save(backend.fake_user(writer_id), edit db, edit tx)
-}
-
-pub fn press_directly(edit db: State, user_id: Str, id: Str, now: Moment = Moment.epoch()) {
-  var tx = saved_state.fake_tx(user_id, now)
-  pass_on(backend.fake_user(user_id), edit db, edit tx, id)
-}
+import ./residents
+import ./rings { Tally }
 
 test "two of five households send a post on, and a third is told that it's too late"
     with scenarios {
@@ -74,15 +55,6 @@ test "a press isn't left behind for the next household, to be counted again from
     cy.send(Server.posts.pass_on(id))
     expect reach_of(ann, id).rings == [5, 6]
   })
-}
-
-// A simulation tries few orders of a scene this long, so each racer also starts after a drawn lag.
-// That's in tenths of a millisecond, and a press takes several milliseconds.
-pub type Lag = Int where 0 <= it <= 30
-
-pub fn status_after(lag: Lag, call: scenarios.Call) -> Int {
-  _ = tasks.sleep(0.1ms * lag)
-  call.send().status()
 }
 
 test "a household counts once when three of its members press at once" (lags: [Lag; 3])

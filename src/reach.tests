@@ -1,8 +1,8 @@
 // Compares every board with a plain model, while people post, press and move, and paths change.
+import ./helpers/towns { Stretch, add_home, press_directly, write_directly }
 import ./rings
 import ./rough_distance { Band }
 import ./spreading
-import ./towns { Stretch, add_home }
 
 const home_count = 10
 
@@ -125,7 +125,7 @@ fn carry_out(edit db: State, edit model: Model, step: Step) {
     :write(person) => {
       origin = model.homes.get(person) else return
       written = model.widened(ModelPost { writer: person, origin })
-      posts.write_directly(edit db, "{person}", "{model.posts.size}", now: model.now()) catch _ {
+      write_directly(edit db, "{person}", "{model.posts.size}", now: model.now()) catch _ {
         expect written.edges.is_empty()
         return
       }
@@ -134,7 +134,7 @@ fn carry_out(edit db: State, edit model: Model, step: Step) {
       model.posts.push(written)
     }
     :press(person) => for id in 0..model.posts.size {
-      posts.press_directly(edit db, "{person}", "{id}", model.now()) catch _ {}
+      press_directly(edit db, "{person}", "{id}", model.now()) catch _ {}
       model.posts[id] = model.pressed_by(person, model.posts[id])
       model.note_arrivals()
     }

@@ -1,7 +1,7 @@
 import server/scenarios
 import ./board
+import ./helpers/neighborhood { ElmRow, write_post }
 import ./main { play }
-import ./neighborhood { ElmRow, write_post }
 import ./posts
 
 test "replies are named, but not those from the writer of an unsigned post" with scenarios {

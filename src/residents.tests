@@ -1,8 +1,9 @@
 import server/scenarios
-import ./account { signed_in }
-import ./homes { add_street }
+import ./helpers/accounts { invited, signed_in }
+import ./helpers/neighborhood { add_street }
+import ./homes
 import ./main { play }
-import ./people { invited }
+import ./people
 import ./street_map
 
 test "a newcomer says where they live, and only a steward can list them there" with scenarios {

@@ -22,7 +22,8 @@ pub fn Pace.passes_needed(self, households: Size) -> Int {
 }
 
 // A ring holds the homes that are past the ring before it, and at most `edge` meters away.
-// Only older_data.stet reads `reached_at`, to order the posts that were saved before deliveries were.
+// Only older_data.stet reads `reached_at`, to order the posts that were saved before deliveries
+// were.
 pub data Ring { edge: Int, reached_at: Moment }
 
 // How far a post has come.

@@ -1,7 +1,6 @@
 import server/scenarios
-import ./homes { add_street }
+import ./helpers/neighborhood { ElmRow, add_street, reach_of, write_post }
 import ./main { play }
-import ./neighborhood { ElmRow, reach_of, write_post }
 
 test "a steward sees which ring each household would be in, and which homes are cut off"
     with scenarios {

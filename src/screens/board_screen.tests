@@ -1,7 +1,7 @@
 import test_tabs { css }
 import server/scenarios { becomes_true, wait }
+import ../helpers/neighborhood { ElmRow, write_post }
 import ../main { play }
-import ../neighborhood { ElmRow, write_post }
 import ../paths
 import ../posts { Words }
 

@@ -1,9 +1,10 @@
 import test_server
 import test_tabs { css }
 import server/scenarios { becomes_true, wait }
-import ../conversations { answer_post, mute, texts_in, unmute, unread_count_of }
+import ../conversations
+import ../helpers/neighborhood { ElmRow, write_post }
+import ../helpers/talking { answer_post, mute, unmute, unread_count_of }
 import ../main { play }
-import ../neighborhood { ElmRow, write_post }
 import ../posts { Words }
 
 test "a reader answers in private, and the two talk without reloading" with scenarios, test_tabs {

@@ -3,11 +3,10 @@ import calls { Edit }
 import test_tabs { BrowserTab, css }
 import server/scenarios { wait }
 import ../account
+import ../helpers/neighborhood { ElmRow }
 import ../homes
 import ../main { play }
-import ../neighborhood { ElmRow }
 import ../paths
-import ../residents
 
 // `theirs` is the other change, in a person's words. Add a row for each new form of this kind.
 table Form | field: Str                       | mine: Str    | theirs: Str  | button: Str {

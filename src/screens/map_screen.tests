@@ -1,8 +1,8 @@
 import test_tabs { css }
 import server/scenarios
-import ../account { signed_in }
+import ../helpers/accounts { signed_in }
+import ../helpers/neighborhood { ElmRow }
 import ../main { play }
-import ../neighborhood { ElmRow }
 
 test "a steward draws three streets, and is warned of the one that's cut off"
     with scenarios, test_tabs {

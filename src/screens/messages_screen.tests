@@ -1,14 +1,11 @@
-import test_tabs { BrowserTab, css }
+import test_tabs { css }
 import server/scenarios { becomes_true, kill, start, wait }
-import ../account { joined }
-import ../conversations { answer_post }
+import ../conversations
+import ../helpers/accounts { invited, joined }
+import ../helpers/neighborhood { ElmRow, write_post }
+import ../helpers/talking { Answered, answer_post, count_in_bar }
 import ../main { play }
-import ../muting { Answered }
-import ../neighborhood { ElmRow, write_post }
-import ../people { invited }
 import ../posts { Words }
-
-fn count_in_bar(tab: BrowserTab) -> List<Text> { tab.texts(css("nav .unread-count")) }
 
 test "Messages counts what's unread for each person, and the board doesn't change"
     with scenarios, test_tabs {

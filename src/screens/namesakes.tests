@@ -2,17 +2,13 @@
 import calls { Edit }
 import test_tabs { BrowserTab, css }
 import server/scenarios { TestClient, becomes_true }
-import ../account { joined }
-import ../conversations { answer_post }
+import ../conversations
+import ../helpers/accounts { accept, invite_only, joined, take_name }
+import ../helpers/neighborhood { ElmRow, write_post, write_signed_post }
+import ../helpers/talking { answer_post }
 import ../main { play }
-import ../neighborhood { ElmRow, write_post, write_signed_post }
-import ../people { accept, invite_only }
 
 const warning = "Someone else has this name"
-
-fn take_name(person: TestClient, name: Text) {
-  _ = person.send(Server.account.rename(Edit.of(person.send(Server.account.my_name()), name)))
-}
 
 // Whether each of a list's conversations has the warning.
 fn marks(tab: BrowserTab, address: Str) -> List<Bool> {

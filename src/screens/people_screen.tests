@@ -2,11 +2,11 @@ import calls
 import sim
 import test_tabs { BrowserTab, css }
 import server/scenarios { checkpoint, wait }
-import ../account { joined, mailed_code, signed_in }
-import ../homes { Address, add_street }
+import ../account
+import ../helpers/accounts { accept, joined, mailed_code, signed_in }
+import ../helpers/neighborhood { ElmRow, add_street }
+import ../homes { Address }
 import ../main { play }
-import ../neighborhood { ElmRow }
-import ../people { accept }
 import ../residents
 
 test "a steward lists a newcomer, invites a housemate, and moves someone out"

@@ -3,11 +3,11 @@ import calls { Edit }
 import test_tabs { css }
 import server/scenarios { TestClient, kill, start }
 import ../board { Reach, Tally }
+import ../helpers/accounts { accept }
+import ../helpers/neighborhood { ElmRow, reach_of, write_post }
 import ../homes
 import ../main { play }
-import ../neighborhood { ElmRow, reach_of, write_post }
 import ../paths
-import ../people { accept }
 import ../posts
 
 const no_number = "It goes farther if enough households pass it on."

@@ -2,10 +2,10 @@ import calls { Edit }
 import test_tabs { css }
 import server/scenarios { becomes_true, wait }
 import ../board
+import ../helpers/accounts { invited }
+import ../helpers/neighborhood { ElmRow, headlines, write_post }
 import ../main { play }
-import ../neighborhood { ElmRow, headlines, write_post }
 import ../paths { Meters }
-import ../people { invited }
 import ../posts
 
 test "a writer watches a post spread, settles it and takes it down" with scenarios, test_tabs {

@@ -2,9 +2,10 @@
 import sim
 import test_tabs { BrowserTab, css }
 import server/scenarios { TestClient, wait }
-import ../conversations { answer_post, unread_count_of }
+import ../conversations
+import ../helpers/neighborhood { ElmRow, write_post }
+import ../helpers/talking { answer_post, count_in_bar, unread_count_of }
 import ../main { play }
-import ../neighborhood { ElmRow, write_post }
 
 const list = "Messages so far"
 
@@ -38,8 +39,6 @@ fn Chat.is_at_end(self) -> Bool {
   last.y + last.height <= box.y + box.height + 1.0
 }
 
-fn Chat.count_in_bar(self) -> List<Text> { @tab.texts(css("nav .unread-count")) }
-
 type Sequel = goes_to_messages | chooses_new_message | scrolls_to_the_end
 
 test "a message that arrives out of sight is unread until its list is at its end"
@@ -53,13 +52,13 @@ test "a message that arrives out of sight is unread until its list is at its end
     at_first = chat.tab.bounding_box(css("ol li:first-child"))
     expect not chat.tab.is_visible("New message")
     chat.receive()
-    expect chat.count_in_bar() == ["1"] and chat.tab.is_visible("New message")
+    expect count_in_bar(chat.tab) == ["1"] and chat.tab.is_visible("New message")
     expect chat.tab.bounding_box(css("ol li:first-child")) == at_first and not chat.is_at_end()
 
     match sequel {
       :goes_to_messages => {
         chat.tab.click("Messages, 1 unread")
-        expect chat.tab.is_visible("Unread") and chat.count_in_bar() == ["1"]
+        expect chat.tab.is_visible("Unread") and count_in_bar(chat.tab) == ["1"]
         return
       }
       :chooses_new_message => chat.tab.click("New message")
@@ -67,7 +66,7 @@ test "a message that arrives out of sight is unread until its list is at its end
     }
 
     wait(1s)
-    expect chat.is_at_end() and chat.count_in_bar().is_empty()
+    expect chat.is_at_end() and count_in_bar(chat.tab).is_empty()
     expect not chat.tab.is_visible("New message")
   })
 }

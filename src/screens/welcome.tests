@@ -1,10 +1,9 @@
 import calls { Edit }
 import test_tabs
 import server/scenarios { becomes_true }
-import ../account { signed_in }
+import ../helpers/accounts { invited, signed_in }
+import ../helpers/neighborhood { ElmRow, write_post }
 import ../main { play }
-import ../neighborhood { ElmRow, write_post }
-import ../people { invited }
 import ../residents
 
 test "a newcomer gives their address, and their board opens once they're listed"

@@ -1,7 +1,7 @@
 import test_tabs { css }
 import server/scenarios { wait }
+import ../helpers/neighborhood { ElmRow, headlines }
 import ../main { play }
-import ../neighborhood { ElmRow, headlines }
 
 const warning = "Close neighbors may still guess who wrote it, and a steward could find out."
 

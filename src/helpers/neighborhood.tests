@@ -2,15 +2,14 @@
 // lives in each. So a post from number 1 reaches 2 to 6, and two of those can send it to the rest.
 import calls { Edit }
 import server/scenarios { TestClient }
-import ./account { signed_in }
-import ./board
-import ./homes { Approach, add_street }
-import ./people { accept, id_of, invite_only, invited }
-import ./posts { Words }
-import ./rings { Percent, RingSize }
-import ./saved_post { Headline }
-import ./street_map { PaceForm }
-import ./residents
+import ../board
+import ../homes { Approach, NewRow, StreetName }
+import ../posts { Words }
+import ../residents
+import ../rings { Percent, RingSize }
+import ../saved_post { Headline }
+import ../street_map { PaceForm }
+import ./accounts { accept, id_of, invite_only, invited, signed_in }
 
 // `codes` has the invitations that haven't been accepted, by house number.
 pub data ElmRow { steward: TestClient, home_ids: List<Text> = [], codes: Map<Int, Text> = Map() }
@@ -61,6 +60,15 @@ pub fn ElmRow.move(self, user_id: Str, from: Int?, to: Int?) {
 }
 
 pub fn ElmRow.owner_id(self, number: Int) -> Text { id_of(@steward, "owner{number}") }
+
+pub fn add_street(
+  steward: TestClient,
+  street: StreetName,
+  numbers: Str,
+  approach: Approach? = none,
+) -> List<Text> {
+  steward.send(Server.homes.add_row(NewRow { street, numbers, spacing: 30, approach }))
+}
 
 pub fn write_post(writer: TestClient, headline: Headline) -> Text {
   writer.send(Server.posts.write(Words { topic: :lost_and_found, headline }))

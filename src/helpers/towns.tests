@@ -1,8 +1,11 @@
 // Small neighborhoods for tests that need no server. Homes have numbers for ids, and each has one
 // resident at most, whose id is the same.
+import server/backend
 import server/private_rows { Private }
-import ./state { Home, State }
-import ./walks { Meters }
+import server/saved_state
+import ../posts { NewPost, Words }
+import ../state { Home, State }
+import ../walks { Meters }
 
 // The lengths are few, so that many walks tie, and they add up to the marks of a rough distance.
 pub table Stretch | meters: Meters {
@@ -48,4 +51,22 @@ pub fn elm_row_and_side_street() -> State {
   }
 
   db
+}
+
+// Writes a post with no server.
+pub fn write_directly(
+  edit db: State,
+  writer_id: Str,
+  id: Str,
+  is_signed: Bool = false,
+  now: Moment = Moment.epoch(),
+) {
+  var tx = saved_state.fake_tx(writer_id, now)
+  new_post = NewPost { id, words: Words { topic: :heads_up, headline: "Ice", is_signed } }
+  _ = new_post.save(backend.fake_user(writer_id), edit db, edit tx)
+}
+
+pub fn press_directly(edit db: State, user_id: Str, id: Str, now: Moment = Moment.epoch()) {
+  var tx = saved_state.fake_tx(user_id, now)
+  posts.pass_on(backend.fake_user(user_id), edit db, edit tx, id)
 }
