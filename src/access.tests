@@ -5,7 +5,7 @@ import server/two_worlds
 import ./account
 import ./alerts
 import ./conversations
-import ./helpers/accounts { accept, id_of, invite_only, invited, joined, signed_in }
+import ./helpers/accounts { accept, id_of, invite_only, invited, joined, signed_in, take_name }
 import ./helpers/neighborhood { ElmRow, add_street, write_post, write_signed_post }
 import ./helpers/talking { answer_post, mute, read_all }
 import ./homes { Approach }
@@ -61,7 +61,7 @@ const lost_cat = Words { topic: :lost_and_found, headline: "Lost cat" }
 fn passerby() -> TestClient {
   zed = joined("zed")
   zed.send(Server.residents.claim_address("1 Elm Row"))
-  _ = zed.send(Server.account.rename(calls.Edit.of("zed", "Zed")))
+  take_name(zed, "Zed")
   zed
 }
 
@@ -294,7 +294,7 @@ test "a shared name doesn't tell a reader who wrote an unsigned post" with scena
   two_worlds.run(play, worlds => {
     elm = ElmRow()
     (ann, bo, ed) = (elm.resident("ann", 2), elm.resident("bo", 3), elm.resident("ed", 5))
-    _ = elm.owner(9).send(Server.account.rename(calls.Edit.of("Owner 9", "Ann")))
+    take_name(elm.owner(9), "Ann")
     _ = answer_post(ed, write_signed_post(ann, "Spare sofa"))
     _ = worlds.secretly_either(
       owner: ann,
@@ -362,7 +362,7 @@ fn set_up_users(name: Str) -> Customer {
   }
 
   _ = answer_post(clerk, post_id, "For {name} alone")
-  _ = user.send(Server.account.rename(calls.Edit.of(Text(name), "{name} Smith")))
+  take_name(user, "{name} Smith")
   (_, mover_id) = invited("mover-{name}")
   admin.send(Server.people.set_role(mover_id, :steward))
   admin.send(Server.people.invite_again(id_of(admin, "slow-{name}2")))

@@ -1,4 +1,3 @@
-import calls { Edit }
 import test_tabs
 import server/scenarios {
   Checkpoint, TestClient, checkpoint, kill, last_as_reply, set_peer, start, wait,
@@ -9,10 +8,8 @@ import ./helpers/accounts { invited }
 import ./helpers/neighborhood { ElmRow, has_post, reach_of, write_post }
 import ./helpers/talking { answer_post, mails_to, message_mails, read_all, unread_count_of }
 import ./main { play }
-import ./paths
 import ./people
 import ./posts
-import ./residents
 
 fn mail_counts(since: Checkpoint) -> List<Int> {
   wait(30s)
@@ -51,7 +48,7 @@ test "a home that a new path takes in isn't mailed, then or with the next ring" 
     for number in [7, 12] { elm.owner(number).send(Server.alerts.switch(true)) }
     since = checkpoint()
     id = write_post(elm.owner(1), "Lost cat")
-    elm.steward.send(Server.paths.add(elm.home(1), elm.home(12), 30))
+    elm.add_path(1, 12)
     expect has_post(elm.owner(12), id) and reach_of(elm.owner(1), id).rings == [10]
     for number in [2, 3] { elm.owner(number).send(Server.posts.pass_on(id)) }
     wait(30s)
@@ -105,7 +102,7 @@ fn happen(meanwhile: Meanwhile, elm: ElmRow, ann: TestClient, bo_id: Str, post_i
     :moves_nearby => elm.move(bo_id, from: 2, to: 6)
     :moves_far => elm.move(bo_id, from: 2, to: 7)
     :is_disabled => elm.steward.send(Server.people.set_disabled(bo_id, true))
-    :is_cut_off => elm.steward.send(Server.paths.remove(elm.home(1), elm.home(2)))
+    :is_cut_off => elm.remove_path(1, 2)
     :post_is_taken_down => ann.send(Server.posts.take_down(post_id))
   }
 }
@@ -134,7 +131,7 @@ test "the first admin, whose address no mail has confirmed, gets alerts too" wit
   play(() => {
     elm = ElmRow()
     admin_id = elm.steward.send(Server.people.list())[0].id
-    _ = elm.steward.send(Server.residents.set_home(admin_id, Edit.of(none, some(elm.home(2)))))
+    elm.move(admin_id, from: none, to: 2)
     elm.steward.send(Server.alerts.switch(true))
     since = checkpoint()
     _ = write_post(elm.resident("ann", 1), "Lost cat")

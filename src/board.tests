@@ -1,10 +1,8 @@
-import calls { Edit }
 import server/scenarios { TestClient, anonymous, wait }
 import ./helpers/accounts { invited, joined }
 import ./helpers/neighborhood { ElmRow, add_street, headlines, reach_of, write_post }
 import ./homes { Approach }
 import ./main { play }
-import ./paths
 
 test "a post starts with the five nearest households, and nobody else can open it" with scenarios {
   play(() => {
@@ -60,7 +58,7 @@ test "the nearest homes are those by the shortest walk, and empty ones aren't co
       direction: :north,
     })
 
-    elm.steward.send(Server.paths.add(elm.home(1), elm.home(12), 40))
+    elm.add_path(1, 12, meters: 40)
     (ann, ed, kit) = (elm.resident("ann", 1), elm.resident("ed", 5), elm.resident("kit", 11))
 
     // Numbers 2, 12, 3, 11 and 4 are 30, 40, 60, 70 and 90 m away.
@@ -82,11 +80,11 @@ test "a change to the map never leaves a nearer home without a post" with scenar
     })
 
     expect headlines(invited("new", home_id: annex[0]).0) == ["Lost cat"]
-    elm.steward.send(Server.paths.add(elm.home(1), elm.home(12), 150))
+    elm.add_path(1, 12, meters: 150)
     expect headlines(lou) == ["Lost cat"] and reach_of(ann, id).rings == [7]
 
     // Number 6 is now farther than homes that the post never reached, so it loses the post too.
-    _ = elm.steward.send(Server.paths.set_length(elm.home(5), elm.home(6), Edit.of(30, 900)))
+    elm.set_length(5, 6, was: 30, now: 900)
     expect headlines(flo).is_empty() and reach_of(ann, id).rings == [6]
   })
 }

@@ -5,13 +5,8 @@ import ./board
 import ./helpers/neighborhood { ElmRow, add_street, headlines, write_post }
 import ./homes { Approach }
 import ./main { play }
-import ./paths
 import ./posts
 import ./residents
-
-fn add_path(elm: ElmRow, from: Int, to: Int) {
-  elm.steward.send(Server.paths.add(elm.home(from), elm.home(to), 30))
-}
 
 fn second_page(reader: TestClient) -> List<Text> {
   reader.send(Server.board.list(page: 2)).cards.map(card => card.headline)
@@ -24,7 +19,7 @@ test "a post that a new path brings is first, and keeps its place if it's lost a
     (kit, lou) = (elm.owner(11), elm.owner(12))
     _ = write_post(elm.owner(1), "Burst main")
     for number in 1..=15 { _ = write_post(kit, "{number}") }
-    add_path(elm, 1, 12)
+    elm.add_path(1, 12)
     expect headlines(lou)[..2] == ["Burst main", "15"] and second_page(lou) == ["1"]
     kill()
     start([])
@@ -32,9 +27,9 @@ test "a post that a new path brings is first, and keeps its place if it's lost a
 
     _ = write_post(kit, "16")
     expect headlines(lou)[..3] == ["16", "Burst main", "15"]
-    elm.steward.send(Server.paths.remove(elm.home(1), elm.home(12)))
+    elm.remove_path(1, 12)
     expect headlines(lou)[..2] == ["16", "15"] and second_page(lou) == ["1"]
-    add_path(elm, 1, 12)
+    elm.add_path(1, 12)
     expect headlines(lou)[..3] == ["16", "Burst main", "15"]
   })
 }
@@ -48,9 +43,9 @@ test "neither a corrected path nor a new one reorders the posts that a home has"
     readers = [elm.owner(6), elm.owner(7)]
     boards: List<List<Text>> = [["Sofa", "Lost cat"], ["Lost cat", "Sofa"]]
     expect readers.map(headlines) == boards
-    _ = elm.steward.send(Server.paths.set_length(elm.home(1), elm.home(2), Edit.of(30, 31)))
+    elm.set_length(1, 2, was: 30, now: 31)
     expect readers.map(headlines) == boards
-    add_path(elm, 1, 7)
+    elm.add_path(1, 7)
     expect readers.map(headlines) == boards
   })
 }
@@ -62,7 +57,7 @@ test "of posts that arrive together the last written is first, whoever lives the
     _ = (write_post(elm.owner(1), "Cat"), write_post(elm.owner(2), "Dog"))
     _ = write_post(elm.owner(11), "Sofa")
     if is_empty_meanwhile { elm.move(elm.owner_id(12), from: 12, to: none) }
-    add_path(elm, 1, 12)
+    elm.add_path(1, 12)
     if not is_empty_meanwhile { expect headlines(elm.owner(12)) == ["Dog", "Cat", "Sofa"] }
     elm.move(elm.owner_id(9), from: 9, to: 12)
     expect headlines(elm.owner(9)) == ["Dog", "Cat", "Sofa"]

@@ -1,13 +1,11 @@
-import calls { Edit }
 import tasks
 import server/scenarios { TestClient, kill, start, stored_rows, wait }
 import ./helpers/accounts { invited }
-import ./helpers/neighborhood { ElmRow, has_post, write_post }
+import ./helpers/neighborhood { ElmRow, has_post, write_post, write_signed_post }
 import ./helpers/races { Lag, status_after }
 import ./helpers/talking { answer_post, inbox, is_hidden_from, read_all, texts_in, unread_count_of }
 import ./main { play }
-import ./paths
-import ./posts { Words }
+import ./posts
 import ./replies
 
 test "a reader and a writer talk, and only the reader is named" with scenarios {
@@ -135,12 +133,7 @@ test "conversations are listed with the latest message first" with scenarios {
     elm = ElmRow()
     (ann, bo) = (elm.owner(1), elm.owner(2))
     cat = write_post(ann, "Lost cat")
-    sofa = ann.send(Server.posts.write(Words {
-      topic: :giving_away,
-      headline: "Spare sofa",
-      is_signed: true,
-    }))
-
+    sofa = write_signed_post(ann, "Spare sofa")
     (his_cat, _, hers) =
       (answer_post(bo, cat), answer_post(bo, sofa), answer_post(elm.owner(3), cat))
     bo.send(Server.conversations.add(his_cat, "He's still there"))
@@ -182,9 +175,7 @@ test "a reader who loses a post loses its conversation, which comes back whole" 
     match loss {
       :moves_far => elm.move(bo_id, from: 2, to: 12)
       :has_no_home => elm.move(bo_id, from: 2, to: none)
-      :path_is_corrected => {
-        _ = elm.steward.send(Server.paths.set_length(elm.home(1), elm.home(2), Edit.of(30, 160)))
-      }
+      :path_is_corrected => elm.set_length(1, 2, was: 30, now: 160)
     }
 
     newcomer = elm.resident("nell", 2)
@@ -198,9 +189,7 @@ test "a reader who loses a post loses its conversation, which comes back whole" 
     match loss {
       :moves_far => for number in [3, 4] { elm.owner(number).send(Server.posts.pass_on(post_id)) }
       :has_no_home => elm.move(bo_id, from: none, to: 6)
-      :path_is_corrected => {
-        _ = elm.steward.send(Server.paths.set_length(elm.home(1), elm.home(2), Edit.of(160, 30)))
-      }
+      :path_is_corrected => elm.set_length(1, 2, was: 160, now: 30)
     }
 
     expect texts_in(bo, id) == ["He's in my shed", "I'm at number 1"]

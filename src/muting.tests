@@ -1,11 +1,9 @@
 // Muting someone's private messages. Ann, Bo, Cy and Di are the owners of numbers 1 to 4.
-import calls { Edit }
 import tasks
 import server/scenarios { TestClient, checkpoint, kill, set_peer, start, wait }
-import ./account
 import ./alerts
 import ./conversations
-import ./helpers/accounts { invited }
+import ./helpers/accounts { invited, take_name }
 import ./helpers/neighborhood { has_post, reach_of, write_post, write_signed_post }
 import ./helpers/races { Lag, status_after }
 import ./helpers/talking {
@@ -59,12 +57,12 @@ test "a mute outlasts its post, and goes with the two people and not a name or a
     mute(ann, bos_cat)
     for id in [cat, sofa] { ann.send(Server.posts.take_down(id)) }
     party = write_post(ann, "Street party")
-    _ = bo.send(Server.account.rename(Edit.of("Owner 2", "Pat")))
+    take_name(bo, "Pat")
     elm.move(elm.owner_id(2), from: 2, to: 5)
     _ = answer_post(bo, party)
     expect inbox(ann) == ["Street party, Pat (muted)"] and message_mails(1, since).is_empty()
 
-    _ = cy.send(Server.account.rename(Edit.of("Owner 3", "Pat")))
+    take_name(cy, "Pat")
     _ = answer_post(cy, party)
     expect inbox(ann) == ["Street party, Pat*", "Street party, Pat (muted)"]
     expect message_mails(1, since).size == 1

@@ -32,11 +32,7 @@ test "a new pace applies only to new posts" with scenarios {
     elm = ElmRow()
     ann = elm.resident("ann", 1)
     earlier = write_post(ann, "Earlier")
-    _ = elm.steward.send(
-      Server.street_map.set_pace(
-        Edit.of(PaceForm { first_ring: 5, percent: 30 }, PaceForm { first_ring: 3, percent: 100 })
-      )
-    )
+    elm.set_pace(first_ring: 3, percent: 100)
     later = write_post(ann, "Later")
     expect reach_of(ann, earlier).rings == [5] and reach_of(ann, earlier).tally?.needed == 2
     expect reach_of(ann, later).rings == [3] and reach_of(ann, later).tally?.needed == 3

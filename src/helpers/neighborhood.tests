@@ -4,6 +4,7 @@ import calls { Edit }
 import server/scenarios { TestClient }
 import ../board
 import ../homes { Approach, NewRow, StreetName }
+import ../paths { Meters }
 import ../posts { Words }
 import ../residents
 import ../rings { Percent, RingSize }
@@ -57,6 +58,18 @@ pub fn ElmRow.resident(self, name: Str, number: Int) -> TestClient {
 pub fn ElmRow.move(self, user_id: Str, from: Int?, to: Int?) {
   change = Edit.of(from.map(number => @home(number)), to.map(number => @home(number)))
   _ = @steward.send(Server.residents.set_home(user_id, change))
+}
+
+pub fn ElmRow.add_path(self, from: Int, to: Int, meters: Meters = 30) {
+  @steward.send(Server.paths.add(@home(from), @home(to), meters))
+}
+
+pub fn ElmRow.set_length(self, from: Int, to: Int, was: Meters, now: Meters) {
+  _ = @steward.send(Server.paths.set_length(@home(from), @home(to), Edit.of(was, now)))
+}
+
+pub fn ElmRow.remove_path(self, from: Int, to: Int) {
+  @steward.send(Server.paths.remove(@home(from), @home(to)))
 }
 
 pub fn ElmRow.owner_id(self, number: Int) -> Text { id_of(@steward, "owner{number}") }

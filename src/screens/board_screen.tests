@@ -1,9 +1,8 @@
 import test_tabs { css }
 import server/scenarios { becomes_true, wait }
-import ../helpers/neighborhood { ElmRow, write_post }
+import ../helpers/neighborhood { ElmRow, write_post, write_signed_post }
 import ../main { play }
-import ../paths
-import ../posts { Words }
+import ../posts
 
 test "the board shows what has reached a home, with rough distances, by topic"
     with scenarios, test_tabs {
@@ -15,8 +14,7 @@ test "the board shows what has reached a home, with rough distances, by topic"
 
     _ = write_post(elm.resident("ann", 1), "Lost cat")
     _ = write_post(elm.resident("lou", 12), "Too far away")
-    _ = elm.resident("gus", 7)
-      .send(Server.posts.write(Words { topic: :giving_away, headline: "Plums", is_signed: true }))
+    _ = write_signed_post(elm.resident("gus", 7), "Plums")
     _ = write_post(elm.resident("fay", 6), "Lost keys")
     wait(1s)
     _ = write_post(flo, "Found a glove")
@@ -59,7 +57,7 @@ test "readers aren't told that everyone has a post that can't cross a gap in the
     with scenarios, test_tabs {
   play(() => {
     elm = ElmRow()
-    elm.steward.send(Server.paths.remove(elm.home(4), elm.home(5)))
+    elm.remove_path(4, 5)
     _ = write_post(elm.resident("ann", 1), "Burst water main")
     expect elm.resident("bo", 2).open_tab("/").texts(css(".progress"))
       == ["This has reached every home that it can."]

@@ -2,10 +2,9 @@ import test_server
 import test_tabs { css }
 import server/scenarios { becomes_true, wait }
 import ../conversations
-import ../helpers/neighborhood { ElmRow, write_post }
+import ../helpers/neighborhood { ElmRow, write_post, write_signed_post }
 import ../helpers/talking { answer_post, mute, unmute, unread_count_of }
 import ../main { play }
-import ../posts { Words }
 
 test "a reader answers in private, and the two talk without reloading" with scenarios, test_tabs {
   play(() => {
@@ -52,8 +51,7 @@ test "the writer of a signed post is told that they're named" with scenarios, te
   play(() => {
     elm = ElmRow()
     (ann, bo) = (elm.owner(1), elm.owner(2))
-    sofa = Words { topic: :giving_away, headline: "Spare sofa", is_signed: true }
-    address = "/messages/{answer_post(bo, ann.send(Server.posts.write(sofa)))}"
+    address = "/messages/{answer_post(bo, write_signed_post(ann, "Spare sofa"))}"
     expect ann.open_tab(address).texts(css(".hint")) == [
       "Only Owner 2 will see this. They'll see your name, since you signed the post, and not your address unless you type it.",
     ]

@@ -2,11 +2,10 @@
 import calls { Edit }
 import test_tabs { BrowserTab, css }
 import server/scenarios { wait }
-import ../account
+import ../helpers/accounts { take_name }
 import ../helpers/neighborhood { ElmRow }
 import ../homes
 import ../main { play }
-import ../paths
 
 // `theirs` is the other change, in a person's words. Add a row for each new form of this kind.
 table Form | field: Str                       | mine: Str    | theirs: Str  | button: Str {
@@ -37,13 +36,9 @@ fn change_elsewhere(form: Form, elm: ElmRow) {
     :address => {
       _ = elm.steward.send(Server.homes.rename(elm.home(1), Edit.of("1 Elm Row", "1a Elm Row")))
     }
-    :length => {
-      _ = elm.steward.send(Server.paths.set_length(elm.home(1), elm.home(2), Edit.of(30, 77)))
-    }
+    :length => elm.set_length(1, 2, was: 30, now: 77)
     :pace => elm.set_pace(first_ring: 5, percent: 77)
-    :name => {
-      _ = elm.steward.send(Server.account.rename(Edit.of("Admin", "Adam")))
-    }
+    :name => take_name(elm.steward, "Adam")
   }
 }
 

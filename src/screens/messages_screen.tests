@@ -2,10 +2,9 @@ import test_tabs { css }
 import server/scenarios { becomes_true, kill, start, wait }
 import ../conversations
 import ../helpers/accounts { invited, joined }
-import ../helpers/neighborhood { ElmRow, write_post }
+import ../helpers/neighborhood { ElmRow, write_post, write_signed_post }
 import ../helpers/talking { Answered, answer_post, count_in_bar }
 import ../main { play }
-import ../posts { Words }
 
 test "Messages counts what's unread for each person, and the board doesn't change"
     with scenarios, test_tabs {
@@ -54,12 +53,7 @@ test "the list has the latest message first, and marks what's unread" with scena
     elm = ElmRow()
     (ann, bo) = (elm.owner(1), elm.owner(2))
     cat = write_post(ann, "Lost cat")
-    sofa = ann.send(Server.posts.write(Words {
-      topic: :giving_away,
-      headline: "Spare sofa",
-      is_signed: true,
-    }))
-
+    sofa = write_signed_post(ann, "Spare sofa")
     for (reader, post_id) in [(bo, cat), (bo, sofa), (elm.owner(3), cat), (bo, cat)] {
       _ = answer_post(reader, post_id)
     }

@@ -1,5 +1,4 @@
 // The warning that someone else has a conversation's name.
-import calls { Edit }
 import test_tabs { BrowserTab, css }
 import server/scenarios { TestClient, becomes_true }
 import ../conversations

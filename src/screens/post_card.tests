@@ -7,7 +7,6 @@ import ../helpers/accounts { accept }
 import ../helpers/neighborhood { ElmRow, reach_of, write_post }
 import ../homes
 import ../main { play }
-import ../paths
 import ../posts
 
 const no_number = "It goes farther if enough households pass it on."
@@ -117,9 +116,9 @@ test "homes that lose a post and get it back have the distances that they first 
     id = write_post(elm.owner(1), "1")
     readers = [2, 3, 4, 5, 6].map(number => elm.owner(number))
     at_first = readers.map(reader => cards_of(reader)["1"].0)
-    _ = elm.steward.send(Server.paths.set_length(elm.home(1), elm.home(2), Edit.of(30, 160)))
+    elm.set_length(1, 2, was: 30, now: 160)
     expect readers.all(reader => cards_of(reader).is_empty())
-    _ = elm.steward.send(Server.paths.set_length(elm.home(1), elm.home(2), Edit.of(160, 30)))
+    elm.set_length(1, 2, was: 160, now: 30)
     expect readers.map(cards_of) == at_first.map(distance => all_saying([1], distance, no_number))
     expect reach_of(elm.owner(1), id).rings == [5]
   })

@@ -1,4 +1,3 @@
-import calls { Edit }
 import test_tabs { css }
 import server/scenarios { becomes_true, wait }
 import ../board
@@ -81,7 +80,7 @@ test "a writer is told while a longer path leaves their post with no readers"
     elm = ElmRow.with_oak_way()
     ann = elm.owner(1)
     id = write_post(ann, "Lost cat")
-    _ = elm.steward.send(Server.paths.set_length(elm.home(1), elm.home(2), Edit.of(30, 160)))
+    elm.set_length(1, 2, was: 30, now: 160)
     wait(1h)
     expect headlines(elm.owner(2)).is_empty()
     tab = ann.open_tab("/")
@@ -94,7 +93,7 @@ test "a writer is told while a longer path leaves their post with no readers"
     tab.click("Reopen")
     expect tab.texts(css(".progress")) == [no_readers]
 
-    _ = elm.steward.send(Server.paths.set_length(elm.home(1), elm.home(2), Edit.of(160, 30)))
+    elm.set_length(1, 2, was: 160, now: 30)
     tab.visit("/posts/{id}")
     expect tab.texts(css(".progress")) == ["Reached 5 homes"]
     expect tab.is_visible("Passed on by 0 of the 2 households needed for the next ring.")
@@ -118,10 +117,8 @@ test "a writer is told to write again exactly if nobody at another home can open
     elm.move(ann_id, from: 1, to: anns_home)
     match path {
       :is_left => {}
-      :is_lengthened(meters) => {
-        _ = elm.steward.send(Server.paths.set_length(elm.home(1), elm.home(2), Edit.of(30, meters)))
-      }
-      :is_removed => elm.steward.send(Server.paths.remove(elm.home(1), elm.home(2)))
+      :is_lengthened(meters) => elm.set_length(1, 2, was: 30, now: meters)
+      :is_removed => elm.remove_path(1, 2)
     }
 
     neighbors = List.filled_by(11, index => elm.owner(index + 2))

@@ -1,10 +1,8 @@
-import calls { Edit }
 import test_tabs
 import server/scenarios { becomes_true }
 import ../helpers/accounts { invited, signed_in }
 import ../helpers/neighborhood { ElmRow, write_post }
 import ../main { play }
-import ../residents
 
 test "a newcomer gives their address, and their board opens once they're listed"
     with scenarios, test_tabs {
@@ -17,7 +15,7 @@ test "a newcomer gives their address, and their board opens once they're listed"
     expect tab.is_visible("You've told the stewards that you live at 2 Elm Row.")
     expect tab.is_visible("Sign out") and not tab.is_visible("People")
 
-    _ = elm.steward.send(Server.residents.set_home(bo_id, Edit.of(none, some(elm.home(2)))))
+    elm.move(bo_id, from: none, to: 2)
     expect becomes_true(15s, () => tab.is_visible("Lost cat"))
   })
 }

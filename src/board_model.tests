@@ -1,8 +1,11 @@
 // Compares every board with a plain model, while people post, press and move, and paths change.
+import server/backend
+import ./board
 import ./helpers/towns { Stretch, add_home, press_directly, write_directly }
 import ./rings
 import ./rough_distance { Band }
 import ./spreading
+import ./state { State }
 
 const home_count = 10
 
