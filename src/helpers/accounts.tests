@@ -74,6 +74,14 @@ pub fn invite_only(staff: TestClient, name: Str, role: Role = :member, home_id: 
   mailed_code(login, since)
 }
 
+pub fn invite_by_form(tab: BrowserTab, name: Str, email: Str, address: Str) {
+  tab.click("Invite someone")
+  tab.type("Their home", address)
+  tab.type("Their name", name)
+  tab.type("Their email", email)
+  tab.click("Invite")
+}
+
 pub fn accept(code: Str) {
   anonymous().send(Server.reset.set_password(code, "a-password"))
 }

@@ -3,7 +3,7 @@ import sim
 import test_tabs { BrowserTab, css }
 import server/scenarios { checkpoint, wait }
 import ../account
-import ../helpers/accounts { accept, joined, mailed_code, signed_in }
+import ../helpers/accounts { accept, invite_by_form, joined, mailed_code, signed_in }
 import ../helpers/neighborhood { ElmRow, add_street }
 import ../homes { Address }
 import ../main { play }
@@ -48,14 +48,6 @@ test "a steward lists a newcomer, invites a housemate, and moves someone out"
     expect tab.is_visible("3 homes · 0 lived in · 2 paths")
     expect tab.texts(css("tbody tr:nth-child(2) > *")) == ["2 Elm Row", "", "Empty"]
   })
-}
-
-fn invite_by_form(tab: BrowserTab, name: Str, email: Str, address: Str) {
-  tab.click("Invite someone")
-  tab.type("Their home", address)
-  tab.type("Their name", name)
-  tab.type("Their email", email)
-  tab.click("Invite")
 }
 
 fn names_and_homes(tab: BrowserTab) -> List<Text> {
